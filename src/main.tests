@@ -1,0 +1,61 @@
+// These tests run the real main on a simulated machine.
+import extra/tui
+import server/scenarios {
+  HostProcess, becomes_true, read_file, run_command, start_command, write_file,
+}
+
+with scenarios
+
+const two_names = `{"names": [{"name": "Poa annua"}, {"name": "Aster amellus"}]}`
+
+fn screen(herbarium: HostProcess) -> Text {
+  var pane = tui.Pane.new(80, 24, 0)
+  _ = pane.push(herbarium.terminal_output().bytes)
+  pane.frame(0).text()
+}
+
+// Types the keys, and waits for the screen to show the text.
+fn press(herbarium: HostProcess, keys: Str, expected: Str) {
+  herbarium.type_text(keys)
+  expect becomes_true(5s, () => screen(herbarium).contains(expected))
+}
+
+fn start_on_terminal() -> HostProcess {
+  herbarium = start_command("plants.json", has_terminal: true)
+  press(herbarium, "", "Names")
+  herbarium
+}
+
+test "it lists the file's names until the user quits" {
+  scenarios.run(main, autostart: false, () => {
+    write_file("plants.json", two_names)
+    herbarium = start_on_terminal()
+    expect screen(herbarium).contains("Aster amellus") and screen(herbarium).contains("Poa annua")
+    herbarium.type_text("q")
+    expect herbarium.wait_for_exit(1s) == 0
+  })
+}
+
+test "Ctrl-C isn't a success, and browsing creates no file" {
+  scenarios.run(main, autostart: false, () => {
+    herbarium = start_on_terminal()
+    herbarium.type_text("\x03")
+    expect herbarium.wait_for_exit(1s) == 130 and read_file("plants.json") is none
+  })
+}
+
+test "a file that isn't a collection is reported and left alone" {
+  scenarios.run(main, autostart: false, () => {
+    write_file("plants.json", "shopping list")
+    ended = run_command("plants.json", has_terminal: true)
+    expect ended.exit_code == 1 and read_file("plants.json") == "shopping list"
+    expect (ended.stdout + ended.stderr).contains("isn't a valid collection")
+  })
+}
+
+test "it says so if there's no terminal" {
+  scenarios.run(main, autostart: false, () => {
+    ended = run_command("plants.json")
+    expect ended.exit_code == 1 and ended.stderr.contains("can't use the terminal")
+  })
+}
