@@ -1,12 +1,13 @@
 // Why a change to the collection, or a record in its file, can't be accepted.
 
-pub type Refusal = blank(field: Text) | name_exists(Text)
+pub type Refusal = blank(field: Text) | name_exists(Text) | no_such_name(Text)
 
 pub Refusal is Shown {
   fn text(self) -> Text {
     match self {
       :blank(field) => "The {field} can't be blank."
       :name_exists(spelling) => "There's already a name {spelling}."
+      :no_such_name(spelling) => "There's no name {spelling}."
     }
   }
 }

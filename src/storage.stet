@@ -5,7 +5,7 @@ import json { Json }
 import ./taxonomy { Taxonomy }
 
 data SavedCollection { names: List<SavedName> = [] }
-data SavedName { name: Text }
+data SavedName { name: Text, synonym_of: Text? = none }
 
 SavedCollection is Json { is_saved = true }
 
@@ -29,5 +29,10 @@ pub fn decode(contents: [u8]) -> Taxonomy {
 fn restore(saved: SavedCollection) -> Taxonomy {
   var restored = Taxonomy.new()
   for entry in saved.names { _ = restored.add(entry.name) }
+  for entry in saved.names {
+    target = entry.synonym_of else continue
+    restored.sink(restored.look_up(entry.name), restored.look_up(target))
+  }
+
   restored
 }
