@@ -1,6 +1,10 @@
 // Why a change to the collection, or a record in its file, can't be accepted.
 
-pub type Refusal = blank(field: Text) | name_exists(Text) | no_such_name(Text)
+pub type Refusal =
+  | blank(field: Text)
+  | name_exists(Text)
+  | no_such_name(Text)
+  | specimen_exists(Text)
 
 pub Refusal is Shown {
   fn text(self) -> Text {
@@ -8,6 +12,7 @@ pub Refusal is Shown {
       :blank(field) => "The {field} can't be blank."
       :name_exists(spelling) => "There's already a name {spelling}."
       :no_such_name(spelling) => "There's no name {spelling}."
+      :specimen_exists(barcode) => "There's already a specimen {barcode}."
     }
   }
 }

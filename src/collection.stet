@@ -1,0 +1,169 @@
+// The specimens, with their duplicates and determinations, and the links between them.
+import idmap { Groups, Id, IdMap, NamedIdMap }
+import time { Date }
+import ./labels
+import ./refusal { Refusal }
+import ./taxonomy { Name, NameId, Resolution, Taxonomy }
+
+pub data Specimen { barcode: Text, collector: Text, locality: Text }
+
+// A sheet that was sent to another institution, and the barcode that it has there, if that's known.
+pub data Duplicate { institution: Text, barcode: Text }
+
+// A determination. Of two annotations, the one that was entered later has the higher `entry`.
+pub data Annotation { determiner: Text, date: Date, entry: Size }
+
+pub type SpecimenId = Id<Specimen>
+pub type DuplicateId = Id<Duplicate>
+pub type AnnotationId = Id<Annotation>
+
+pub type Collection {
+  pub readonly taxonomy: Taxonomy = Taxonomy.new(),
+  pub readonly specimens: NamedIdMap<Text, Specimen> = NamedIdMap.new(),
+  pub readonly duplicates: IdMap<Duplicate> = IdMap.new(),
+  pub readonly annotations: IdMap<Annotation> = IdMap.new(),
+  specimen_duplicates: Groups<Specimen, Duplicate> = Groups.new(),
+  specimen_annotations: Groups<Specimen, Annotation> = Groups.new(),
+  name_annotations: Groups<Name, Annotation> = Groups.new(),
+}
+  // Every link finds the records at both of its ends.
+  claim @specimen_duplicates.joins(@specimens.by_id, @duplicates)
+  claim @specimen_annotations.joins(@specimens.by_id, @annotations)
+  claim @name_annotations.joins(@taxonomy.names.by_id, @annotations)
+
+  // A member of a group has at most one owner, so these make it exactly one.
+  claim every id: DuplicateId {
+    if @duplicates.has(id) { @specimen_duplicates.owner_of(id) is not none }
+  }
+  claim every id: AnnotationId {
+    if @annotations.has(id) {
+      @specimen_annotations.owner_of(id) is not none and @name_annotations.owner_of(id) is not none
+    }
+  }
+
+  // The next entry number is higher than any that's in use.
+  claim every id: AnnotationId {
+    if @annotations.get(id) is some(annotation) { annotation.entry < @annotations.size() }
+  }
+
+pub fn Collection.new(take taxonomy: Taxonomy = Taxonomy.new()) -> Collection {
+  Collection { taxonomy }
+}
+
+pub fn Collection.find_specimen(self, barcode: Str) -> SpecimenId? {
+  @specimens.find(labels.key(barcode))
+}
+
+pub fn Collection.duplicates_of(self, specimen: SpecimenId) -> [DuplicateId] {
+  @specimen_duplicates.members_of(specimen)
+}
+
+// Returns a specimen's annotations in the order that they were entered.
+pub fn Collection.annotations_of(self, specimen: SpecimenId) -> [AnnotationId] {
+  @specimen_annotations.members_of(specimen)
+}
+
+// Returns the name that the determiner wrote, which may since have been sunk.
+pub fn Collection.name_on(self, annotation: AnnotationId) -> NameId {
+  @name_annotations.owner_of(annotation) else panic("every annotation has a name")
+}
+
+spec fn is_no_later(a: Annotation, b: Annotation) -> Bool {
+  a.date < b.date or (a.date == b.date and a.entry <= b.entry)
+}
+
+spec fn Collection.is_latest(self, specimen: SpecimenId, latest: AnnotationId) -> Bool {
+  @specimen_annotations.owner_of(latest) == specimen and every other: AnnotationId {
+    if @specimen_annotations.owner_of(other) == specimen {
+      is_no_later(@annotations.at(other), @annotations.at(latest))
+    }
+  }
+}
+
+fn Collection.recency(self, id: AnnotationId) -> (Date, Size) {
+  annotation = @annotations.at(id)
+  (annotation.date, annotation.entry)
+}
+
+// Returns a specimen's annotations, with the latest first.
+pub fn Collection.history(self, specimen: SpecimenId) -> List<AnnotationId> {
+  @annotations_of(specimen).sorted_by(id => @recency(id)).reversed()
+}
+
+pub fn Collection.latest(self, specimen: SpecimenId) -> AnnotationId? {
+  claim (result is none) == @annotations_of(specimen).is_empty()
+  claim if result is some(latest) { @is_latest(specimen, latest) }
+
+  @annotations_of(specimen).max_by(id => @recency(id))
+}
+
+// Returns where the latest determination's name leads, or none if the specimen is undetermined.
+pub fn Collection.current_name(self, specimen: SpecimenId) -> Resolution? {
+  claim terminates
+  claim (result is none) == @annotations_of(specimen).is_empty()
+  claim if result is some(current) {
+    @latest(specimen) is some(latest)
+      and @name_annotations.owner_of(latest) is some(written)
+      and @taxonomy.resolves_to(written, current)
+  }
+
+  @taxonomy.resolve(@name_on(try @latest(specimen)))
+}
+
+pub fn Collection.add_specimen(edit self, typed: Specimen) -> SpecimenId {
+  if labels.is_blank(typed.barcode) { fail Refusal.blank("barcode") }
+  specimen = Specimen {
+    barcode: labels.tidy(typed.barcode),
+    collector: labels.tidy(typed.collector),
+    locality: labels.tidy(typed.locality),
+  }
+
+  @specimens.add(labels.key(typed.barcode), specimen)
+    else fail Refusal.specimen_exists(specimen.barcode)
+}
+
+pub fn Collection.add_duplicate(edit self, specimen: SpecimenId, typed: Duplicate) -> DuplicateId {
+  require @specimens.has(specimen)
+  claim if succeeds { @specimen_duplicates.owner_of(result) == specimen }
+
+  if labels.is_blank(typed.institution) { fail Refusal.blank("institution") }
+  id = @duplicates.add(Duplicate {
+    institution: labels.tidy(typed.institution),
+    barcode: labels.tidy(typed.barcode),
+  })
+
+  @specimen_duplicates.put(specimen, id)
+  id
+}
+
+pub fn Collection.determine(
+  edit self,
+  specimen: SpecimenId,
+  name: NameId,
+  determiner: Str,
+  date: Date,
+) -> AnnotationId {
+  require @specimens.has(specimen) and @taxonomy.has(name)
+  claim fails == labels.is_blank(determiner)
+  claim if succeeds {
+    @specimen_annotations.owner_of(result) == specimen
+      and @name_annotations.owner_of(result) == name
+      and @annotations.at(result).date == date
+  }
+
+  // It counts as entered after every other annotation.
+  claim if succeeds {
+    every other: AnnotationId {
+      if other != result and @annotations.get(other) is some(earlier) {
+        earlier.entry < @annotations.at(result).entry
+      }
+    }
+  }
+
+  if labels.is_blank(determiner) { fail Refusal.blank("determiner") }
+  annotation = Annotation { determiner: labels.tidy(determiner), date, entry: @annotations.size() }
+  id = @annotations.add(annotation)
+  @specimen_annotations.put(specimen, id)
+  @name_annotations.put(name, id)
+  id
+}

@@ -1,0 +1,61 @@
+fn date(text: Str) -> Date { Date.parse(text) else panic("a test's dates are valid") }
+
+fn sheet(barcode: Str) -> Specimen { Specimen { barcode, collector: "", locality: "" } }
+
+fn with_names() -> Collection {
+  var names = Taxonomy.new()
+  for spelling in ["A", "B", "C"] { _ = names.add(spelling) }
+  Collection.new(names)
+}
+
+// Enters determinations such as "A:2001-01-01" in order, and lists the history's names.
+fn history_after(entered: Str) -> Text {
+  var collection = with_names()
+  specimen = collection.add_specimen(sheet("H1"))
+  for word in entered.words() {
+    _ = collection.determine(
+      specimen,
+      collection.taxonomy.look_up(word[..1]),
+      "Ng",
+      date(word[2..]),
+    )
+  }
+
+  history = collection.history(specimen)
+  expect collection.latest(specimen) == history.first()
+  history.map(id => collection.taxonomy.spelling(collection.name_on(id))).join(" ")
+}
+
+expect history_after("") == ""
+expect history_after("A:2001-01-01 B:1999-12-31 C:2000-06-15") == "A C B"
+expect history_after("B:2001-01-01 C:2001-01-01 A:2001-01-01") == "A C B"
+expect history_after("A:2001-01-01 B:2001-01-01 C:1850-01-01") == "B A C"
+expect history_after("A:9999-12-31 B:0000-01-01 C:2027-01-01") == "A C B"
+
+test "duplicates and annotations stay with their own specimen" {
+  var collection = with_names()
+  first = collection.add_specimen(sheet("H1"))
+  second = collection.add_specimen(sheet("H2"))
+  duplicate = collection.add_duplicate(first, Duplicate { institution: "K", barcode: "" })
+  name = collection.taxonomy.look_up("A")
+  annotation = collection.determine(second, name, "Ng", date("2001-01-01"))
+
+  expect collection.duplicates_of(first) == [duplicate] and collection.duplicates_of(second) == []
+  expect collection.history(first) == [] and collection.history(second) == [annotation]
+  expect collection.current_name(first) is none
+  expect collection.current_name(second) == :accepted(name)
+}
+
+test "a record needs the field that identifies it" {
+  var collection = with_names()
+  specimen = collection.add_specimen(sheet("H1"))
+  name = collection.taxonomy.look_up("A")
+  nowhere = Duplicate { institution: "", barcode: "K1" }
+
+  expect collection.add_specimen(sheet(" h1")) fails Refusal.specimen_exists("h1")
+  expect collection.add_specimen(sheet(" ")) fails Refusal.blank("barcode")
+  expect collection.add_duplicate(specimen, nowhere) fails Refusal.blank("institution")
+  expect collection.determine(specimen, name, "", date("2001-01-01")) fails Refusal.blank(
+    "determiner"
+  )
+}
