@@ -1,8 +1,8 @@
 // The state of the interface.
-import ./taxonomy { Taxonomy }
+import ./collection { Collection }
 
 pub data App { names: List<Text>, selected: Size = 0 }
 
-pub fn App.new(opened: Taxonomy) -> App {
-  App { names: opened.alphabetical().map(name => copy opened.spelling(name)) }
+pub fn App.new(opened: Collection) -> App {
+  App { names: opened.taxonomy.alphabetical().map(name => copy opened.taxonomy.spelling(name)) }
 }

@@ -2,10 +2,24 @@
 // spelling, and whatever is read goes through the same checks as what's typed.
 import io
 import json { Json }
-import ./taxonomy { Taxonomy }
+import time { Date }
+import ./collection { Collection, Duplicate, Specimen, SpecimenId }
+import ./taxonomy { NameId, Taxonomy }
 
-data SavedCollection { names: List<SavedName> = [] }
+data SavedCollection { names: List<SavedName> = [], specimens: List<SavedSpecimen> = [] }
 data SavedName { name: Text, synonym_of: Text? = none }
+
+data SavedSpecimen {
+  barcode: Text,
+  collector: Text = "",
+  locality: Text = "",
+  duplicates: List<SavedDuplicate> = [],
+  // These are in the order that they were entered, which is what settles a tie.
+  determinations: List<SavedDetermination> = [],
+}
+
+data SavedDuplicate { institution: Text, barcode: Text = "" }
+data SavedDetermination { name: Text, determiner: Text, date: Date }
 
 SavedCollection is Json { is_saved = true }
 
@@ -17,22 +31,88 @@ pub Damaged is Shown {
 }
 
 // A file that doesn't exist yet is an empty collection.
-pub fn load(path: Path) -> Taxonomy {
-  contents = io.read(path) catch io.Error { reason: :missing, .. } { return Taxonomy.new() }
+pub fn load(path: Path) -> Collection {
+  contents = io.read(path) catch io.Error { reason: :missing, .. } { return Collection.new() }
   decode(contents)
 }
 
-pub fn decode(contents: [u8]) -> Taxonomy {
-  restore(json.decode_saved<SavedCollection>(contents)) catch e { fail Damaged { reason: "{e}" } }
+pub fn decode(contents: [u8]) -> Collection {
+  saved = json.decode_saved<SavedCollection>(contents) catch e { fail Damaged { reason: "{e}" } }
+  names = restore_names(saved.names) catch e { fail Damaged { reason: "In the names: {e}" } }
+
+  var restored = Collection.new(names)
+  for specimen in saved.specimens {
+    restore_specimen(edit restored, specimen) catch e {
+      fail Damaged { reason: "In specimen \"{specimen.barcode}\": {e}" }
+    }
+  }
+
+  restored
 }
 
-fn restore(saved: SavedCollection) -> Taxonomy {
+fn restore_names(saved: [SavedName]) -> Taxonomy {
   var restored = Taxonomy.new()
-  for entry in saved.names { _ = restored.add(entry.name) }
-  for entry in saved.names {
+  for entry in saved { _ = restored.add(entry.name) }
+  for entry in saved {
     target = entry.synonym_of else continue
     restored.sink(restored.look_up(entry.name), restored.look_up(target))
   }
 
   restored
+}
+
+fn restore_specimen(edit restored: Collection, saved: SavedSpecimen) {
+  specimen = restored.add_specimen(Specimen {
+    barcode: saved.barcode,
+    collector: saved.collector,
+    locality: saved.locality,
+  })
+
+  for sent in saved.duplicates {
+    duplicate = Duplicate { institution: sent.institution, barcode: sent.barcode }
+    _ = restored.add_duplicate(specimen, duplicate)
+  }
+
+  for slip in saved.determinations {
+    name = restored.taxonomy.look_up(slip.name)
+    _ = restored.determine(specimen, name, slip.determiner, slip.date)
+  }
+}
+
+pub fn encode(current: Collection) -> Text {
+  saved = SavedCollection {
+    names: current.taxonomy.alphabetical().map(name => saved_name(current.taxonomy, name)),
+    specimens: current.specimens.by_id.ids().map(specimen => saved_specimen(current, specimen)),
+  }
+
+  json.pretty(json.encode(saved)) + "\n"
+}
+
+fn saved_name(names: Taxonomy, name: NameId) -> SavedName {
+  SavedName {
+    name: names.spelling(name),
+    synonym_of: names.sunk_into(name).map(target => copy names.spelling(target)),
+  }
+}
+
+fn saved_specimen(current: Collection, id: SpecimenId) -> SavedSpecimen {
+  specimen = current.specimens.at(id)
+  duplicates = current.duplicates_of(id).map(duplicate => {
+    sent = current.duplicates.at(duplicate)
+    SavedDuplicate { institution: sent.institution, barcode: sent.barcode }
+  })
+
+  determinations = current.annotations_of(id).map(annotation => {
+    slip = current.annotations.at(annotation)
+    name = current.taxonomy.spelling(current.name_on(annotation))
+    SavedDetermination { name, determiner: slip.determiner, date: slip.date }
+  })
+
+  SavedSpecimen {
+    barcode: specimen.barcode,
+    collector: specimen.collector,
+    locality: specimen.locality,
+    duplicates,
+    determinations,
+  }
 }
