@@ -1,8 +1,11 @@
 // The state of the interface.
+import ./catalog { Catalog }
 import ./collection { Collection }
+import ./picker { Picker }
 
-pub data App { names: List<Text>, selected: Size = 0 }
+pub data App { catalog: Frozen<Catalog>, search: Picker }
 
-pub fn App.new(opened: Collection) -> App {
-  App { names: opened.taxonomy.alphabetical().map(name => copy opened.taxonomy.spelling(name)) }
+pub fn App.new(take opened: Collection) -> App {
+  catalog = Frozen.of(Catalog.new(opened))
+  App { catalog, search: Picker.new(catalog) }
 }

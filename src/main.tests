@@ -31,7 +31,7 @@ test "it lists the file's names until the user quits" {
     write_file("plants.json", two_names)
     herbarium = start_on_terminal()
     expect screen(herbarium).contains("Aster amellus") and screen(herbarium).contains("Poa annua")
-    herbarium.type_text("q")
+    herbarium.type_text("\x11")  // Ctrl-Q
     expect herbarium.wait_for_exit(1s) == 0
   })
 }

@@ -1,0 +1,48 @@
+// A search field above the names that match what's typed in it.
+import unicode
+import extra/term_ui as ui
+import extra/tui { Run, Style }
+import ./catalog { Catalog }
+import ./styles
+import ./taxonomy { NameId }
+
+// The whole state is copied for each key, so a list that may be long is shared.
+pub type Picker { pub readonly typed: Text, matches: Frozen<List<NameId>>, selected: Size }
+
+pub fn Picker.new(names: Catalog, typed: Str = "") -> Picker {
+  Picker { typed, matches: Frozen.of(names.search(typed)), selected: 0 }
+}
+
+// Draws the picker, and returns the selected name when Enter is pressed.
+pub fn Picker.show(edit self, names: Catalog) -> NameId? {
+  var typed = copy @typed
+  is_entered = ui.text_input("search", edit typed, placeholder: "Type part of a name")
+  if typed != @typed { self = Picker.new(names, typed) }
+
+  ui.separator()
+  if @matches.is_empty() { ui.label("No name matches.", style: styles.muted) }
+  @selected = ui.list("matches", @matches.size, @selected, takes_focus: false, row => {
+    ui.styled_text(match_row(names, @matches[row], typed), wraps: false)
+  })
+
+  if is_entered { @matches.get(@selected) } else { none }
+}
+
+// The name with its matching letters marked, and then its current name if it's a synonym.
+fn match_row(names: Catalog, name: NameId, typed: Str) -> List<Run> {
+  spelling = names.collection.taxonomy.spelling(name)
+  matched = catalog.query(typed).match_offsets(spelling)
+  var runs = List<Run>()
+  for (offset, char) in unicode.char_indices(spelling) {
+    style = if matched.has(offset) { styles.matched } else { Style {} }
+    runs.push(Run { text: "{char}", style })
+  }
+
+  current = names.collection.taxonomy.resolve(name)
+  if current != :accepted(name) {
+    style = if current is :looped(_) { styles.problem } else { styles.muted }
+    runs.push(Run { text: "  = {names.collection.taxonomy.describe(current)}", style })
+  }
+
+  runs
+}

@@ -1,0 +1,6 @@
+// The colors and weights of text, by what they mean.
+import extra/tui { Style }
+
+pub const muted = Style { dim: true }
+pub const matched = Style { color: :cyan, bold: true }
+pub const problem = Style { color: :red }
