@@ -68,6 +68,19 @@ pub fn Collection.name_on(self, annotation: AnnotationId) -> NameId {
   @name_annotations.owner_of(annotation) else panic("every annotation has a name")
 }
 
+// Returns the specimens that have ever been determined as one of these names.
+pub fn Collection.determined_as(self, names: [NameId]) -> List<SpecimenId> {
+  var found = Set<SpecimenId>()
+  for name in names {
+    for annotation in @name_annotations.members_of(name) {
+      owner = @specimen_annotations.owner_of(annotation)
+      found.add(owner else panic("every annotation has a specimen"))
+    }
+  }
+
+  found.keys()
+}
+
 spec fn is_no_later(a: Annotation, b: Annotation) -> Bool {
   a.date < b.date or (a.date == b.date and a.entry <= b.entry)
 }

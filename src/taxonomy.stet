@@ -119,6 +119,18 @@ pub fn Taxonomy.resolve(self, start: NameId) -> Resolution {
   :looped(chain[loop_start..])
 }
 
+// Lists `name`, and then each name whose chain passes through it.
+pub fn Taxonomy.with_synonyms(self, name: NameId) -> List<NameId> {
+  var found: List<NameId> = [name], visited = 0
+  while found.get(visited) is some(target) {
+    // A name has only one link, so `name` is the only one that could be found twice.
+    found.append(@synonyms.members_of(target).filter(synonym => synonym != name))
+    visited += 1
+  }
+
+  found
+}
+
 // Says what a name's current name is, as in "Poa annua" or "LOOP: A → B → A".
 pub fn Taxonomy.describe(self, resolution: Resolution) -> Text {
   match resolution {

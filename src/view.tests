@@ -57,3 +57,60 @@ test "a synonym is listed with the end of its chain, or its loop" {
     "Chamerion angustifolium  = LOOP: Chamaenerion angustifolium → Epilobium angustifolium → Cham"
   )
 }
+
+// Returns the barcodes in the list of specimens.
+fn listed(screen: Str) -> Text {
+  rows = screen.lines().filter(line => line.starts_with("│H0"))
+  rows.map(line => line.trim_prefix("│")[..5]).join(" ")
+}
+
+test "a name's specimens include those of its synonyms, and those since redetermined" {
+  var user = User.new()
+  expect listed(user.press("sym nov\r")) == "H0001 H0002 H0003"
+  expect listed(user.press("/aster nov\r")) == "H0001 H0003"
+  expect listed(user.press("/epilob\r")) == "H0004"
+  expect user.press("/poa annua\r").contains("No specimens")
+}
+
+test "single keys move through the specimens, and stop at the ends" {
+  var user = User.new()
+  screen = user.press("sym nov\rk")
+  expect user.selection().contains("H0001") and screen.contains("K (K000101), NY")
+  expect user.press("j").contains("Ditch beside the Ithaca road")
+  user.press("jjj")
+  expect user.selection().contains("H0003   Symphyotrichum puniceum")
+  user.press("k")
+  expect user.selection().contains("H0002   Symphyotrichum novae-angliae")
+}
+
+test "a specimen whose name leads into a loop shows the loop" {
+  var user = User.new((120, 24))
+  expect user.press("chamerion angustifolium\r").contains(
+    "Current name  LOOP: Chamaenerion angustifolium → Epilobium angustifolium → Chamaenerion angustifolium"
+  )
+}
+
+test "an undetermined specimen is in the list of all of them" {
+  var user = User.new()
+  expect listed(user.press("\x13")) == "H0001 H0002 H0003 H0004 H0005 H0006"  // Ctrl-S
+  user.press("jjjjj")
+  expect user.selection().contains("H0006   (undetermined)")
+  expect user.press("h").contains("No determinations")
+}
+
+test "the history shows each name as it was written, with the latest first" {
+  var user = User.new()
+  screen = user.press("sym nov\rjh")
+  (_, some(after_latest)) =
+    screen.cut_text("1984-03-15  Virgulus novae-angliae") else panic("{screen}")
+  expect after_latest.contains("det. L. Berg")
+    and after_latest.contains("1952-10-02  Aster puniceus")
+  expect not user.press(escape).contains("1952-10-02")
+}
+
+test "the chain lists each link from a name, and the names that are sunk into it" {
+  var user = User.new()
+  screen = user.press("virgulus\rc")
+  expect screen.contains("→ Symphyotrichum novae-angliae (accepted)")
+  expect screen.contains("Aster novae-angliae")
+}

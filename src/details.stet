@@ -1,0 +1,120 @@
+// Draws records. Nothing here handles a key or changes the state.
+import extra/term_ui as ui
+import extra/tui { Style }
+import ./collection { AnnotationId, Collection, SpecimenId }
+import ./page { Row }
+import ./styles
+import ./taxonomy { NameId, Resolution, Taxonomy }
+
+pub const specimen_columns = [
+  ui.TableColumn { title: "Barcode", width: :at_most(20) },
+  ui.TableColumn { title: "Current name", width: :weighted(2) },
+  ui.TableColumn { title: "Collector" },
+]
+
+pub fn specimen_cell(records: Collection, row: Row, column: Size) {
+  specimen = records.specimens.at(row.specimen)
+  style = Style { dim: row.is_former }
+  match column {
+    0 => ui.label(specimen.barcode, style: style)
+    1 => {
+      (current, color) = current_name(records, row.specimen)
+      ui.label(current, style: Style { ..color, dim: row.is_former })
+    }
+    else => ui.label(specimen.collector, style: style)
+  }
+}
+
+fn current_name(records: Collection, specimen: SpecimenId) -> (Text, Style) {
+  current = records.current_name(specimen) else return ("(undetermined)", Style {})
+  (records.taxonomy.describe(current), style_of(current))
+}
+
+fn style_of(current: Resolution) -> Style {
+  if current is :looped(_) { styles.problem } else { Style {} }
+}
+
+pub fn name_heading(names: Taxonomy, name: NameId) {
+  ui.label(names.spelling(name), style: styles.heading)
+  current = names.resolve(name)
+  if current == :accepted(name) { return ui.label("Accepted name", style: styles.muted) }
+  ui.column(height: :at_most(2), () => {
+    ui.text("Synonym. Current name: {names.describe(current)}", style: style_of(current))
+  })
+}
+
+pub fn specimen_summary(records: Collection, id: SpecimenId) {
+  specimen = records.specimens.at(id)
+  (current, style) = current_name(records, id)
+  field("Current name", current, style: Style { ..style, bold: true })
+  if records.latest(id) is some(latest) {
+    slip = records.annotations.at(latest)
+    written = records.taxonomy.spelling(records.name_on(latest))
+    field("Latest det.", "{written}, by {slip.determiner}, {slip.date}")
+  }
+
+  field("Collector", specimen.collector)
+  field("Locality", specimen.locality)
+  field("Duplicates", duplicate_list(records, id))
+}
+
+fn field(title: Str, value: Str, style: Style = Style {}) {
+  ui.row(() => {
+    ui.label(title, style: styles.muted, width: :fixed(14))
+    ui.text(if value.is_empty() { "none" } else { value }, style: style, width: :fill)
+  })
+}
+
+fn duplicate_list(records: Collection, specimen: SpecimenId) -> Text {
+  records.duplicates_of(specimen)
+    .map(id => {
+      sheet = records.duplicates.at(id)
+      if sheet.barcode.is_empty() {
+        "{sheet.institution}"
+      } else {
+        "{sheet.institution} ({sheet.barcode})"
+      }
+    })
+    .join(", ")
+}
+
+// Everything about a specimen, including what didn't fit in the panel below the list.
+pub fn history(records: Collection, specimen: SpecimenId) {
+  annotations = records.history(specimen)
+  if annotations.is_empty() { ui.label("No determinations yet.", style: styles.muted) }
+  for at, id in annotations { annotation(records, id, is_latest: at == 0) }
+  ui.separator()
+  specimen_summary(records, specimen)
+}
+
+fn annotation(records: Collection, id: AnnotationId, is_latest: Bool) {
+  slip = records.annotations.at(id)
+  written = records.name_on(id)
+  ui.row(gap: 2, () => {
+    ui.label("{slip.date}", style: Style { bold: is_latest })
+    ui.column(width: :fill, () => {
+      ui.text(records.taxonomy.spelling(written), style: Style { bold: is_latest })
+      ui.text("det. {slip.determiner}", style: styles.muted)
+      current = records.taxonomy.resolve(written)
+      if current != :accepted(written) {
+        ui.text("= {records.taxonomy.describe(current)}", style: style_of(current))
+      }
+    })
+  })
+}
+
+// Each link from a name to its chain's end, and then the names that are sunk directly into it.
+pub fn chain(names: Taxonomy, name: NameId) {
+  path = names.chain(name)
+  lines = path.map(link => names.spelling(link)).join("\n→ ")
+  if names.sunk_into(path[path.size - 1]) is some(repeated) {
+    ui.text(lines)
+    ui.text("→ {names.spelling(repeated)} (again, so this is a loop)", style: styles.problem)
+  } else {
+    ui.text("{lines} (accepted)")
+  }
+
+  synonyms = names.synonyms.members_of(name).map(synonym => names.spelling(synonym)).sorted()
+  ui.separator()
+  field("Its synonyms", synonyms.join("\n"))
+}

@@ -1,0 +1,34 @@
+// The list of specimens that the user is moving through.
+import ./collection { Collection, SpecimenId }
+import ./taxonomy { NameId }
+
+// `is_former` means that the specimen's latest determination is no longer under the page's name.
+pub data Row { specimen: SpecimenId, is_former: Bool = false }
+
+// A page with no name has every specimen.
+pub data Page { name: NameId?, rows: Frozen<List<Row>>, selected: Size = 0 }
+
+pub fn Page.new(records: Collection, name: NameId?) -> Page {
+  var rows = match name {
+    some(chosen) => rows_under(records, chosen)
+    none => records.specimens.by_id.ids().map(specimen => Row { specimen })
+  }
+
+  rows.sort_by(row => records.specimens.name_of(row.specimen)[..])
+  Page { name, rows: Frozen.of(rows) }
+}
+
+fn rows_under(records: Collection, name: NameId) -> List<Row> {
+  names = records.taxonomy.with_synonyms(name)
+  name_set = Set.of(names)
+  records.determined_as(names).map(specimen => {
+    latest = records.latest(specimen) else panic("it was found by one of its determinations")
+    Row { specimen, is_former: not name_set.has(records.name_on(latest)) }
+  })
+}
+
+pub fn Page.specimen(self) -> SpecimenId? { @rows.get(@selected)?.specimen }
+
+pub fn Page.move(edit self, step: Int) {
+  if 0 <= @selected + step < @rows.size { @selected += step }
+}
