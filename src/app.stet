@@ -1,23 +1,30 @@
-// The state of the interface.
+// The state of the interface, and what the user can do to it.
 import ./catalog { Catalog }
+import ./change { Change }
 import ./collection { Collection, SpecimenId }
 import ./page { Page }
-import ./picker { Picker }
+import ./picker { Choice, Picker }
+import ./storage
 import ./taxonomy { NameId }
 
 pub type Dialog = history(SpecimenId) | chain(NameId)
 
+// What came of the last key.
+pub type Notice = done(Text) | problem(Text)
+
 pub data App {
+  file: Path,
   catalog: Frozen<Catalog>,
   search: Picker,
   // The specimens that are on the screen, in place of the search.
   page: Page? = none,
   dialog: Dialog? = none,
+  notice: Notice? = none,
 }
 
-pub fn App.new(take opened: Collection) -> App {
-  catalog = Frozen.of(Catalog.new(opened))
-  App { catalog, search: Picker.new(catalog) }
+pub fn App.load(file: Path) -> App {
+  catalog = Frozen.of(Catalog.new(storage.load(file)))
+  App { file, catalog, search: Picker.new(catalog) }
 }
 
 // Shows a name's specimens, or all of them if `name` is none.
@@ -26,4 +33,36 @@ pub fn App.open(edit self, name: NameId?) { @page = Page.new(@catalog.collection
 pub fn App.start_search(edit self) {
   @page = none
   @search = Picker.new(@catalog)
+}
+
+// Returns the name that was chosen in a picker, after adding it if it's new.
+pub fn App.settle(edit self, choice: Choice) -> NameId? {
+  match choice {
+    :listed(name) => name
+    :new(spelling) => {
+      if not @save(:add_name(spelling), "Added the name.") { return none }
+      @catalog.collection.taxonomy.find(spelling)
+    }
+  }
+}
+
+// Returns true if the change is on the disk. Until it is, the screen doesn't show it.
+fn App.save(edit self, wanted: Change, success: Str) -> Bool {
+  outcome = storage.save(@file, wanted) catch e {
+    @notice = :problem("Couldn't save: {e}")
+    return false
+  }
+
+  @adopt(outcome.current)
+  @notice = if outcome.refusal is some(reason) { :problem("{reason}") } else { :done(success) }
+  outcome.refusal is none
+}
+
+// Switches to a newly read collection. Ids don't carry over from one reading to the next, so this
+// has to replace every id that the interface holds.
+fn App.adopt(edit self, take current: Collection) {
+  if @page is some(shown) { @page = shown.carried_over(@catalog.collection, current) }
+  @catalog = Frozen.of(Catalog.new(current))
+  @search = Picker.new(@catalog, @search.typed)
+  @dialog = none
 }

@@ -123,6 +123,8 @@ pub fn Collection.current_name(self, specimen: SpecimenId) -> Resolution? {
   @taxonomy.resolve(@name_on(try @latest(specimen)))
 }
 
+pub fn Collection.add_name(edit self, spelling: Str) -> NameId { @taxonomy.add(spelling) }
+
 pub fn Collection.add_specimen(edit self, typed: Specimen) -> SpecimenId {
   if labels.is_blank(typed.barcode) { fail Refusal.blank("barcode") }
   specimen = Specimen {

@@ -8,7 +8,6 @@ import system
 import terminal
 import extra/term_ui as ui
 import ./app { App }
-import ./storage
 import ./view
 
 // Browses a herbarium's specimens and their determinations, which are kept in FILE.
@@ -34,11 +33,10 @@ fn run_on_screen(edit app: App) -> ui.Ending {
 
 fn main() -> u8 {
   options = cli.read<Options>("herbarium") catch e { return cli.report(e) }
-  opened = storage.load(options.file.path()) catch e {
+  var app = App.load(options.file.path()) catch e {
     return io.report(1, "herbarium: {system.unquoted_line("{e}")}")
   }
 
-  var app = App.new(opened)
   ending = run_on_screen(edit app) catch e {
     return io.report(1, "herbarium: can't use the terminal: {e}")
   }

@@ -1,7 +1,7 @@
 // These tests run the real main on a simulated machine.
 import extra/tui
 import server/scenarios {
-  HostProcess, becomes_true, read_file, run_command, start_command, write_file,
+  HostProcess, becomes_true, power_loss, read_file, run_command, start_command, write_file,
 }
 
 with scenarios
@@ -57,5 +57,25 @@ test "it says so if there's no terminal" {
   scenarios.run(main, autostart: false, () => {
     ended = run_command("plants.json")
     expect ended.exit_code == 1 and ended.stderr.contains("can't use the terminal")
+  })
+}
+
+test "users who save at the same moment all keep their changes" {
+  scenarios.run(main, autostart: false, () => {
+    names = ["Carex nigra", "Juncus effusus", "Luzula pilosa"]
+    users = names.map(_ => start_on_terminal())
+    for at, user in users { user.type_text("{names[at]}\x0e") }
+    for user in users { press(user, "", "Added the name.") }
+
+    saved = read_file("plants.json") else panic("the first change creates the file")
+    for name in names { expect saved.contains(name) }
+  })
+}
+
+test "a change that was shown as saved outlasts a power failure" {
+  scenarios.run(main, autostart: false, () => {
+    press(start_on_terminal(), "Carex nigra\x0e", "Added the name.")
+    power_loss()
+    expect screen(start_on_terminal()).contains("Carex nigra")
   })
 }

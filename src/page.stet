@@ -27,6 +27,24 @@ fn rows_under(records: Collection, name: NameId) -> List<Row> {
   })
 }
 
+// Returns the same page, with the same specimen selected, in a later reading of the collection.
+// Returns none if its name has been deleted.
+pub fn Page.carried_over(self, before: Collection, now: Collection) -> Page? {
+  var carried = match @name {
+    some(name) => Page.new(now, try now.taxonomy.find(before.taxonomy.spelling(name)))
+    none => Page.new(now, none)
+  }
+
+  if @specimen() is some(specimen) { carried.select(now, before.specimens.at(specimen).barcode) }
+  carried
+}
+
+// Moves to the specimen with this barcode, if it's on the page.
+pub fn Page.select(edit self, records: Collection, barcode: Str) {
+  wanted = records.find_specimen(barcode)
+  if @rows.find_where(row => row.specimen == wanted) is some(at) { @selected = at }
+}
+
 pub fn Page.specimen(self) -> SpecimenId? { @rows.get(@selected)?.specimen }
 
 pub fn Page.move(edit self, step: Int) {

@@ -3,18 +3,21 @@ import unicode
 import extra/term_ui as ui
 import extra/tui { Run, Style }
 import ./catalog { Catalog }
+import ./labels
 import ./styles
 import ./taxonomy { NameId }
 
 // The whole state is copied for each key, so a list that may be long is shared.
 pub type Picker { pub readonly typed: Text, matches: Frozen<List<NameId>>, selected: Size }
 
+pub type Choice = listed(NameId) | new(Text)
+
 pub fn Picker.new(names: Catalog, typed: Str = "") -> Picker {
   Picker { typed, matches: Frozen.of(names.search(typed)), selected: 0 }
 }
 
-// Draws the picker, and returns the selected name when Enter is pressed.
-pub fn Picker.show(edit self, names: Catalog) -> NameId? {
+// Draws the picker, and returns a choice at the key that makes one.
+pub fn Picker.show(edit self, names: Catalog) -> Choice? {
   var typed = copy @typed
   is_entered = ui.text_input("search", edit typed, placeholder: "Type part of a name")
   if typed != @typed { self = Picker.new(names, typed) }
@@ -25,7 +28,10 @@ pub fn Picker.show(edit self, names: Catalog) -> NameId? {
     ui.styled_text(match_row(names, @matches[row], typed), wraps: false)
   })
 
-  if is_entered { @matches.get(@selected) } else { none }
+  // Adding has its own key, so that Enter after a misspelling can't create a name.
+  is_new = not labels.is_blank(typed) and names.collection.taxonomy.find(typed) is none
+  if is_new and ui.is_pressed(:char('n'), mods: :ctrl, help: "add as new") { return :new(typed) }
+  if is_entered { :listed(try @matches.get(@selected)) } else { none }
 }
 
 // The name with its matching letters marked, and then its current name if it's a synonym.

@@ -3,7 +3,9 @@
 import io
 import json { Json }
 import time { Date }
+import ./change { Change }
 import ./collection { Collection, Duplicate, Specimen, SpecimenId }
+import ./refusal { Refusal }
 import ./taxonomy { NameId, Taxonomy }
 
 data SavedCollection { names: List<SavedName> = [], specimens: List<SavedSpecimen> = [] }
@@ -36,7 +38,27 @@ pub fn load(path: Path) -> Collection {
   decode(contents)
 }
 
-pub fn decode(contents: [u8]) -> Collection {
+// `current` is what the file now holds, with any changes that others have made.
+pub data Outcome { current: Collection, refusal: Refusal? = none }
+
+// How long to wait while someone else saves. The screen is frozen meanwhile.
+const longest_wait = 30s
+
+// Applies a change to the file. Programs that share it take turns, so none undoes another's work.
+pub fn save(path: Path, wanted: Change) -> Outcome {
+  var current = Collection.new()
+  io.update(path, wait: longest_wait, contents => {
+    current = if contents is some(saved) { decode(saved) } else { Collection.new() }
+    change.apply(edit current, wanted)
+    encode(current).into_bytes()
+  }) catch Refusal(refusal) {
+    return Outcome { current, refusal }
+  }
+
+  Outcome { current }
+}
+
+fn decode(contents: [u8]) -> Collection {
   saved = json.decode_saved<SavedCollection>(contents) catch e { fail Damaged { reason: "{e}" } }
   names = restore_names(saved.names) catch e { fail Damaged { reason: "In the names: {e}" } }
 
@@ -79,7 +101,7 @@ fn restore_specimen(edit restored: Collection, saved: SavedSpecimen) {
   }
 }
 
-pub fn encode(current: Collection) -> Text {
+fn encode(current: Collection) -> Text {
   saved = SavedCollection {
     names: current.taxonomy.alphabetical().map(name => saved_name(current.taxonomy, name)),
     specimens: current.specimens.by_id.ids().map(specimen => saved_specimen(current, specimen)),

@@ -5,3 +5,4 @@ pub const muted = Style { dim: true }
 pub const matched = Style { color: :cyan, bold: true }
 pub const problem = Style { color: :red }
 pub const heading = Style { bold: true }
+pub const success = Style { color: :green }

@@ -1,6 +1,6 @@
 // What the screen shows, and what each key does.
 import extra/term_ui as ui
-import ./app { App, Dialog }
+import ./app { App, Dialog, Notice }
 import ./collection { Collection }
 import ./details
 import ./page { Page }
@@ -10,6 +10,12 @@ const dialog_width: ui.Length = :percent(90)
 
 // This runs again after every key, so it changes the state only inside a handler.
 pub fn show(edit app: App) {
+  // A notice lasts until the next key, which then does what it usually does.
+  ui.intercept_keys(_ => {
+    app.notice = none
+    false
+  })
+
   if edit app.page is some(shown) {
     specimen_page(app.catalog.collection, edit shown)
     page_keys(edit app)
@@ -18,12 +24,23 @@ pub fn show(edit app: App) {
   }
 
   if app.dialog is some(open) { dialog(edit app, open) }
+  notice_line(app.notice)
   ui.key_help()
+}
+
+fn notice_line(notice: Notice?) {
+  match notice {
+    some(:done(message)) => ui.text(message, style: styles.success)
+    some(:problem(message)) => ui.text(message, style: styles.problem)
+    none => ui.label("")
+  }
 }
 
 fn name_search(edit app: App) {
   ui.panel("Names", height: :fill, () => {
-    if app.search.show(app.catalog) is some(name) { app.open(name) }
+    if app.search.show(app.catalog) is some(choice) and app.settle(choice) is some(name) {
+      app.open(name)
+    }
   })
 
   if ui.is_pressed(:char('s'), mods: :ctrl, help: "all specimens") { app.open(none) }

@@ -1,10 +1,10 @@
 // These tests type into the view, with no terminal, and start from the sample collection.
 import system { FakeDisk }
 import extra/tui
-import ./storage
 
 const sample: [u8] = embed "../sample/collection.json"
 const down = "\x1b[B"
+const add_as_new = "\x0e"  // Ctrl-N
 const escape = "\x1b"
 
 fn disk_with_sample() -> FakeDisk {
@@ -18,7 +18,7 @@ with Fs, Disk, FileInfo, FileControl = disk_with_sample()
 type User { app: App, session: ui.Session }
 
 fn User.new(size: (Int, Int) = (80, 24)) -> User {
-  User { app: App.new(storage.load("plants.json")), session: ui.Session.new(size) }
+  User { app: App.load("plants.json"), session: ui.Session.new(size) }
 }
 
 fn User.frame(edit self) -> tui.Frame {
@@ -113,4 +113,42 @@ test "the chain lists each link from a name, and the names that are sunk into it
   screen = user.press("virgulus\rc")
   expect screen.contains("→ Symphyotrichum novae-angliae (accepted)")
   expect screen.contains("Aster novae-angliae")
+}
+
+test "a new name is saved, and only its own key adds it" {
+  var user = User.new()
+  expect user.press("Carex nigra\r").contains("No name matches.")
+  expect Fs.files["plants.json"] == sample
+
+  screen = user.press(add_as_new)
+  expect screen.contains("Added the name.") and screen.contains("Carex nigra")
+  expect not user.press("j").contains("Added the name.")
+
+  var next_day = User.new()
+  expect next_day.press("").contains("Carex nigra")
+}
+
+test "a change that can't be saved isn't shown, and can be tried again" {
+  var user = User.new()
+  Fs.free_bytes = 0
+  screen = user.press("Carex nigra{add_as_new}")
+  expect screen.contains("Couldn't save") and screen.contains("No name matches.")
+  expect Fs.files["plants.json"] == sample
+
+  Fs.free_bytes = 1 << 20
+  expect user.press(add_as_new).contains("Added the name.")
+}
+
+test "a file that has been damaged since it was opened isn't overwritten" {
+  var user = User.new()
+  Fs.files["plants.json"] = copy "shopping list".bytes
+  expect user.press("Carex nigra{add_as_new}").contains("isn't a valid collection")
+  expect Fs.files["plants.json"] == "shopping list"
+}
+
+test "a user who adds a name second is refused, and then sees the first one's" {
+  var ann = User.new(), bo = User.new()
+  ann.press("Carex nigra{add_as_new}")
+  expect bo.press("carex nigra{add_as_new}").contains("There's already a name")
+  expect bo.selection().contains("Carex nigra")
 }

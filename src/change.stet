@@ -1,0 +1,14 @@
+// What a user can do to the collection. A change is applied to the file as it is at that moment,
+// which someone else may have changed, so it names records by spelling or barcode and not by id.
+import ./collection { Collection }
+
+pub type Change = add_name(Text)
+
+pub fn apply(edit records: Collection, change: Change) {
+  // A change that's refused leaves no trace.
+  claim if fails { identical(records, old records) }
+
+  match change {
+    :add_name(spelling) => _ = records.add_name(spelling)
+  }
+}
