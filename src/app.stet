@@ -2,12 +2,20 @@
 import ./catalog { Catalog }
 import ./change { Change }
 import ./collection { Collection, SpecimenId }
+import ./labels
 import ./page { Page }
 import ./picker { Choice, Picker }
 import ./storage
 import ./taxonomy { NameId }
 
-pub type Dialog = history(SpecimenId) | chain(NameId)
+pub type Dialog =
+  | history(SpecimenId)
+  | chain(NameId)
+  | choose_name(Purpose, Picker)
+  | confirm(question: Text, wanted: Change, success: Text)
+
+// What a name is being chosen for.
+pub type Purpose = to_sink(synonym: Text)
 
 // What came of the last key.
 pub type Notice = done(Text) | problem(Text)
@@ -46,8 +54,42 @@ pub fn App.settle(edit self, choice: Choice) -> NameId? {
   }
 }
 
+pub fn App.choose_name(edit self, take purpose: Purpose) {
+  @dialog = :choose_name(purpose, Picker.new(@catalog))
+}
+
+pub fn App.finish_choosing(edit self, purpose: Purpose, choice: Choice) {
+  name = @settle(choice) else return
+  chosen = copy @catalog.collection.taxonomy.spelling(name)
+  match purpose {
+    :to_sink(synonym) => @sink(synonym, chosen)
+  }
+}
+
+fn App.sink(edit self, synonym: Str, target: Str) {
+  if labels.key(synonym) == labels.key(target) {
+    @notice = :problem("A name can't be a synonym of itself.")
+    return
+  }
+
+  if not @save(:sink(synonym, target), "{synonym} is now a synonym of {target}.") { return }
+  names = @catalog.collection.taxonomy
+  current = names.resolve(names.find(synonym) else panic("it has just been sunk"))
+  if current is :looped(_) {
+    @notice = :problem("Saved, but its chain has no end. {names.describe(current)}")
+  }
+}
+
+pub fn App.ask_to_reinstate(edit self, spelling: Str) {
+  @dialog = :confirm(
+    "Make {spelling} an accepted name again?",
+    :reinstate(spelling),
+    "{spelling} is accepted again.",
+  )
+}
+
 // Returns true if the change is on the disk. Until it is, the screen doesn't show it.
-fn App.save(edit self, wanted: Change, success: Str) -> Bool {
+pub fn App.save(edit self, wanted: Change, success: Str) -> ignorable Bool {
   outcome = storage.save(@file, wanted) catch e {
     @notice = :problem("Couldn't save: {e}")
     return false

@@ -2,7 +2,7 @@
 // which someone else may have changed, so it names records by spelling or barcode and not by id.
 import ./collection { Collection }
 
-pub type Change = add_name(Text)
+pub type Change = add_name(Text) | sink(synonym: Text, target: Text) | reinstate(Text)
 
 pub fn apply(edit records: Collection, change: Change) {
   // A change that's refused leaves no trace.
@@ -10,5 +10,8 @@ pub fn apply(edit records: Collection, change: Change) {
 
   match change {
     :add_name(spelling) => _ = records.add_name(spelling)
+    :sink(synonym, target) =>
+      records.sink(records.taxonomy.look_up(synonym), records.taxonomy.look_up(target))
+    :reinstate(spelling) => records.reinstate(records.taxonomy.look_up(spelling))
   }
 }

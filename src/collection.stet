@@ -125,6 +125,12 @@ pub fn Collection.current_name(self, specimen: SpecimenId) -> Resolution? {
 
 pub fn Collection.add_name(edit self, spelling: Str) -> NameId { @taxonomy.add(spelling) }
 
+pub fn Collection.sink(edit self, synonym: NameId, target: NameId) {
+  @taxonomy.sink(synonym, target)
+}
+
+pub fn Collection.reinstate(edit self, name: NameId) { @taxonomy.reinstate(name) }
+
 pub fn Collection.add_specimen(edit self, typed: Specimen) -> SpecimenId {
   if labels.is_blank(typed.barcode) { fail Refusal.blank("barcode") }
   specimen = Specimen {

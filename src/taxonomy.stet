@@ -54,6 +54,16 @@ pub fn Taxonomy.sink(edit self, synonym: NameId, target: NameId) {
   @synonyms.put(target, synonym)
 }
 
+// Makes a name accepted again, if it was a synonym.
+pub fn Taxonomy.reinstate(edit self, name: NameId) {
+  claim @sunk_into(name) is none
+  claim every other: NameId {
+    other == name or @sunk_into(other) == (old self).sunk_into(other)
+  }
+
+  _ = @synonyms.remove_member(name)
+}
+
 // The name that's so many links along the chain from `start`, or none if the chain ends before it.
 pub spec fn Taxonomy.follow(self, start: NameId, links: Int) -> NameId? {
   if links <= 0 { return start }

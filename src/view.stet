@@ -1,12 +1,11 @@
 // What the screen shows, and what each key does.
 import extra/term_ui as ui
-import ./app { App, Dialog, Notice }
+import ./app { App }
 import ./collection { Collection }
 import ./details
+import ./dialogs
 import ./page { Page }
 import ./styles
-
-const dialog_width: ui.Length = :percent(90)
 
 // This runs again after every key, so it changes the state only inside a handler.
 pub fn show(edit app: App) {
@@ -23,17 +22,10 @@ pub fn show(edit app: App) {
     name_search(edit app)
   }
 
-  if app.dialog is some(open) { dialog(edit app, open) }
-  notice_line(app.notice)
+  // An open dialog shows the notice itself, since it could cover this line.
+  dialogs.notice_line(if app.dialog is none { app.notice } else { none })
+  dialogs.show(edit app)
   ui.key_help()
-}
-
-fn notice_line(notice: Notice?) {
-  match notice {
-    some(:done(message)) => ui.text(message, style: styles.success)
-    some(:problem(message)) => ui.text(message, style: styles.problem)
-    none => ui.label("")
-  }
 }
 
 fn name_search(edit app: App) {
@@ -84,36 +76,14 @@ fn page_keys(edit app: App) {
 
   if app.page?.name is some(name) {
     if ui.is_pressed(:char('c'), help: "chain") { app.dialog = :chain(name) }
+    names = app.catalog.collection.taxonomy
+    spelling = copy names.spelling(name)
+    is_synonym = names.sunk_into(name) is not none
+    if ui.is_pressed(:char('s'), help: "sink") { app.choose_name(:to_sink(spelling)) }
+    if is_synonym and ui.is_pressed(:char('u'), help: "unsink") { app.ask_to_reinstate(spelling) }
   }
 
   if ui.is_pressed(:char('/'), help: "names") { app.start_search() }
   if ui.is_pressed(:escape) { app.page = none }
   if ui.is_pressed(:char('q'), help: "quit") or ui.is_pressed(:char('q'), mods: :ctrl) { ui.quit() }
-}
-
-fn dialog(edit app: App, open: Dialog) {
-  records = app.catalog.collection
-  var is_closed = false
-  match open {
-    :history(specimen) => {
-      title = "History of {records.specimens.at(specimen).barcode}"
-      is_closed = reading_dialog(title, () => details.history(records, specimen))
-    }
-    :chain(name) => {
-      is_closed = reading_dialog("Synonym chain", () => details.chain(records.taxonomy, name))
-    }
-  }
-
-  if is_closed { app.dialog = none }
-}
-
-// Returns true when the user closes it.
-fn reading_dialog(title: Str, content: fn()) -> Bool {
-  var is_closed = false
-  ui.dialog(title, title, width: dialog_width, () => {
-    content()
-    is_closed = ui.is_pressed(:escape, help: "close") or ui.is_pressed(:char('q'))
-  })
-
-  is_closed
 }

@@ -152,3 +152,37 @@ test "a user who adds a name second is refused, and then sees the first one's" {
   expect bo.press("carex nigra{add_as_new}").contains("There's already a name")
   expect bo.selection().contains("Carex nigra")
 }
+
+test "sinking the end of a chain changes the current name of all that's under it" {
+  var user = User.new()
+  screen = user.press("sym nov\rssym puni\r")
+  expect screen.contains("Synonym. Current name: Symphyotrichum puniceum")
+  expect screen.contains("H0001   Symphyotrichum puniceum")
+  expect user.press("h").contains("1911-09-20  Aster novae-angliae")
+}
+
+test "a name can be sunk into a new one, and the same specimen stays selected" {
+  var user = User.new()
+  user.press("sym nov\rjsLasallea novae-angliae{add_as_new}")
+  expect user.selection().contains("H0002   Lasallea novae-angliae")
+}
+
+test "a link that closes a loop is reported, and unsinking mends it" {
+  var user = User.new((160, 24))
+  screen = user.press("sym nov\rsaster nov\r")
+  expect screen.contains("Saved, but its chain has no end.")
+  expect screen.contains(
+    "LOOP: Aster novae-angliae → Virgulus novae-angliae → Symphyotrichum novae-angliae → Aster"
+  )
+
+  expect user.press("un").contains("LOOP")
+  screen_after = user.press("uy")
+  expect screen_after.contains("Accepted name") and not screen_after.contains("LOOP")
+}
+
+test "nothing is saved if a name is sunk into itself, or the user cancels" {
+  var user = User.new()
+  expect user.press("poa annua\rspoa annua\r").contains("can't be a synonym of itself")
+  expect user.press(escape).contains("Accepted name")
+  expect Fs.files["plants.json"] == sample
+}

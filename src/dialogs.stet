@@ -1,0 +1,64 @@
+// The dialogs that open over a list of specimens, and their keys.
+import extra/term_ui as ui
+import ./app { App, Notice, Purpose }
+import ./details
+import ./picker { Choice }
+import ./styles
+
+const width: ui.Length = :percent(90)
+
+pub fn show(edit app: App) {
+  records = app.catalog.collection
+  open = app.dialog else return
+  match open {
+    :history(specimen) => {
+      barcode = records.specimens.at(specimen).barcode
+      if reader("History of {barcode}", () => details.history(records, specimen)) {
+        app.dialog = none
+      }
+    }
+    :chain(name) => {
+      if reader("Synonym chain", () => details.chain(records.taxonomy, name)) { app.dialog = none }
+    }
+    :choose_name(purpose, _) => name_chooser(edit app, purpose)
+    :confirm(question, wanted, success) => ui.dialog("confirm", "Confirm", width: width, () => {
+      ui.text(question)
+      notice_line(app.notice)
+      if ui.is_pressed(:char('y'), help: "yes") { app.save(wanted, success) }
+      if ui.is_pressed(:char('n'), help: "no") or ui.is_pressed(:escape) { app.dialog = none }
+    })
+  }
+}
+
+pub fn notice_line(notice: Notice?) {
+  ui.column(height: :at_most(3), () => match notice {
+    some(:done(message)) => ui.text(message, style: styles.success)
+    some(:problem(message)) => ui.text(message, style: styles.problem)
+    none => ui.label("")
+  })
+}
+
+// A dialog that's only read. Returns true when the user closes it.
+fn reader(title: Str, content: fn()) -> Bool {
+  var is_closed = false
+  ui.dialog("reader", title, width: width, () => {
+    content()
+    is_closed = ui.is_pressed(:escape, help: "close") or ui.is_pressed(:char('q'))
+  })
+
+  is_closed
+}
+
+fn name_chooser(edit app: App, purpose: Purpose) {
+  title = match purpose {
+    :to_sink(synonym) => "Make {synonym} a synonym of"
+  }
+
+  ui.dialog("choose", title, width: width, height: :percent(70), () => {
+    var choice: Choice? = none
+    if edit app.dialog is some(:choose_name(_, search)) { choice = search.show(app.catalog) }
+    notice_line(app.notice)
+    if choice is some(made) { app.finish_choosing(purpose, made) }
+    if ui.is_pressed(:escape, help: "cancel") { app.dialog = none }
+  })
+}
