@@ -88,6 +88,10 @@ pub fn App.ask_to_reinstate(edit self, spelling: Str) {
   )
 }
 
+pub fn App.ask_to_delete(edit self, spelling: Str) {
+  @dialog = :confirm("Delete the name {spelling}?", :delete_name(spelling), "Deleted {spelling}.")
+}
+
 // Returns true if the change is on the disk. Until it is, the screen doesn't show it.
 pub fn App.save(edit self, wanted: Change, success: Str) -> ignorable Bool {
   outcome = storage.save(@file, wanted) catch e {

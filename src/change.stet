@@ -2,7 +2,11 @@
 // which someone else may have changed, so it names records by spelling or barcode and not by id.
 import ./collection { Collection }
 
-pub type Change = add_name(Text) | sink(synonym: Text, target: Text) | reinstate(Text)
+pub type Change =
+  | add_name(Text)
+  | delete_name(Text)
+  | sink(synonym: Text, target: Text)
+  | reinstate(Text)
 
 pub fn apply(edit records: Collection, change: Change) {
   // A change that's refused leaves no trace.
@@ -10,6 +14,7 @@ pub fn apply(edit records: Collection, change: Change) {
 
   match change {
     :add_name(spelling) => _ = records.add_name(spelling)
+    :delete_name(spelling) => records.delete_name(records.taxonomy.look_up(spelling))
     :sink(synonym, target) =>
       records.sink(records.taxonomy.look_up(synonym), records.taxonomy.look_up(target))
     :reinstate(spelling) => records.reinstate(records.taxonomy.look_up(spelling))

@@ -131,6 +131,21 @@ pub fn Collection.sink(edit self, synonym: NameId, target: NameId) {
 
 pub fn Collection.reinstate(edit self, name: NameId) { @taxonomy.reinstate(name) }
 
+pub fn Collection.delete_name(edit self, name: NameId) {
+  require @taxonomy.has(name)
+  claim fails == (old self).is_pointed_at(name)
+  claim if fails { identical(self, old self) } else { not @taxonomy.has(name) }
+
+  count = @name_annotations.members_of(name).size
+  if count > 0 { fail Refusal.name_has_annotations(count) }
+  @taxonomy.delete(name)
+}
+
+spec fn Collection.is_pointed_at(self, name: NameId) -> Bool {
+  (any annotation: AnnotationId { @name_annotations.owner_of(annotation) == name })
+    or any synonym: NameId { @taxonomy.synonyms.owner_of(synonym) == name }
+}
+
 pub fn Collection.add_specimen(edit self, typed: Specimen) -> SpecimenId {
   if labels.is_blank(typed.barcode) { fail Refusal.blank("barcode") }
   specimen = Specimen {

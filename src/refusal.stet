@@ -5,6 +5,8 @@ pub type Refusal =
   | name_exists(Text)
   | no_such_name(Text)
   | specimen_exists(Text)
+  | name_has_annotations(count: Size)
+  | name_has_synonyms(count: Size)
 
 pub Refusal is Shown {
   fn text(self) -> Text {
@@ -13,6 +15,10 @@ pub Refusal is Shown {
       :name_exists(spelling) => "There's already a name {spelling}."
       :no_such_name(spelling) => "There's no name {spelling}."
       :specimen_exists(barcode) => "There's already a specimen {barcode}."
+      :name_has_annotations(count) =>
+        "Not deleted: the name is used in {count.with_noun("determination", "determinations")}."
+      :name_has_synonyms(count) =>
+        "Not deleted: the name has {count.with_noun("synonym", "synonyms")}."
     }
   }
 }

@@ -64,6 +64,22 @@ pub fn Taxonomy.reinstate(edit self, name: NameId) {
   _ = @synonyms.remove_member(name)
 }
 
+// If the name is itself a synonym, its own link goes with it.
+pub fn Taxonomy.delete(edit self, name: NameId) {
+  require @has(name)
+  claim fails == any other: NameId { (old self).sunk_into(other) == name }
+  claim if fails { identical(self, old self) } else { not @has(name) }
+  claim every other: NameId {
+    other == name
+      or (@has(other) == (old self).has(other) and @sunk_into(other) == (old self).sunk_into(other))
+  }
+
+  count = @synonyms.members_of(name).size
+  if count > 0 { fail Refusal.name_has_synonyms(count) }
+  _ = @synonyms.remove_member(name)
+  _ = @names.remove(name)
+}
+
 // The name that's so many links along the chain from `start`, or none if the chain ends before it.
 pub spec fn Taxonomy.follow(self, start: NameId, links: Int) -> NameId? {
   if links <= 0 { return start }

@@ -81,6 +81,7 @@ fn page_keys(edit app: App) {
     is_synonym = names.sunk_into(name) is not none
     if ui.is_pressed(:char('s'), help: "sink") { app.choose_name(:to_sink(spelling)) }
     if is_synonym and ui.is_pressed(:char('u'), help: "unsink") { app.ask_to_reinstate(spelling) }
+    if ui.is_pressed(:char('x'), help: "delete name") { app.ask_to_delete(spelling) }
   }
 
   if ui.is_pressed(:char('/'), help: "names") { app.start_search() }

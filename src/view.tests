@@ -186,3 +186,42 @@ test "nothing is saved if a name is sunk into itself, or the user cancels" {
   expect user.press(escape).contains("Accepted name")
   expect Fs.files["plants.json"] == sample
 }
+
+test "a name that nothing points at is deleted, once that's confirmed" {
+  var user = User.new()
+  user.press("poa anua\rxn")
+  expect Fs.files["plants.json"] == sample
+  expect user.press("xy").contains("Deleted Poa anua.")
+  expect user.selection().contains("Poa annua") and not Fs.files["plants.json"].contains("Poa anua")
+}
+
+test "a name can't be deleted while an annotation or a synonym points at it" {
+  var user = User.new()
+
+  // Its only determination isn't its specimen's latest.
+  expect user.press("aster puniceus\rxy").contains("the name is used in 1 determination.")
+  expect user.press("/symphyotrichum nov\rxy").contains("the name has 1 synonym.")
+  expect Fs.files["plants.json"] == sample
+}
+
+test "deleting a synonym frees the name that it was sunk into" {
+  var user = User.new()
+  user.press("poa anua\rspoa annua\r")
+  expect user.press("/poa annua\rxy").contains("Not deleted")
+  expect user.press("/poa anua\rxy").contains("Deleted Poa anua.")
+  expect user.press("\rxy").contains("Deleted Poa annua.")
+}
+
+test "a link that someone else has just made also prevents a deletion" {
+  var ann = User.new(), bo = User.new()
+  ann.press("poa annua\rx")
+  bo.press("poa anua\rspoa annua\r")
+  expect ann.press("y").contains("the name has 1 synonym.")
+}
+
+test "a name that someone else has just deleted can't be linked to" {
+  var ann = User.new(), bo = User.new()
+  ann.press("poa annua\rspoa anua")
+  bo.press("poa anua\rxy")
+  expect ann.press("\r").contains("There's no name Poa anua.")
+}
