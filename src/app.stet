@@ -1,7 +1,9 @@
 // The state of the interface, and what the user can do to it.
+import time { Date }
 import ./catalog { Catalog }
 import ./change { Change }
 import ./collection { Collection, SpecimenId }
+import ./forms { Form, Slip }
 import ./labels
 import ./page { Page }
 import ./picker { Choice, Picker }
@@ -12,10 +14,11 @@ pub type Dialog =
   | history(SpecimenId)
   | chain(NameId)
   | choose_name(Purpose, Picker)
+  | form(Form)
   | confirm(question: Text, wanted: Change, success: Text)
 
 // What a name is being chosen for.
-pub type Purpose = to_sink(synonym: Text)
+pub type Purpose = to_sink(synonym: Text) | to_determine(barcode: Text)
 
 // What came of the last key.
 pub type Notice = done(Text) | problem(Text)
@@ -28,6 +31,8 @@ pub data App {
   page: Page? = none,
   dialog: Dialog? = none,
   notice: Notice? = none,
+  // One person usually determines many sheets in a row.
+  last_determiner: Text = "",
 }
 
 pub fn App.load(file: Path) -> App {
@@ -58,11 +63,15 @@ pub fn App.choose_name(edit self, take purpose: Purpose) {
   @dialog = :choose_name(purpose, Picker.new(@catalog))
 }
 
-pub fn App.finish_choosing(edit self, purpose: Purpose, choice: Choice) {
+pub fn App.finish_choosing(edit self, purpose: Purpose, choice: Choice, today: Date) {
   name = @settle(choice) else return
   chosen = copy @catalog.collection.taxonomy.spelling(name)
   match purpose {
     :to_sink(synonym) => @sink(synonym, chosen)
+    :to_determine(barcode) => {
+      slip = Slip { barcode, name: chosen, determiner: @last_determiner, date: "{today}" }
+      @dialog = :form(:determination(slip))
+    }
   }
 }
 
@@ -78,6 +87,41 @@ fn App.sink(edit self, synonym: Str, target: Str) {
   if current is :looped(_) {
     @notice = :problem("Saved, but its chain has no end. {names.describe(current)}")
   }
+}
+
+// A form that isn't saved stays open, with what was typed.
+pub fn App.submit(edit self, take form: Form, today: Date) {
+  is_saved = match edit form {
+    :determination(slip) => @determine(edit slip, today)
+  }
+
+  if not is_saved { @dialog = :form(form) }
+}
+
+fn App.determine(edit self, edit slip: Slip, today: Date) -> Bool {
+  date = Date.parse(labels.tidy(slip.date)) else {
+    @notice = :problem("The date has to be a real one, written as YYYY-MM-DD.")
+    return false
+  }
+
+  // A mistyped year would outrank every correction for years to come.
+  if date > today and slip.queried_date != date {
+    slip.queried_date = date
+    @notice = :problem("{date} is in the future. Press Enter again to save it anyway.")
+    return false
+  }
+
+  wanted = Change.determine(slip.barcode, slip.name, slip.determiner, date)
+  if not @save(wanted, "Added the determination.") { return false }
+  @last_determiner = slip.determiner
+
+  records = @catalog.collection
+  specimen = records.find_specimen(slip.barcode) else panic("it has just been determined")
+  if records.latest(specimen) != records.annotations_of(specimen).last() {
+    @notice = :done("Added to the history. A later determination still sets the current name.")
+  }
+
+  true
 }
 
 pub fn App.ask_to_reinstate(edit self, spelling: Str) {

@@ -1,5 +1,6 @@
 // What a user can do to the collection. A change is applied to the file as it is at that moment,
 // which someone else may have changed, so it names records by spelling or barcode and not by id.
+import time { Date }
 import ./collection { Collection }
 
 pub type Change =
@@ -7,6 +8,7 @@ pub type Change =
   | delete_name(Text)
   | sink(synonym: Text, target: Text)
   | reinstate(Text)
+  | determine(barcode: Text, name: Text, determiner: Text, date: Date)
 
 pub fn apply(edit records: Collection, change: Change) {
   // A change that's refused leaves no trace.
@@ -18,5 +20,9 @@ pub fn apply(edit records: Collection, change: Change) {
     :sink(synonym, target) =>
       records.sink(records.taxonomy.look_up(synonym), records.taxonomy.look_up(target))
     :reinstate(spelling) => records.reinstate(records.taxonomy.look_up(spelling))
+    :determine(barcode, name, determiner, date) => {
+      specimen = records.look_up_specimen(barcode)
+      _ = records.determine(specimen, records.taxonomy.look_up(name), determiner, date)
+    }
   }
 }

@@ -54,6 +54,10 @@ pub fn Collection.find_specimen(self, barcode: Str) -> SpecimenId? {
   @specimens.find(labels.key(barcode))
 }
 
+pub fn Collection.look_up_specimen(self, barcode: Str) -> SpecimenId {
+  @find_specimen(barcode) else fail Refusal.no_such_specimen(barcode)
+}
+
 pub fn Collection.duplicates_of(self, specimen: SpecimenId) -> [DuplicateId] {
   @specimen_duplicates.members_of(specimen)
 }

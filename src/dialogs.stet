@@ -1,13 +1,15 @@
 // The dialogs that open over a list of specimens, and their keys.
+import time { Date }
 import extra/term_ui as ui
 import ./app { App, Notice, Purpose }
 import ./details
+import ./forms { Form }
 import ./picker { Choice }
 import ./styles
 
 const width: ui.Length = :percent(90)
 
-pub fn show(edit app: App) {
+pub fn show(edit app: App, today: Date) {
   records = app.catalog.collection
   open = app.dialog else return
   match open {
@@ -20,7 +22,8 @@ pub fn show(edit app: App) {
     :chain(name) => {
       if reader("Synonym chain", () => details.chain(records.taxonomy, name)) { app.dialog = none }
     }
-    :choose_name(purpose, _) => name_chooser(edit app, purpose)
+    :choose_name(purpose, _) => name_chooser(edit app, purpose, today)
+    :form(form) => form_dialog(edit app, form.title(), today)
     :confirm(question, wanted, success) => ui.dialog("confirm", "Confirm", width: width, () => {
       ui.text(question)
       notice_line(app.notice)
@@ -49,16 +52,28 @@ fn reader(title: Str, content: fn()) -> Bool {
   is_closed
 }
 
-fn name_chooser(edit app: App, purpose: Purpose) {
+fn name_chooser(edit app: App, purpose: Purpose, today: Date) {
   title = match purpose {
     :to_sink(synonym) => "Make {synonym} a synonym of"
+    :to_determine(barcode) => "Determine {barcode} as"
   }
 
   ui.dialog("choose", title, width: width, height: :percent(70), () => {
     var choice: Choice? = none
     if edit app.dialog is some(:choose_name(_, search)) { choice = search.show(app.catalog) }
     notice_line(app.notice)
-    if choice is some(made) { app.finish_choosing(purpose, made) }
+    if choice is some(made) { app.finish_choosing(purpose, made, today) }
+    if ui.is_pressed(:escape, help: "cancel") { app.dialog = none }
+  })
+}
+
+fn form_dialog(edit app: App, title: Str, today: Date) {
+  ui.dialog("form", title, width: width, () => {
+    var submitted: Form? = none
+    if edit app.dialog is some(:form(form)) and form.show() { submitted = form }
+    notice_line(app.notice)
+    ui.label("Enter goes to the next field, and saves from the last.", style: styles.muted)
+    if submitted is some(form) { app.submit(form, today) }
     if ui.is_pressed(:escape, help: "cancel") { app.dialog = none }
   })
 }

@@ -6,6 +6,7 @@ import io
 import screen_io { ScreenIo }
 import system
 import terminal
+import zone
 import extra/term_ui as ui
 import ./app { App }
 import ./view
@@ -19,10 +20,10 @@ Options is cli.Cli { file as "FILE" }
 const time_to_stop = 5s
 
 // Takes over the terminal, runs the view until it ends, and then puts the terminal back.
-fn run_on_screen(edit app: App) -> ui.Ending {
+fn run_on_screen(edit app: App, local: zone.Zone) -> ui.Ending {
   (ending, received) = terminal.full_screen(time_to_stop, screen => with ScreenIo = screen.io() {
     ui.run(edit app, (edit draft, edit provider) => with ui.View = edit provider {
-      view.show(edit draft)
+      view.show(edit draft, local.to_local(Clock.now()).date)
     })
   })
 
@@ -37,7 +38,11 @@ fn main() -> u8 {
     return io.report(1, "herbarium: {system.unquoted_line("{e}")}")
   }
 
-  ending = run_on_screen(edit app) catch e {
+  local = zone.local(system.time_zone()) catch e {
+    return io.report(1, "herbarium: {system.unquoted_line("{e}")}")
+  }
+
+  ending = run_on_screen(edit app, local) catch e {
     return io.report(1, "herbarium: can't use the terminal: {e}")
   }
 

@@ -5,6 +5,7 @@ pub type Refusal =
   | name_exists(Text)
   | no_such_name(Text)
   | specimen_exists(Text)
+  | no_such_specimen(Text)
   | name_has_annotations(count: Size)
   | name_has_synonyms(count: Size)
 
@@ -15,6 +16,7 @@ pub Refusal is Shown {
       :name_exists(spelling) => "There's already a name {spelling}."
       :no_such_name(spelling) => "There's no name {spelling}."
       :specimen_exists(barcode) => "There's already a specimen {barcode}."
+      :no_such_specimen(barcode) => "There's no specimen {barcode}."
       :name_has_annotations(count) =>
         "Not deleted: the name is used in {count.with_noun("determination", "determinations")}."
       :name_has_synonyms(count) =>

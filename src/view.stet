@@ -1,4 +1,5 @@
 // What the screen shows, and what each key does.
+import time { Date }
 import extra/term_ui as ui
 import ./app { App }
 import ./collection { Collection }
@@ -8,7 +9,7 @@ import ./page { Page }
 import ./styles
 
 // This runs again after every key, so it changes the state only inside a handler.
-pub fn show(edit app: App) {
+pub fn show(edit app: App, today: Date) {
   // A notice lasts until the next key, which then does what it usually does.
   ui.intercept_keys(_ => {
     app.notice = none
@@ -24,7 +25,7 @@ pub fn show(edit app: App) {
 
   // An open dialog shows the notice itself, since it could cover this line.
   dialogs.notice_line(if app.dialog is none { app.notice } else { none })
-  dialogs.show(edit app)
+  dialogs.show(edit app, today)
   ui.key_help()
 }
 
@@ -72,6 +73,9 @@ fn page_keys(edit app: App) {
     if ui.is_pressed(:char('h'), help: "history") or ui.is_pressed(:enter) {
       app.dialog = :history(specimen)
     }
+
+    barcode = copy app.catalog.collection.specimens.at(specimen).barcode
+    if ui.is_pressed(:char('d'), help: "determine") { app.choose_name(:to_determine(barcode)) }
   }
 
   if app.page?.name is some(name) {

@@ -5,6 +5,8 @@ import extra/tui
 const sample: [u8] = embed "../sample/collection.json"
 const down = "\x1b[B"
 const add_as_new = "\x0e"  // Ctrl-N
+const today = Date { year: 2027, month: 1, day: 7 }
+const clear_field = "\x15"  // Ctrl-U
 const escape = "\x1b"
 
 fn disk_with_sample() -> FakeDisk {
@@ -22,7 +24,7 @@ fn User.new(size: (Int, Int) = (80, 24)) -> User {
 }
 
 fn User.frame(edit self) -> tui.Frame {
-  @session.render((edit provider) => with ui.View = edit provider { show(edit @app) })
+  @session.render((edit provider) => with ui.View = edit provider { show(edit @app, today) })
 }
 
 // Types the keys, and returns the text on the screen.
@@ -224,4 +226,53 @@ test "a name that someone else has just deleted can't be linked to" {
   ann.press("poa annua\rspoa anua")
   bo.press("poa anua\rxy")
   expect ann.press("\r").contains("There's no name Poa anua.")
+}
+
+test "a determination is dated today unless that's changed, and sets the current name" {
+  var user = User.new()
+  expect user.press("isoetes\rdaster puni\r").contains("Determine H0005 as Aster puniceus")
+  expect user.press("A. Ng\r\r").contains("Aster puniceus, by A. Ng, 2027-01-07")
+  expect user.selection().contains("H0005   Symphyotrichum puniceum")
+
+  // The determiner is remembered, and the second determination of the day wins.
+  expect user.press("dpoa annua\r\r\r").contains("Poa annua, by A. Ng, 2027-01-07")
+
+  var next_day = User.new()
+  next_day.press("isoetes\r")
+  expect next_day.selection().contains("H0005   Poa annua")
+}
+
+test "an older determination joins the history, and leaves the current name alone" {
+  var user = User.new()
+  screen = user.press("isoetes\rdpoa annua\rA. Ng\r{clear_field}1979-08-08\r")
+  expect screen.contains("A later determination still sets the current name.")
+  expect user.selection().contains("H0005   Isoëtes lacustris")
+  expect user.press("h").contains("1979-08-08  Poa annua")
+}
+
+test "a determination needs a determiner and a real date, and keeps what was typed" {
+  var user = User.new()
+  expect user.press("isoetes\rdpoa annua\r\r\r").contains("The determiner can't be blank.")
+  bad_date = each("", "2023-02-29", "1999", "7/1/2027")
+  screen = user.press("\tA. Ng\r{clear_field}{bad_date}\r")
+  expect screen.contains("The date has to be a real one") and screen.contains("A. Ng")
+  expect Fs.files["plants.json"] == sample
+  expect user.press("{clear_field}2024-02-29\r").contains("Poa annua, by A. Ng, 2024-02-29")
+}
+
+test "each date in the future has to be confirmed" {
+  var user = User.new()
+  user.press("isoetes\rdpoa annua\rA. Ng\r")
+  expect user.press("{clear_field}2207-01-07\r").contains("2207-01-07 is in the future.")
+  expect user.press("{clear_field}2027-01-08\r").contains("2027-01-08 is in the future.")
+  expect Fs.files["plants.json"] == sample
+  expect user.press("\r").contains("Poa annua, by A. Ng, 2027-01-08")
+}
+
+test "two users' determinations of one specimen are both kept, and the second wins the tie" {
+  var ann = User.new(), bo = User.new()
+  ann.press("isoetes\rdpoa annua\rAnn\r")
+  bo.press("isoetes\rdaster puni\rBo\r\r")
+  screen = ann.press("\rh")
+  expect screen.contains("det. Bo") and screen.contains("Poa annua, by Ann")
 }

@@ -1,0 +1,42 @@
+// The forms that add records: what's typed into each, and how it's drawn.
+import time { Date }
+import extra/term_ui as ui
+import ./styles
+
+pub type Form = determination(Slip)
+
+// A determination as it's being typed.
+pub data Slip {
+  barcode: Text,
+  name: Text,
+  determiner: Text,
+  date: Text,
+  // The future date that the user has been warned about, and may now go ahead with.
+  queried_date: Date? = none,
+}
+
+pub fn Form.title(self) -> Text {
+  match self {
+    :determination(slip) => "Determine {slip.barcode} as {slip.name}"
+  }
+}
+
+// Draws the fields, and returns true when Enter is pressed in the last one.
+pub fn Form.show(edit self) -> Bool {
+  match edit self {
+    :determination(slip) => {
+      if field("Determiner", edit slip.determiner) { ui.focus("Date") }
+      field("Date", edit slip.date, hint: "YYYY-MM-DD")
+    }
+  }
+}
+
+fn field(title: Str, edit value: Text, hint: Str = "") -> Bool {
+  var is_entered = false
+  ui.row(() => {
+    ui.label(title, style: styles.muted, width: :fixed(14))
+    is_entered = ui.text_input(title, edit value, placeholder: hint)
+  })
+
+  is_entered
+}
