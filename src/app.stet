@@ -2,7 +2,7 @@
 import time { Date }
 import ./catalog { Catalog }
 import ./change { Change }
-import ./collection { Collection, SpecimenId }
+import ./collection { Collection, Specimen, SpecimenId }
 import ./forms { Form, Slip }
 import ./labels
 import ./page { Page }
@@ -68,11 +68,13 @@ pub fn App.finish_choosing(edit self, purpose: Purpose, choice: Choice, today: D
   chosen = copy @catalog.collection.taxonomy.spelling(name)
   match purpose {
     :to_sink(synonym) => @sink(synonym, chosen)
-    :to_determine(barcode) => {
-      slip = Slip { barcode, name: chosen, determiner: @last_determiner, date: "{today}" }
-      @dialog = :form(:determination(slip))
-    }
+    :to_determine(barcode) => @start_slip(barcode, chosen, today)
   }
+}
+
+fn App.start_slip(edit self, barcode: Str, name: Str, today: Date) {
+  slip = Slip { barcode, name, determiner: @last_determiner, date: "{today}" }
+  @dialog = :form(:determination(slip))
 }
 
 fn App.sink(edit self, synonym: Str, target: Str) {
@@ -93,9 +95,30 @@ fn App.sink(edit self, synonym: Str, target: Str) {
 pub fn App.submit(edit self, take form: Form, today: Date) {
   is_saved = match edit form {
     :determination(slip) => @determine(edit slip, today)
+    :specimen(specimen) => @add_specimen(specimen, today)
+    :duplicate(barcode, sheet) => @save(:add_duplicate(barcode, sheet), "Added the duplicate.")
   }
 
   if not is_saved { @dialog = :form(form) }
+}
+
+// A new specimen has no name yet, so on a name's page this goes on to determine it as that name.
+fn App.add_specimen(edit self, specimen: Specimen, today: Date) -> Bool {
+  barcode = labels.tidy(specimen.barcode)
+  if not @save(:add_specimen(specimen), "Added {barcode} to the list of all specimens.") {
+    return false
+  }
+
+  @select(barcode)
+  if @page?.name is some(name) {
+    @start_slip(barcode, copy @catalog.collection.taxonomy.spelling(name), today)
+  }
+
+  true
+}
+
+fn App.select(edit self, barcode: Str) {
+  if edit @page is some(shown) { shown.select(@catalog.collection, barcode) }
 }
 
 fn App.determine(edit self, edit slip: Slip, today: Date) -> Bool {
@@ -114,6 +137,7 @@ fn App.determine(edit self, edit slip: Slip, today: Date) -> Bool {
   wanted = Change.determine(slip.barcode, slip.name, slip.determiner, date)
   if not @save(wanted, "Added the determination.") { return false }
   @last_determiner = slip.determiner
+  @select(slip.barcode)
 
   records = @catalog.collection
   specimen = records.find_specimen(slip.barcode) else panic("it has just been determined")

@@ -1,13 +1,15 @@
 // What a user can do to the collection. A change is applied to the file as it is at that moment,
 // which someone else may have changed, so it names records by spelling or barcode and not by id.
 import time { Date }
-import ./collection { Collection }
+import ./collection { Collection, Duplicate, Specimen }
 
 pub type Change =
   | add_name(Text)
   | delete_name(Text)
   | sink(synonym: Text, target: Text)
   | reinstate(Text)
+  | add_specimen(Specimen)
+  | add_duplicate(of_barcode: Text, Duplicate)
   | determine(barcode: Text, name: Text, determiner: Text, date: Date)
 
 pub fn apply(edit records: Collection, change: Change) {
@@ -20,6 +22,9 @@ pub fn apply(edit records: Collection, change: Change) {
     :sink(synonym, target) =>
       records.sink(records.taxonomy.look_up(synonym), records.taxonomy.look_up(target))
     :reinstate(spelling) => records.reinstate(records.taxonomy.look_up(spelling))
+    :add_specimen(specimen) => _ = records.add_specimen(specimen)
+    :add_duplicate(barcode, sheet) =>
+      _ = records.add_duplicate(records.look_up_specimen(barcode), sheet)
     :determine(barcode, name, determiner, date) => {
       specimen = records.look_up_specimen(barcode)
       _ = records.determine(specimen, records.taxonomy.look_up(name), determiner, date)

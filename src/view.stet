@@ -5,6 +5,7 @@ import ./app { App }
 import ./collection { Collection }
 import ./details
 import ./dialogs
+import ./forms { Form }
 import ./page { Page }
 import ./styles
 
@@ -65,7 +66,7 @@ fn specimen_page(records: Collection, edit shown: Page) {
   }
 
   if ui.is_pressed(:char('j'), help: "next") { shown.move(1) }
-  if ui.is_pressed(:char('k'), help: "previous") { shown.move(-1) }
+  if ui.is_pressed(:char('k'), help: "back") { shown.move(-1) }
 }
 
 fn page_keys(edit app: App) {
@@ -75,8 +76,16 @@ fn page_keys(edit app: App) {
     }
 
     barcode = copy app.catalog.collection.specimens.at(specimen).barcode
-    if ui.is_pressed(:char('d'), help: "determine") { app.choose_name(:to_determine(barcode)) }
+    if ui.is_pressed(:char('d'), help: "add determination") {
+      app.choose_name(:to_determine(barcode))
+    }
+
+    if ui.is_pressed(:char('a'), help: "add duplicate") {
+      app.dialog = :form(Form.new_duplicate(barcode))
+    }
   }
+
+  if ui.is_pressed(:char('n'), help: "add specimen") { app.dialog = :form(Form.new_specimen()) }
 
   if app.page?.name is some(name) {
     if ui.is_pressed(:char('c'), help: "chain") { app.dialog = :chain(name) }

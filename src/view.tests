@@ -276,3 +276,26 @@ test "two users' determinations of one specimen are both kept, and the second wi
   screen = ann.press("\rh")
   expect screen.contains("det. Bo") and screen.contains("Poa annua, by Ann")
 }
+
+test "a specimen that's added on a name's page is then determined as that name" {
+  var user = User.new()
+  screen = user.press("isoetes\rnH0007\rA. Ng 1\rLoch Maree\r")
+  expect screen.contains("Determine H0007 as Isoëtes lacustris")
+  expect user.press("A. Ng\r\r").contains("Loch Maree")
+  expect user.selection().contains("H0007   Isoëtes lacustris")
+}
+
+test "a barcode can't be used twice" {
+  var user = User.new()
+  expect user.press("\x13nh0001\rA. Ng 1\r\r").contains("There's already a specimen h0001.")
+  expect Fs.files["plants.json"] == sample
+  user.press("\t{clear_field}H0007\r\r\r")
+  expect user.selection().contains("H0007   (undetermined)")
+    and user.selection().contains("A. Ng 1")
+}
+
+test "a duplicate is added to the selected specimen alone" {
+  var user = User.new()
+  expect user.press("sym nov\rjaE\rE0042\r").contains("Duplicates    MO, E (E0042)")
+  expect not user.press("k").contains("E0042") and not user.press("jj").contains("E0042")
+}
