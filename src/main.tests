@@ -1,7 +1,7 @@
 // These tests run the real main on a simulated machine.
 import extra/tui
 import server/scenarios {
-  HostProcess, becomes_true, power_loss, read_file, run_command, start_command, write_file,
+  HostProcess, becomes_true, power_loss, read_file, run_command, start_command, wait, write_file,
 }
 
 with scenarios
@@ -77,5 +77,22 @@ test "a change that was shown as saved outlasts a power failure" {
     press(start_on_terminal(), "Carex nigra\x0e", "Added the name.")
     power_loss()
     expect screen(start_on_terminal()).contains("Carex nigra")
+  })
+}
+
+test "whatever fails during a save, the file has all of the old records or all of the new" {
+  scenarios.run(main, autostart: false, () => {
+    write_file("plants.json", two_names)
+    herbarium = start_on_terminal()
+    simulate(() => {
+      herbarium.type_text("Carex nigra\x0e")
+      wait(1s)
+    })
+
+    was_confirmed = screen(herbarium).contains("Added the name.")
+    power_loss()
+    shown = screen(start_on_terminal())
+    expect shown.contains("Aster amellus") and shown.contains("Poa annua")
+    if was_confirmed { expect shown.contains("Carex nigra") }
   })
 }

@@ -1,6 +1,7 @@
 // These tests type into the view, with no terminal, and start from the sample collection.
 import system { FakeDisk }
 import extra/tui
+import ./storage
 
 const sample: [u8] = embed "../sample/collection.json"
 const down = "\x1b[B"
@@ -298,4 +299,38 @@ test "a duplicate is added to the selected specimen alone" {
   var user = User.new()
   expect user.press("sym nov\rjaE\rE0042\r").contains("Duplicates    MO, E (E0042)")
   expect not user.press("k").contains("E0042") and not user.press("jj").contains("E0042")
+}
+
+test "a long history and a long loop can be scrolled to their ends" {
+  for at in 0..40 { _ = storage.save("plants.json", :add_name("Link {at}")) }
+  for at in 0..40 {
+    _ = storage.save("plants.json", :sink("Link {at}", "Link {(at + 1) % 40}"))
+    _ = storage.save("plants.json", :determine("H0005", "Poa annua", "A. Ng", today))
+  }
+
+  page_down = "\x1b[6~"
+  var user = User.new()
+  expect not user.press("isoetes\rh").contains("1979-08-09")
+  expect user.press(page_down.repeat(10)).contains("1979-08-09  Isoëtes lacustris")
+  expect not user.press("q/link 0\rc").contains("again, so this is a loop")
+  expect user.press(page_down.repeat(10)).contains("→ Link 0 (again, so this is a loop)")
+}
+
+type Columns = Int where 1 <= it <= 100
+type Rows = Int where 1 <= it <= 30
+
+test "whatever keys two users press, neither crashes and the file stays valid" (
+  choices: List<(Bool, u8)>,
+  size: (Columns, Rows),
+) {
+  var users = [User.new(size), User.new()]
+  for edit user in users { user.press("\r") }
+  for (is_first, choice) in choices {
+    edit user = users[if is_first { 0 } else { 1 }]
+    events = user.session.active_events()
+    user.session.send_event(events[choice % events.size])
+    _ = user.frame()
+  }
+
+  _ = storage.load("plants.json")
 }
