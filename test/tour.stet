@@ -1,0 +1,87 @@
+// Types into the built program, PROGRAM, on a terminal of its own, and prints how long each step
+// takes. It makes up a collection in the current folder.
+import exec
+import io
+import net
+import settings
+import tasks
+import extra/tui
+
+// The first `chain_length` names form one synonym chain, and as many again form a loop.
+pub data Sizes { names: Size, specimens: Size, chain_length: Size }
+
+fn taxon(number: Int) -> Text { "Planta n{number.zero_pad(5)}" }
+
+fn name_json(number: Int, chain_length: Size) -> Text {
+  if number == chain_length - 1 or number >= 2 * chain_length {
+    return "\{\"name\": \"{taxon(number)}\"}"
+  }
+
+  target = if number == 2 * chain_length - 1 { chain_length } else { number + 1 }
+  "\{\"name\": \"{taxon(number)}\", \"synonym_of\": \"{taxon(target)}\"}"
+}
+
+fn specimen_json(number: Int, name_count: Size) -> Text {
+  template = `{"barcode": "BARCODE", "collector": "E. Marsh", "duplicates": [{"institution": "K"}],`
+    + ` "determinations": [{"name": "LATEST", "determiner": "L. Berg", "date": "1984-03-15"},`
+    + ` {"name": "FIRST", "determiner": "E. Marsh", "date": "1911-09-20"}]}`
+  template
+    .replace("BARCODE", "H{number.zero_pad(6)}")
+    .replace("LATEST", taxon(number % name_count))
+    .replace("FIRST", taxon(number * 7 % name_count))
+}
+
+fn collection_json(sizes: Sizes) -> Text {
+  names = List.filled_by(sizes.names, number => name_json(number, sizes.chain_length)).join(",")
+  specimens =
+    List.filled_by(sizes.specimens, number => specimen_json(number, sizes.names)).join(",")
+  "\{\"names\": [{names}], \"specimens\": [{specimens}]}"
+}
+
+// Types the keys, and plays the program's output on `screen` until that shows `text`.
+fn press(terminal: net.Conn, edit screen: tui.Pane, keys: Str, text: Str) {
+  started = Clock.monotonic()
+  terminal.add(keys.bytes)
+  while not screen.frame(0).text().contains(text) {
+    output = tasks.limit_waits(60s, () => terminal.next()) catch _ { none }
+    _ = screen.push(output else panic("it didn't show {text}, but {screen.frame(0).text()}"))
+  }
+
+  Console.print("{Clock.monotonic() - started} to show {text}")
+}
+
+pub fn run(sizes: Sizes) {
+  program = settings.program("PROGRAM") else panic("PROGRAM isn't set")
+  options = exec.Start {
+    input: :terminal,
+    output: :terminal,
+    rows: 24,
+    columns: 80,
+    input_permit: exec.any_input(),
+  }
+
+  io.save("plants.json", collection_json(sizes))
+  :started(child) = exec.start("{program} plants.json", options) else panic("it didn't start")
+  terminal = Exec.stream(child, :input) else panic("it has no terminal")
+  var screen = tui.Pane.new(80, 24, 0)
+
+  chain_end = taxon(sizes.chain_length - 1)
+  loop_start = taxon(sizes.chain_length)
+  accepted = taxon(sizes.names - 1)
+  press(terminal, edit screen, "", "Planta n00000  = {chain_end}")
+  press(terminal, edit screen, "{loop_start}\r", "Current name: LOOP: {loop_start} → ")
+  press(terminal, edit screen, "c", "Synonym chain")
+  press(terminal, edit screen, "q/{chain_end}\r", "Accepted name")
+  press(terminal, edit screen, "j", "╭ H000001")
+  press(terminal, edit screen, "h", "1911-09-20  Planta n00007")
+  press(terminal, edit screen, "qd{accepted}\rA. Ng\r\r", "{accepted}, by A. Ng")
+  press(terminal, edit screen, "s{accepted}\r", "is now a synonym of {accepted}")
+  press(terminal, edit screen, "xy", "Not deleted")
+  press(terminal, edit screen, "/\x13", "{sizes.specimens.with_commas()} specimens")  // Ctrl-S
+  terminal.add("q".bytes)
+
+  // Read to the end, since it can't end while the terminal's buffer is full.
+  while tasks.limit_waits(60s, () => terminal.next()) is not none {}
+  if not exec.wait_for_end(child) is :exited(0) { panic("it didn't end cleanly") }
+  if not io.read_text("plants.json").contains("A. Ng") { panic("the determination wasn't saved") }
+}
