@@ -46,6 +46,17 @@ pub type Collection {
     if @annotations.get(id) is some(annotation) { annotation.entry < @annotations.size() }
   }
 
+  // History is never rewritten: an annotation keeps its contents, its specimen and its name.
+  claim every method {
+    every id: AnnotationId {
+      if (old self).annotations.has(id) {
+        @annotations.get(id) == (old self).annotations.get(id)
+          and @specimen_annotations.owner_of(id) == (old self).specimen_annotations.owner_of(id)
+          and @name_annotations.owner_of(id) == (old self).name_annotations.owner_of(id)
+      }
+    }
+  }
+
 pub fn Collection.new(take taxonomy: Taxonomy = Taxonomy.new()) -> Collection {
   Collection { taxonomy }
 }
@@ -117,6 +128,7 @@ pub fn Collection.latest(self, specimen: SpecimenId) -> AnnotationId? {
 // Returns where the latest determination's name leads, or none if the specimen is undetermined.
 pub fn Collection.current_name(self, specimen: SpecimenId) -> Resolution? {
   claim terminates
+  claim never panics
   claim (result is none) == @annotations_of(specimen).is_empty()
   claim if result is some(current) {
     @latest(specimen) is some(latest)
@@ -164,6 +176,7 @@ pub fn Collection.add_specimen(edit self, typed: Specimen) -> SpecimenId {
 
 pub fn Collection.add_duplicate(edit self, specimen: SpecimenId, typed: Duplicate) -> DuplicateId {
   require @specimens.has(specimen)
+  claim fails == labels.is_blank(typed.institution)
   claim if succeeds { @specimen_duplicates.owner_of(result) == specimen }
 
   if labels.is_blank(typed.institution) { fail Refusal.blank("institution") }
@@ -186,7 +199,8 @@ pub fn Collection.determine(
   require @specimens.has(specimen) and @taxonomy.has(name)
   claim fails == labels.is_blank(determiner)
   claim if succeeds {
-    @specimen_annotations.owner_of(result) == specimen
+    not (old self).annotations.has(result)
+      and @specimen_annotations.owner_of(result) == specimen
       and @name_annotations.owner_of(result) == name
       and @annotations.at(result).date == date
   }
