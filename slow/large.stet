@@ -1,4 +1,6 @@
 // Run this in an empty folder, with PROGRAM set to an optimized build.
 import /test/tour
 
-fn main() { tour.run(tour.Sizes { names: 50_000, specimens: 100_000, chain_length: 5_000 }) }
+fn main() {
+  tour.run(tour.Sizes { names: 50_000, specimens: 100_000, chain_length: 5_000 })
+}

@@ -23,7 +23,10 @@ pub fn Picker.show(edit self, names: Catalog) -> Choice? {
   if typed != @typed { self = Picker.new(names, typed) }
 
   ui.separator()
-  if @matches.is_empty() { ui.label("No name matches.", style: styles.muted) }
+  if @matches.is_empty() {
+    ui.text("No name matches. To add one, type it in full and press Ctrl-N.", style: styles.muted)
+  }
+
   @selected = ui.list("matches", @matches.size, @selected, takes_focus: false, row => {
     ui.styled_text(match_row(names, @matches[row], typed), wraps: false)
   })

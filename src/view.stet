@@ -9,6 +9,9 @@ import ./forms { Form }
 import ./page { Page }
 import ./styles
 
+// With fewer rows than this, a specimen's summary would crowd out the list.
+const rows_for_summary = 17
+
 // This runs again after every key, so it changes the state only inside a handler.
 pub fn show(edit app: App, today: Date) {
   // A notice lasts until the next key, which then does what it usually does.
@@ -18,7 +21,7 @@ pub fn show(edit app: App, today: Date) {
   })
 
   if edit app.page is some(shown) {
-    specimen_page(app.catalog.collection, edit shown)
+    ui.with_size((_, rows) => specimen_page(app.catalog.collection, edit shown, rows))
     page_keys(edit app)
   } else {
     name_search(edit app)
@@ -42,7 +45,7 @@ fn name_search(edit app: App) {
   if ui.is_pressed(:char('q'), mods: :ctrl, help: "quit") { ui.quit() }
 }
 
-fn specimen_page(records: Collection, edit shown: Page) {
+fn specimen_page(records: Collection, edit shown: Page, rows: Size) {
   ui.column(padding: (1, 0), () => match shown.name {
     some(name) => details.name_heading(records.taxonomy, name)
     none => ui.label("All specimens", style: styles.heading)
@@ -59,7 +62,7 @@ fn specimen_page(records: Collection, edit shown: Page) {
     )
   })
 
-  if shown.specimen() is some(specimen) {
+  if rows >= rows_for_summary and shown.specimen() is some(specimen) {
     ui.panel(records.specimens.at(specimen).barcode, height: :at_most(9), () => {
       details.specimen_summary(records, specimen)
     })

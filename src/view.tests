@@ -334,3 +334,14 @@ test "whatever keys two users press, neither crashes and the file stays valid" (
 
   _ = storage.load("plants.json")
 }
+
+test "a short terminal gives its rows to the list of specimens" {
+  var user = User.new((60, 12))
+  expect listed(user.press("sym nov\r")) == "H0001 H0002 H0003"
+}
+
+test "an empty collection says how to begin" {
+  Fs.files["plants.json"] = copy `{}`.bytes
+  var user = User.new()
+  expect user.press("").contains("To add one, type it in full and press Ctrl-N.")
+}
