@@ -13,3 +13,18 @@
 4. A specimen's latest determination is the one with the latest date, and ties go to the one entered last.
 5. A name can't be deleted while any annotation or synonym link points at it.
 6. Nothing that was shown as saved is lost, even if the power fails or someone else has the same file open.
+
+## Other rules
+- Names that differ only in case or spacing are the same name, and likewise barcodes. Accents count. Both are unique.
+- A specimen may have no determination. It's then shown as undetermined, and only in the list of all specimens.
+- Specimens are listed by barcode, compared as text.
+- A determination keeps the name that its determiner wrote, even after that's sunk.
+- A determination is dated today, in the local time zone, unless the user changes that. Its determiner starts as the last one that was entered.
+- Specimens, duplicates and determinations can't be edited or removed on the screen. A wrong determination is outranked by a new one, or corrected in the file.
+- A name is a synonym of at most one other, so sinking it again replaces its link.
+- The screen refuses to make a name a synonym of itself. If the file does so, that's reported as a loop of one.
+- A synonym's own link doesn't point at it, so a synonym can be deleted, and that link goes with it.
+- In the file, the order of a specimen's determinations is the order in which they were entered.
+- A file with an unknown field, a repeated name or barcode, or a link to a missing name is refused and never overwritten.
+- Other users' changes appear when you next make a change or start the program. A save waits up to 30 seconds for theirs.
+- The exit code is 0 after quitting, 130 after Ctrl-C, and 1 if the file, the time zone or the terminal can't be used.
