@@ -1,10 +1,7 @@
 # Notes
 
 ## Open questions
-- **Which specimens are "a name's specimens"?** For now, all that were ever determined as that name or as a synonym whose chain passes through it. Those that have since been determined as something else are dimmed.
-- **May a user close a synonym loop?** The spec has loops reported, so the link is saved and the loop is reported at once.
-- **May a determination be dated in the future?** It would outrank every later correction until that day. The spec sets no limit, so it's accepted, but only after a warning and a second Enter.
-- **Are dates ever partial,** as on old slips that give only a year? For now a date has to be a whole one.
+None.
 
 ## Rules that must always hold
 1. The name shown as current is the end of the synonym chain, or a reported loop that lists the names in it.
@@ -17,11 +14,14 @@
 ## Other rules
 - Names that differ only in case or spacing are the same name, and likewise barcodes. Accents count. Both are unique.
 - A specimen may have no determination. It's then shown as undetermined, and only in the list of all specimens.
+- A name lists all the specimens that were ever determined as that name, or as a synonym whose chain passes through it. Those that have since been determined as something else are dimmed.
 - Specimens are listed by barcode, compared as text.
 - A determination keeps the name that its determiner wrote, even after that's sunk.
 - A determination is dated today, in the local time zone, unless the user changes that. Its determiner starts as the last one that was entered.
+- A date has to be a whole one, with its month and day. One in the future is accepted only after a warning and a second Enter.
 - Specimens, duplicates and determinations can't be edited or removed on the screen. A wrong determination is outranked by a new one, or corrected in the file.
 - A name is a synonym of at most one other, so sinking it again replaces its link.
+- A link that closes a synonym loop is saved, and the loop is reported at once.
 - The screen refuses to make a name a synonym of itself. If the file does so, that's reported as a loop of one.
 - A synonym's own link doesn't point at it, so a synonym can be deleted, and that link goes with it.
 - In the file, the order of a specimen's determinations is the order in which they were entered.
