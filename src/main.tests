@@ -6,6 +6,7 @@ import server/scenarios {
 
 with scenarios
 
+const sample: [u8] = embed "../sample/collection.json"
 const two_names = `{"names": [{"name": "Poa annua"}, {"name": "Aster amellus"}]}`
 
 fn screen(herbarium: HostProcess) -> Text {
@@ -53,6 +54,18 @@ test "a file that isn't a collection is reported and left alone" {
   })
 }
 
+test "a file that has one sheet twice is reported with both specimens, and left alone" {
+  scenarios.run(main, autostart: false, () => {
+    repeated = `"duplicates": [{"institution": "S", "barcode": "s07-114"}]`
+    edited = sample.utf8_lossy().replace(`"H0005",`, `"H0005", ` + repeated + ",")
+    write_file("plants.json", edited)
+    herbarium = start_command("plants.json", has_terminal: true)
+    expect herbarium.wait_for_exit(1s) == 1 and read_file("plants.json") == edited
+    expect herbarium.terminal_output()
+      .contains(`In specimen "H0005": S (S07-114) is already a duplicate of H0004.`)
+  })
+}
+
 test "it says so if there's no terminal" {
   scenarios.run(main, autostart: false, () => {
     ended = run_command("plants.json")
@@ -69,6 +82,20 @@ test "users who save at the same moment all keep their changes" {
 
     saved = read_file("plants.json") else panic("the first change creates the file")
     for name in names { expect saved.contains(name) }
+  })
+}
+
+test "of users who add one sheet at the same moment, just one succeeds" {
+  scenarios.run(main, autostart: false, () => {
+    write_file("plants.json", sample)
+    users = List.filled_by(3, _ => start_on_terminal())
+    for at, user in users { press(user, "\x13{"j".repeat(at)}aP\rP0042", "P0042") }  // Ctrl-S
+    for user in users { user.type_text("\r") }
+    wait(5s)
+
+    expect users.count(user => screen(user).contains("Added the duplicate.")) == 1
+    expect users.count(user => screen(user).contains("P (P0042) is already a duplicate")) == 2
+    expect read_file("plants.json")?.count("P0042") == 1
   })
 }
 
