@@ -1,12 +1,31 @@
 // Compares the collection with a plain model of SPEC.md, after each of a series of changes.
+import json
 import system { FakeDisk }
 import ./page { Page }
 import ./storage
+
+with Fs, Disk, FileInfo, FileControl = FakeDisk.new()
 
 // With so few values, random steps often make chains, loops, ties and refusals.
 type Taxon = a | b | c | d
 type Sheet = h1 | h2
 type Year = Int where 2000 <= it <= 2002
+
+// What may be typed for a duplicate's institution or barcode, and how it's then recorded. Entries
+// with the same `meaning` differ only in case or spacing.
+table Entry | typed: Str | recorded: Str | meaning: Int {
+  empty     | ""         | ""            | 0
+  spaces    | " \u{a0}"  | ""            | 0
+  plain     | "K 1"      | "K 1"         | 1
+  untidy    | " k \t 1 " | "k 1"         | 1
+  run_on    | "K1"       | "K1"          | 2
+  letter    | "K"        | "K"           | 3
+  doubled   | "KK"       | "KK"          | 4
+  digit     | "1"        | "1"           | 5
+  ours      | "h1"       | "h1"          | 6
+}
+
+data Sent { sheet: Sheet, institution: Entry, barcode: Entry }
 
 type Step =
   | add_name(Taxon)
@@ -14,18 +33,27 @@ type Step =
   | sink(Taxon, Taxon)
   | reinstate(Taxon)
   | add_specimen(Sheet)
-  | add_duplicate(Sheet)
+  | add_duplicate(Sent)
   | determine(Sheet, Taxon, Year)
 
-// A step's position in the series serves as its determiner or institution.
+// A step's position in the series serves as its determiner.
 data Determination { sheet: Sheet, taxon: Taxon, year: Year, step: Int }
 
 type Model {
   names: List<Taxon> = [],
   links: Map<Taxon, Taxon> = Map(),
   sheets: List<Sheet> = [],
-  duplicates: List<(Sheet, Int)> = [],
+  duplicates: List<Sent> = [],
   determinations: List<Determination> = [],
+}
+
+// Returns the earlier record of the same sheet, if there is one.
+fn Model.earlier_record(self, sent: Sent) -> Sent? {
+  if sent.barcode.recorded.is_empty() { return none }
+  @duplicates.first_where(earlier => {
+    earlier.institution.meaning == sent.institution.meaning
+      and earlier.barcode.meaning == sent.barcode.meaning
+  })
 }
 
 fn Model.allows(self, step: Step) -> Bool {
@@ -37,7 +65,9 @@ fn Model.allows(self, step: Step) -> Bool {
     :sink(synonym, target) => @names.has(synonym) and @names.has(target)
     :reinstate(taxon) => @names.has(taxon)
     :add_specimen(sheet) => not @sheets.has(sheet)
-    :add_duplicate(sheet) => @sheets.has(sheet)
+    :add_duplicate(sent) => @sheets.has(sent.sheet)
+      and not sent.institution.recorded.is_empty()
+      and @earlier_record(sent) is none
     :determine(sheet, taxon, _) => @sheets.has(sheet) and @names.has(taxon)
   }
 }
@@ -52,7 +82,7 @@ fn Model.perform(edit self, step: Step, position: Int) {
     :sink(synonym, target) => @links[synonym] = target
     :reinstate(taxon) => _ = @links.swap_remove(taxon)
     :add_specimen(sheet) => @sheets.push(sheet)
-    :add_duplicate(sheet) => @duplicates.push((sheet, position))
+    :add_duplicate(sent) => @duplicates.push(sent)
     :determine(sheet, taxon, year) =>
       @determinations.push(Determination { sheet, taxon, year, step: position })
   }
@@ -88,8 +118,10 @@ fn as_change(step: Step, position: Int) -> Change {
     :reinstate(taxon) => :reinstate(taxon.name)
     :add_specimen(sheet) =>
       :add_specimen(Specimen { barcode: sheet.name, collector: "", locality: "" })
-    :add_duplicate(sheet) =>
-      :add_duplicate(sheet.name, Duplicate { institution: "{position}", barcode: "" })
+    :add_duplicate(sent) => :add_duplicate(sent.sheet.name, Duplicate {
+      institution: sent.institution.typed,
+      barcode: sent.barcode.typed,
+    })
     :determine(sheet, taxon, year) =>
       :determine(sheet.name, taxon.name, "{position}", Date { year, month: 1, day: 1 })
   }
@@ -116,8 +148,12 @@ fn expect_same_specimens(records: Collection, model: Model) {
   expect records.specimens.by_id.size() == model.sheets.size
   for sheet in model.sheets {
     specimen = records.look_up_specimen(sheet.name)
-    sent_to = records.duplicates_of(specimen).map(id => records.duplicates.at(id).institution)
-    expect sent_to == model.duplicates.filter(each => each.0 == sheet).map(each => "{each.1}")
+    duplicates = records.duplicates_of(specimen).map(id => records.duplicates.at(id))
+    expect duplicates
+      == model.duplicates.filter(sent => sent.sheet == sheet).map(sent => Duplicate {
+        institution: sent.institution.recorded,
+        barcode: sent.barcode.recorded,
+      })
 
     history = records.history(specimen).map(id => {
       slip = records.annotations.at(id)
@@ -134,8 +170,7 @@ fn expect_same_specimens(records: Collection, model: Model) {
 
 const first_steps: List<Step> = [:add_name(:c), :add_name(:a), :add_name(:b), :add_specimen(:h2)]
 
-test "the collection and its file agree with the model" (steps: List<Step>)
-    with Fs, Disk, FileInfo, FileControl = FakeDisk.new() {
+test "the collection and its file agree with the model" (steps: List<Step>) {
   var model = Model {}
   for position, step in first_steps + steps {
     outcome = storage.save("plants.json", as_change(step, position))
@@ -148,4 +183,50 @@ test "the collection and its file agree with the model" (steps: List<Step>)
   reloaded = storage.load("plants.json")
   expect_same_names(reloaded, model)
   expect_same_specimens(reloaded, model)
+}
+
+// Writes the file as a person might, with each duplicate just as it was typed.
+fn file_with(duplicates: [Sent]) -> Text {
+  specimens = Sheet.all.map(sheet => {
+    listed = duplicates.filter(sent => sent.sheet == sheet).map(sent => {
+      institution = json.encode(sent.institution.typed)
+      "\{\"institution\": {institution}, \"barcode\": {json.encode(sent.barcode.typed)}}"
+    })
+
+    "\{\"barcode\": \"{sheet.name}\", \"duplicates\": [{listed.join(", ")}]}"
+  })
+
+  "\{\"specimens\": [{specimens.join(", ")}]}"
+}
+
+// Random steps seldom name one sheet twice, so this tries every pair.
+test "a second duplicate, typed or in the file, is refused just when it's the same sheet" {
+  named = Entry.all.filter(entry => not entry.recorded.is_empty())
+  first = Sent { sheet: :h1, institution: each(named), barcode: each(Entry.all) }
+  for sheet in Sheet.all {
+    for institution in named {
+      for barcode in Entry.all { check_pair(first, Sent { sheet, institution, barcode }) }
+    }
+  }
+}
+
+fn check_pair(first: Sent, second: Sent) {
+  Fs.files["typed.json"] = file_with([first]).into_bytes()
+  Fs.files["edited.json"] = file_with([first, second]).into_bytes()
+  outcome = storage.save("typed.json", as_change(:add_duplicate(second), 0))
+
+  var model = Model { sheets: Sheet.all, duplicates: [first] }
+  if model.earlier_record(second) is none {
+    model.perform(:add_duplicate(second), 0)
+    expect outcome.refusal is none
+    expect_same_specimens(storage.load("edited.json"), model)
+  } else {
+    reason = "{first.institution.recorded} ({first.barcode.recorded}) is already a duplicate of h1."
+    expect outcome.refusal.map(refusal => "{refusal}") == reason
+    expect storage.load("edited.json") fails storage.Damaged {
+      reason: "In specimen \"{second.sheet.name}\": {reason}",
+    }
+  }
+
+  expect_same_specimens(storage.load("typed.json"), model)
 }

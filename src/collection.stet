@@ -41,6 +41,13 @@ pub type Collection {
     }
   }
 
+  // No sheet is recorded twice, so each real sheet has exactly one specimen too.
+  claim every a: DuplicateId, b: DuplicateId {
+    if @duplicates.has(a) and @duplicates.has(b) and a != b {
+      not is_same_sheet(@duplicates.at(a), @duplicates.at(b))
+    }
+  }
+
   // The next entry number is higher than any that's in use.
   claim every id: AnnotationId {
     if @annotations.get(id) is some(annotation) { annotation.entry < @annotations.size() }
@@ -56,6 +63,14 @@ pub type Collection {
       }
     }
   }
+
+// Duplicates without a barcode can't be told apart, so they never count as the same sheet.
+spec fn is_same_sheet(a: Duplicate, b: Duplicate) -> Bool {
+  not labels.is_blank(a.barcode)
+    and not labels.is_blank(b.barcode)
+    and labels.key(a.institution) == labels.key(b.institution)
+    and labels.key(a.barcode) == labels.key(b.barcode)
+}
 
 pub fn Collection.new(take taxonomy: Taxonomy = Taxonomy.new()) -> Collection {
   Collection { taxonomy }
