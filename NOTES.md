@@ -6,13 +6,15 @@ None.
 ## Rules that must always hold
 1. The name shown as current is the end of the synonym chain, or a reported loop that lists the names in it.
 2. Looking up a name never hangs, however the synonyms are linked.
-3. Each annotation and each duplicate belongs to exactly one specimen.
+3. Each annotation and each duplicate belongs to exactly one specimen. A sheet with a barcode is recorded once, however it got into the collection.
 4. A specimen's latest determination is the one with the latest date, and ties go to the one entered last.
 5. A name can't be deleted while any annotation or synonym link points at it.
 6. Nothing that was shown as saved is lost, even if the power fails or someone else has the same file open.
 
 ## Other rules
-- Names that differ only in case or spacing are the same name, and likewise barcodes. Accents count. Both are unique.
+- Names that differ only in case or spacing are the same name, and likewise specimens' barcodes. Accents count. Both are unique.
+- Two duplicates are the same sheet when both have a barcode, and their institutions and their barcodes are the same, ignoring case and extra spaces. So two institutions may use one barcode, and it may equal one of our own.
+- A duplicate is refused only if its institution is blank, or its sheet is already recorded, even by another user a moment ago. The message then gives the sheet as it's recorded and the specimen that has it, and the form stays open.
 - A specimen may have no determination. It's then shown as undetermined, and only in the list of all specimens.
 - A name lists all the specimens that were ever determined as that name, or as a synonym whose chain passes through it. Those that have since been determined as something else are dimmed.
 - Specimens are listed by barcode, compared as text.
@@ -25,6 +27,6 @@ None.
 - The screen refuses to make a name a synonym of itself. If the file does so, that's reported as a loop of one.
 - A synonym's own link doesn't point at it, so a synonym can be deleted, and that link goes with it.
 - In the file, the order of a specimen's determinations is the order in which they were entered.
-- A file with an unknown field, a repeated name or barcode, or a link to a missing name is refused and never overwritten.
+- A file with an unknown field, a repeated name, specimen barcode or sheet, or a link to a missing name is refused and never overwritten. For a repeated sheet, the message gives the sheet and both specimens.
 - Other users' changes appear when you next make a change or start the program. A save waits up to 30 seconds for theirs.
 - The exit code is 0 after quitting, 130 after Ctrl-C, and 1 if the file, the time zone or the terminal can't be used.

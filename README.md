@@ -10,6 +10,8 @@ Type `sym nov` and Enter, then `j` and `h`, to see how one specimen's name has c
 
 Each change is saved as it's made, and several people can have one file open. A file that doesn't exist yet is an empty collection. The file is JSON, so to import records or correct one, write it as in [the sample](sample/collection.json).
 
+A sheet at another institution is known by that institution and its barcode there, and can be recorded only once. Duplicates without a barcode can't be told apart, so any number may go to one institution, and the program can't notice if one is entered twice.
+
 ## Keys
 
 | In a list of names | |
@@ -38,6 +40,7 @@ These hold for the collection in memory:
 - A specimen's current name is the end of the synonym chain from its latest determination, or else the loop that the chain runs into, with each of that loop's names listed once. Finding it always ends, and never crashes.
 - The latest determination is the one with the latest date, and ties go to the one entered last.
 - Each annotation and each duplicate belongs to exactly one specimen, and every link finds its records.
+- No two duplicates have the same institution and the same barcode, unless that barcode is blank. Adding a duplicate to a specimen is refused exactly when it would break that rule, or its institution is blank.
 - No change alters an existing annotation, or moves it to another specimen or name.
 - Deleting a name is refused exactly when an annotation or a synonym link points at it.
 - A change that's refused leaves the collection as it was.
@@ -45,6 +48,7 @@ These hold for the collection in memory:
 ## What's only tested
 
 - Reading and writing the file, the order of a history, which specimens a name lists, and the wording of a loop. Random series of changes are compared with a plain model.
+- That case and extra spaces are all that's ignored when institutions and barcodes are compared, and which sheet and specimens a refusal names.
 - That a saved change outlasts a power failure, a failed save leaves the file whole, and users who share a file keep each other's changes.
 - The search, the screens and the keys.
 - Size. With 100,000 specimens and 50,000 names (slow/large.stet), starting took about a third of a second, and saving a change about a second.

@@ -10,6 +10,24 @@ pub data Specimen { barcode: Text, collector: Text, locality: Text }
 // A sheet that was sent to another institution, and the barcode that it has there, if that's known.
 pub data Duplicate { institution: Text, barcode: Text }
 
+// Returns "K (K000101)", or just the institution if there's no barcode.
+pub fn Duplicate.label(self) -> Text {
+  if @barcode.is_empty() { @institution } else { "{@institution} ({@barcode})" }
+}
+
+fn Duplicate.has_barcode(self) -> Bool { not labels.is_blank(@barcode) }
+
+fn Duplicate.tidied(self) -> Duplicate {
+  Duplicate { institution: labels.tidy(@institution), barcode: labels.tidy(@barcode) }
+}
+
+// What identifies a sheet, in whatever case and spacing it was typed.
+data SheetKey { institution: Text, barcode: Text }
+
+fn Duplicate.key(self) -> SheetKey {
+  SheetKey { institution: labels.key(@institution), barcode: labels.key(@barcode) }
+}
+
 // A determination. Of two annotations, the one that was entered later has the higher `entry`.
 pub data Annotation { determiner: Text, date: Date, entry: Size }
 
@@ -22,6 +40,7 @@ pub type Collection {
   pub readonly specimens: NamedIdMap<Text, Specimen> = NamedIdMap.new(),
   pub readonly duplicates: IdMap<Duplicate> = IdMap.new(),
   pub readonly annotations: IdMap<Annotation> = IdMap.new(),
+  duplicates_by_key: Map<SheetKey, DuplicateId> = Map(),
   specimen_duplicates: Groups<Specimen, Duplicate> = Groups.new(),
   specimen_annotations: Groups<Specimen, Annotation> = Groups.new(),
   name_annotations: Groups<Name, Annotation> = Groups.new(),
@@ -46,6 +65,19 @@ pub type Collection {
     if @duplicates.has(a) and @duplicates.has(b) and a != b {
       not is_same_sheet(@duplicates.at(a), @duplicates.at(b))
     }
+  }
+
+  // The index has each duplicate that has a barcode, and nothing else.
+  claim every id: DuplicateId {
+    if @duplicates.has(id) and @duplicates.at(id).has_barcode() {
+      @duplicates_by_key.get(@duplicates.at(id).key()) == id
+    }
+  }
+  claim every key, id in @duplicates_by_key {
+    @duplicates.get(id) is some(sheet)
+      and not labels.is_blank(sheet.barcode)
+      and labels.key(sheet.institution) == key.institution
+      and labels.key(sheet.barcode) == key.barcode
   }
 
   // The next entry number is higher than any that's in use.
@@ -191,17 +223,29 @@ pub fn Collection.add_specimen(edit self, typed: Specimen) -> SpecimenId {
 
 pub fn Collection.add_duplicate(edit self, specimen: SpecimenId, typed: Duplicate) -> DuplicateId {
   require @specimens.has(specimen)
-  claim fails == labels.is_blank(typed.institution)
-  claim if succeeds { @specimen_duplicates.owner_of(result) == specimen }
+  claim fails == (labels.is_blank(typed.institution) or (old self).has_sheet(typed.tidied()))
+  claim if succeeds {
+    @specimen_duplicates.owner_of(result) == specimen and @duplicates.at(result) == typed.tidied()
+  }
 
   if labels.is_blank(typed.institution) { fail Refusal.blank("institution") }
-  id = @duplicates.add(Duplicate {
-    institution: labels.tidy(typed.institution),
-    barcode: labels.tidy(typed.barcode),
-  })
+  sheet = typed.tidied()
+  sheet_key = if sheet.has_barcode() { sheet.key() } else { none }
+  if sheet_key is some(key) and @duplicates_by_key.get(key) is some(recorded) {
+    owner = @specimen_duplicates.owner_of(recorded) else panic("every duplicate has a specimen")
+    fail Refusal.duplicate_exists(@duplicates.at(recorded).label(), @specimens.at(owner).barcode)
+  }
 
+  id = @duplicates.add(sheet)
+  if sheet_key is some(key) { @duplicates_by_key[key] = id }
   @specimen_duplicates.put(specimen, id)
   id
+}
+
+spec fn Collection.has_sheet(self, sheet: Duplicate) -> Bool {
+  any id: DuplicateId {
+    @duplicates.has(id) and is_same_sheet(@duplicates.at(id), sheet)
+  }
 }
 
 pub fn Collection.determine(

@@ -66,16 +66,7 @@ fn field(title: Str, value: Str, style: Style = Style {}) {
 }
 
 fn duplicate_list(records: Collection, specimen: SpecimenId) -> Text {
-  records.duplicates_of(specimen)
-    .map(id => {
-      sheet = records.duplicates.at(id)
-      if sheet.barcode.is_empty() {
-        "{sheet.institution}"
-      } else {
-        "{sheet.institution} ({sheet.barcode})"
-      }
-    })
-    .join(", ")
+  records.duplicates_of(specimen).map(id => records.duplicates.at(id).label()).join(", ")
 }
 
 // Everything about a specimen, including what didn't fit in the panel below the list.

@@ -6,6 +6,7 @@ pub type Refusal =
   | no_such_name(Text)
   | specimen_exists(Text)
   | no_such_specimen(Text)
+  | duplicate_exists(sheet: Text, of_barcode: Text)
   | name_has_annotations(count: Size)
   | name_has_synonyms(count: Size)
 
@@ -17,6 +18,7 @@ pub Refusal is Shown {
       :no_such_name(spelling) => "There's no name {spelling}."
       :specimen_exists(barcode) => "There's already a specimen {barcode}."
       :no_such_specimen(barcode) => "There's no specimen {barcode}."
+      :duplicate_exists(sheet, barcode) => "{sheet} is already a duplicate of {barcode}."
       :name_has_annotations(count) =>
         "Not deleted: the name is used in {count.with_noun("determination", "determinations")}."
       :name_has_synonyms(count) =>
