@@ -22,7 +22,8 @@ fn name_json(number: Int, chain_length: Size) -> Text {
 }
 
 fn specimen_json(number: Int, name_count: Size) -> Text {
-  template = `{"barcode": "BARCODE", "collector": "E. Marsh", "duplicates": [{"institution": "K"}],`
+  template = `{"barcode": "BARCODE", "collector": "E. Marsh",`
+    + ` "duplicates": [{"institution": "K"}, {"institution": "P", "barcode": "P-BARCODE"}],`
     + ` "determinations": [{"name": "LATEST", "determiner": "L. Berg", "date": "1984-03-15"},`
     + ` {"name": "FIRST", "determiner": "E. Marsh", "date": "1911-09-20"}]}`
   template
@@ -75,6 +76,8 @@ pub fn run(sizes: Sizes) {
   press(terminal, edit screen, "j", "╭ H000001")
   press(terminal, edit screen, "h", "1911-09-20  Planta n00007")
   press(terminal, edit screen, "qd{accepted}\rA. Ng\r\r", "{accepted}, by A. Ng")
+  press(terminal, edit screen, "ap\rp-h000000\r", "P (P-H000000) is already a duplicate of H000000")
+  press(terminal, edit screen, "1\r", "K, P (P-H000001), p (p-h0000001)")
   press(terminal, edit screen, "s{accepted}\r", "is now a synonym of {accepted}")
   press(terminal, edit screen, "xy", "Not deleted")
   press(terminal, edit screen, "/\x13", "{sizes.specimens.with_commas()} specimens")  // Ctrl-S
