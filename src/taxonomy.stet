@@ -1,4 +1,6 @@
 // The plant names, and the links that sink one name into another as its synonym.
+part proofs/taxonomy
+
 import idmap { Groups, Id, NamedIdMap }
 import ./labels
 import ./refusal { Refusal }
@@ -145,13 +147,46 @@ pub fn Taxonomy.resolve(self, start: NameId) -> Resolution {
   :looped(chain[loop_start..])
 }
 
-// Lists `name`, and then each name whose chain passes through it.
+// Lists `name`, and each other name whose chain passes through it.
 pub fn Taxonomy.with_synonyms(self, name: NameId) -> List<NameId> {
+  require @has(name)
+  claim terminates
+  claim never panics
+  claim result.all_distinct(each => each)
+  claim every other: NameId { result.has(other) == @leads_to(other, name) }
+
   var found: List<NameId> = [name], visited = 0
   while found.get(visited) is some(target) {
+    invariant 0 <= visited <= found.size <= @names.by_id.size()
+    invariant found.all_distinct(each => each) and every each in found { @has(each) }
+    invariant every other: NameId {
+      found.has(other)
+        == (other == name or (@sunk_into(other) is some(next) and found[..visited].has(next)))
+    }
+
+    invariant every each in found { @leads_within(each, name, visited) }
+    decreases @names.by_id.size() - visited
+
+    prove every synonym in @synonyms.members_of(target) {
+      @leads_within(synonym, name, visited + 1)
+    } by {
+      synonym_leads_there_too(self, synonym, target, name, visited)
+    }
+
     // A name has only one link, so `name` is the only one that could be found twice.
     found.append(@synonyms.members_of(target).filter(synonym => synonym != name))
     visited += 1
+
+    // No name is found twice, so the list can't outgrow the list of names.
+    prove found.all_distinct(each => each)
+    prove every each in found { @has(each) }
+    proof pigeonhole_in_range(found, each => @names.by_id.position_of(each), 0, @names.by_id.size())
+  }
+
+  prove every other: NameId, links: Int {
+    if @follow(other, links) == name { found.has(other) }
+  } by {
+    none_is_missed(self, found, other, links)
   }
 
   found
