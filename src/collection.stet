@@ -85,6 +85,13 @@ pub type Collection {
     if @annotations.get(id) is some(annotation) { annotation.entry < @annotations.size() }
   }
 
+  // No two annotations have the same entry number, so every tie of dates is settled.
+  claim every a: AnnotationId, b: AnnotationId {
+    if @annotations.has(a) and @annotations.has(b) and a != b {
+      @annotations.at(a).entry != @annotations.at(b).entry
+    }
+  }
+
   // History is never rewritten: an annotation keeps its contents, its specimen and its name.
   claim every method {
     every id: AnnotationId {
@@ -162,6 +169,24 @@ fn Collection.recency(self, id: AnnotationId) -> (Date, Size) {
 
 // Returns a specimen's annotations, with the latest first.
 pub fn Collection.history(self, specimen: SpecimenId) -> List<AnnotationId> {
+  claim terminates
+  claim never panics
+
+  // It has each of the specimen's annotations, and no others.
+  claim every id: AnnotationId {
+    result.has(id) == (@specimen_annotations.owner_of(id) == specimen)
+  }
+
+  // Each is later than all that follow it, so none is listed twice.
+  claim every j in 0..result.size {
+    every i in 0..j {
+      not is_no_later(@annotations.at(result[i]), @annotations.at(result[j]))
+    }
+  }
+
+  // The one at the top is the one that sets the current name.
+  claim result.first() == @latest(specimen)
+
   @annotations_of(specimen).sorted_by(id => @recency(id)).reversed()
 }
 
