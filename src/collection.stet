@@ -103,6 +103,30 @@ pub type Collection {
     }
   }
 
+  // Likewise a duplicate stays as it was recorded, and with the same specimen.
+  claim every method {
+    every id: DuplicateId {
+      if (old self).duplicates.has(id) {
+        @duplicates.get(id) == (old self).duplicates.get(id)
+          and @specimen_duplicates.owner_of(id) == (old self).specimen_duplicates.owner_of(id)
+      }
+    }
+  }
+
+  // Those links are by id, so each id has to go on meaning the same specimen or spelling.
+  claim every method {
+    every id: SpecimenId {
+      if (old self).specimens.has(id) { @specimens.get(id) == (old self).specimens.get(id) }
+    }
+  }
+  claim every method {
+    every id: NameId {
+      if (old self).taxonomy.has(id) and @taxonomy.has(id) {
+        @taxonomy.spelling(id) == (old self).taxonomy.spelling(id)
+      }
+    }
+  }
+
 // Duplicates without a barcode can't be told apart, so they never count as the same sheet.
 spec fn is_same_sheet(a: Duplicate, b: Duplicate) -> Bool {
   not labels.is_blank(a.barcode)
