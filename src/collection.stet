@@ -50,6 +50,12 @@ pub type Collection {
   claim @specimen_annotations.joins(@specimens.by_id, @annotations)
   claim @name_annotations.joins(@taxonomy.names.by_id, @annotations)
 
+  // Each specimen is filed under its own barcode and no other, so no two have the same one.
+  claim every key: Text, id: SpecimenId {
+    (@specimens.find(key) == id)
+      == (@specimens.get(id) is some(specimen) and labels.key(specimen.barcode) == key)
+  }
+
   // A member of a group has at most one owner, so these make it exactly one.
   claim every id: DuplicateId {
     if @duplicates.has(id) { @specimen_duplicates.owner_of(id) is not none }
@@ -140,6 +146,11 @@ pub fn Collection.new(take taxonomy: Taxonomy = Taxonomy.new()) -> Collection {
 }
 
 pub fn Collection.find_specimen(self, barcode: Str) -> SpecimenId? {
+  claim every id: SpecimenId {
+    (result == id)
+      == (@specimens.has(id) and labels.key(@specimens.at(id).barcode) == labels.key(barcode))
+  }
+
   @specimens.find(labels.key(barcode))
 }
 
@@ -153,6 +164,12 @@ pub fn Collection.duplicates_of(self, specimen: SpecimenId) -> [DuplicateId] {
 
 // Returns a specimen's annotations in the order that they were entered.
 pub fn Collection.annotations_of(self, specimen: SpecimenId) -> [AnnotationId] {
+  claim every id: AnnotationId {
+    result.has(id) == (@specimen_annotations.owner_of(id) == specimen)
+  }
+
+  claim every id in result { @annotations.has(id) }
+
   @specimen_annotations.members_of(specimen)
 }
 
@@ -187,6 +204,8 @@ spec fn Collection.is_latest(self, specimen: SpecimenId, latest: AnnotationId) -
 }
 
 fn Collection.recency(self, id: AnnotationId) -> (Date, Size) {
+  require @annotations.has(id)
+
   annotation = @annotations.at(id)
   (annotation.date, annotation.entry)
 }
@@ -211,7 +230,13 @@ pub fn Collection.history(self, specimen: SpecimenId) -> List<AnnotationId> {
   // The one at the top is the one that sets the current name.
   claim result.first() == @latest(specimen)
 
-  @annotations_of(specimen).sorted_by(id => @recency(id)).reversed()
+  entered = @annotations_of(specimen)
+  prove every i in 0..entered.size { @annotations.has(entered[i]) }
+  oldest_first = entered.sorted_by(id => @recency(id))
+  prove is_permutation(oldest_first, entered)
+  prove every id: AnnotationId { oldest_first.has(id) == entered.has(id) }
+  prove every id in oldest_first { @annotations.has(id) }
+  oldest_first.reversed()
 }
 
 pub fn Collection.latest(self, specimen: SpecimenId) -> AnnotationId? {
@@ -266,7 +291,7 @@ pub fn Collection.add_specimen(edit self, typed: Specimen) -> SpecimenId {
     locality: labels.tidy(typed.locality),
   }
 
-  @specimens.add(labels.key(typed.barcode), specimen)
+  @specimens.add(labels.key(specimen.barcode), specimen)
     else fail Refusal.specimen_exists(specimen.barcode)
 }
 

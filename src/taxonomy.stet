@@ -20,11 +20,22 @@ pub type Taxonomy {
   // Both ends of every synonym link are names that exist.
   claim @synonyms.joins(@names.by_id, @names.by_id)
 
+  // Each name is filed under its own spelling and no other, so no two have the same one.
+  claim every key: Text, id: NameId {
+    (@names.find(key) == id) == (@names.get(id) is some(name) and labels.key(name.spelling) == key)
+  }
+
 pub fn Taxonomy.new() -> Taxonomy { Taxonomy {} }
 
 pub fn Taxonomy.has(self, name: NameId) -> Bool { @names.has(name) }
 
-pub fn Taxonomy.find(self, spelling: Str) -> NameId? { @names.find(labels.key(spelling)) }
+pub fn Taxonomy.find(self, spelling: Str) -> NameId? {
+  claim every id: NameId {
+    (result == id) == (@has(id) and labels.key(@spelling(id)) == labels.key(spelling))
+  }
+
+  @names.find(labels.key(spelling))
+}
 
 pub fn Taxonomy.look_up(self, spelling: Str) -> NameId {
   @find(spelling) else fail Refusal.no_such_name(spelling)
@@ -42,7 +53,7 @@ pub fn Taxonomy.sunk_into(self, name: NameId) -> NameId? { @synonyms.owner_of(na
 pub fn Taxonomy.add(edit self, spelling: Str) -> NameId {
   if labels.is_blank(spelling) { fail Refusal.blank("name") }
   name = Name { spelling: labels.tidy(spelling) }
-  @names.add(labels.key(spelling), name) else fail Refusal.name_exists(name.spelling)
+  @names.add(labels.key(name.spelling), name) else fail Refusal.name_exists(name.spelling)
 }
 
 // Makes `synonym` a synonym of `target`, in place of any link that it had. This may close a loop.
