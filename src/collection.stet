@@ -17,7 +17,7 @@ pub fn Duplicate.label(self) -> Text {
 
 fn Duplicate.has_barcode(self) -> Bool { not labels.is_blank(@barcode) }
 
-fn Duplicate.tidied(self) -> Duplicate {
+pub fn Duplicate.tidied(self) -> Duplicate {
   Duplicate { institution: labels.tidy(@institution), barcode: labels.tidy(@barcode) }
 }
 
@@ -278,7 +278,7 @@ pub fn Collection.delete_name(edit self, name: NameId) {
   @taxonomy.delete(name)
 }
 
-spec fn Collection.is_pointed_at(self, name: NameId) -> Bool {
+pub spec fn Collection.is_pointed_at(self, name: NameId) -> Bool {
   (any annotation: AnnotationId { @name_annotations.owner_of(annotation) == name })
     or any synonym: NameId { @taxonomy.synonyms.owner_of(synonym) == name }
 }
@@ -316,7 +316,7 @@ pub fn Collection.add_duplicate(edit self, specimen: SpecimenId, typed: Duplicat
   id
 }
 
-spec fn Collection.has_sheet(self, sheet: Duplicate) -> Bool {
+pub spec fn Collection.has_sheet(self, sheet: Duplicate) -> Bool {
   any id: DuplicateId {
     @duplicates.has(id) and is_same_sheet(@duplicates.at(id), sheet)
   }

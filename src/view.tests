@@ -229,6 +229,15 @@ test "a name that someone else has just deleted can't be linked to" {
   expect ann.press("\r").contains("There's no name Poa anua.")
 }
 
+test "a specimen that has just been taken out of the file can't be added to" {
+  var user = User.new()
+  user.press("isoetes\r" + each("dpoa annua\rA. Ng\r", "aK\r"))
+  edited = sample.replace("H0005", "H0007")
+  Fs.files["plants.json"] = edited
+  expect user.press("\r").contains("There's no specimen H0005.")
+  expect Fs.files["plants.json"] == edited
+}
+
 test "a determination is dated today unless that's changed, and sets the current name" {
   var user = User.new()
   expect user.press("isoetes\rdaster puni\r").contains("Determine H0005 as Aster puniceus")
