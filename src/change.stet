@@ -1,8 +1,9 @@
 // What a user can do to the collection. A change is applied to the file as it is at that moment,
 // which someone else may have changed, so it names records by spelling or barcode and not by id.
 import time { Date }
-import ./collection { Collection, Duplicate, Specimen }
+import ./collection { AnnotationId, Collection, Duplicate, DuplicateId, Specimen, SpecimenId }
 import ./labels
+import ./taxonomy { NameId, Taxonomy }
 
 pub type Change =
   | add_name(Text)
@@ -20,6 +21,19 @@ pub fn apply(edit records: Collection, change: Change) {
 
   // A change that's refused leaves no trace.
   claim if fails { identical(records, old records) }
+
+  // One that succeeds does what it asks for, and nothing else, to each kind of record.
+  claim if succeeds {
+    names_are_right((old records).taxonomy, records.taxonomy, change)
+  }
+
+  claim if succeeds {
+    links_are_right((old records).taxonomy, records.taxonomy, change)
+  }
+
+  claim if succeeds { specimens_are_right(old records, records, change) }
+  claim if succeeds { duplicates_are_right(old records, records, change) }
+  claim if succeeds { annotations_are_right(old records, records, change) }
 
   match change {
     :add_name(spelling) => _ = records.add_name(spelling)
@@ -53,5 +67,81 @@ spec fn is_allowed(records: Collection, change: Change) -> Bool {
     :determine(barcode, name, determiner, _) => records.find_specimen(barcode) is not none
       and names.find(name) is not none
       and not labels.is_blank(determiner)
+  }
+}
+
+// Each of these compares one kind of record before and after a change. Any change that it doesn't
+// mention has to leave those records alone.
+
+spec fn names_are_right(was: Taxonomy, now: Taxonomy, change: Change) -> Bool {
+  match change {
+    :add_name(spelling) => now.find(labels.tidy(spelling)) is some(added)
+      and not was.has(added)
+      and now.spelling(added) == labels.tidy(spelling)
+      and every id: NameId { id == added or now.names.get(id) == was.names.get(id) }
+    :delete_name(spelling) => every id: NameId {
+      now.names.get(id) == if id == was.find(spelling) { none } else { was.names.get(id) }
+    }
+    else => identical(now.names, was.names)
+  }
+}
+
+spec fn links_are_right(was: Taxonomy, now: Taxonomy, change: Change) -> Bool {
+  every id: NameId {
+    now.synonyms.owner_of(id) == match change {
+      :sink(synonym, target) if id == was.find(synonym) => was.find(target)
+      :reinstate(spelling) | :delete_name(spelling) if id == was.find(spelling) => none
+      else => was.synonyms.owner_of(id)
+    }
+  }
+}
+
+spec fn specimens_are_right(was: Collection, now: Collection, change: Change) -> Bool {
+  :add_specimen(typed) = change else return identical(now.specimens, was.specimens)
+  any added: SpecimenId {
+    not was.specimens.has(added)
+      and now.specimens.get(added) is some(specimen)
+      and specimen.barcode == labels.tidy(typed.barcode)
+      and specimen.collector == labels.tidy(typed.collector)
+      and specimen.locality == labels.tidy(typed.locality)
+      and every id: SpecimenId {
+        id == added or now.specimens.get(id) == was.specimens.get(id)
+      }
+  }
+}
+
+spec fn duplicates_are_right(was: Collection, now: Collection, change: Change) -> Bool {
+  :add_duplicate(barcode, typed) = change
+    else return identical(now.duplicates, was.duplicates)
+      and identical(now.specimen_duplicates, was.specimen_duplicates)
+
+  any added: DuplicateId {
+    not was.duplicates.has(added)
+      and now.duplicates.get(added) is some(sheet)
+      and sheet.institution == labels.tidy(typed.institution)
+      and sheet.barcode == labels.tidy(typed.barcode)
+      and now.specimen_duplicates.owner_of(added) == was.find_specimen(barcode)
+      and every id: DuplicateId { id == added or now.has_same_duplicate(was, id) }
+  }
+}
+
+spec fn annotations_are_right(was: Collection, now: Collection, change: Change) -> Bool {
+  :determine(barcode, name, determiner, date) = change
+    else return identical(now.annotations, was.annotations)
+      and identical(now.specimen_annotations, was.specimen_annotations)
+      and identical(now.name_annotations, was.name_annotations)
+
+  any added: AnnotationId {
+    not was.annotations.has(added)
+      and now.annotations.get(added) is some(slip)
+      and slip.determiner == labels.tidy(determiner)
+      and slip.date == date
+      and now.specimen_annotations.owner_of(added) == was.find_specimen(barcode)
+      and now.name_annotations.owner_of(added) == was.taxonomy.find(name)
+      and (every id: AnnotationId { id == added or now.has_same_annotation(was, id) })
+      // It counts as entered last.
+      and every id: AnnotationId {
+        if was.annotations.get(id) is some(earlier) { earlier.entry < slip.entry }
+      }
   }
 }

@@ -40,10 +40,10 @@ pub type Collection {
   pub readonly specimens: NamedIdMap<Text, Specimen> = NamedIdMap.new(),
   pub readonly duplicates: IdMap<Duplicate> = IdMap.new(),
   pub readonly annotations: IdMap<Annotation> = IdMap.new(),
+  pub readonly specimen_duplicates: Groups<Specimen, Duplicate> = Groups.new(),
+  pub readonly specimen_annotations: Groups<Specimen, Annotation> = Groups.new(),
+  pub readonly name_annotations: Groups<Name, Annotation> = Groups.new(),
   duplicates_by_key: Map<SheetKey, DuplicateId> = Map(),
-  specimen_duplicates: Groups<Specimen, Duplicate> = Groups.new(),
-  specimen_annotations: Groups<Specimen, Annotation> = Groups.new(),
-  name_annotations: Groups<Name, Annotation> = Groups.new(),
 }
   // Every link finds the records at both of its ends.
   claim @specimen_duplicates.joins(@specimens.by_id, @duplicates)
@@ -101,21 +101,14 @@ pub type Collection {
   // History is never rewritten: an annotation keeps its contents, its specimen and its name.
   claim every method {
     every id: AnnotationId {
-      if (old self).annotations.has(id) {
-        @annotations.get(id) == (old self).annotations.get(id)
-          and @specimen_annotations.owner_of(id) == (old self).specimen_annotations.owner_of(id)
-          and @name_annotations.owner_of(id) == (old self).name_annotations.owner_of(id)
-      }
+      if (old self).annotations.has(id) { @has_same_annotation(old self, id) }
     }
   }
 
   // Likewise a duplicate stays as it was recorded, and with the same specimen.
   claim every method {
     every id: DuplicateId {
-      if (old self).duplicates.has(id) {
-        @duplicates.get(id) == (old self).duplicates.get(id)
-          and @specimen_duplicates.owner_of(id) == (old self).specimen_duplicates.owner_of(id)
-      }
+      if (old self).duplicates.has(id) { @has_same_duplicate(old self, id) }
     }
   }
 
@@ -132,6 +125,17 @@ pub type Collection {
       }
     }
   }
+
+pub spec fn Collection.has_same_annotation(self, other: Collection, id: AnnotationId) -> Bool {
+  @annotations.get(id) == other.annotations.get(id)
+    and @specimen_annotations.owner_of(id) == other.specimen_annotations.owner_of(id)
+    and @name_annotations.owner_of(id) == other.name_annotations.owner_of(id)
+}
+
+pub spec fn Collection.has_same_duplicate(self, other: Collection, id: DuplicateId) -> Bool {
+  @duplicates.get(id) == other.duplicates.get(id)
+    and @specimen_duplicates.owner_of(id) == other.specimen_duplicates.owner_of(id)
+}
 
 // Duplicates without a barcode can't be told apart, so they never count as the same sheet.
 spec fn is_same_sheet(a: Duplicate, b: Duplicate) -> Bool {
