@@ -184,15 +184,39 @@ pub fn Collection.name_on(self, annotation: AnnotationId) -> NameId {
 
 // Returns the specimens that have ever been determined as one of these names.
 pub fn Collection.determined_as(self, names: [NameId]) -> List<SpecimenId> {
+  claim terminates
+  claim never panics
+  claim result.all_distinct(specimen => specimen)
+  claim every specimen: SpecimenId { result.has(specimen) == @was_determined_as(specimen, names) }
+
   var found = Set<SpecimenId>()
-  for name in names {
-    for annotation in @name_annotations.members_of(name) {
+  for names_done, name in names {
+    invariant every specimen: SpecimenId {
+      found.has(specimen) == @was_determined_as(specimen, names[..names_done])
+    }
+
+    annotations = @name_annotations.members_of(name)
+    for done, annotation in annotations {
+      invariant every specimen: SpecimenId {
+        found.has(specimen)
+          == (@was_determined_as(specimen, names[..names_done])
+            or annotations[..done].any(each => @specimen_annotations.owner_of(each) == specimen))
+      }
+
       owner = @specimen_annotations.owner_of(annotation)
       found.add(owner else panic("every annotation has a specimen"))
     }
   }
 
   found.keys()
+}
+
+spec fn Collection.was_determined_as(self, specimen: SpecimenId, names: [NameId]) -> Bool {
+  any annotation: AnnotationId {
+    @specimen_annotations.owner_of(annotation) == specimen
+      and @name_annotations.owner_of(annotation) is some(name)
+      and names.has(name)
+  }
 }
 
 spec fn is_no_later(a: Annotation, b: Annotation) -> Bool {

@@ -1,5 +1,5 @@
 // The list of specimens that the user is moving through.
-import ./collection { Collection, SpecimenId }
+import ./collection { AnnotationId, Collection, SpecimenId }
 import ./taxonomy { NameId }
 
 // `is_former` means that the specimen's latest determination is no longer under the page's name.
@@ -9,6 +9,19 @@ pub data Row { specimen: SpecimenId, is_former: Bool = false }
 pub data Page { name: NameId?, rows: Frozen<List<Row>>, selected: Size = 0 }
 
 pub fn Page.new(records: Collection, name: NameId?) -> Page {
+  require if name is some(chosen) { records.taxonomy.has(chosen) }
+  claim terminates
+  claim never panics
+  claim result.name == name
+  claim result.rows.all_distinct(row => row.specimen)
+  claim every specimen: SpecimenId {
+    result.rows.any(row => row.specimen == specimen) == belongs_on_page(records, specimen, name)
+  }
+
+  claim every row in result.rows {
+    row.is_former == is_redetermined(records, row.specimen, name)
+  }
+
   var rows = match name {
     some(chosen) => rows_under(records, chosen)
     none => records.specimens.by_id.ids().map(specimen => Row { specimen })
@@ -18,7 +31,39 @@ pub fn Page.new(records: Collection, name: NameId?) -> Page {
   Page { name, rows: Frozen.of(rows) }
 }
 
+// Whether the annotation's name is this one, or a synonym whose chain passes through it.
+spec fn is_under(records: Collection, annotation: AnnotationId, name: NameId) -> Bool {
+  records.name_annotations.owner_of(annotation) is some(written)
+    and records.taxonomy.leads_to(written, name)
+}
+
+spec fn belongs_on_page(records: Collection, specimen: SpecimenId, name: NameId?) -> Bool {
+  chosen = name else return records.specimens.has(specimen)
+  any annotation: AnnotationId {
+    records.specimen_annotations.owner_of(annotation) == specimen
+      and is_under(records, annotation, chosen)
+  }
+}
+
+spec fn is_redetermined(records: Collection, specimen: SpecimenId, name: NameId?) -> Bool {
+  name is some(chosen)
+    and records.latest(specimen) is some(latest)
+    and not is_under(records, latest, chosen)
+}
+
 fn rows_under(records: Collection, name: NameId) -> List<Row> {
+  require records.taxonomy.has(name)
+  claim terminates
+  claim never panics
+  claim result.all_distinct(row => row.specimen)
+  claim every specimen: SpecimenId {
+    result.any(row => row.specimen == specimen) == belongs_on_page(records, specimen, name)
+  }
+
+  claim every row in result {
+    row.is_former == is_redetermined(records, row.specimen, name)
+  }
+
   names = records.taxonomy.with_synonyms(name)
   name_set = Set.of(names)
   records.determined_as(names).map(specimen => {
