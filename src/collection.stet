@@ -98,6 +98,16 @@ pub type Collection {
     }
   }
 
+  // The file has no entry numbers. It lists a specimen's annotations in this order instead.
+  claim every specimen: SpecimenId {
+    listed = @specimen_annotations.members_of(specimen)
+    every j in 0..listed.size {
+      every i in 0..j {
+        @annotations.at(listed[i]).entry < @annotations.at(listed[j]).entry
+      }
+    }
+  }
+
   // History is never rewritten: an annotation keeps its contents, its specimen and its name.
   claim every method {
     every id: AnnotationId {
@@ -380,5 +390,13 @@ pub fn Collection.determine(
   id = @annotations.add(annotation)
   @specimen_annotations.put(specimen, id)
   @name_annotations.put(name, id)
+
+  // It goes at the end of its specimen's list, and the other lists stay as they were.
+  prove every each: SpecimenId {
+    earlier = (old self).specimen_annotations.members_of(each)
+    @specimen_annotations.members_of(each)
+      == if each == specimen { earlier + [id] } else { earlier }
+  }
+
   id
 }
