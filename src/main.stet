@@ -9,6 +9,7 @@ import terminal
 import zone
 import extra/term_ui as ui
 import ./app { App }
+import ./storage
 import ./view
 
 // Browses a herbarium's specimens and their determinations, which are kept in FILE.
@@ -18,6 +19,9 @@ Options is cli.Cli { file as "FILE" }
 
 // How long the program has to finish after a signal such as SIGTERM.
 const time_to_stop = 5s
+
+// Nothing but a save writes to a file.
+claim never uses files except [files.read, storage.save]
 
 // Takes over the terminal, runs the view until it ends, and then puts the terminal back.
 fn run_on_screen(edit app: App, local: zone.Zone) -> ui.Ending {

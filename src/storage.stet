@@ -46,6 +46,17 @@ const longest_wait = 30s
 
 // Applies a change to the file. Programs that share it take turns, so none undoes another's work.
 pub fn save(path: Path, wanted: Change) -> Outcome {
+  // Any other way of reading or writing could undo someone's change, or be torn by a power failure.
+  claim never uses files except [io.update]
+
+  // Nothing is written unless the change has been accepted.
+  claim before encode(_) {
+    last change.apply(_, applied) returned _ and applied == wanted
+  }
+
+  // It reports success only when the write has finished.
+  claim if succeeds { (result.refusal is none) == (io.update returned _) }
+
   var current = Collection.new()
   io.update(path, wait: longest_wait, contents => {
     current = if contents is some(saved) { decode(saved) } else { Collection.new() }
