@@ -34,6 +34,103 @@ test "a file whose records don't fit together is refused, with the place" {
 // Saving would erase a field that this version doesn't know.
 expect complaint(`{"names": [{"name": "A", "family": "Poaceae"}]}`).contains("isn't known")
 
+test "an unknown field is refused in any kind of record" {
+  known = each(`"specimens":`, `"collector":`, `"institution":`, `"determiner":`)
+  expect complaint(compact.replace(known, `"note":"on loan",` + known)).contains("isn't known")
+}
+
+// Saving would keep only one of the two.
+test "a field that's written twice is refused" {
+  list = each(`"names":`, `"specimens":`, `"duplicates":`, `"determinations":`)
+  expect complaint(compact.replace(list, "{list}[],{list}")) != "accepted"
+}
+
+test "a file that has been cut short isn't taken for a smaller collection" {
+  for size in 0..compact.size { expect complaint(compact[..size]) != "accepted" }
+}
+
 test "any file is either read or refused" (contents: List<u8>) {
   _ = decode(contents) catch _ { return }
+}
+
+// Everything that a collection records, gathered without the code that saves it.
+data Contents {
+  links: Map<Text, Text?> = Map(),
+  specimens: List<Specimen> = [],
+  duplicates: Map<Text, List<Duplicate>> = Map(),
+  histories: Map<Text, List<(Text, Text, Date)>> = Map(),
+}
+
+fn contents_of(records: Collection) -> Contents {
+  names = records.taxonomy
+  var found = Contents { specimens: records.specimens.by_id.values }
+  for name in names.names.by_id.ids() {
+    found.links[names.spelling(name)] = names.sunk_into(name).map(id => copy names.spelling(id))
+  }
+
+  for specimen in records.specimens.by_id.ids() {
+    barcode = records.specimens.at(specimen).barcode
+    found.duplicates[barcode] =
+      records.specimen_duplicates.members_of(specimen).map(id => copy records.duplicates.at(id))
+    found.histories[barcode] = records.history(specimen).map(id => {
+      slip = records.annotations.at(id)
+      (copy names.spelling(records.name_on(id)), copy slip.determiner, slip.date)
+    })
+  }
+
+  found
+}
+
+fn expect_read_back(records: Collection) {
+  expect contents_of(decode(encode(records))) == contents_of(records)
+}
+
+// Each number picks one of the records that there are so far.
+type Entry =
+  | name(Text)
+  | link(u8, u8)
+  | specimen(Specimen)
+  | duplicate(u8, Duplicate)
+  | determination(u8, u8, Text, Date)
+
+fn enter(edit records: Collection, entry: Entry) {
+  names = records.taxonomy.names.by_id.ids()
+  specimens = records.specimens.by_id.ids()
+  match entry {
+    :name(spelling) => _ = records.add_name(spelling)
+    :link(synonym, target) => records.sink(names[synonym % names.size], names[target % names.size])
+    :specimen(typed) => _ = records.add_specimen(typed)
+    :duplicate(specimen, typed) =>
+      _ = records.add_duplicate(specimens[specimen % specimens.size], typed)
+    :determination(specimen, name, determiner, date) => _ = records.determine(
+      specimens[specimen % specimens.size],
+      names[name % names.size],
+      determiner,
+      date,
+    )
+  }
+}
+
+// Each save rewrites every record, so one that didn't read back would be lost or lock everyone out.
+test "any text and any date are read back as they were saved" (entries: List<Entry>) {
+  var records = decode(compact)
+  for entry in entries {
+    enter(edit records, entry) catch Refusal(_) {}
+  }
+
+  expect_read_back(records)
+}
+
+test "long text, many duplicates and a long history of ties are read back whole" {
+  var records = decode(compact)
+  long = `"Loch" \ Núñez 草 `.repeat(500)
+  enter(edit records, :name(long))
+  enter(edit records, :specimen(Specimen { barcode: long, collector: long, locality: long }))
+  for at in 0..300 {
+    date = Date { year: 2000 + at % 3, month: 12, day: 31 }
+    enter(edit records, :duplicate(0, Duplicate { institution: "K", barcode: "X{at}" }))
+    enter(edit records, :determination(0, u8(at % 4), "Ng {at}", date))
+  }
+
+  expect_read_back(records)
 }
