@@ -1,7 +1,8 @@
 // These tests run the real main on a simulated machine.
 import extra/tui
 import server/scenarios {
-  HostProcess, becomes_true, power_loss, read_file, run_command, start_command, wait, write_file,
+  HostProcess, becomes_true, main_host, power_loss, read_file, run_command, set_disk_fault,
+  start_command, wait, write_file,
 }
 
 with scenarios
@@ -66,6 +67,32 @@ test "a file that has one sheet twice is reported with both specimens, and left 
   })
 }
 
+test "a file that can't be read isn't taken for an empty collection" {
+  scenarios.run(main, autostart: false, () => {
+    write_file("plants.json", two_names)
+    main_host().edit_disk((edit disk) => disk.denied.push("plants.json"))
+    herbarium = start_command("plants.json", has_terminal: true)
+    expect herbarium.wait_for_exit(1s) == 1 and herbarium.terminal_output().contains("plants.json")
+  })
+}
+
+// The simulated clock starts at 09:00 UTC on 1 March.
+test "a determination is dated today in the local time zone" {
+  (setting, today) = each(("TZ=JST-9", "2027-03-01"), ("TZ=SST11", "2027-02-28"))
+  scenarios.run(main, autostart: false, settings: [setting], () => {
+    write_file("plants.json", sample)
+    herbarium = start_on_terminal()
+    press(herbarium, "isoetes\rdpoa annua\rA. Ng\r\r", "Poa annua, by A. Ng, {today}")
+  })
+}
+
+test "an unknown time zone is reported, and not taken for UTC" {
+  scenarios.run(main, autostart: false, settings: ["TZ=Nowhere/Atlantis"], () => {
+    herbarium = start_command("plants.json", has_terminal: true)
+    expect herbarium.wait_for_exit(1s) == 1 and herbarium.terminal_output().contains("time zone")
+  })
+}
+
 test "it says so if there's no terminal" {
   scenarios.run(main, autostart: false, () => {
     ended = run_command("plants.json")
@@ -96,6 +123,31 @@ test "of users who add one sheet at the same moment, just one succeeds" {
     expect users.count(user => screen(user).contains("Added the duplicate.")) == 1
     expect users.count(user => screen(user).contains("P (P0042) is already a duplicate")) == 2
     expect read_file("plants.json")?.count("P0042") == 1
+  })
+}
+
+test "a save waits 30 seconds for someone else's, and then gives up" {
+  scenarios.run(main, autostart: false, () => {
+    write_file("plants.json", two_names)
+    ann = start_on_terminal()
+    bo = start_on_terminal()
+    set_disk_fault(:slow(40s))
+    ann.type_text("Carex nigra\x0e")
+    wait(1s)
+    set_disk_fault(:ok)  // Ann's sync has begun, so only hers is slow.
+    bo.type_text("Zea mays\x0e")
+    wait(29s)
+    expect not screen(bo).contains("Couldn't save")
+    wait(2s)
+    expect screen(bo).contains("Couldn't save")
+
+    wait(10s)
+    press(ann, "", "Added the name.")
+    expect read_file("plants.json")?.contains("Zea mays") == false
+    press(bo, "\x0e", "Added the name.")
+    expect read_file("plants.json") is some(saved)
+      and saved.contains("Carex nigra")
+      and saved.contains("Zea mays")
   })
 }
 
