@@ -36,6 +36,12 @@ fn User.press(edit self, keys: Str) -> ignorable Text {
 
 fn User.selection(edit self) -> Text { ui.highlighted_text(@frame()) }
 
+// Returns all the text on the screen that has such a style.
+fn User.text_where(edit self, is_wanted: fn(tui.Style) -> Bool) -> Text {
+  runs = @frame().runs().join([])
+  runs.filter(run => is_wanted(run.style)).map(run => run.text).join("")
+}
+
 test "part of a name finds it, whatever its case and accents" {
   var user = User.new()
   screen = user.press(each("isoet", "ISO LAC", "lacus iso", "isoët"))
@@ -50,6 +56,14 @@ test "a name that's typed in full comes first, and the arrows choose another" {
   expect user.selection().contains("Poa anua")
   user.press(down)
   expect user.selection().contains("Poa annua")
+}
+
+test "a name that's typed in full comes before one that matches its letters as well" {
+  Fs.files["plants.json"] = copy `{"names": [{"name": "Isoetes"}, {"name": "Isoëtes"}]}`.bytes
+  var user = User.new()
+  spelling = each("Isoetes", "Isoëtes")
+  user.press(spelling)
+  expect user.selection().contains(spelling)
 }
 
 test "a synonym is listed with the end of its chain, or its loop" {
@@ -73,6 +87,19 @@ test "a name's specimens include those of its synonyms, and those since redeterm
   expect listed(user.press("/aster nov\r")) == "H0001 H0003"
   expect listed(user.press("/epilob\r")) == "H0004"
   expect user.press("/poa annua\r").contains("No specimens")
+}
+
+test "a specimen that has since been determined as something else is dimmed" {
+  var user = User.new()
+  user.press("sym nov\r")
+  dimmed = user.text_where(style => style.dim)
+  expect dimmed.contains("H0003") and not dimmed.contains("H0002")
+}
+
+test "specimens are listed by barcode, compared as text" {
+  var user = User.new()
+  expect listed(user.press("\x13nH009\r\r\rnH0000\r\r\rnH0010\r\r\r"))
+    == "H0000 H0001 H0002 H0003 H0004 H0005 H0006 H0010 H009 "
 }
 
 test "single keys move through the specimens, and stop at the ends" {
@@ -109,6 +136,13 @@ test "the history shows each name as it was written, with the latest first" {
   expect after_latest.contains("det. L. Berg")
     and after_latest.contains("1952-10-02  Aster puniceus")
   expect not user.press(escape).contains("1952-10-02")
+}
+
+test "the history marks the latest determination, and says what each name is now" {
+  var user = User.new()
+  expect user.press("sym nov\rjh").contains("= Symphyotrichum puniceum")
+  bold = user.text_where(style => style.bold)
+  expect bold.contains("1984-03-15") and not bold.contains("1952-10-02")
 }
 
 test "the chain lists each link from a name, and the names that are sunk into it" {
@@ -154,6 +188,23 @@ test "a user who adds a name second is refused, and then sees the first one's" {
   ann.press("Carex nigra{add_as_new}")
   expect bo.press("carex nigra{add_as_new}").contains("There's already a name")
   expect bo.selection().contains("Carex nigra")
+}
+
+test "nothing is sunk into a new name that couldn't be saved" {
+  var user = User.new()
+  user.press("poa annua\rsOchlopoa annua")
+  Fs.free_bytes = 0
+  expect user.press(add_as_new).contains("Couldn't save")
+  expect Fs.files["plants.json"] == sample
+}
+
+// Otherwise the next determination would go to the wrong specimen.
+test "the same name and specimen stay on the screen when others' records come before them" {
+  var ann = User.new(), bo = User.new()
+  ann.press("sym nov\rj")
+  bo.press("Acer rubrum{add_as_new}/sym nov\rnH0000\r\r\rBo\r\r")
+  expect listed(ann.press("ssym puni\r")) == "H0000 H0001 H0002 H0003"
+  expect ann.selection().contains("H0002")
 }
 
 test "sinking the end of a chain changes the current name of all that's under it" {
@@ -257,6 +308,7 @@ test "an older determination joins the history, and leaves the current name alon
   screen = user.press("isoetes\rdpoa annua\rA. Ng\r{clear_field}1979-08-08\r")
   expect screen.contains("A later determination still sets the current name.")
   expect user.selection().contains("H0005   Isoëtes lacustris")
+  expect screen.contains("Latest det.   Isoëtes lacustris, by I. Lind, 1979-08-09")
   expect user.press("h").contains("1979-08-08  Poa annua")
 }
 
