@@ -86,5 +86,19 @@ pub fn run(sizes: Sizes) {
   // Read to the end, since it can't end while the terminal's buffer is full.
   while tasks.limit_waits(60s, () => terminal.next()) is not none {}
   if not exec.wait_for_end(child) is :exited(0) { panic("it didn't end cleanly") }
-  if not io.read_text("plants.json").contains("A. Ng") { panic("the determination wasn't saved") }
+  saved = io.read_text("plants.json")
+  if not saved.contains("A. Ng") { panic("the determination wasn't saved") }
+
+  // Every record is still there, with one more determination, duplicate and synonym link.
+  determinations = 2 * sizes.specimens + 1
+  check_count(saved, "collector", sizes.specimens)
+  check_count(saved, "institution", 2 * sizes.specimens + 1)
+  check_count(saved, "determiner", determinations)
+  check_count(saved, "name", sizes.names + determinations)
+  check_count(saved, "synonym_of", 2 * sizes.chain_length)
+}
+
+fn check_count(saved: Str, field: Str, expected: Int) {
+  found = saved.count("\"{field}\":")
+  if found != expected { panic("the file has {found} of {field}, and not {expected}") }
 }
