@@ -5,11 +5,6 @@ spec fn Taxonomy.leads_within(self, start: NameId, name: NameId, most_links: Int
   any links in 0..=most_links { @follow(start, links) == name }
 }
 
-proof fn follow_from_next(names: Taxonomy, start: NameId, next: NameId, links: Int) {
-  require names.sunk_into(start) == next and links >= 0
-  claim names.follow(start, links + 1) == names.follow(next, links)
-}
-
 proof fn synonym_leads_there_too(
   names: Taxonomy,
   synonym: NameId,
@@ -22,8 +17,6 @@ proof fn synonym_leads_there_too(
 
   prove every links in 0..=most_links {
     names.follow(synonym, links + 1) == names.follow(target, links)
-  } by {
-    follow_from_next(names, synonym, target, links)
   }
 }
 
