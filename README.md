@@ -35,20 +35,40 @@ A sheet at another institution is known by that institution and its barcode ther
 
 ## What's proved
 
-These hold for the collection in memory:
+Reading the collection in memory:
 
-- A specimen's current name is the end of the synonym chain from its latest determination, or else the loop that the chain runs into, with each of that loop's names listed once. Finding it always ends, and never crashes.
+- A specimen's current name is the end of the synonym chain from its latest determination, or else the loop that the chain runs into, with each of that loop's names listed once.
 - The latest determination is the one with the latest date, and ties go to the one entered last.
+- A specimen's history has each of its annotations once, from the latest to the earliest. The first is the one that sets the current name.
+- A name lists exactly the specimens that were ever determined as that name, or as a synonym whose chain passes through it, each once. Just those whose latest determination is neither are marked to be dimmed. The list of all specimens has each one once.
+- Finding a current name, a history or a list of specimens always ends, and never crashes, however the synonyms are linked.
+
+Changing it:
+
 - Each annotation and each duplicate belongs to exactly one specimen, and every link finds its records.
-- No two duplicates have the same institution and the same barcode, unless that barcode is blank. Adding a duplicate to a specimen is refused exactly when it would break that rule, or its institution is blank.
-- No change alters an existing annotation, or moves it to another specimen or name.
-- Deleting a name is refused exactly when an annotation or a synonym link points at it.
-- A change that's refused leaves the collection as it was.
+- No two names have the same spelling, and no two specimens the same barcode. Looking one up finds that record, if there is one, and never another.
+- No two duplicates have the same institution and the same barcode, unless that barcode is blank.
+- No change alters or removes a specimen, a duplicate or an annotation, moves one to another specimen or name, or respells a name.
+- A change that succeeds does what was asked, and leaves every other record and link as it was. One that's refused leaves the whole collection as it was. Either way it ends, and never crashes.
+- A change is refused exactly when it needs a name or a specimen that isn't there, leaves a name, a specimen's barcode, an institution or a determiner blank, repeats a name, a specimen or a sheet, or deletes a name that an annotation or a synonym link points at.
+
+Saving it:
+
+- A save reports success exactly when its change was accepted and the file's update finished. Nothing else in the program writes to a file.
+
+## Where the proofs stop
+
+- They take as given how text is tidied, when it's blank and when two spellings are the same (src/labels.stet).
+- They don't cover turning the collection into JSON or back, so they don't say that the file has the right contents.
+- They don't cover which change a key or a form asks for, or how an answer is drawn.
+- They rely on what Stet's libraries claim, including that the sorts are right, which is assumed and not proved.
+
+That the screen opens only a name that exists, and that a record can be found just after it's saved, are checked at run time.
 
 ## What's only tested
 
-- Reading and writing the file, the order of a history, which specimens a name lists, and the wording of a loop. Random series of changes are compared with a plain model.
-- That case and extra spaces are all that's ignored when institutions and barcodes are compared, and which sheet and specimens a refusal names.
-- That a saved change outlasts a power failure, a failed save leaves the file whole, and users who share a file keep each other's changes.
-- The search, the screens and the keys.
+- That case, extra spaces and how an accent was typed are all that's ignored when text is compared.
+- Reading and writing the file. Random text and dates are read back as they were saved, and random series of changes are compared with a plain model.
+- That a saved change outlasts a power failure, a failed save leaves the file whole, users who share a file keep each other's changes, and a save waits 30 seconds for another.
+- The search, the screens and the keys, the order of a list of specimens, today's date, and the wording of a loop or a refusal.
 - Size. With 100,000 specimens and 50,000 names (slow/large.stet), starting took about a third of a second, and saving a change about a second.

@@ -49,7 +49,7 @@ pub fn save(path: Path, wanted: Change) -> Outcome {
   // Any other way of reading or writing could undo someone's change, or be torn by a power failure.
   claim never uses files except [io.update]
 
-  // Nothing is written unless the change has been accepted.
+  // The collection is encoded for writing only once the change has been accepted.
   claim before encode(_) {
     last change.apply(_, applied) returned _ and applied == wanted
   }
