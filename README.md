@@ -54,7 +54,7 @@ Changing it:
 
 Saving it:
 
-- A save reports success exactly when its change was accepted and the file's update finished. Nothing else in the program writes to a file.
+- A save reports success exactly when its update of the file has finished. Nothing else in the program writes to a file.
 
 ## Where the proofs stop
 

@@ -162,6 +162,7 @@ pub fn App.ask_to_delete(edit self, spelling: Str) {
 
 // Returns true if the change is on the disk. Until it is, the screen doesn't show it.
 pub fn App.save(edit self, wanted: Change, success: Str) -> ignorable Bool {
+  claim storage.save.calls.size == 1
   claim result == any storage.save(path, saved) returned outcome {
     path == old @file and saved == wanted and outcome.refusal is none
   }
