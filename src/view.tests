@@ -273,6 +273,18 @@ test "a link that someone else has just made also prevents a deletion" {
   expect ann.press("y").contains("the name has 1 synonym.")
 }
 
+test "a link that someone else has made is shown before it can be replaced" {
+  var ann = User.new(), bo = User.new()
+  ann.press("poa anua\r")
+  bo.press("poa anua\rspoa annua\r")
+  saved_by_bo = copy Fs.files["plants.json"]
+
+  screen = ann.press("sisoetes\r")
+  expect screen.contains("Not changed: Poa anua has meanwhile been made a synonym of Poa annua.")
+  expect screen.contains("Current name: Poa annua") and Fs.files["plants.json"] == saved_by_bo
+  expect ann.press("sisoetes\r").contains("Current name: Isoëtes lacustris")
+}
+
 test "a name that someone else has just deleted can't be linked to" {
   var ann = User.new(), bo = User.new()
   ann.press("poa annua\rspoa anua")
