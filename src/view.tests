@@ -285,6 +285,52 @@ test "a link that someone else has made is shown before it can be replaced" {
   expect ann.press("sisoetes\r").contains("Current name: Isoëtes lacustris")
 }
 
+// With so few names, two users often decide about the same one.
+type Taxon = a | b | c
+type Decision = sink_into(Taxon) | unsink | delete
+
+// Ctrl-N adds a name that the user doesn't have, and Enter picks one that they do.
+fn pick(taxon: Taxon) -> Text { "{taxon.name}{add_as_new}\r" }
+
+fn Decision.keys(self) -> Text {
+  match self {
+    :sink_into(target) => "s{pick(target)}"
+    :unsink => "uy"
+    :delete => "xy"
+  }
+}
+
+// Gives each name's link, as "accepted" or the name that it's sunk into.
+fn links_in(records: Collection) -> Map<Text, Text> {
+  names = records.taxonomy
+  Map.of(names.alphabetical(), name => {
+    link = names.sunk_into(name).map(target => names.spelling(target)) else "accepted"
+    (copy names.spelling(name), copy link)
+  })
+}
+
+test "nobody undoes a decision about a name that they weren't shown" (
+  turns: List<(Bool, Taxon, Decision)>,
+) {
+  Fs.files["plants.json"] =
+    copy `{"names": [{"name": "a", "synonym_of": "b"}, {"name": "b"}]}`.bytes
+  var users = [User.new(), User.new()]
+  for (is_first, taxon, decision) in turns {
+    edit user = users[if is_first { 0 } else { 1 }]
+    user.press(pick(taxon))
+    shown = links_in(user.app.catalog.collection)
+    saved = links_in(storage.load("plants.json"))
+
+    user.press(decision.keys())
+    now = links_in(storage.load("plants.json"))
+    for name, link in saved {
+      if shown.get(name) != link { expect now.get(name) == link }
+    }
+
+    for _ in 0..3 { user.press(escape) }  // back to an empty search
+  }
+}
+
 test "a name that someone else has just deleted can't be linked to" {
   var ann = User.new(), bo = User.new()
   ann.press("poa annua\rspoa anua")
