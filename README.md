@@ -50,7 +50,7 @@ Changing it:
 - No two duplicates have the same institution and the same barcode, unless that barcode is blank.
 - No change alters or removes a specimen, a duplicate or an annotation, moves one to another specimen or name, or respells a name.
 - A change that succeeds does what was asked, and leaves every other record and link as it was. One that's refused leaves the whole collection as it was. Either way it ends, and never crashes.
-- A change is refused exactly when it needs a name or a specimen that isn't there, leaves a name, a specimen's barcode, an institution or a determiner blank, repeats a name, a specimen or a sheet, or deletes a name that an annotation or a synonym link points at.
+- A change is refused exactly when it needs a name or a specimen that isn't there, leaves a name, a specimen's barcode, an institution or a determiner blank, repeats a name, a specimen or a sheet, deletes a name that an annotation or a synonym link points at, or sinks, unsinks or deletes a name whose own link is no longer the one that the change was made for.
 
 Saving it:
 

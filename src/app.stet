@@ -1,7 +1,7 @@
 // The state of the interface, and what the user can do to it.
 import time { Date }
 import ./catalog { Catalog }
-import ./change { Change }
+import ./change { Change, SeenName }
 import ./collection { Collection, Specimen, SpecimenId }
 import ./forms { Form, Slip }
 import ./labels
@@ -18,7 +18,7 @@ pub type Dialog =
   | confirm(question: Text, wanted: Change, success: Text)
 
 // What a name is being chosen for.
-pub type Purpose = to_sink(synonym: Text) | to_determine(barcode: Text)
+pub type Purpose = to_sink(synonym: SeenName) | to_determine(barcode: Text)
 
 // What came of the last key.
 pub type Notice = done(Text) | problem(Text)
@@ -77,13 +77,14 @@ fn App.start_slip(edit self, barcode: Str, name: Str, today: Date) {
   @dialog = :form(:determination(slip))
 }
 
-fn App.sink(edit self, synonym: Str, target: Str) {
+fn App.sink(edit self, seen: SeenName, target: Str) {
+  synonym = seen.spelling
   if labels.key(synonym) == labels.key(target) {
     @notice = :problem("A name can't be a synonym of itself.")
     return
   }
 
-  if not @save(:sink(synonym, target), "{synonym} is now a synonym of {target}.") { return }
+  if not @save(:sink(seen, target), "{synonym} is now a synonym of {target}.") { return }
   names = @catalog.collection.taxonomy
   current = names.resolve(names.find(synonym) else panic("it has just been sunk"))
   if current is :looped(_) {
@@ -148,16 +149,17 @@ fn App.determine(edit self, edit slip: Slip, today: Date) -> Bool {
   true
 }
 
-pub fn App.ask_to_reinstate(edit self, spelling: Str) {
+pub fn App.ask_to_reinstate(edit self, name: SeenName) {
   @dialog = :confirm(
-    "Make {spelling} an accepted name again?",
-    :reinstate(spelling),
-    "{spelling} is accepted again.",
+    "Make {name.spelling} an accepted name again?",
+    :reinstate(name),
+    "{name.spelling} is accepted again.",
   )
 }
 
-pub fn App.ask_to_delete(edit self, spelling: Str) {
-  @dialog = :confirm("Delete the name {spelling}?", :delete_name(spelling), "Deleted {spelling}.")
+pub fn App.ask_to_delete(edit self, name: SeenName) {
+  @dialog =
+    :confirm("Delete the name {name.spelling}?", :delete_name(name), "Deleted {name.spelling}.")
 }
 
 // Returns true if the change is on the disk. Until it is, the screen doesn't show it.

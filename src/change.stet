@@ -3,16 +3,30 @@
 import time { Date }
 import ./collection { AnnotationId, Collection, Duplicate, DuplicateId, Specimen, SpecimenId }
 import ./labels
+import ./refusal { Refusal }
 import ./taxonomy { NameId, Taxonomy }
 
 pub type Change =
   | add_name(Text)
-  | delete_name(Text)
-  | sink(synonym: Text, target: Text)
-  | reinstate(Text)
+  | delete_name(SeenName)
+  | sink(synonym: SeenName, target: Text)
+  | reinstate(SeenName)
   | add_specimen(Specimen)
   | add_duplicate(of_barcode: Text, Duplicate)
   | determine(barcode: Text, name: Text, determiner: Text, date: Date)
+
+// A name and its link, as the user saw them. Links have no history, so a change that replaces or
+// drops one is refused if that's no longer the one in the file.
+pub data SeenName { spelling: Text, synonym_of: Text? = none }
+
+pub fn SeenName.new(names: Taxonomy, name: NameId) -> SeenName {
+  require names.has(name)
+
+  SeenName {
+    spelling: names.spelling(name),
+    synonym_of: names.sunk_into(name).map(target => copy names.spelling(target)),
+  }
+}
 
 pub fn apply(edit records: Collection, change: Change) {
   claim terminates
@@ -37,10 +51,10 @@ pub fn apply(edit records: Collection, change: Change) {
 
   match change {
     :add_name(spelling) => _ = records.add_name(spelling)
-    :delete_name(spelling) => records.delete_name(records.taxonomy.look_up(spelling))
-    :sink(synonym, target) =>
-      records.sink(records.taxonomy.look_up(synonym), records.taxonomy.look_up(target))
-    :reinstate(spelling) => records.reinstate(records.taxonomy.look_up(spelling))
+    :delete_name(seen) => records.delete_name(look_up_unchanged(records.taxonomy, seen))
+    :sink(seen, target) =>
+      records.sink(look_up_unchanged(records.taxonomy, seen), records.taxonomy.look_up(target))
+    :reinstate(seen) => records.reinstate(look_up_unchanged(records.taxonomy, seen))
     :add_specimen(specimen) => _ = records.add_specimen(specimen)
     :add_duplicate(barcode, sheet) =>
       _ = records.add_duplicate(records.look_up_specimen(barcode), sheet)
@@ -51,14 +65,36 @@ pub fn apply(edit records: Collection, change: Change) {
   }
 }
 
+fn look_up_unchanged(names: Taxonomy, seen: SeenName) -> NameId {
+  claim succeeds == is_as_seen(names, seen)
+  claim if succeeds { names.find(seen.spelling) == result }
+
+  name = names.look_up(seen.spelling)
+  now = SeenName.new(names, name)
+  is_unchanged = now.synonym_of.map(target => labels.key(target))
+    == seen.synonym_of.map(target => labels.key(target))
+  if not is_unchanged { fail Refusal.link_changed(now.spelling, now.synonym_of) }
+  name
+}
+
+spec fn is_as_seen(names: Taxonomy, seen: SeenName) -> Bool {
+  name = names.find(seen.spelling) else return false
+  match seen.synonym_of {
+    some(spelling) => names.find(spelling) is some(target) and names.sunk_into(name) == target
+    none => names.sunk_into(name) is none
+  }
+}
+
 spec fn is_allowed(records: Collection, change: Change) -> Bool {
   names = records.taxonomy
   match change {
     :add_name(spelling) =>
       not labels.is_blank(spelling) and names.find(labels.tidy(spelling)) is none
-    :delete_name(spelling) => names.find(spelling) is some(name) and not records.is_pointed_at(name)
-    :sink(synonym, target) => names.find(synonym) is not none and names.find(target) is not none
-    :reinstate(spelling) => names.find(spelling) is not none
+    :delete_name(seen) => is_as_seen(names, seen)
+      and names.find(seen.spelling) is some(name)
+      and not records.is_pointed_at(name)
+    :sink(seen, target) => is_as_seen(names, seen) and names.find(target) is not none
+    :reinstate(seen) => is_as_seen(names, seen)
     :add_specimen(typed) => not labels.is_blank(typed.barcode)
       and records.find_specimen(labels.tidy(typed.barcode)) is none
     :add_duplicate(barcode, typed) => records.find_specimen(barcode) is not none
@@ -79,8 +115,8 @@ spec fn names_are_right(was: Taxonomy, now: Taxonomy, change: Change) -> Bool {
       and not was.has(added)
       and now.spelling(added) == labels.tidy(spelling)
       and every id: NameId { id == added or now.names.get(id) == was.names.get(id) }
-    :delete_name(spelling) => every id: NameId {
-      now.names.get(id) == if id == was.find(spelling) { none } else { was.names.get(id) }
+    :delete_name(seen) => every id: NameId {
+      now.names.get(id) == if id == was.find(seen.spelling) { none } else { was.names.get(id) }
     }
     else => identical(now.names, was.names)
   }
@@ -89,8 +125,8 @@ spec fn names_are_right(was: Taxonomy, now: Taxonomy, change: Change) -> Bool {
 spec fn links_are_right(was: Taxonomy, now: Taxonomy, change: Change) -> Bool {
   every id: NameId {
     now.synonyms.owner_of(id) == match change {
-      :sink(synonym, target) if id == was.find(synonym) => was.find(target)
-      :reinstate(spelling) | :delete_name(spelling) if id == was.find(spelling) => none
+      :sink(seen, target) if id == was.find(seen.spelling) => was.find(target)
+      :reinstate(seen) | :delete_name(seen) if id == was.find(seen.spelling) => none
       else => was.synonyms.owner_of(id)
     }
   }

@@ -110,12 +110,16 @@ fn Model.history(self, sheet: Sheet) -> List<Determination> {
   @determinations.filter(each => each.sheet == sheet).sorted_by(each => (-each.year, -each.step))
 }
 
-fn as_change(step: Step, position: Int) -> Change {
+fn Model.seen(self, taxon: Taxon) -> SeenName {
+  SeenName { spelling: taxon.name, synonym_of: @links.get(taxon).map(target => copy target.name) }
+}
+
+fn Model.as_change(self, step: Step, position: Int) -> Change {
   match step {
     :add_name(taxon) => :add_name(taxon.name)
-    :delete_name(taxon) => :delete_name(taxon.name)
-    :sink(synonym, target) => :sink(synonym.name, target.name)
-    :reinstate(taxon) => :reinstate(taxon.name)
+    :delete_name(taxon) => :delete_name(@seen(taxon))
+    :sink(synonym, target) => :sink(@seen(synonym), target.name)
+    :reinstate(taxon) => :reinstate(@seen(taxon))
     :add_specimen(sheet) =>
       :add_specimen(Specimen { barcode: sheet.name, collector: "", locality: "" })
     :add_duplicate(sent) => :add_duplicate(sent.sheet.name, Duplicate {
@@ -173,7 +177,7 @@ const first_steps: List<Step> = [:add_name(:c), :add_name(:a), :add_name(:b), :a
 test "the collection and its file agree with the model" (steps: List<Step>) {
   var model = Model {}
   for position, step in first_steps + steps {
-    outcome = storage.save("plants.json", as_change(step, position))
+    outcome = storage.save("plants.json", model.as_change(step, position))
     expect (outcome.refusal is none) == model.allows(step)
     if model.allows(step) { model.perform(step, position) }
     expect_same_names(outcome.current, model)
@@ -213,9 +217,9 @@ test "a second duplicate, typed or in the file, is refused just when it's the sa
 fn check_pair(first: Sent, second: Sent) {
   Fs.files["typed.json"] = file_with([first]).into_bytes()
   Fs.files["edited.json"] = file_with([first, second]).into_bytes()
-  outcome = storage.save("typed.json", as_change(:add_duplicate(second), 0))
-
   var model = Model { sheets: Sheet.all, duplicates: [first] }
+  outcome = storage.save("typed.json", model.as_change(:add_duplicate(second), 0))
+
   if model.earlier_record(second) is none {
     model.perform(:add_duplicate(second), 0)
     expect outcome.refusal is none

@@ -54,7 +54,7 @@ fn reader(title: Str, content: fn()) -> Bool {
 
 fn name_chooser(edit app: App, purpose: Purpose, today: Date) {
   title = match purpose {
-    :to_sink(synonym) => "Make {synonym} a synonym of"
+    :to_sink(synonym) => "Make {synonym.spelling} a synonym of"
     :to_determine(barcode) => "Determine {barcode} as"
   }
 

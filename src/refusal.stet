@@ -4,6 +4,7 @@ pub type Refusal =
   | blank(field: Text)
   | name_exists(Text)
   | no_such_name(Text)
+  | link_changed(spelling: Text, synonym_of: Text?)
   | specimen_exists(Text)
   | no_such_specimen(Text)
   | duplicate_exists(sheet: Text, of_barcode: Text)
@@ -16,6 +17,10 @@ pub Refusal is Shown {
       :blank(field) => "The {field} can't be blank."
       :name_exists(spelling) => "There's already a name {spelling}."
       :no_such_name(spelling) => "There's no name {spelling}."
+      :link_changed(spelling, some(target)) =>
+        "Not changed: {spelling} has meanwhile been made a synonym of {target}."
+      :link_changed(spelling, none) =>
+        "Not changed: {spelling} has meanwhile been made an accepted name."
       :specimen_exists(barcode) => "There's already a specimen {barcode}."
       :no_such_specimen(barcode) => "There's no specimen {barcode}."
       :duplicate_exists(sheet, barcode) => "{sheet} is already a duplicate of {barcode}."

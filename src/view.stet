@@ -2,6 +2,7 @@
 import time { Date }
 import extra/term_ui as ui
 import ./app { App }
+import ./change { SeenName }
 import ./collection { Collection }
 import ./details
 import ./dialogs
@@ -92,12 +93,11 @@ fn page_keys(edit app: App) {
 
   if app.page?.name is some(name) {
     if ui.is_pressed(:char('c'), help: "chain") { app.dialog = :chain(name) }
-    names = app.catalog.collection.taxonomy
-    spelling = copy names.spelling(name)
-    is_synonym = names.sunk_into(name) is not none
-    if ui.is_pressed(:char('s'), help: "sink") { app.choose_name(:to_sink(spelling)) }
-    if is_synonym and ui.is_pressed(:char('u'), help: "unsink") { app.ask_to_reinstate(spelling) }
-    if ui.is_pressed(:char('x'), help: "delete name") { app.ask_to_delete(spelling) }
+    seen = SeenName.new(app.catalog.collection.taxonomy, name)
+    is_synonym = seen.synonym_of is not none
+    if ui.is_pressed(:char('s'), help: "sink") { app.choose_name(:to_sink(seen)) }
+    if is_synonym and ui.is_pressed(:char('u'), help: "unsink") { app.ask_to_reinstate(seen) }
+    if ui.is_pressed(:char('x'), help: "delete name") { app.ask_to_delete(seen) }
   }
 
   if ui.is_pressed(:char('/'), help: "names") { app.start_search() }

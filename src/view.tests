@@ -285,6 +285,17 @@ test "a link that someone else has made is shown before it can be replaced" {
   expect ann.press("sisoetes\r").contains("Current name: Isoëtes lacustris")
 }
 
+test "a name that someone else has unsunk is shown as accepted before it can be deleted" {
+  var ann = User.new()
+  ann.press("poa anua\rspoa annua\r")
+  var bo = User.new()
+  bo.press("poa anua\ruy")
+
+  screen = ann.press("xy")
+  expect screen.contains("Not changed: Poa anua has meanwhile been made an accepted name.")
+  expect screen.contains("Accepted name") and ann.press("xy").contains("Deleted Poa anua.")
+}
+
 // With so few names, two users often decide about the same one.
 type Taxon = a | b | c
 type Decision = sink_into(Taxon) | unsink | delete
@@ -468,7 +479,10 @@ test "a file that's edited to have one sheet twice while it's open isn't overwri
 test "a long history and a long loop can be scrolled to their ends" {
   for at in 0..40 { _ = storage.save("plants.json", :add_name("Link {at}")) }
   for at in 0..40 {
-    _ = storage.save("plants.json", :sink("Link {at}", "Link {(at + 1) % 40}"))
+    _ = storage.save(
+      "plants.json",
+      :sink(SeenName { spelling: "Link {at}" }, "Link {(at + 1) % 40}"),
+    )
     _ = storage.save("plants.json", :determine("H0005", "Poa annua", "A. Ng", today))
   }
 
