@@ -183,6 +183,13 @@ test "a file that has been damaged since it was opened isn't overwritten" {
   expect Fs.files["plants.json"] == "shopping list"
 }
 
+test "a file that has been moved since it was opened isn't started afresh" {
+  var user = User.new()
+  _ = Fs.files.swap_remove("plants.json")
+  expect user.press("Carex nigra{add_as_new}").contains("Couldn't save: The file has been moved")
+  expect not Fs.files.has("plants.json")
+}
+
 test "a user who adds a name second is refused, and then sees the first one's" {
   var ann = User.new(), bo = User.new()
   ann.press("Carex nigra{add_as_new}")
