@@ -190,6 +190,44 @@ test "a file that has been moved since it was opened isn't started afresh" {
   expect not Fs.files.has("plants.json")
 }
 
+// Each kind of change, starting from the sample. Its `last_key` is the one that saves it.
+table Edit      | keys: Str                      | last_key: Str | success: Str {
+  add_name      | "Carex nigra"                  | add_as_new    | "Added the name."
+  delete_name   | "poa anua\rx"                  | "y"           | "Deleted Poa anua."
+  sink          | "poa anua\rspoa annua"         | "\r"          | "is now a synonym"
+  reinstate     | "virgulus\ru"                  | "y"           | "is accepted again."
+  add_specimen  | "\x13nH0007\r\r"               | "\r"          | "Added H0007"
+  add_duplicate | "\x13aNY\r"                    | "\r"          | "Added the duplicate."
+  determine     | "isoetes\rdpoa annua\rA. Ng\r" | "\r"          | "Added the determination."
+}
+
+type Mishap = removed | emptied | cut_short | forbidden
+
+fn Mishap.happen(self) {
+  match self {
+    :removed => _ = Fs.files.swap_remove("plants.json")
+    :emptied => Fs.files["plants.json"] = []
+    :cut_short => Fs.files["plants.json"] = copy sample[..sample.size / 2]
+    :forbidden => Fs.denied.push("plants.json")
+  }
+}
+
+test "while the file can't be read, no change is made and no record leaves the screen" {
+  attempt = each(Edit.all)
+  var user = User.new()
+  user.press(attempt.keys)
+  shown = links_in(user.app.catalog.collection)
+  each(Mishap.all).happen()
+  files = copy Fs.files
+
+  expect user.press(attempt.last_key).contains("Couldn't save")
+  expect Fs.files == files and links_in(user.app.catalog.collection) == shown
+
+  Fs.files["plants.json"] = copy sample
+  Fs.denied = []
+  expect user.press(attempt.last_key).contains(attempt.success)
+}
+
 test "a user who adds a name second is refused, and then sees the first one's" {
   var ann = User.new(), bo = User.new()
   ann.press("Carex nigra{add_as_new}")
