@@ -165,13 +165,14 @@ pub fn App.ask_to_delete(edit self, name: SeenName) {
 // Returns true if the change is on the disk. Until it is, the screen doesn't show it.
 pub fn App.save(edit self, wanted: Change, success: Str) -> ignorable Bool {
   claim storage.save.calls.size == 1
-  claim result == any storage.save(path, saved) returned outcome {
+  claim result == any storage.save(path, saved, _) returned outcome {
     path == old @file and saved == wanted and outcome.refusal is none
   }
 
   claim result == (@notice is some(:done(_)))
 
-  outcome = storage.save(@file, wanted) catch e {
+  // Starting a new file would drop any records that are on the screen.
+  outcome = storage.save(@file, wanted, may_create: @catalog.collection.is_empty()) catch e {
     @notice = :problem("Couldn't save: {e}")
     return false
   }

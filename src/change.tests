@@ -177,7 +177,8 @@ const first_steps: List<Step> = [:add_name(:c), :add_name(:a), :add_name(:b), :a
 test "the collection and its file agree with the model" (steps: List<Step>) {
   var model = Model {}
   for position, step in first_steps + steps {
-    outcome = storage.save("plants.json", model.as_change(step, position))
+    outcome =
+      storage.save("plants.json", model.as_change(step, position), may_create: position == 0)
     expect (outcome.refusal is none) == model.allows(step)
     if model.allows(step) { model.perform(step, position) }
     expect_same_names(outcome.current, model)

@@ -159,6 +159,10 @@ pub fn Collection.new(take taxonomy: Taxonomy = Taxonomy.new()) -> Collection {
   Collection { taxonomy }
 }
 
+pub fn Collection.is_empty(self) -> Bool {
+  @taxonomy.names.by_id.size() == 0 and @specimens.by_id.size() == 0
+}
+
 pub fn Collection.find_specimen(self, barcode: Str) -> SpecimenId? {
   claim every id: SpecimenId {
     (result == id)

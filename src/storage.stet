@@ -32,6 +32,15 @@ pub Damaged is Shown {
   fn text(self) -> Text { "The file isn't a valid collection. {@reason}" }
 }
 
+// The file was there when it was last read.
+pub data Vanished {}
+
+pub Vanished is Shown {
+  fn text(self) -> Text {
+    "The file has been moved or deleted. Put it back, and try again."
+  }
+}
+
 // A file that doesn't exist yet is an empty collection.
 pub fn load(path: Path) -> Collection {
   contents = io.read(path) catch io.Error { reason: :missing, .. } { return Collection.new() }
@@ -45,9 +54,13 @@ pub data Outcome { current: Collection, refusal: Refusal? = none }
 const longest_wait = 30s
 
 // Applies a change to the file. Programs that share it take turns, so none undoes another's work.
-pub fn save(path: Path, wanted: Change) -> Outcome {
+// A missing file counts as an empty collection only if `may_create` is true.
+pub fn save(path: Path, wanted: Change, may_create: Bool = false) -> Outcome {
   // Any other way of reading or writing could undo someone's change, or be torn by a power failure.
   claim never uses files except [io.update]
+
+  // Unless it may create the file, it never starts from nothing.
+  claim before change.apply(_, _) { may_create or decode returned _ }
 
   // The collection is encoded for writing only once the change has been accepted.
   claim before encode(_) {
@@ -59,7 +72,12 @@ pub fn save(path: Path, wanted: Change) -> Outcome {
 
   var current = Collection.new()
   io.update(path, wait: longest_wait, contents => {
-    current = if contents is some(saved) { decode(saved) } else { Collection.new() }
+    current = match contents {
+      some(saved) => decode(saved)
+      none if may_create => Collection.new()
+      none => fail Vanished {}
+    }
+
     change.apply(edit current, wanted)
     encode(current).into_bytes()
   }) catch Refusal(refusal) {

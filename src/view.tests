@@ -184,6 +184,8 @@ test "a file that has been damaged since it was opened isn't overwritten" {
 }
 
 test "a file that has been moved since it was opened isn't started afresh" {
+  Fs.files["plants.json"] =
+    copy each(`{"names": [{"name": "A"}]}`, `{"specimens": [{"barcode": "H1"}]}`).bytes
   var user = User.new()
   _ = Fs.files.swap_remove("plants.json")
   expect user.press("Carex nigra{add_as_new}").contains("Couldn't save: The file has been moved")
