@@ -237,6 +237,13 @@ test "a user who adds a name second is refused, and then sees the first one's" {
   expect bo.selection().contains("Carex nigra")
 }
 
+test "a determination can go on with a new name that someone else has added first" {
+  var ann = User.new(), bo = User.new()
+  ann.press("Carex nigra{add_as_new}")
+  expect bo.press("isoetes\rdcarex nigra{add_as_new}").contains("There's already a name")
+  expect bo.press("\rA. Ross\r\r").contains("Carex nigra, by A. Ross")
+}
+
 test "nothing is sunk into a new name that couldn't be saved" {
   var user = User.new()
   user.press("poa annua\rsOchlopoa annua")
