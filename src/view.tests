@@ -244,6 +244,24 @@ test "a determination can go on with a new name that someone else has added firs
   expect bo.press("\rA. Ross\r\r").contains("Carex nigra, by A. Ross")
 }
 
+test "every list of names stays open, with what was typed, if a new name isn't added" {
+  (opening, once_picked) = each(
+    ("", "0 specimens"),
+    ("isoetes\rd", "Determine H0005 as Carex nigra"),
+    ("isoetes\rs", "is now a synonym of Carex nigra"),
+  )
+
+  var ann = User.new(), bo = User.new()
+  bo.press("{opening}Carex nigra")
+  is_disk_full = each(false, true)
+  if is_disk_full { Fs.free_bytes = 0 } else { ann.press("Carex nigra{add_as_new}") }
+  bo.press(add_as_new)
+  expect bo.session.focused_name() == "search"
+
+  Fs.free_bytes = 1 << 20
+  expect bo.press(if is_disk_full { add_as_new } else { "\r" }).contains(once_picked)
+}
+
 test "nothing is sunk into a new name that couldn't be saved" {
   var user = User.new()
   user.press("poa annua\rsOchlopoa annua")
