@@ -59,12 +59,17 @@ pub fn App.settle(edit self, choice: Choice) -> NameId? {
   }
 }
 
-pub fn App.choose_name(edit self, take purpose: Purpose) {
-  @dialog = :choose_name(purpose, Picker.new(@catalog))
+pub fn App.choose_name(edit self, take purpose: Purpose, typed: Str = "") {
+  @dialog = :choose_name(purpose, Picker.new(@catalog, typed))
 }
 
+// If a new name isn't added, the list stays open, as a form does.
 pub fn App.finish_choosing(edit self, purpose: Purpose, choice: Choice, today: Date) {
-  name = @settle(choice) else return
+  name = @settle(choice) else {
+    if choice is :new(typed) { @choose_name(purpose, typed) }
+    return
+  }
+
   chosen = copy @catalog.collection.taxonomy.spelling(name)
   match purpose {
     :to_sink(synonym) => @sink(synonym, chosen)
