@@ -203,6 +203,15 @@ table Edit      | keys: Str                      | last_key: Str | success: Str 
   determine     | "isoetes\rdpoa annua\rA. Ng\r" | "\r"          | "Added the determination."
 }
 
+test "a save that fails after the file was replaced says that it may have worked" {
+  var user = User.new()
+  user.press("\x13aNY\r")
+  Fs.syncs_before_failure = 1  // The new file's sync works, and its folder's doesn't.
+  screen = user.press("\r")
+  expect Fs.files["plants.json"].utf8_lossy().count(`"NY"`) == 2
+  expect screen.contains("This may or may not have been saved.")
+}
+
 type Mishap = removed | emptied | cut_short | forbidden
 
 fn Mishap.happen(self) {
