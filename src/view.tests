@@ -212,6 +212,22 @@ test "a save that fails after the file was replaced says that it may have worked
   expect screen.contains("This may or may not have been saved.")
 }
 
+test "whichever call to the disk fails, what the screen says about the save is true" {
+  attempt = each(Edit.all)
+  var user = User.new()
+  user.press(attempt.keys)
+  calls_that_work = each(0..=40)
+  Fs.failing_calls = [calls_that_work]
+  screen = user.press(attempt.last_key)
+
+  is_in_file = Fs.files["plants.json"] != sample
+  expect screen.contains(if is_in_file { attempt.success } else { "Couldn't save" })
+    or screen.contains("This may or may not have been saved.")
+
+  // A save makes fewer calls than this, so each of them gets its turn to fail.
+  if calls_that_work == 40 { expect screen.contains(attempt.success) }
+}
+
 type Mishap = removed | emptied | cut_short | forbidden
 
 fn Mishap.happen(self) {
