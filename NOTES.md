@@ -30,6 +30,7 @@ None.
 - In the file, the order of a specimen's determinations is the order in which they were entered.
 - A file with an unknown field, a repeated field, name, specimen barcode or sheet, or a link to a missing name is refused and never overwritten. For a repeated sheet, the message gives the sheet and both specimens.
 - If someone else has already added the name that Ctrl-N asks for, the list stays open with that name first, and Enter picks it.
+- "Couldn't save" means that the file wasn't changed. After an error from the disk that leaves this unknown, the screen says so, and asks the user to restart and check.
 - If the file is moved or deleted while a collection with any records is open, no change is saved until it's back, and the records stay on the screen.
 - Other users' changes appear when you next make a change or start the program. A save waits up to 30 seconds for theirs.
 - The exit code is 0 after quitting, 130 after Ctrl-C, and 1 if the file, the time zone or the terminal can't be used.

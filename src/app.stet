@@ -1,4 +1,5 @@
 // The state of the interface, and what the user can do to it.
+import io
 import time { Date }
 import ./catalog { Catalog }
 import ./change { Change, SeenName }
@@ -167,7 +168,7 @@ pub fn App.ask_to_delete(edit self, name: SeenName) {
     :confirm("Delete the name {name.spelling}?", :delete_name(name), "Deleted {name.spelling}.")
 }
 
-// Returns true if the change is on the disk. Until it is, the screen doesn't show it.
+// Returns true if the change is known to be on the disk. Until it is, the screen doesn't show it.
 pub fn App.save(edit self, wanted: Change, success: Str) -> ignorable Bool {
   claim storage.save.calls.size == 1
   claim result == any storage.save(path, saved, _) returned outcome {
@@ -178,7 +179,13 @@ pub fn App.save(edit self, wanted: Change, success: Str) -> ignorable Bool {
 
   // Starting a new file would drop any records that are on the screen.
   outcome = storage.save(@file, wanted, may_create: @catalog.collection.is_empty()) catch e {
-    @notice = :problem("Couldn't save: {e}")
+    @notice = :problem(match e {
+      // This is the one failure that can come after the file has been replaced.
+      io.Error { reason: :other, .. } =>
+        "This may or may not have been saved. Restart and check before you enter it again. {e}"
+      else => "Couldn't save: {e}"
+    })
+
     return false
   }
 
