@@ -66,6 +66,17 @@ test "a name that's typed in full comes before one that matches its letters as w
   expect user.selection().contains(spelling)
 }
 
+test "a name is listed with its accents, even if they were typed as separate characters" {
+  spelling = each("Isoe\u{308}tes", "Vie\u{323}\u{302}tia")
+  _ = storage.save("plants.json", :add_name("{spelling} nova"))
+  var user = User.new()
+  expect user.press("").contains("{spelling} nova")
+
+  // An accent is marked along with its letter.
+  user.press("{spelling} nova")
+  expect user.text_where(style => style.color == :cyan and style.bold).contains(spelling)
+}
+
 test "a synonym is listed with the end of its chain, or its loop" {
   var user = User.new((120, 24))
   screen = user.press("")
