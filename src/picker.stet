@@ -41,10 +41,13 @@ pub fn Picker.show(edit self, names: Catalog) -> Choice? {
 fn match_row(names: Catalog, name: NameId, typed: Str) -> List<Run> {
   spelling = names.collection.taxonomy.spelling(name)
   matched = catalog.query(typed).match_offsets(spelling)
-  var runs = List<Run>()
-  for (offset, char) in unicode.char_indices(spelling) {
+
+  // An accent is drawn only if it's in the same run as its letter.
+  var runs = List<Run>(), offset = 0
+  for letter in unicode.graphemes(spelling) {
     style = if matched.has(offset) { styles.matched } else { Style {} }
-    runs.push(Run { text: "{char}", style })
+    runs.push(Run { text: letter, style })
+    offset += letter.size
   }
 
   current = names.collection.taxonomy.resolve(name)
