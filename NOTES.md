@@ -1,7 +1,9 @@
 # Notes
 
 ## Open questions
-None.
+- **Should invisible characters count?** A zero-width space or a byte-order mark can come along with pasted text. For now it makes a different name or barcode that looks the same, so Kew's K000101 can be recorded a second time, under another specimen. Ignoring them would stop that, but a file that already has such a pair would be refused until it's mended.
+- **Will people on different computers share one file,** as on a network drive? Saves take turns only on one computer, so two at the same moment could lose a change that was shown as saved. For now README.md says not to. Allowing it would need a server.
+- **Should the screen pick up others' changes by itself?** For now someone who only browses sees the current names as they were when the program started, however long ago. It could reread the file at each new search, which takes about a third of a second for 100,000 specimens.
 
 ## Rules that must always hold
 1. The name shown as current is the end of the synonym chain, or a reported loop that lists the names in it.
@@ -13,6 +15,7 @@ None.
 
 ## Other rules
 - Names that differ only in case or spacing are the same name, and likewise specimens' barcodes. Accents count. Both are unique.
+- In all text, even in the file, each run of spaces or line breaks becomes one space, and those at either end are dropped.
 - Two duplicates are the same sheet when both have a barcode, and their institutions and their barcodes are the same, ignoring case and extra spaces. So two institutions may use one barcode, and it may equal one of our own.
 - A duplicate is refused only if its institution is blank, or its sheet is already recorded, even by another user a moment ago. The message then gives the sheet as it's recorded and the specimen that has it, and the form stays open.
 - A specimen may have no determination. It's then shown as undetermined, and only in the list of all specimens.
@@ -30,6 +33,7 @@ None.
 - In the file, the order of a specimen's determinations is the order in which they were entered.
 - A file with an unknown field, a repeated field, name, specimen barcode or sheet, or a link to a missing name is refused and never overwritten. For a repeated sheet, the message gives the sheet and both specimens.
 - If someone else has already added the name that Ctrl-N asks for, the list stays open with that name first, and Enter picks it.
+- A name that Ctrl-N adds stays, even if the determination or link that it was for is then canceled or refused.
 - "Couldn't save" means that the file wasn't changed. After an error from the disk that leaves this unknown, the screen says so, and asks the user to restart and check.
 - If the file is moved or deleted while a collection with any records is open, no change is saved until it's back, and the records stay on the screen.
 - Other users' changes appear when you next make a change or start the program. A save waits up to 30 seconds for theirs.

@@ -8,7 +8,9 @@ A full-screen terminal program for browsing a herbarium's specimens, their dupli
 
 Type `sym nov` and Enter, then `j` and `h`, to see how one specimen's name has changed. Search for `chamerion` to see a loop. The sample's specimens and people are made up.
 
-Each change is saved as it's made, and several people can have one file open. A file that doesn't exist yet is an empty collection. The file is JSON, so to import records or correct one, write it as in [the sample](sample/collection.json).
+Each change is saved as it's made, and several people on one computer can have one file open. Don't change it from two computers at once, as over a network drive, since their saves don't take turns. A file that doesn't exist yet is an empty collection.
+
+The file is JSON, so to import records or correct one, write it as in [the sample](sample/collection.json). Do that while nobody is making changes, or your editor may save over theirs.
 
 A sheet at another institution is known by that institution and its barcode there, and can be recorded only once. Duplicates without a barcode can't be told apart, so any number may go to one institution, and the program can't notice if one is entered twice.
 
@@ -50,7 +52,12 @@ Changing it:
 - No two duplicates have the same institution and the same barcode, unless that barcode is blank.
 - No change alters or removes a specimen, a duplicate or an annotation, moves one to another specimen or name, or respells a name.
 - A change that succeeds does what was asked, and leaves every other record and link as it was. One that's refused leaves the whole collection as it was. Either way it ends, and never crashes.
-- A change is refused exactly when it needs a name or a specimen that isn't there, leaves a name, a specimen's barcode, an institution or a determiner blank, repeats a name, a specimen or a sheet, deletes a name that an annotation or a synonym link points at, or sinks, unsinks or deletes a name whose own link is no longer the one that the change was made for.
+- A change is refused exactly when it:
+  - needs a name or a specimen that isn't there,
+  - leaves a name, a specimen's barcode, an institution or a determiner blank,
+  - repeats a name, a specimen or a sheet,
+  - deletes a name that an annotation or a synonym link points at, or
+  - sinks, unsinks or deletes a name whose own link has changed since the user saw it. That the screen passes on the link that it showed is only tested.
 
 Saving it:
 
@@ -58,9 +65,9 @@ Saving it:
 
 ## Where the proofs stop
 
-- They take as given how text is tidied, when it's blank and when two spellings are the same (src/labels.stet).
+- They take as given how text is tidied, when it's blank and when two spellings are the same (src/labels.stet). Two that look alike are still different if one has an invisible character.
 - They don't cover turning the collection into JSON or back, so they don't say that the file has the right contents.
-- They don't cover which change a key or a form asks for, or how an answer is drawn.
+- They don't cover which change a key or a form asks for, or how an answer is drawn. The screen also refuses a date that isn't real, and a name sunk into itself.
 - They rely on what Stet's libraries claim, including that the sorts are right, which is assumed and not proved.
 
 That the screen opens only a name that exists, and that a record can be found just after it's saved, are checked at run time.
@@ -70,5 +77,6 @@ That the screen opens only a name that exists, and that a record can be found ju
 - That case, extra spaces and how an accent was typed are all that's ignored when text is compared.
 - Reading and writing the file. Random text and dates are read back as they were saved, and random series of changes are compared with a plain model.
 - That a saved change outlasts a power failure, a failed save leaves the file whole, users who share a file keep each other's changes, and a save waits 30 seconds for another.
+- That nothing is saved while an open file is missing or unreadable, and that "Couldn't save" means that the file wasn't changed.
 - The search, the screens and the keys, the order of a list of specimens, today's date, and the wording of a loop or a refusal.
 - Size. With 100,000 specimens and 50,000 names (slow/large.stet), starting took about a third of a second, and saving a change about a second.
