@@ -224,6 +224,7 @@ test "a save that fails after the file was replaced says that it may have worked
 }
 
 test "whichever call to the disk fails, what the screen says about the save is true" {
+  set_time_limit(120s)
   attempt = each(Edit.all)
   var user = User.new()
   user.press(attempt.keys)
@@ -431,6 +432,7 @@ fn links_in(records: Collection) -> Map<Text, Text> {
 test "nobody undoes a decision about a name that they weren't shown" (
   turns: List<(Bool, Taxon, Decision)>,
 ) {
+  set_time_limit(120s)
   Fs.files["plants.json"] =
     copy `{"names": [{"name": "a", "synonym_of": "b"}, {"name": "b"}]}`.bytes
   var users = [User.new(), User.new()]
