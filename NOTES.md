@@ -2,8 +2,6 @@
 
 ## Open questions
 - **Should invisible characters count?** A zero-width space or a byte-order mark can come along with pasted text. For now it makes a different name or barcode that looks the same, so Kew's K000101 can be recorded a second time, under another specimen. Ignoring them would stop that, but a file that already has such a pair would be refused until it's mended.
-- **Will people on different computers share one file,** as on a network drive? Saves take turns only on one computer, so two at the same moment could lose a change that was shown as saved. For now README.md says not to. Allowing it would need a server.
-- **Should the screen pick up others' changes by itself?** For now someone who only browses sees the current names as they were when the program started, however long ago. It could reread the file at each new search, which takes about a third of a second for 100,000 specimens.
 
 ## Rules that must always hold
 1. The name shown as current is the end of the synonym chain, or a reported loop that lists the names in it.
@@ -12,6 +10,8 @@
 4. A specimen's latest determination is the one with the latest date, and ties go to the one entered last.
 5. A name can't be deleted while any annotation or synonym link points at it.
 6. Nothing that was shown as saved is lost, even if the power fails or someone else has the same file open.
+7. A list of specimens that has just opened shows what was saved before it opened, or warns that it may be out of date.
+8. A user's change never replaces or drops a synonym link that they haven't been shown.
 
 ## Other rules
 - Names that differ only in case or spacing are the same name, and likewise specimens' barcodes. Accents count. Both are unique.
@@ -36,5 +36,8 @@
 - A name that Ctrl-N adds stays, even if the determination or link that it was for is then canceled or refused.
 - "Couldn't save" means that the file wasn't changed. After an error from the disk that leaves this unknown, the screen says so, and asks the user to restart and check.
 - If the file is moved or deleted while a collection with any records is open, no change is saved until it's back, and the records stay on the screen.
-- Other users' changes appear when you next make a change or start the program. A save waits up to 30 seconds for theirs.
+- Other users' changes appear when you make a change, go back to the search or clear it (`/` or Esc), begin typing in the first screen's blank search, or open a list of specimens (Enter or Ctrl-S). While the file is unchanged, those keys stay quick.
+- Enter opens the name that was highlighted. If that has been deleted, the search stays, with "There's no name X."
+- If those keys find the file missing or unreadable, browsing goes on with the records that the screen had. Until the file is read or saved again, the screen says why, and that they may be out of date. A new collection that has no file yet gets no warning.
+- Browsing never writes or creates the file, and never waits for someone else's save. A save waits up to 30 seconds for one.
 - The exit code is 0 after quitting, 130 after Ctrl-C, and 1 if the file, the time zone or the terminal can't be used.
