@@ -67,6 +67,18 @@ test "a file that has one sheet twice is reported with both specimens, and left 
   })
 }
 
+test "a file whose sheets differ by an invisible character is reported with it, and left alone" {
+  scenarios.run(main, autostart: false, () => {
+    edited = sample.utf8_lossy().replace(`"MO"`, "\"K\", \"barcode\": \"K000101\u{200b}\"")
+    write_file("plants.json", edited)
+    herbarium = start_command("plants.json", has_terminal: true)
+    expect herbarium.wait_for_exit(1s) == 1 and read_file("plants.json") == edited
+    for part in ["K000101<U+200B>", "H0001", "H0002"] {
+      expect herbarium.terminal_output().contains(part)
+    }
+  })
+}
+
 test "a file that can't be read isn't taken for an empty collection" {
   scenarios.run(main, autostart: false, () => {
     write_file("plants.json", two_names)

@@ -586,6 +586,51 @@ test "a file that's edited to have one sheet twice while it's open isn't overwri
   expect Fs.files["plants.json"] == edited
 }
 
+fn paste(text: Str) -> Text { "\x1b[200~{text}\x1b[201~" }
+
+test "a sheet that's pasted with an invisible character is still the same sheet" {
+  mark = each("\u{200b}", "\u{ad}", "\u{200e}", "\u{2060}", "\u{feff}")
+  (institution, barcode) = each(
+    ("K", "K000101_"),
+    ("K", "K000_101"),
+    ("K", "_K000101"),
+    ("_K", "K000101"),
+    ("K_", "K000101"),
+  )
+
+  var user = User.new()
+  user.press("\x13ja{paste(institution.replace("_", mark))}\r")
+  screen = user.press("{paste(barcode.replace("_", mark))}\r")
+  expect screen.contains("K (K000101) is already a duplicate of H0001.")
+  expect screen.contains("New duplicate of H0002") and Fs.files["plants.json"] == sample
+}
+
+test "a name that's pasted with a soft hyphen is found, and isn't added again" {
+  var user = User.new()
+  user.press(paste("Symphyo\u{ad}trichum puniceum") + add_as_new)
+  expect user.selection().contains("Symphyotrichum puniceum") and Fs.files["plants.json"] == sample
+  expect listed(user.press("\r")) == "H0002 H0003"
+  dimmed = user.text_where(style => style.dim)
+  expect dimmed.contains("H0002") and not dimmed.contains("H0003")
+
+  screen = user.press("/" + paste("symphyo\u{ad}tri"))
+  expect screen.contains("│Symphyotrichum novae-angliae")
+    and screen.contains("│Symphyotrichum puniceum")
+}
+
+test "an invisible character makes no new specimen or name, but is saved with its text" {
+  var user = User.new()
+  user.press(paste("\u{200b}") + add_as_new)
+  expect user.press("\x13n{paste("\u{feff}H0001")}\r\r\r").contains("already a specimen H0001.")
+  user.press(escape)
+  expect user.press("n{paste("\u{200b}")}\r\r\r").contains("The barcode can't be blank.")
+  expect Fs.files["plants.json"] == sample
+
+  user.press(escape)
+  expect user.press("nH0007\r\r{paste("Kuh\u{200c}sar")}\r").contains("Added H0007")
+  expect Fs.files["plants.json"].contains("Kuh\u{200c}sar")
+}
+
 test "a long history and a long loop can be scrolled to their ends" {
   for at in 0..40 { _ = storage.save("plants.json", :add_name("Link {at}")) }
   for at in 0..40 {
