@@ -12,17 +12,19 @@ type Sheet = h1 | h2
 type Year = Int where 2000 <= it <= 2002
 
 // What may be typed for a duplicate's institution or barcode, and how it's then recorded. Entries
-// with the same `meaning` differ only in case or spacing.
-table Entry | typed: Str | recorded: Str | meaning: Int {
-  empty     | ""         | ""            | 0
-  spaces    | " \u{a0}"  | ""            | 0
-  plain     | "K 1"      | "K 1"         | 1
-  untidy    | " k \t 1 " | "k 1"         | 1
-  run_on    | "K1"       | "K1"          | 2
-  letter    | "K"        | "K"           | 3
-  doubled   | "KK"       | "KK"          | 4
-  digit     | "1"        | "1"           | 5
-  ours      | "h1"       | "h1"          | 6
+// with the same `meaning` differ only in case, spacing or invisible characters, and 0 is blank.
+table Entry | typed: Str  | recorded: Str | meaning: Int {
+  empty     | ""          | ""            | 0
+  spaces    | " \u{a0}"   | ""            | 0
+  plain     | "K 1"       | "K 1"         | 1
+  untidy    | " k \t 1 "  | "k 1"         | 1
+  unseen    | " \u{200b}" | "\u{200b}"    | 0
+  pasted    | "K\u{ad} 1" | "K\u{ad} 1"   | 1
+  run_on    | "K1"        | "K1"          | 2
+  letter    | "K"         | "K"           | 3
+  doubled   | "KK"        | "KK"          | 4
+  digit     | "1"         | "1"           | 5
+  ours      | "h1"        | "h1"          | 6
 }
 
 data Sent { sheet: Sheet, institution: Entry, barcode: Entry }
@@ -49,7 +51,7 @@ type Model {
 
 // Returns the earlier record of the same sheet, if there is one.
 fn Model.earlier_record(self, sent: Sent) -> Sent? {
-  if sent.barcode.recorded.is_empty() { return none }
+  if sent.barcode.meaning == 0 { return none }
   @duplicates.first_where(earlier => {
     earlier.institution.meaning == sent.institution.meaning
       and earlier.barcode.meaning == sent.barcode.meaning
@@ -65,9 +67,8 @@ fn Model.allows(self, step: Step) -> Bool {
     :sink(synonym, target) => @names.has(synonym) and @names.has(target)
     :reinstate(taxon) => @names.has(taxon)
     :add_specimen(sheet) => not @sheets.has(sheet)
-    :add_duplicate(sent) => @sheets.has(sent.sheet)
-      and not sent.institution.recorded.is_empty()
-      and @earlier_record(sent) is none
+    :add_duplicate(sent) =>
+      @sheets.has(sent.sheet) and sent.institution.meaning != 0 and @earlier_record(sent) is none
     :determine(sheet, taxon, _) => @sheets.has(sheet) and @names.has(taxon)
   }
 }
@@ -206,7 +207,7 @@ fn file_with(duplicates: [Sent]) -> Text {
 
 // Random steps seldom name one sheet twice, so this tries every pair.
 test "a second duplicate, typed or in the file, is refused just when it's the same sheet" {
-  named = Entry.all.filter(entry => not entry.recorded.is_empty())
+  named = Entry.all.filter(entry => entry.meaning != 0)
   first = Sent { sheet: :h1, institution: each(named), barcode: each(Entry.all) }
   for sheet in Sheet.all {
     for institution in named {

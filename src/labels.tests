@@ -40,3 +40,25 @@ test "a key keeps punctuation, leading zeros and the breaks between words" {
   expect key("Aster novae-angliae") != key(each("Aster novaeangliae", "Aster novae angliae"))
   expect key("H001") != key(each("H1", "H 001"))
 }
+
+test "no invisible character counts, wherever it is" {
+  ranges = unicode.property_ranges("Default_Ignorable_Code_Point") else panic("it's a property")
+  plain = "Isoe\u{308}tes L.".char_list()
+  for range in ranges.chunks(2) {
+    for code in range[0]..=range[1] {
+      mark = Char.of(u32(code)) else panic("it's a character")
+      expect is_blank("{mark}") and is_blank(" {mark} {mark}") and not is_blank("{mark}a")
+      expect key("{mark} Isoëtes {mark} L. {mark}") == key("Isoëtes L.")
+      for at in 0..=plain.size {
+        typed = (plain[..at] + [mark] + plain[at..]).map(char => "{char}").join("")
+        expect key(typed) == key("Isoëtes L.") and tidy(typed) == typed
+      }
+    }
+  }
+}
+
+test "every other character counts" (char: Char) {
+  if not unicode.is_default_ignorable(char) {
+    expect key("a{char}b") != key("ab") and is_blank("{char}") == char.is_space()
+  }
+}

@@ -631,6 +631,30 @@ test "an invisible character makes no new specimen or name, but is saved with it
   expect Fs.files["plants.json"].contains("Kuh\u{200c}sar")
 }
 
+// Each screen that searches, sorts or lists names, barcodes or sheets, with its styles.
+fn browse() -> List<List<List<tui.Run>>> {
+  var user = User.new()
+  ["", "a", "n a", "\r", "/chamaenerion\rc", "q/\x13", "j", "/poa an"].map(keys => {
+    user.session.send_keys(keys)
+    user.frame().runs()
+  })
+}
+
+test "an invisible character in the file changes nothing that's found, marked or put in order" {
+  set_time_limit(120s)
+  plain = browse()
+  word = each("Aster novae", "Chamerion", "Epilobium", "Poa annua", "H0001", "H0004", "K000101")
+  at = each(0, 1, 4)
+  (before, some(after)) = sample.utf8_lossy().cut_text(word) else panic("it's in the sample")
+  Fs.files["plants.json"] = "{before}{word[..at]}\u{200b}{word[at..]}{after}".into_bytes()
+  expect browse() == plain
+}
+
+test "a duplicate whose barcode is invisible is shown as having none" {
+  var user = User.new()
+  expect user.press("\x13aNY\r{paste("\u{200b}")}\r").contains("Duplicates    K (K000101), NY, NY ")
+}
+
 test "a long history and a long loop can be scrolled to their ends" {
   for at in 0..40 { _ = storage.save("plants.json", :add_name("Link {at}")) }
   for at in 0..40 {
