@@ -1,8 +1,5 @@
 # Notes
 
-## Open questions
-- **Should invisible characters count?** A zero-width space or a byte-order mark can come along with pasted text. For now it makes a different name or barcode that looks the same, so Kew's K000101 can be recorded a second time, under another specimen. Ignoring them would stop that, but a file that already has such a pair would be refused until it's mended.
-
 ## Rules that must always hold
 1. The name shown as current is the end of the synonym chain, or a reported loop that lists the names in it.
 2. Looking up a name never hangs, however the synonyms are linked.
@@ -12,11 +9,13 @@
 6. Nothing that was shown as saved is lost, even if the power fails or someone else has the same file open.
 7. A list of specimens that has just opened shows what was saved before it opened, or warns that it may be out of date.
 8. A user's change never replaces or drops a synonym link that they haven't been shown.
+9. Two names, specimens or barcoded sheets never differ by invisible characters alone.
 
 ## Other rules
 - Names that differ only in case or spacing are the same name, and likewise specimens' barcodes. Accents count. Both are unique.
+- Invisible characters are those that Unicode calls default ignorable. They never count when names, barcodes or institutions are compared, searched or put in order, but text is saved with them. Text that has only those and spaces is blank.
 - In all text, even in the file, each run of spaces or line breaks becomes one space, and those at either end are dropped.
-- Two duplicates are the same sheet when both have a barcode, and their institutions and their barcodes are the same, ignoring case and extra spaces. So two institutions may use one barcode, and it may equal one of our own.
+- Two duplicates are the same sheet when both have a barcode, and their institutions and their barcodes are the same, ignoring case, extra spaces and invisible characters. So two institutions may use one barcode, and it may equal one of our own.
 - A duplicate is refused only if its institution is blank, or its sheet is already recorded, even by another user a moment ago. The message then gives the sheet as it's recorded and the specimen that has it, and the form stays open.
 - A specimen may have no determination. It's then shown as undetermined, and only in the list of all specimens.
 - A name lists all the specimens that were ever determined as that name, or as a synonym whose chain passes through it. Those that have since been determined as something else are dimmed.
@@ -31,7 +30,8 @@
 - The screen refuses to make a name a synonym of itself. If the file does so, that's reported as a loop of one.
 - A synonym's own link doesn't point at it, so a synonym can be deleted, and that link goes with it.
 - In the file, the order of a specimen's determinations is the order in which they were entered.
-- A file with an unknown field, a repeated field, name, specimen barcode or sheet, or a link to a missing name is refused and never overwritten. For a repeated sheet, the message gives the sheet and both specimens.
+- A file with an unknown field, a repeated field, name, specimen barcode or sheet, a blank where none is allowed, or a link to a missing name is refused and never overwritten. For a repeated sheet, the message gives the sheet and both specimens.
+- A message about the file spells out each invisible character that it quotes, as in `K000101<U+200B>`. For a repeat, it quotes each of the two spellings that has one.
 - If someone else has already added the name that Ctrl-N asks for, the list stays open with that name first, and Enter picks it.
 - A name that Ctrl-N adds stays, even if the determination or link that it was for is then canceled or refused.
 - "Couldn't save" means that the file wasn't changed. After an error from the disk that leaves this unknown, the screen says so, and asks the user to restart and check.

@@ -14,6 +14,8 @@ The file is JSON, so to import records or correct one, write it as in [the sampl
 
 A sheet at another institution is known by that institution and its barcode there, and can be recorded only once. Duplicates without a barcode can't be told apart, so any number may go to one institution, and the program can't notice if one is entered twice.
 
+Invisible characters that come along with pasted text, such as a soft hyphen or a zero-width space, are saved with it, but never make it a different name, specimen or sheet. A file with such a pair is refused until it's mended, and the message spells them out, as in `K000101<U+200B>`.
+
 ## Keys
 
 | In a list of names | |
@@ -65,7 +67,7 @@ Saving it:
 
 ## Where the proofs stop
 
-- They take as given how text is tidied, when it's blank and when two spellings are the same (src/labels.stet). Two that look alike are still different if one has an invisible character.
+- They take as given how text is tidied, when it's blank and when two spellings are the same (src/labels.stet).
 - They don't cover turning the collection into JSON or back, so they don't say that the file has the right contents.
 - They don't cover which change a key or a form asks for, or how an answer is drawn. The screen also refuses a date that isn't real, and a name sunk into itself.
 - They rely on what Stet's libraries claim, including that the sorts are right, which is assumed and not proved.
@@ -74,7 +76,7 @@ That the screen opens only a name that exists, and that a record can be found ju
 
 ## What's only tested
 
-- That case, extra spaces and how an accent was typed are all that's ignored when text is compared.
+- That case, extra spaces, invisible characters and how an accent was typed are ignored when text is compared, and that nothing else is.
 - Reading and writing the file. Random text and dates are read back as they were saved, and random series of changes are compared with a plain model.
 - That a saved change outlasts a power failure, a failed save leaves the file whole, users who share a file keep each other's changes, and a save waits 30 seconds for another.
 - That nothing is saved while an open file is missing or unreadable, and that "Couldn't save" means that the file wasn't changed.

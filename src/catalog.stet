@@ -5,17 +5,17 @@ import ./collection { Collection }
 import ./labels
 import ./taxonomy { NameId }
 
-// `spellings[i]` is the spelling of `names[i]`.
+// `spellings[i]` is the visible spelling of `names[i]`.
 pub type Catalog { pub readonly collection: Collection, names: List<NameId>, spellings: List<Text> }
 
 pub fn Catalog.new(take collection: Collection) -> Catalog {
   names = collection.taxonomy.alphabetical()
-  spellings = names.map(name => copy collection.taxonomy.spelling(name))
+  spellings = names.map(name => labels.visible(collection.taxonomy.spelling(name)))
   Catalog { collection, names, spellings }
 }
 
 // A capital letter would make the search case-sensitive, which names aren't.
-pub fn query(typed: Str) -> fuzzy.Query { fuzzy.query(unicode.lower(labels.tidy(typed))) }
+pub fn query(typed: Str) -> fuzzy.Query { fuzzy.query(unicode.lower(labels.visible(typed))) }
 
 // Returns the names that have the typed letters in order, with the best match first. A name that's
 // typed in full always comes first.

@@ -229,8 +229,11 @@ fn check_pair(first: Sent, second: Sent) {
   } else {
     reason = "{first.institution.recorded} ({first.barcode.recorded}) is already a duplicate of h1."
     expect outcome.refusal.map(refusal => "{refusal}") == reason
+    again = "{second.institution.recorded} ({second.barcode.recorded})"
+    hint = if again.contains("\u{ad}") { " It's also written as {again}." } else { "" }
+    spelled_out = "{reason}{hint}".replace("\u{ad}", "<U+00AD>")
     expect storage.load("edited.json") fails storage.Damaged {
-      reason: "In specimen \"{second.sheet.name}\": {reason}",
+      reason: "In specimen \"{second.sheet.name}\": {spelled_out}",
     }
   }
 

@@ -12,7 +12,7 @@ pub data Duplicate { institution: Text, barcode: Text }
 
 // Returns "K (K000101)", or just the institution if there's no barcode.
 pub fn Duplicate.label(self) -> Text {
-  if @barcode.is_empty() { @institution } else { "{@institution} ({@barcode})" }
+  if @has_barcode() { "{@institution} ({@barcode})" } else { @institution }
 }
 
 fn Duplicate.has_barcode(self) -> Bool { not labels.is_blank(@barcode) }
@@ -21,7 +21,7 @@ pub fn Duplicate.tidied(self) -> Duplicate {
   Duplicate { institution: labels.tidy(@institution), barcode: labels.tidy(@barcode) }
 }
 
-// What identifies a sheet, in whatever case and spacing it was typed.
+// What identifies a sheet, however it was typed.
 data SheetKey { institution: Text, barcode: Text }
 
 fn Duplicate.key(self) -> SheetKey {
@@ -333,8 +333,12 @@ pub fn Collection.add_specimen(edit self, typed: Specimen) -> SpecimenId {
     locality: labels.tidy(typed.locality),
   }
 
-  @specimens.add(labels.key(specimen.barcode), specimen)
-    else fail Refusal.specimen_exists(specimen.barcode)
+  key = labels.key(specimen.barcode)
+  if @specimens.find(key) is some(recorded) {
+    fail Refusal.specimen_exists(specimen.barcode, @specimens.at(recorded).barcode)
+  }
+
+  @specimens.add(key, specimen) else panic("no specimen has this key")
 }
 
 pub fn Collection.add_duplicate(edit self, specimen: SpecimenId, typed: Duplicate) -> DuplicateId {
@@ -349,7 +353,8 @@ pub fn Collection.add_duplicate(edit self, specimen: SpecimenId, typed: Duplicat
   sheet_key = if sheet.has_barcode() { sheet.key() } else { none }
   if sheet_key is some(key) and @duplicates_by_key.get(key) is some(recorded) {
     owner = @specimen_duplicates.owner_of(recorded) else panic("every duplicate has a specimen")
-    fail Refusal.duplicate_exists(@duplicates.at(recorded).label(), @specimens.at(owner).barcode)
+    barcode = @specimens.at(owner).barcode
+    fail Refusal.duplicate_exists(@duplicates.at(recorded).label(), barcode, sheet.label())
   }
 
   id = @duplicates.add(sheet)

@@ -52,7 +52,7 @@ test "a record needs the field that identifies it" {
   name = collection.taxonomy.look_up("A")
   nowhere = Duplicate { institution: "", barcode: "K1" }
 
-  expect collection.add_specimen(sheet(" h1")) fails Refusal.specimen_exists("h1")
+  expect collection.add_specimen(sheet(" h1")) fails Refusal.specimen_exists("h1", "H1")
   expect collection.add_specimen(sheet(" ")) fails Refusal.blank("barcode")
   expect collection.add_duplicate(specimen, nowhere) fails Refusal.blank("institution")
   expect collection.determine(specimen, name, "", date("2001-01-01")) fails Refusal.blank(

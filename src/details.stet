@@ -2,6 +2,7 @@
 import extra/term_ui as ui
 import extra/tui { Style }
 import ./collection { AnnotationId, Collection, SpecimenId }
+import ./labels
 import ./page { Row }
 import ./styles
 import ./taxonomy { NameId, Resolution, Taxonomy }
@@ -61,7 +62,7 @@ pub fn specimen_summary(records: Collection, id: SpecimenId) {
 fn field(title: Str, value: Str, style: Style = Style {}) {
   ui.row(() => {
     ui.label(title, style: styles.muted, width: :fixed(14))
-    ui.text(if value.is_empty() { "none" } else { value }, style: style, width: :fill)
+    ui.text(if labels.is_blank(value) { "none" } else { value }, style: style, width: :fill)
   })
 }
 
@@ -105,7 +106,9 @@ pub fn chain(names: Taxonomy, name: NameId) {
     ui.text("{lines} (accepted)")
   }
 
-  synonyms = names.synonyms.members_of(name).map(synonym => names.spelling(synonym)).sorted()
+  synonyms = names.synonyms.members_of(name)
+    .map(synonym => names.spelling(synonym))
+    .sorted_by(spelling => labels.visible(spelling))
   ui.separator()
   field("Its synonyms", synonyms.join("\n"))
 }

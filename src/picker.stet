@@ -40,14 +40,14 @@ pub fn Picker.show(edit self, names: Catalog) -> Choice? {
 // The name with its matching letters marked, and then its current name if it's a synonym.
 fn match_row(names: Catalog, name: NameId, typed: Str) -> List<Run> {
   spelling = names.collection.taxonomy.spelling(name)
-  matched = catalog.query(typed).match_offsets(spelling)
+  matched = catalog.query(typed).match_offsets(labels.without_invisible(spelling))
 
   // An accent is drawn only if it's in the same run as its letter.
-  var runs = List<Run>(), offset = 0
+  var runs = List<Run>(), offset: Size = 0
   for letter in unicode.graphemes(spelling) {
     style = if matched.has(offset) { styles.matched } else { Style {} }
     runs.push(Run { text: letter, style })
-    offset += letter.size
+    offset += labels.without_invisible(letter).size
   }
 
   current = names.collection.taxonomy.resolve(name)

@@ -2,28 +2,36 @@
 
 pub type Refusal =
   | blank(field: Text)
-  | name_exists(Text)
+  | name_exists(spelling: Text, twin: Text)
   | no_such_name(Text)
   | link_changed(spelling: Text, synonym_of: Text?)
-  | specimen_exists(Text)
+  | specimen_exists(barcode: Text, twin: Text)
   | no_such_specimen(Text)
-  | duplicate_exists(sheet: Text, of_barcode: Text)
+  | duplicate_exists(sheet: Text, of_barcode: Text, twin: Text)
   | name_has_annotations(count: Size)
   | name_has_synonyms(count: Size)
+
+// A repeat is written twice, and its message quotes one of the two. This returns the other.
+pub fn Refusal.twin(self) -> Str? {
+  match self {
+    :name_exists(_, twin) | :specimen_exists(_, twin) | :duplicate_exists(_, _, twin) => twin[..]
+    else => none
+  }
+}
 
 pub Refusal is Shown {
   fn text(self) -> Text {
     match self {
       :blank(field) => "The {field} can't be blank."
-      :name_exists(spelling) => "There's already a name {spelling}."
+      :name_exists(spelling, _) => "There's already a name {spelling}."
       :no_such_name(spelling) => "There's no name {spelling}."
       :link_changed(spelling, some(target)) =>
         "Not changed: {spelling} has meanwhile been made a synonym of {target}."
       :link_changed(spelling, none) =>
         "Not changed: {spelling} has meanwhile been made an accepted name."
-      :specimen_exists(barcode) => "There's already a specimen {barcode}."
+      :specimen_exists(barcode, _) => "There's already a specimen {barcode}."
       :no_such_specimen(barcode) => "There's no specimen {barcode}."
-      :duplicate_exists(sheet, barcode) => "{sheet} is already a duplicate of {barcode}."
+      :duplicate_exists(sheet, barcode, _) => "{sheet} is already a duplicate of {barcode}."
       :name_has_annotations(count) =>
         "Not deleted: the name is used in {count.with_noun("determination", "determinations")}."
       :name_has_synonyms(count) =>

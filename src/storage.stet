@@ -5,6 +5,7 @@ import json { Json }
 import time { Date }
 import ./change { Change }
 import ./collection { Collection, Duplicate, Specimen, SpecimenId }
+import ./labels
 import ./refusal { Refusal }
 import ./taxonomy { NameId, Taxonomy }
 
@@ -89,16 +90,26 @@ pub fn save(path: Path, wanted: Change, may_create: Bool = false) -> Outcome {
 
 fn decode(contents: [u8]) -> Collection {
   saved = json.decode_saved<SavedCollection>(contents) catch e { fail Damaged { reason: "{e}" } }
-  names = restore_names(saved.names) catch e { fail Damaged { reason: "In the names: {e}" } }
+  names = restore_names(saved.names) catch e { fail damage("In the names", e) }
 
   var restored = Collection.new(names)
   for specimen in saved.specimens {
     restore_specimen(edit restored, specimen) catch e {
-      fail Damaged { reason: "In specimen \"{specimen.barcode}\": {e}" }
+      fail damage("In specimen \"{specimen.barcode}\"", e)
     }
   }
 
   restored
+}
+
+// Whoever mends the file can't see an invisible character, which may be in either half of a repeat.
+fn damage(place: Str, refusal: Refusal) -> Damaged {
+  var reason = "{place}: {refusal}"
+  if refusal.twin() is some(twin) and labels.has_invisible(twin) {
+    reason.add(" It's also written as {twin}.")
+  }
+
+  Damaged { reason: labels.spell_out(reason) }
 }
 
 fn restore_names(saved: [SavedName]) -> Taxonomy {

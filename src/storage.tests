@@ -31,6 +31,29 @@ test "a file whose records don't fit together is refused, with the place" {
   expect complaint(compact.replace("1990-01-01", "1990-02-30")).contains("determinations[2].date")
 }
 
+test "the message for a repeat spells out the invisible characters in either half" {
+  template = each(
+    `{"names": [{"name": "FIRST"}, {"name": "SECOND"}]}`,
+    `{"specimens": [{"barcode": "FIRST"}, {"barcode": "SECOND"}]}`,
+    `{"specimens": [{"barcode": "H1", "duplicates": [{"institution": "FIRST", "barcode": "1"}, `
+      + `{"institution": "SECOND", "barcode": "1"}]}]}`,
+  )
+
+  (first, second) = each(("A\u{ad}B", "AB"), ("AB", "\u{feff}AB"), ("A\u{ad}B", "\u{feff}AB"))
+  reason = complaint(template.replace("FIRST", first).replace("SECOND", second))
+  expect reason.contains("A<U+00AD>B") == (first != "AB")
+  expect reason.contains("<U+FEFF>AB") == (second != "AB")
+  expect not labels.has_invisible(reason)
+}
+
+test "a file is refused if a field that's needed has only invisible characters" {
+  (known, field) =
+    each((`"C"`, "name"), (`"H1"`, "barcode"), (`"NY"`, "institution"), (`"Ode"`, "determiner"))
+
+  blank = "\"\u{200b} \u{2060}\""
+  expect complaint(compact.replace(known, blank)).ends_with("The {field} can't be blank.")
+}
+
 // Saving would erase a field that this version doesn't know.
 expect complaint(`{"names": [{"name": "A", "family": "Poaceae"}]}`).contains("isn't known")
 

@@ -53,7 +53,12 @@ pub fn Taxonomy.sunk_into(self, name: NameId) -> NameId? { @synonyms.owner_of(na
 pub fn Taxonomy.add(edit self, spelling: Str) -> NameId {
   if labels.is_blank(spelling) { fail Refusal.blank("name") }
   name = Name { spelling: labels.tidy(spelling) }
-  @names.add(labels.key(name.spelling), name) else fail Refusal.name_exists(name.spelling)
+  key = labels.key(name.spelling)
+  if @names.find(key) is some(recorded) {
+    fail Refusal.name_exists(name.spelling, @spelling(recorded))
+  }
+
+  @names.add(key, name) else panic("no name has this key")
 }
 
 // Makes `synonym` a synonym of `target`, in place of any link that it had. This may close a loop.

@@ -8,7 +8,7 @@ test "a name is found whatever its case and spacing" {
 test "a name can't be blank or added twice" {
   var taxonomy = Taxonomy.new()
   _ = taxonomy.add("Aster amellus")
-  expect taxonomy.add("aster amellus") fails Refusal.name_exists("aster amellus")
+  expect taxonomy.add("aster amellus") fails Refusal.name_exists("aster amellus", "Aster amellus")
   expect taxonomy.add("  ") fails Refusal.blank("name")
 }
 
