@@ -79,6 +79,21 @@ test "a file whose sheets differ by an invisible character is reported with it, 
   })
 }
 
+test "a file with an unknown field is reported with the field's name, and left alone" {
+  (known, written, field) = each(
+    (`"collector": "I. Lind 7"`, `"colector": "I. Lind 7"`, "specimens[3].colector"),
+    (`"1979-08-01"`, `"1979-08-01", "notes": ""`, "specimens[3].determinations[0].notes"),
+  )
+
+  scenarios.run(main, autostart: false, () => {
+    edited = sample.utf8_lossy().replace(known, written)
+    write_file("plants.json", edited)
+    herbarium = start_command("plants.json", has_terminal: true)
+    expect herbarium.wait_for_exit(1s) == 1 and read_file("plants.json") == edited
+    expect herbarium.terminal_output().contains(field)
+  })
+}
+
 test "a file that can't be read isn't taken for an empty collection" {
   scenarios.run(main, autostart: false, () => {
     write_file("plants.json", two_names)
