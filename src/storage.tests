@@ -62,6 +62,16 @@ test "an unknown field is refused in any kind of record" {
   expect complaint(compact.replace(known, `"note":"on loan",` + known)).contains("isn't known")
 }
 
+test "an unknown field is named as it's written, in any kind of record" {
+  known = each(`"specimens":`, `"synonym_of":`, `"collector":`, `"institution":`, `"determiner":`)
+  field = each("note", "Name", "det. by", "récolteur", `r\u00e9colteur`, `the \"type\"`, "草*")
+  value = each("null", `"on loan"`, `{"to": ["K"]}`)
+  expect complaint(compact.replace(known, "\"{field}\":{value},{known}"))
+    .contains("{field}\": isn't known")
+}
+
+expect complaint("\{\"names\u{200b}\": []}").starts_with(`"names<U+200B>": isn't known`)
+
 // Saving would keep only one of the two.
 test "a field that's written twice is refused" {
   list = each(`"names":`, `"specimens":`, `"duplicates":`, `"determinations":`)
