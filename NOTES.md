@@ -31,6 +31,7 @@
 - A synonym's own link doesn't point at it, so a synonym can be deleted, and that link goes with it.
 - In the file, the order of a specimen's determinations is the order in which they were entered.
 - A file with an unknown field, a repeated field, name, specimen barcode or sheet, a blank where none is allowed, or a link to a missing name is refused and never overwritten. For a repeated sheet, the message gives the sheet and both specimens.
+- The message for an unknown field gives its place and its name as it's written, up to the name's first 100 bytes.
 - A message about the file spells out each invisible character that it quotes, as in `K000101<U+200B>`. For a repeat, it quotes each of the two spellings that has one.
 - If someone else has already added the name that Ctrl-N asks for, the list stays open with that name first, and Enter picks it.
 - A name that Ctrl-N adds stays, even if the determination or link that it was for is then canceled or refused.

@@ -89,21 +89,28 @@ pub fn save(path: Path, wanted: Change, may_create: Bool = false) -> Outcome {
 }
 
 fn decode(contents: [u8]) -> Collection {
-  saved = json.decode_saved<SavedCollection>(contents) catch e { fail Damaged { reason: "{e}" } }
-  names = restore_names(saved.names) catch e { fail damage("In the names", e) }
+  saved = json.decode_saved<SavedCollection>(contents) catch e { fail json_damage(e) }
+  names = restore_names(saved.names) catch e { fail record_damage("In the names", e) }
 
   var restored = Collection.new(names)
   for specimen in saved.specimens {
     restore_specimen(edit restored, specimen) catch e {
-      fail damage("In specimen \"{specimen.barcode}\"", e)
+      fail record_damage("In specimen \"{specimen.barcode}\"", e)
     }
   }
 
   restored
 }
 
+// Only `path` has a field's name as it's written, to search for. The error's own text hides an
+// unknown name, and `public_message` escapes it.
+fn json_damage(error: json.Error) -> Damaged {
+  if error.path.is_empty() { return Damaged { reason: "{error}" } }
+  Damaged { reason: "\"{labels.spell_out(error.path)}\": {error.reason}" }
+}
+
 // Whoever mends the file can't see an invisible character, which may be in either half of a repeat.
-fn damage(place: Str, refusal: Refusal) -> Damaged {
+fn record_damage(place: Str, refusal: Refusal) -> Damaged {
   var reason = "{place}: {refusal}"
   if refusal.twin() is some(twin) and labels.has_invisible(twin) {
     reason.add(" It's also written as {twin}.")
