@@ -25,6 +25,7 @@
 - A date has to be a whole one, with its month and day. One in the future is accepted only after a warning and a second Enter.
 - Specimens, duplicates and determinations can't be edited or removed on the screen. A wrong determination is outranked by a new one, or corrected in the file.
 - A name is a synonym of at most one other, so sinking it again replaces its link.
+- The dialog for sinking, unsinking or deleting a synonym names the link that would be replaced or dropped.
 - Sinking, unsinking or deleting a name is refused if someone else has changed its link since this user's screen last read the file. The screen then shows the new link, and the user may try again.
 - A link that closes a synonym loop is saved, and the loop is reported at once.
 - The screen refuses to make a name a synonym of itself. If the file does so, that's reported as a loop of one.

@@ -2,6 +2,7 @@
 import time { Date }
 import extra/term_ui as ui
 import ./app { App, Notice, Purpose }
+import ./change { SeenName }
 import ./details
 import ./forms { Form }
 import ./picker { Choice }
@@ -26,6 +27,7 @@ pub fn show(edit app: App, today: Date) {
     :form(form) => form_dialog(edit app, form.title(), today)
     :confirm(question, wanted, success) => ui.dialog("confirm", "Confirm", width: width, () => {
       ui.text(question)
+      if wanted is :reinstate(name) | :delete_name(name) { link_line(name) }
       notice_line(app.notice)
       if ui.is_pressed(:char('y'), help: "yes") { app.save(wanted, success) }
       if ui.is_pressed(:char('n'), help: "no") or ui.is_pressed(:escape) { app.dialog = none }
@@ -39,6 +41,12 @@ pub fn notice_line(notice: Notice?) {
     some(:problem(message)) => ui.text(message, style: styles.problem)
     none => ui.label("")
   })
+}
+
+// The link that a change would replace or drop. A page's heading gives only the end of the chain,
+// which can stay the same when someone else changes the link.
+fn link_line(name: SeenName) {
+  if name.synonym_of is some(target) { ui.text("At present it's a synonym of {target}.") }
 }
 
 // A dialog that's only read. Returns true when the user closes it.
@@ -59,6 +67,7 @@ fn name_chooser(edit app: App, purpose: Purpose, today: Date) {
   }
 
   ui.dialog("choose", title, width: width, height: :percent(70), () => {
+    if purpose is :to_sink(synonym) { link_line(synonym) }
     var choice: Choice? = none
     if edit app.dialog is some(:choose_name(_, search)) { choice = search.show(app.catalog) }
     notice_line(app.notice)

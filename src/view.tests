@@ -405,6 +405,15 @@ test "a name that someone else has unsunk is shown as accepted before it can be 
   expect screen.contains("Accepted name") and ann.press("xy").contains("Deleted Poa anua.")
 }
 
+test "a name's own link is shown before it's replaced or dropped, and not just its chain's end" {
+  key = each("s", "u", "x")
+  var user = User.new()
+  expect user.press("aster nov\r{key}")
+    .contains("At present it's a synonym of Virgulus novae-angliae.")
+  user.press(escape)
+  expect not user.press("/poa annua\r{key}").contains("At present")
+}
+
 // With so few names, two users often decide about the same one.
 type Taxon = a | b | c
 type Decision = sink_into(Taxon) | unsink | delete
