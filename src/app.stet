@@ -37,7 +37,7 @@ pub data App {
 }
 
 pub fn App.load(file: Path) -> App {
-  catalog = Frozen.of(Catalog.new(storage.load(file)))
+  catalog = Frozen.of(Catalog.new(storage.load(file).current))
   App { file, catalog, search: Picker.new(catalog) }
 }
 

@@ -186,7 +186,7 @@ test "the collection and its file agree with the model" (steps: List<Step>) {
     expect_same_specimens(outcome.current, model)
   }
 
-  reloaded = storage.load("plants.json")
+  reloaded = storage.load("plants.json").current
   expect_same_names(reloaded, model)
   expect_same_specimens(reloaded, model)
 }
@@ -225,7 +225,7 @@ fn check_pair(first: Sent, second: Sent) {
   if model.earlier_record(second) is none {
     model.perform(:add_duplicate(second), 0)
     expect outcome.refusal is none
-    expect_same_specimens(storage.load("edited.json"), model)
+    expect_same_specimens(storage.load("edited.json").current, model)
   } else {
     reason = "{first.institution.recorded} ({first.barcode.recorded}) is already a duplicate of h1."
     expect outcome.refusal.map(refusal => "{refusal}") == reason
@@ -237,5 +237,5 @@ fn check_pair(first: Sent, second: Sent) {
     }
   }
 
-  expect_same_specimens(storage.load("typed.json"), model)
+  expect_same_specimens(storage.load("typed.json").current, model)
 }

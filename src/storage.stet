@@ -3,6 +3,7 @@
 import io
 import json { Json }
 import time { Date }
+import xxh
 import ./change { Change }
 import ./collection { Collection, Duplicate, Specimen, SpecimenId }
 import ./labels
@@ -42,14 +43,43 @@ pub Vanished is Shown {
   }
 }
 
-// A file that doesn't exist yet is an empty collection.
-pub fn load(path: Path) -> Collection {
-  contents = io.read(path) catch io.Error { reason: :missing, .. } { return Collection.new() }
-  decode(contents)
-}
+// What the file held when it was last read or saved. It has no checksum until there is a file.
+pub type Version { checksum: u64? = none, damage: Damaged? = none }
+
+fn Version.new(contents: [u8]) -> Version { Version { checksum: xxh.xxh64(contents) } }
 
 // `current` is what the file now holds, with any changes that others have made.
-pub data Outcome { current: Collection, refusal: Refusal? = none }
+pub data Outcome { current: Collection, version: Version, refusal: Refusal? = none }
+
+// A file that doesn't exist yet is an empty collection.
+pub fn load(path: Path) -> Outcome {
+  var version = Version {}
+  current = load_if_changed(path, edit version) else Collection.new()
+  Outcome { current, version }
+}
+
+// Returns none if the file is as `known` says, and otherwise brings that up to date. A save
+// replaces the file whole, so this needn't wait for one.
+pub fn load_if_changed(path: Path, edit known: Version) -> Collection? {
+  claim never uses files except [files.read]
+
+  contents = io.read(path) catch io.Error { reason: :missing, .. } {
+    if known.checksum is none { return none }
+    fail Vanished {}
+  }
+
+  found = Version.new(contents)
+  if found.checksum == known.checksum {
+    if known.damage is some(damage) { fail damage }
+    return none
+  }
+
+  known = found
+  decode(contents) catch damage {
+    known.damage = damage
+    fail damage
+  }
+}
 
 // How long to wait while someone else saves. The screen is frozen meanwhile.
 const longest_wait = 30s
@@ -71,8 +101,9 @@ pub fn save(path: Path, wanted: Change, may_create: Bool = false) -> Outcome {
   // It reports success only when the write has finished.
   claim if succeeds { (result.refusal is none) == (io.update returned _) }
 
-  var current = Collection.new()
+  var current = Collection.new(), version = Version {}
   io.update(path, wait: longest_wait, contents => {
+    version = contents.map(saved => Version.new(saved)) else Version {}
     current = match contents {
       some(saved) => decode(saved)
       none if may_create => Collection.new()
@@ -80,12 +111,14 @@ pub fn save(path: Path, wanted: Change, may_create: Bool = false) -> Outcome {
     }
 
     change.apply(edit current, wanted)
-    encode(current).into_bytes()
+    written = encode(current).into_bytes()
+    version = Version.new(written)
+    written
   }) catch Refusal(refusal) {
-    return Outcome { current, refusal }
+    return Outcome { current, version, refusal }
   }
 
-  Outcome { current }
+  Outcome { current, version }
 }
 
 fn decode(contents: [u8]) -> Collection {

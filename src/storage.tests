@@ -1,3 +1,7 @@
+import system { FakeDisk }
+
+with Fs, Disk, FileInfo, FileControl = FakeDisk.new()
+
 const compact = `{"names":[{"name":"A","synonym_of":"B"},{"name":"B"},{"name":"C"}],"specimens":[`
   + `{"barcode":"H1","collector":"Ng 12","locality":"Kent",`
   + `"duplicates":[{"institution":"K","barcode":"K1"},{"institution":"NY","barcode":""}],`
@@ -166,4 +170,36 @@ test "long text, many duplicates and a long history of ties are read back whole"
   }
 
   expect_read_back(records)
+}
+
+test "a file is decoded again only if it isn't what was last read or saved" {
+  var known = load("plants.json").version
+  expect load_if_changed("plants.json", edit known) is none
+
+  // The second save is refused.
+  for _ in 0..2 {
+    known = save("plants.json", :add_name("A"), may_create: true).version
+    expect load_if_changed("plants.json", edit known) is none
+  }
+
+  _ = save("plants.json", :add_name("B"))
+  expect load_if_changed("plants.json", edit known)?.taxonomy.find("B") is not none
+  expect load_if_changed("plants.json", edit known) is none
+}
+
+test "a file that's damaged or gone is reported each time, until it's back" {
+  Fs.write_file("plants.json", compact)
+  var known = load("plants.json").version
+  Fs.write_file("plants.json", "shopping list")
+  for _ in 0..2 {
+    expect load_if_changed("plants.json", edit known) fails Damaged { .. }
+  }
+
+  io.remove("plants.json")
+  for _ in 0..2 {
+    expect load_if_changed("plants.json", edit known) fails Vanished {}
+  }
+
+  Fs.write_file("plants.json", compact)
+  expect load_if_changed("plants.json", edit known) is not none
 }

@@ -449,10 +449,10 @@ test "nobody undoes a decision about a name that they weren't shown" (
     edit user = users[if is_first { 0 } else { 1 }]
     user.press(pick(taxon))
     shown = links_in(user.app.catalog.collection)
-    saved = links_in(storage.load("plants.json"))
+    saved = links_in(storage.load("plants.json").current)
 
     user.press(decision.keys())
-    now = links_in(storage.load("plants.json"))
+    now = links_in(storage.load("plants.json").current)
     for name, link in saved {
       if shown.get(name) != link { expect now.get(name) == link }
     }
