@@ -10,6 +10,8 @@ Type `sym nov` and Enter, then `j` and `h`, to see how one specimen's name has c
 
 Each change is saved as it's made, and several people on one computer can have one file open. Don't change it from two computers at once, as over a network drive, since their saves don't take turns. A file that doesn't exist yet is an empty collection.
 
+Other people's changes appear when you make one, start or clear a search, go back to it, or open a list of specimens. If the file is then missing or can't be read, you can go on browsing, and the screen warns that what's shown may be out of date.
+
 The file is JSON, so to import records or correct one, write it as in [the sample](sample/collection.json). Do that while nobody is making changes, or your editor may save over theirs.
 
 A sheet at another institution is known by that institution and its barcode there, and can be recorded only once. Duplicates without a barcode can't be told apart, so any number may go to one institution, and the program can't notice if one is entered twice.

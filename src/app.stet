@@ -8,6 +8,7 @@ import ./forms { Form, Slip }
 import ./labels
 import ./page { Page }
 import ./picker { Choice, Picker }
+import ./refusal { Refusal }
 import ./storage
 import ./taxonomy { NameId }
 
@@ -26,27 +27,63 @@ pub type Notice = done(Text) | problem(Text)
 
 pub data App {
   file: Path,
+  version: storage.Version,
   catalog: Frozen<Catalog>,
   search: Picker,
   // The specimens that are on the screen, in place of the search.
   page: Page? = none,
   dialog: Dialog? = none,
   notice: Notice? = none,
+  // Says why the records may be out of date. Unlike a notice, it lasts until they no longer are.
+  warning: Text? = none,
   // One person usually determines many sheets in a row.
   last_determiner: Text = "",
 }
 
 pub fn App.load(file: Path) -> App {
-  catalog = Frozen.of(Catalog.new(storage.load(file).current))
-  App { file, catalog, search: Picker.new(catalog) }
+  loaded = storage.load(file)
+  catalog = Frozen.of(Catalog.new(take loaded.current))
+  App { file, version: loaded.version, catalog, search: Picker.new(catalog) }
 }
 
-// Shows a name's specimens, or all of them if `name` is none.
-pub fn App.open(edit self, name: NameId?) { @page = Page.new(@catalog.collection, name) }
+// Takes up what the file now holds. If that can't be read, the records stay, with a warning.
+pub fn App.refresh(edit self) {
+  changed = storage.load_if_changed(@file, edit @version) catch e {
+    @warning = "What's shown may be out of date. {e}"
+    return
+  }
+
+  @warning = none
+  @adopt(changed else return)
+}
+
+// Goes back to the last search, with the same name highlighted if it's still there.
+pub fn App.resume_search(edit self) {
+  highlighted = @search.highlighted().map(name => copy @catalog.collection.taxonomy.spelling(name))
+  @page = none
+  @refresh()
+  if highlighted is some(spelling) { @search.highlight(@catalog, spelling) }
+}
 
 pub fn App.start_search(edit self) {
   @page = none
+  @refresh()
   @search = Picker.new(@catalog)
+}
+
+// Shows a name's specimens as the file now has them. If the name has gone, the search stays.
+pub fn App.open(edit self, name: NameId) {
+  spelling = copy @catalog.collection.taxonomy.spelling(name)
+  @resume_search()
+  match @catalog.collection.taxonomy.find(spelling) {
+    some(found) => @page = Page.new(@catalog.collection, found)
+    none => @notice = :problem("{Refusal.no_such_name(spelling)}")
+  }
+}
+
+pub fn App.open_all(edit self) {
+  @resume_search()
+  @page = Page.new(@catalog.collection, none)
 }
 
 // Returns the name that was chosen in a picker, after adding it if it's new.
@@ -190,6 +227,8 @@ pub fn App.save(edit self, wanted: Change, success: Str) -> ignorable Bool {
   }
 
   @adopt(outcome.current)
+  @version = outcome.version
+  @warning = none
   @notice = if outcome.refusal is some(reason) { :problem("{reason}") } else { :done(success) }
   outcome.refusal is none
 }

@@ -178,6 +178,24 @@ test "a save waits 30 seconds for someone else's, and then gives up" {
   })
 }
 
+test "browsing doesn't wait for someone else's save, and shows it once it's done" {
+  scenarios.run(main, autostart: false, () => {
+    write_file("plants.json", sample)
+    ann = start_on_terminal()
+    bo = start_on_terminal()
+    set_disk_fault(:slow(40s))
+    ann.type_text("\x13nH0007\r\r\r")
+    wait(1s)
+    set_disk_fault(:ok)  // Ann's sync has begun, so only hers is slow.
+    press(bo, "\x13", "6 specimens")
+    expect not screen(bo).contains("out of date")
+
+    wait(40s)
+    press(ann, "", "Added H0007")
+    press(bo, "/\x13", "7 specimens")
+  })
+}
+
 test "a change that was shown as saved outlasts a power failure" {
   scenarios.run(main, autostart: false, () => {
     press(start_on_terminal(), "Carex nigra\x0e", "Added the name.")

@@ -16,6 +16,14 @@ pub fn Picker.new(names: Catalog, typed: Str = "") -> Picker {
   Picker { typed, matches: Frozen.of(names.search(typed)), selected: 0 }
 }
 
+pub fn Picker.highlighted(self) -> NameId? { @matches.get(@selected) }
+
+// Moves to the name with this spelling, if it's listed.
+pub fn Picker.highlight(edit self, names: Catalog, spelling: Str) {
+  wanted = names.collection.taxonomy.find(spelling)
+  if @matches.find_where(name => name == wanted) is some(at) { @selected = at }
+}
+
 // Draws the picker, and returns a choice at the key that makes one.
 pub fn Picker.show(edit self, names: Catalog) -> Choice? {
   var typed = copy @typed
@@ -34,7 +42,7 @@ pub fn Picker.show(edit self, names: Catalog) -> Choice? {
   // Adding has its own key, so that Enter after a misspelling can't create a name.
   is_new = not labels.is_blank(typed) and names.collection.taxonomy.find(typed) is none
   if is_new and ui.is_pressed(:char('n'), mods: :ctrl, help: "add as new") { return :new(typed) }
-  if is_entered { :listed(try @matches.get(@selected)) } else { none }
+  if is_entered { :listed(try @highlighted()) } else { none }
 }
 
 // The name with its matching letters marked, and then its current name if it's a synonym.

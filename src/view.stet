@@ -1,12 +1,13 @@
 // What the screen shows, and what each key does.
 import time { Date }
 import extra/term_ui as ui
-import ./app { App }
+import ./app { App, Notice }
 import ./change { SeenName }
 import ./collection { Collection }
 import ./details
 import ./dialogs
 import ./forms { Form }
+import ./labels
 import ./page { Page }
 import ./styles
 
@@ -29,19 +30,23 @@ pub fn show(edit app: App, today: Date) {
   }
 
   // An open dialog shows the notice itself, since it could cover this line.
-  dialogs.notice_line(if app.dialog is none { app.notice } else { none })
+  notice = if app.dialog is none { app.notice } else { none }
+  dialogs.notice_line(notice else app.warning.map(warning => Notice.problem(warning)))
   dialogs.show(edit app, today)
   ui.key_help()
 }
 
 fn name_search(edit app: App) {
   ui.panel("Names", height: :fill, () => {
+    was_typed = copy app.search.typed
     if app.search.show(app.catalog) is some(choice) and app.settle(choice) is some(name) {
       app.open(name)
     }
+
+    if labels.is_blank(was_typed) and app.search.typed != was_typed { app.refresh() }
   })
 
-  if ui.is_pressed(:char('s'), mods: :ctrl, help: "all specimens") { app.open(none) }
+  if ui.is_pressed(:char('s'), mods: :ctrl, help: "all specimens") { app.open_all() }
   if ui.is_pressed(:escape, help: "clear") { app.start_search() }
   if ui.is_pressed(:char('q'), mods: :ctrl, help: "quit") { ui.quit() }
 }
@@ -101,6 +106,6 @@ fn page_keys(edit app: App) {
   }
 
   if ui.is_pressed(:char('/'), help: "names") { app.start_search() }
-  if ui.is_pressed(:escape) { app.page = none }
+  if ui.is_pressed(:escape) { app.resume_search() }
   if ui.is_pressed(:char('q'), help: "quit") or ui.is_pressed(:char('q'), mods: :ctrl) { ui.quit() }
 }

@@ -1,4 +1,5 @@
 // These tests type into the view, with no terminal, and start from the sample collection.
+import io
 import system { FakeDisk }
 import extra/tui
 import ./storage
@@ -190,7 +191,7 @@ test "a change that can't be saved isn't shown, and can be tried again" {
 test "a file that has been damaged since it was opened isn't overwritten" {
   var user = User.new()
   Fs.files["plants.json"] = copy "shopping list".bytes
-  expect user.press("Carex nigra{add_as_new}").contains("isn't a valid collection")
+  expect user.press("Carex nigra{add_as_new}").contains("Couldn't save: The file isn't a valid")
   expect Fs.files["plants.json"] == "shopping list"
 }
 
@@ -269,15 +270,17 @@ test "while the file can't be read, no change is made and no record leaves the s
 
 test "a user who adds a name second is refused, and then sees the first one's" {
   var ann = User.new(), bo = User.new()
+  bo.press("carex nigra")
   ann.press("Carex nigra{add_as_new}")
-  expect bo.press("carex nigra{add_as_new}").contains("There's already a name")
+  expect bo.press(add_as_new).contains("There's already a name")
   expect bo.selection().contains("Carex nigra")
 }
 
 test "a determination can go on with a new name that someone else has added first" {
   var ann = User.new(), bo = User.new()
+  bo.press("isoetes\r")
   ann.press("Carex nigra{add_as_new}")
-  expect bo.press("isoetes\rdcarex nigra{add_as_new}").contains("There's already a name")
+  expect bo.press("dcarex nigra{add_as_new}").contains("There's already a name")
   expect bo.press("\rA. Ross\r\r").contains("Carex nigra, by A. Ross")
 }
 
@@ -445,19 +448,26 @@ test "nobody undoes a decision about a name that they weren't shown" (
   Fs.files["plants.json"] =
     copy `{"names": [{"name": "a", "synonym_of": "b"}, {"name": "b"}]}`.bytes
   var users = [User.new(), User.new()]
+  for edit user in users { user.press(pick(:a)) }
+
+  // A name is opened at the end of a turn, so that the other user can change it meanwhile.
   for (is_first, taxon, decision) in turns {
     edit user = users[if is_first { 0 } else { 1 }]
-    user.press(pick(taxon))
     shown = links_in(user.app.catalog.collection)
     saved = links_in(storage.load("plants.json").current)
 
-    user.press(decision.keys())
+    asked = user.press(decision.keys()[..1])
+    user.press(decision.keys()[1..])
     now = links_in(storage.load("plants.json").current)
     for name, link in saved {
       if shown.get(name) != link { expect now.get(name) == link }
+      if link != "accepted" and now.get(name) != link {
+        expect asked.contains("it's a synonym of {link}.")
+      }
     }
 
     for _ in 0..3 { user.press(escape) }  // back to an empty search
+    user.press(pick(taxon))
   }
 }
 
@@ -593,6 +603,124 @@ test "a file that's edited to have one sheet twice while it's open isn't overwri
   Fs.files["plants.json"] = edited
   expect user.press("Zea mays{add_as_new}").contains("Couldn't save")
   expect Fs.files["plants.json"] == edited
+}
+
+test "someone who only browses sees others' changes" {
+  var ann = User.new(), bo = User.new()
+  ann.press("poa annua")
+  bo.press("poa anua\rspoa annua\r/\x13jjjjjdpoa anua\rBo\r\r")
+  expect ann.press("\r").contains("H0006   Poa annua")
+
+  ann.press("/")
+  bo.press("/Zea mays{add_as_new}")
+  ann.press("zea")
+  expect ann.selection().contains("Zea mays")
+}
+
+// Each way to make the screen read the file, starting from the sample. The `last_key` does it.
+table Look     | keys: Str   | last_key: Str {
+  new_search   | "isoetes\r" | "/"
+  last_search  | "isoetes\r" | escape
+  clear        | "zzz"       | escape
+  first_letter | ""          | "i"
+  first_paste  | ""          | "\x1b[200~iso\x1b[201~"
+  after_space  | " "         | "i"
+  open_name    | "isoetes"   | "\r"
+  open_all     | ""          | "\x13"
+}
+
+test "each way of looking shows a name as it now is, and writes nothing" {
+  look = each(Look.all)
+  var ann = User.new(), bo = User.new()
+  ann.press(look.keys)
+  bo.press("isoetes\rsCalamaria lacustris{add_as_new}")
+  changes = Fs.changes_tried
+  screen = ann.press(look.last_key)
+  expect ["= ", "H0005   "].any(lead => screen.contains("{lead}Calamaria lacustris"))
+  expect not screen.contains("out of date") and Fs.changes_tried == changes
+}
+
+test "Enter and Esc keep to the highlighted name when another takes its place in the list" {
+  var ann = User.new(), bo = User.new()
+  ann.press("poa an{down}")
+  highlighted = if ann.selection().contains("Poa annua") { "Poa annua" } else { "Poa anua" }
+  bo.press("Poa an{add_as_new}")
+  expect ann.press("\r").starts_with(" {highlighted}\n")
+
+  bo.press("/Poa ana{add_as_new}")
+  expect ann.press(escape).contains("Poa ana") and ann.selection().contains(highlighted)
+}
+
+test "a new search highlights the best match in the file as it now is" {
+  var ann = User.new(), bo = User.new()
+  bo.press("Poa an{add_as_new}")
+  ann.press(paste("poa an"))
+  expect ann.selection().trim() == "Poa an"
+}
+
+test "Enter on a name that has been deleted opens nothing" {
+  var ann = User.new(), bo = User.new()
+  ann.press("poa anua")
+  bo.press("poa anua\rxy")
+  screen = ann.press("\r")
+  expect screen.contains("There's no name Poa anua.") and screen.contains("│poa anua")
+  expect ann.app.page is none
+}
+
+test "a file that has been moved away can still be browsed, with a warning until it's back" {
+  var user = User.new()
+  io.rename("plants.json", "away.json")
+  screen = user.press("\x13")
+  expect listed(screen) == "H0001 H0002 H0003 H0004 H0005 H0006"
+  expect screen.contains("What's shown may be out of date. The file has been moved or deleted.")
+  expect user.press("j").contains("out of date") and not Fs.files.has("plants.json")
+
+  io.rename("away.json", "plants.json")
+  screen_after = user.press("/\x13")
+  expect listed(screen_after) == listed(screen) and not screen_after.contains("out of date")
+}
+
+test "while the file can't be read, each way of looking keeps the records and says why" {
+  look = each(Look.all)
+  var user = User.new()
+  user.press(look.keys)
+  shown = links_in(user.app.catalog.collection)
+  mishap = each(Mishap.all)
+  mishap.happen()
+  changes = Fs.changes_tried
+
+  reason = match mishap {
+    :removed => "moved or deleted"
+    :emptied | :cut_short => "isn't a valid collection"
+    :forbidden => "denied"
+  }
+
+  for keys in [look.last_key, escape, "\x13"] {
+    screen = user.press(keys)
+    expect screen.contains("may be out of date") and screen.contains(reason)
+  }
+
+  expect links_in(user.app.catalog.collection) == shown and Fs.changes_tried == changes
+}
+
+test "a save that works ends the warning" {
+  var user = User.new()
+  Mishap.removed.happen()
+  expect user.press("\x13aNY\r").contains("out of date")
+  Fs.files["plants.json"] = copy sample
+  expect not user.press("\rj").contains("out of date")
+}
+
+test "a new collection gets no warning until it has had a file, even an empty one" {
+  Mishap.removed.happen()
+  var user = User.new()
+  for keys in ["a", escape, "\x13", "/"] { expect not user.press(keys).contains("out of date") }
+  expect not Fs.files.has("plants.json")
+
+  Fs.files["plants.json"] = copy `{}`.bytes
+  expect not user.press(escape).contains("out of date")
+  Mishap.removed.happen()
+  expect user.press("\x13").contains("out of date")
 }
 
 fn paste(text: Str) -> Text { "\x1b[200~{text}\x1b[201~" }
