@@ -1,7 +1,9 @@
 // The collection's file. It's JSON that people can read and edit, so records refer to a name by its
 // spelling, and whatever is read goes through the same checks as what's typed.
+import file_details
 import io
 import json { Json }
+import system { FileTime }
 import time { Date }
 import xxh
 import ./change { Change }
@@ -44,9 +46,30 @@ pub Vanished is Shown {
 }
 
 // What the file held when it was last read or saved. It has no checksum until there is a file.
-pub type Version { checksum: u64? = none, damage: Damaged? = none }
+pub type Version { checksum: u64? = none, damage: Damaged? = none, stamp: Stamp? = none }
 
 fn Version.new(contents: [u8]) -> Version { Version { checksum: xxh.xxh64(contents) } }
+
+// While this stays the same, so does the file, which then needn't be read. An editor or `cp -p` can
+// keep a file's size and its modification time, but not the time when it `changed`.
+data Stamp { device: Int, inode: Int, size: Int, modified: FileTime, changed: FileTime }
+
+// A disk's clock may tick as seldom as every 2 seconds, and changes in one tick get the same time.
+const time_to_settle = 3s
+
+// Returns none if the file changed so lately that the next change might not show in its stamp.
+fn Stamp.of(file: io.File) -> Stamp? {
+  settled = FileTime.of(Clock.now() - time_to_settle)
+  now = file_details.metadata_of(file)
+  if now.changed > settled { return none }
+  Stamp {
+    device: now.device,
+    inode: now.inode,
+    size: now.size,
+    modified: now.modified,
+    changed: now.changed,
+  }
+}
 
 // `current` is what the file now holds, with any changes that others have made.
 pub data Outcome { current: Collection, version: Version, refusal: Refusal? = none }
@@ -63,22 +86,36 @@ pub fn load(path: Path) -> Outcome {
 pub fn load_if_changed(path: Path, edit known: Version) -> Collection? {
   claim never uses files except [files.read]
 
-  contents = io.read(path) catch io.Error { reason: :missing, .. } {
-    if known.checksum is none { return none }
+  // A pipe can be read only once, and a second read would hang.
+  is_first = known.checksum is none
+  file = (if is_first {
+    io.open(path)
+  } else {
+    file_details.open_regular_file(path)
+  }) catch io.Error { reason: :missing, .. } {
+    if is_first { return none }
     fail Vanished {}
   }
 
-  found = Version.new(contents)
-  if found.checksum == known.checksum {
-    if known.damage is some(damage) { fail damage }
-    return none
+  // The stamp is taken before the read, so that a change in between is found the next time.
+  stamp = Stamp.of(file)
+  var changed: Collection? = none
+  if stamp is none or stamp != known.stamp {
+    contents = file.read_all()
+    found = Version.new(contents)
+    if found.checksum != known.checksum {
+      known = found
+      changed = decode(contents) catch damage {
+        known.damage = damage
+        none
+      }
+    }
+
+    known.stamp = stamp
   }
 
-  known = found
-  decode(contents) catch damage {
-    known.damage = damage
-    fail damage
-  }
+  if known.damage is some(damage) { fail damage }
+  changed
 }
 
 // How long to wait while someone else saves. The screen is frozen meanwhile.

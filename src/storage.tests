@@ -1,4 +1,5 @@
 import system { FakeDisk }
+import tasks
 
 with Fs, Disk, FileInfo, FileControl = FakeDisk.new()
 
@@ -202,4 +203,36 @@ test "a file that's damaged or gone is reported each time, until it's back" {
 
   Fs.write_file("plants.json", compact)
   expect load_if_changed("plants.json", edit known) is not none
+}
+
+test "a file that has been left alone for a while isn't even read" {
+  Fs.write_file("plants.json", compact)
+  var known = save("plants.json", :add_name("D")).version
+  _ = tasks.sleep(time_to_settle + 1s)
+  expect load_if_changed("plants.json", edit known) is none
+
+  // Only the fake disk can change a file with no trace, and only a read would find this.
+  Fs.files["plants.json"] = Fs.files["plants.json"].replace("H1", "H2")
+  expect load_if_changed("plants.json", edit known) is none
+}
+
+test "a change that keeps the file's size and modification time is found, however soon it comes" {
+  Fs.write_file("plants.json", compact)
+  pause = each(0s, 1s, 1h)
+  _ = tasks.sleep(pause)
+  var known = load("plants.json").version
+
+  modified = io.open("plants.json").stat().modified
+  io.open_to_write("plants.json").write_at(0, compact.replace("H1", "H2"))
+  file_details.set_times("plants.json", modified, modified)
+  _ = tasks.sleep(each(0s, 1h))
+  expect load_if_changed("plants.json", edit known)?.find_specimen("H2") is not none
+}
+
+test "a file that's replaced by a pipe is reported, and isn't waited for" {
+  Fs.write_file("plants.json", compact)
+  var known = load("plants.json").version
+  io.remove("plants.json")
+  file_details.make_pipe("plants.json", 0o600)
+  expect load_if_changed("plants.json", edit known) fails io.Error { reason: :not_file, .. }
 }

@@ -81,6 +81,17 @@ pub fn run(sizes: Sizes) {
   press(terminal, edit screen, "s{accepted}\r", "is now a synonym of {accepted}")
   press(terminal, edit screen, "xy", "Not deleted")
   press(terminal, edit screen, "/\x13", "{sizes.specimens.with_commas()} specimens")  // Ctrl-S
+
+  // Once the file has been left alone for a few seconds, these keys read it once and no more.
+  _ = tasks.sleep(4s)
+  for _ in 0..2 {
+    press(terminal, edit screen, "/", "Type part of a name")
+    press(terminal, edit screen, "\x13", "All specimens")
+  }
+
+  // Someone corrects a record in place, which leaves the file the same size.
+  io.open_to_write("plants.json").write_at(0, io.read_text("plants.json").replace("Marsh", "Moore"))
+  press(terminal, edit screen, "/\x13", "E. Moore")
   terminal.add("q".bytes)
 
   // Read to the end, since it can't end while the terminal's buffer is full.
