@@ -61,11 +61,16 @@ Changing it:
   - leaves a name, a specimen's barcode, an institution or a determiner blank,
   - repeats a name, a specimen or a sheet,
   - deletes a name that an annotation or a synonym link points at, or
-  - sinks, unsinks or deletes a name whose own link has changed since the user saw it. That the screen passes on the link that it showed is only tested.
+  - sinks, unsinks or deletes a name whose own link has changed since the user saw it. That the screen shows that link, and passes on the one that it showed, is only tested.
 
 Saving it:
 
 - A save reports success exactly when its update of the file has finished. Nothing else in the program writes to a file.
+
+Browsing while others change it:
+
+- Opening a list of specimens checks the file for changes. That check only reads, and it leaves a warning exactly when it fails. That it finds each change, and that the warning is drawn, are only tested.
+- Opening a name opens the one that now has that spelling, and never another. If there's none, the search stays, with a message.
 
 ## Where the proofs stop
 
@@ -82,5 +87,6 @@ That the screen opens only a name that exists, and that a record can be found ju
 - Reading and writing the file. Random text and dates are read back as they were saved, and random series of changes are compared with a plain model.
 - That a saved change outlasts a power failure, a failed save leaves the file whole, users who share a file keep each other's changes, and a save waits 30 seconds for another.
 - That nothing is saved while an open file is missing or unreadable, and that "Couldn't save" means that the file wasn't changed.
-- The search, the screens and the keys, the order of a list of specimens, today's date, and the wording of a loop or a refusal.
-- Size. With 100,000 specimens and 50,000 names (slow/large.stet), starting took about a third of a second, and saving a change about a second.
+- That a new search and a list that has just opened show what's in the file, and that browsing doesn't wait for a save. A change is found by the file's size, identity and times, and by a checksum until those times are 3 seconds old.
+- The search, the screens and the keys, the order of a list of specimens, today's date, and the wording of a loop, a refusal or a complaint about the file.
+- Size. With 100,000 specimens and 50,000 names (slow/large.stet), starting or taking up someone else's change took about half a second, and saving a change about a second. Finding that the file is unchanged takes about 20 ms just after a change, and next to nothing later.

@@ -48,6 +48,9 @@ pub fn App.load(file: Path) -> App {
 
 // Takes up what the file now holds. If that can't be read, the records stay, with a warning.
 pub fn App.refresh(edit self) {
+  claim never uses files except [files.read]
+  claim (@warning is none) == any storage.load_if_changed(path, _) returned _ { path == old @file }
+
   changed = storage.load_if_changed(@file, edit @version) catch e {
     @warning = "What's shown may be out of date. {e}"
     return
@@ -73,6 +76,14 @@ pub fn App.start_search(edit self) {
 
 // Shows a name's specimens as the file now has them. If the name has gone, the search stays.
 pub fn App.open(edit self, name: NameId) {
+  claim App.refresh called
+
+  // It never opens another name, and it refuses only if this one isn't there.
+  claim match @catalog.collection.taxonomy.find((old @catalog).collection.taxonomy.spelling(name)) {
+    some(same) => @page is some(shown) and shown.name == same
+    none => @page is none and @notice is some(:problem(_))
+  }
+
   spelling = copy @catalog.collection.taxonomy.spelling(name)
   @resume_search()
   match @catalog.collection.taxonomy.find(spelling) {
@@ -82,6 +93,8 @@ pub fn App.open(edit self, name: NameId) {
 }
 
 pub fn App.open_all(edit self) {
+  claim App.refresh called
+
   @resume_search()
   @page = Page.new(@catalog.collection, none)
 }

@@ -1,6 +1,7 @@
 // These tests type into the view, with no terminal, and start from the sample collection.
 import io
 import system { FakeDisk }
+import tasks
 import extra/tui
 import ./storage
 
@@ -246,8 +247,8 @@ type Mishap = removed | emptied | cut_short | forbidden
 fn Mishap.happen(self) {
   match self {
     :removed => _ = Fs.files.swap_remove("plants.json")
-    :emptied => Fs.files["plants.json"] = []
-    :cut_short => Fs.files["plants.json"] = copy sample[..sample.size / 2]
+    :emptied => Fs.write_file("plants.json", "")
+    :cut_short => Fs.write_file("plants.json", sample[..sample.size / 2])
     :forbidden => Fs.denied.push("plants.json")
   }
 }
@@ -721,6 +722,52 @@ test "a new collection gets no warning until it has had a file, even an empty on
   expect not user.press(escape).contains("out of date")
   Mishap.removed.happen()
   expect user.press("\x13").contains("out of date")
+}
+
+type Happening = edited(Edit) | mishap(Mishap) | restored | paused | looked(is_all: Bool)
+
+test "a list that has just opened shows what's in the file, or else warns" (
+  happenings: List<Happening>,
+) {
+  set_time_limit(120s)
+  var visitor = User.new()
+  for happening in happenings + [Happening.looked(true)] {
+    match happening {
+      :edited(made) => {
+        var curator = User.new() catch _ { continue }
+        curator.press(made.keys + made.last_key)
+      }
+      :mishap(mishap) => mishap.happen()
+      :restored => {
+        Fs.denied = []
+        Fs.write_file("plants.json", sample)
+      }
+      :paused => _ = tasks.sleep(1m)
+      :looked(is_all) => {
+        screen = visitor.press(if is_all { "\x13" } else { "\r" })
+        saved = (if Fs.files.has("plants.json") {
+          storage.load("plants.json").current
+        } else {
+          none
+        }) catch _ {
+          none
+        }
+
+        expect screen.contains("out of date") == (saved is none)
+        if saved is some(records) {
+          expect summary(visitor.app.catalog.collection) == summary(records)
+        }
+
+        visitor.press(escape)
+      }
+    }
+  }
+}
+
+// Each kind of `Edit` alters this.
+fn summary(records: Collection) -> (Map<Text, Text>, Int, Int, Int) {
+  specimens = records.specimens.by_id.size()
+  (links_in(records), specimens, records.duplicates.size(), records.annotations.size())
 }
 
 fn paste(text: Str) -> Text { "\x1b[200~{text}\x1b[201~" }
