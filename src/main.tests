@@ -208,8 +208,9 @@ test "whatever fails during a save, the file has all of the old records or all o
   scenarios.run(main, autostart: false, () => {
     write_file("plants.json", two_names)
     herbarium = start_on_terminal()
+    press(herbarium, "Carex nigra", "Carex nigra")
     simulate(() => {
-      herbarium.type_text("Carex nigra\x0e")
+      herbarium.type_text("\x0e")
       wait(1s)
     })
 
@@ -218,5 +219,24 @@ test "whatever fails during a save, the file has all of the old records or all o
     shown = screen(start_on_terminal())
     expect shown.contains("Aster amellus") and shown.contains("Poa annua")
     if was_confirmed { expect shown.contains("Carex nigra") }
+  })
+}
+
+test "whatever fails while browsing, a list that opens is up to date or warns, and the file stays" {
+  scenarios.run(main, autostart: false, () => {
+    write_file("plants.json", two_names)
+    herbarium = start_on_terminal()
+    write_file("plants.json", sample)
+    simulate(() => {
+      herbarium.type_text("p\x13")  // Ctrl-S
+      wait(1s)
+    })
+
+    shown = screen(herbarium)
+    if shown.contains("All specimens") {
+      expect shown.contains("6 specimens") or shown.contains("may be out of date")
+    }
+
+    expect read_file("plants.json") == sample.utf8_lossy()
   })
 }

@@ -744,7 +744,8 @@ test "a list that has just opened shows what's in the file, or else warns" (
       }
       :paused => _ = tasks.sleep(1m)
       :looked(is_all) => {
-        screen = visitor.press(if is_all { "\x13" } else { "\r" })
+        has_names = visitor.app.search.highlighted() is not none
+        screen = visitor.press(if has_names and not is_all { "\r" } else { "\x13" })
         saved = (if Fs.files.has("plants.json") {
           storage.load("plants.json").current
         } else {
