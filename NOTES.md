@@ -10,6 +10,8 @@
 7. A list of specimens that has just opened shows what was saved before it opened, or warns that it may be out of date.
 8. A user's change never replaces or drops a synonym link that they haven't been shown.
 9. Two names, specimens or barcoded sheets never differ by invisible characters alone.
+10. The program never alters or removes an entry without saving, together with that change, a lasting note of what it said. An entry is a specimen's collector and locality, a determination or a duplicate.
+11. A correction or withdrawal changes only the entry that the user chose, and never overwrites a change that they haven't been shown.
 
 ## Other rules
 - Names that differ only in case or spacing are the same name, and likewise specimens' barcodes. Accents count. Both are unique.
@@ -23,7 +25,20 @@
 - A determination keeps the name that its determiner wrote, even after that's sunk.
 - A determination is dated today, in the local time zone, unless the user changes that. Its determiner starts as the last one that was entered.
 - A date has to be a whole one, with its month and day. One in the future is accepted only after a warning and a second Enter.
-- Specimens, duplicates and determinations can't be edited or removed on the screen. A wrong determination is outranked by a new one, or corrected in the file.
+- Finding a barcode compares all of it with ours and the duplicates', as barcodes are always compared. A blank matches nothing. If nothing matches, the field stays open, with "No sheet has the barcode X."
+- If several specimens match, each is offered once, with all its sheets that matched. The one whose own barcode it is comes first, and the rest are in their usual order.
+- Ctrl-B finds a barcode even in the first screen's search. In a dialog's field, it moves the cursor back.
+- A specimen's entries are listed as its collector and locality, its determinations in the order of entry, and its duplicates.
+- Only a correction or a withdrawal alters or removes an entry. A specimen, its own barcode and its notes can't be changed or removed on the screen, and its collector and locality can't be withdrawn.
+- "Corrected by" can't be blank. It starts as the last one that was entered since the program started, even in a form that was refused. The reason is optional, and starts blank.
+- Corrected values get the same checks and warnings as new ones, but a duplicate never clashes with itself. A refused form stays open.
+- If every value would stay exactly the same, once spaces are tidied, nothing is saved: "Nothing was changed." A difference of case or of invisible characters is a change.
+- A corrected entry keeps its place in the order of entry, and a withdrawal leaves the others in theirs.
+- What was withdrawn or replaced no longer counts for the current name, a name's list of specimens, deleting a name, finding a barcode, or a sheet being recorded once.
+- After a correction or withdrawal, the specimen stays selected, or the screen says that it has left the list.
+- A correction or withdrawal is refused if anything recorded for that specimen, even a note, has changed since its entries were shown. The form then gives way to the entries as they now are. Changes to other specimens or to synonym links don't matter.
+- Each correction or withdrawal adds one note, dated today in the local time zone. The history shows the last one made first, whatever their dates.
+- A note only quotes. What it quotes isn't checked or linked to anything, so it never keeps a name from being deleted, and reads the same afterwards.
 - A name is a synonym of at most one other, so sinking it again replaces its link.
 - The dialog for sinking, unsinking or deleting a synonym names the link that would be replaced or dropped.
 - Sinking, unsinking or deleting a name is refused if someone else has changed its link since this user's screen last read the file. The screen then shows the new link, and the user may try again.
@@ -35,10 +50,10 @@
 - The message for an unknown field gives its place and its name as it's written, up to the name's first 100 bytes.
 - A message about the file spells out each invisible character that it quotes, as in `K000101<U+200B>`. For a repeat, it quotes each of the two spellings that has one.
 - If someone else has already added the name that Ctrl-N asks for, the list stays open with that name first, and Enter picks it.
-- A name that Ctrl-N adds stays, even if the determination or link that it was for is then canceled or refused.
+- A name that Ctrl-N adds stays, even if the determination, correction or link that it was for is then canceled or refused.
 - "Couldn't save" means that the file wasn't changed. After an error from the disk that leaves this unknown, the screen says so, and asks the user to restart and check.
 - If the file is moved or deleted while a collection with any records is open, no change is saved until it's back, and the records stay on the screen.
-- Other users' changes appear when you make a change, go back to the search or clear it (`/` or Esc), begin typing in the first screen's blank search, or open a list of specimens (Enter or Ctrl-S). While the file is unchanged, those keys stay quick.
+- Other users' changes appear when you make a change, go back to the search or clear it (`/` or Esc), begin typing in the first screen's blank search, open a list of specimens (Enter or Ctrl-S), look for a barcode, or list a specimen's entries (`e`). While the file is unchanged, those keys stay quick.
 - Enter opens the name that was highlighted, and going back to the search keeps it highlighted. If it has been deleted, Enter leaves the search open, with "There's no name X."
 - If those keys find the file missing or unreadable, browsing goes on with the records that the screen had. Until the file is read or saved again, the screen says why, and that they may be out of date. A new collection that has no file yet gets no warning.
 - Browsing never writes or creates the file, and never waits for someone else's save. A save waits up to 30 seconds for one.
