@@ -4,6 +4,7 @@ import time { Date }
 import ./catalog { Catalog }
 import ./change { Change, SeenName }
 import ./collection { Collection, Specimen, SpecimenId }
+import ./finder { Match }
 import ./forms { Form, Slip }
 import ./labels
 import ./page { Page }
@@ -16,6 +17,8 @@ pub type Dialog =
   | history(SpecimenId)
   | chain(NameId)
   | choose_name(Purpose, Picker)
+  | find(typed: Text)
+  | choose_match(Frozen<List<Match>>, selected: Size)
   | form(Form)
   | confirm(question: Text, wanted: Change, success: Text)
 
@@ -62,8 +65,12 @@ pub fn App.refresh(edit self) {
 
 // Goes back to the last search, with the same name highlighted if it's still there.
 pub fn App.resume_search(edit self) {
-  highlighted = @search.highlighted().map(name => copy @catalog.collection.taxonomy.spelling(name))
   @page = none
+  @refresh_in_place()
+}
+
+fn App.refresh_in_place(edit self) {
+  highlighted = @search.highlighted().map(name => copy @catalog.collection.taxonomy.spelling(name))
   @refresh()
   if highlighted is some(spelling) { @search.highlight(@catalog, spelling) }
 }
@@ -97,6 +104,32 @@ pub fn App.open_all(edit self) {
 
   @resume_search()
   @page = Page.new(@catalog.collection, none)
+}
+
+// Looks for a barcode in the file as it now is. If nothing matches, the field stays open.
+pub fn App.find_sheet(edit self, typed: Str) {
+  claim App.refresh called
+
+  @refresh_in_place()
+  records = @catalog.collection
+  matches = finder.find(records, typed).map(specimen => Match.new(records, specimen, typed))
+  match matches {
+    [] => {
+      @dialog = :find(typed)
+      @notice = :problem("No sheet has the barcode {labels.tidy(typed)}.")
+    }
+    [only] => @open_all_at(only.barcode)
+    else => @dialog = :choose_match(Frozen.of(matches), 0)
+  }
+}
+
+pub fn App.open_all_at(edit self, barcode: Str) {
+  @dialog = none
+  @open_all()
+  @select(barcode)
+  if @catalog.collection.find_specimen(barcode) is none {
+    @notice = :problem("{Refusal.no_such_specimen(barcode)}")
+  }
 }
 
 // Returns the name that was chosen in a picker, after adding it if it's new.

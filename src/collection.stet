@@ -180,6 +180,37 @@ pub fn Collection.duplicates_of(self, specimen: SpecimenId) -> [DuplicateId] {
   @specimen_duplicates.members_of(specimen)
 }
 
+// Returns the specimens that have a duplicate with this barcode, at any institution.
+pub fn Collection.with_duplicate_barcode(self, barcode: Str) -> List<SpecimenId> {
+  claim result.all_distinct(specimen => specimen)
+  claim every specimen: SpecimenId {
+    result.has(specimen) == @has_duplicate_with_barcode(specimen, barcode)
+  }
+
+  wanted = labels.key(barcode)
+  var found = Set<SpecimenId>()
+  for key, id in @duplicates_by_key {
+    if key.barcode == wanted {
+      found.add(@specimen_duplicates.owner_of(id) else panic("every duplicate has a specimen"))
+    }
+  }
+
+  found.keys()
+}
+
+pub spec fn Collection.has_duplicate_with_barcode(
+  self,
+  specimen: SpecimenId,
+  barcode: Str,
+) -> Bool {
+  any id: DuplicateId {
+    @specimen_duplicates.owner_of(id) == specimen
+      and @duplicates.get(id) is some(sheet)
+      and not labels.is_blank(sheet.barcode)
+      and labels.key(sheet.barcode) == labels.key(barcode)
+  }
+}
+
 // Returns a specimen's annotations in the order that they were entered.
 pub fn Collection.annotations_of(self, specimen: SpecimenId) -> [AnnotationId] {
   claim every id: AnnotationId {

@@ -1,9 +1,10 @@
-// The dialogs that open over a list of specimens, and their keys.
+// The dialogs that open over the search or a list of specimens, and their keys.
 import time { Date }
 import extra/term_ui as ui
 import ./app { App, Notice, Purpose }
 import ./change { SeenName }
 import ./details
+import ./finder { Match }
 import ./forms { Form }
 import ./picker { Choice }
 import ./styles
@@ -24,6 +25,8 @@ pub fn show(edit app: App, today: Date) {
       if reader("Synonym chain", () => details.chain(records.taxonomy, name)) { app.dialog = none }
     }
     :choose_name(purpose, _) => name_chooser(edit app, purpose, today)
+    :find(_) => barcode_prompt(edit app)
+    :choose_match(matches, selected) => match_chooser(edit app, matches, selected)
     :form(form) => form_dialog(edit app, form.title(), today)
     :confirm(question, wanted, success) => ui.dialog("confirm", "Confirm", width: width, () => {
       ui.text(question)
@@ -74,6 +77,40 @@ fn name_chooser(edit app: App, purpose: Purpose, today: Date) {
     if choice is some(made) { app.finish_choosing(purpose, made, today) }
     if ui.is_pressed(:escape, help: "cancel") { app.dialog = none }
   })
+}
+
+fn barcode_prompt(edit app: App) {
+  ui.dialog("find", "Find a sheet", width: width, () => {
+    var entered: Text? = none
+    if edit app.dialog is some(:find(typed)) and forms.field("Barcode", edit typed) {
+      entered = typed
+    }
+
+    notice_line(app.notice)
+    if entered is some(barcode) { app.find_sheet(barcode) }
+    if ui.is_pressed(:escape, help: "cancel") { app.dialog = none }
+  })
+}
+
+fn match_chooser(edit app: App, matches: Frozen<List<Match>>, selected: Size) {
+  title = "{matches.size.with_commas()} specimens have a sheet with that barcode"
+  ui.dialog("matches", title, width: width, height: :percent(70), () => {
+    at = choice_list(matches.size, selected, row => {
+      ui.text("{matches[row].barcode}  {matches[row].sheets}")
+    })
+
+    app.dialog = :choose_match(matches, at)
+    if ui.is_pressed(:enter, help: "open") { app.open_all_at(matches[at].barcode) }
+    if ui.is_pressed(:escape, help: "cancel") { app.dialog = none }
+  })
+}
+
+// A list that moves by the same keys as a list of specimens. Returns the selected position.
+fn choice_list(count: Size, selected: Size, item: fn(Size)) -> Size {
+  at = ui.list("choices", count, selected, item)
+  if ui.is_pressed(:char('j'), help: "next") and at + 1 < count { return at + 1 }
+  if ui.is_pressed(:char('k'), help: "back") and at > 0 { return at - 1 }
+  at
 }
 
 fn form_dialog(edit app: App, title: Str, today: Date) {

@@ -51,7 +51,7 @@ pub fn Form.show(edit self) -> Bool {
   }
 }
 
-fn field(title: Str, edit value: Text, hint: Str = "") -> Bool {
+pub fn field(title: Str, edit value: Text, hint: Str = "") -> Bool {
   var is_entered = false
   ui.row(() => {
     ui.label(title, style: styles.muted, width: :fixed(14))

@@ -47,6 +47,10 @@ fn name_search(edit app: App) {
   })
 
   if ui.is_pressed(:char('s'), mods: :ctrl, help: "all specimens") { app.open_all() }
+
+  // Only a handler in an overlay comes before the search's field, which takes Ctrl-B for its
+  // cursor.
+  ui.overlay(:bottom_right, () => find_key(edit app))
   if ui.is_pressed(:escape, help: "clear") { app.start_search() }
   if ui.is_pressed(:char('q'), mods: :ctrl, help: "quit") { ui.quit() }
 }
@@ -105,7 +109,12 @@ fn page_keys(edit app: App) {
     if ui.is_pressed(:char('x'), help: "delete name") { app.ask_to_delete(seen) }
   }
 
+  find_key(edit app)
   if ui.is_pressed(:char('/'), help: "names") { app.start_search() }
   if ui.is_pressed(:escape) { app.resume_search() }
   if ui.is_pressed(:char('q'), help: "quit") or ui.is_pressed(:char('q'), mods: :ctrl) { ui.quit() }
+}
+
+fn find_key(edit app: App) {
+  if ui.is_pressed(:char('b'), mods: :ctrl, help: "barcode") { app.dialog = :find("") }
 }

@@ -10,6 +10,7 @@ const down = "\x1b[B"
 const add_as_new = "\x0e"  // Ctrl-N
 const today = Date { year: 2027, month: 1, day: 7 }
 const clear_field = "\x15"  // Ctrl-U
+const find = "\x02"         // Ctrl-B
 const escape = "\x1b"
 
 fn disk_with_sample() -> FakeDisk {
@@ -838,6 +839,93 @@ test "an invisible character in the file changes nothing that's found, marked or
 test "a duplicate whose barcode is invisible is shown as having none" {
   var user = User.new()
   expect user.press("\x13aNY\r{paste("\u{200b}")}\r").contains("Duplicates    K (K000101), NY, NY ")
+}
+
+test "a barcode, ours or a duplicate's, opens all specimens with its own selected" {
+  (typed, barcode) = each(("h0004", "H0004"), ("k000101", "H0001"), (" S07-\u{200b}114 ", "H0004"))
+  var user = User.new()
+  user.press(each("", "poa", "isoetes\r", "\x13jj"))
+  screen = user.press("{find}{paste(typed)}\r")
+  expect screen.contains("All specimens") and user.selection().contains(barcode)
+  expect user.app.dialog is none and Fs.files["plants.json"] == sample
+}
+
+// Two of the sample's duplicates have no barcode.
+test "part of a barcode or a blank finds nothing, and the field stays open" {
+  typed = each("H000", "000101", "K", "", " ", "\u{200b}")
+  var user = User.new()
+  screen = user.press("sym nov\rj{find}{paste(typed)}\r")
+  expect screen.contains("No sheet has the barcode {labels.visible(typed)}.")
+  expect user.app.dialog is some(:find(kept)) and kept == typed
+  expect listed(user.press(escape)) == "H0001 H0002 H0003" and user.selection().contains("H0002")
+}
+
+// Returns what a dialog lists, starting from the selected line.
+fn User.choices(edit self) -> List<Text> {
+  var found = List<Text>()
+  while @selection() != found.last() {
+    found.push(@selection())
+    @press("j")
+  }
+
+  found.map(line => labels.tidy(line))
+}
+
+test "if several specimens have a barcode, ours is offered first" {
+  var user = User.new()
+  user.press("\x13aNY\rH0002\r{find}H0002\r")
+  expect user.choices() == ["H0002 our own sheet", "H0001 NY (H0002)"]
+  (keys, barcode) = each(("\r", "H0001"), ("k\r", "H0002"))
+  expect user.press(keys).contains("All specimens") and user.selection().starts_with(barcode)
+  expect user.app.dialog is none
+}
+
+test "each specimen that has a barcode is offered once, in the usual order" {
+  var user = User.new()
+  user.press("\x13jjjjaP\rh0003\raK\rH0003\rkkaE\rH0003\rnH0000\r\r\raS\rH0003\r{find}h0003\r")
+  expect user.choices()
+    == ["H0003 our own sheet, E (H0003)", "H0000 S (H0003)", "H0005 P (h0003), K (H0003)"]
+}
+
+test "one specimen with two sheets that match is opened at once" {
+  var user = User.new()
+  user.press("\x13jaP\rH0002\rk{find}H0002\r")
+  expect user.app.dialog is none and user.selection().contains("H0002")
+}
+
+test "a barcode is looked for in the file as it is at Enter" {
+  var ann = User.new(), bo = User.new()
+  ann.press(each("", "isoetes\r") + find)
+  bo.press("\x13nH0008\r\r\r")
+  expect ann.press("H000\r").contains("No sheet has the barcode H000.")
+  bo.press("nH0009\r\r\r")
+  ann.press("9\r")
+  expect ann.selection().contains("H0009")
+}
+
+test "the list that opens from a choice of specimens is up to date" {
+  var user = User.new()
+  user.press("\x13aNY\rH0002\r{find}H0002\r")
+  Fs.write_file("plants.json", sample.replace("H0002", "H0007"))
+  screen = user.press("\r")
+  expect screen.contains("There's no specimen H0002.") and listed(screen).contains("H0007")
+}
+
+test "while the file can't be read, a barcode is looked for in what's shown, with a warning" {
+  var user = User.new()
+  each(Mishap.all).happen()
+  screen = user.press("{find}H0008\r")
+  expect screen.contains("No sheet has the barcode H0008.") and screen.contains("out of date")
+  expect user.press("{clear_field}H0004\r").contains("out of date")
+  expect user.selection().contains("H0004")
+}
+
+test "Ctrl-B is in the help, and in a dialog's field it still moves the cursor" {
+  var user = User.new((160, 24))
+  expect user.press("").contains("barcode") and user.press("\x13").contains("barcode")
+  expect user.press("aY{find}N\r\r").contains("Duplicates    K (K000101), NY, NY ")
+  user.press("/{find}H004{find}0\r")
+  expect user.selection().contains("H0004")
 }
 
 test "a long history and a long loop can be scrolled to their ends" {
