@@ -1,6 +1,7 @@
-// The specimens, with their duplicates and determinations, and the links between them.
+// The specimens, with their duplicates, determinations and notes, and the links between them.
 import idmap { Groups, Id, IdMap, NamedIdMap }
 import time { Date }
+import ./entries { Note }
 import ./labels
 import ./refusal { Refusal }
 import ./taxonomy { Name, NameId, Resolution, Taxonomy }
@@ -34,20 +35,24 @@ pub data Annotation { determiner: Text, date: Date, entry: Size }
 pub type SpecimenId = Id<Specimen>
 pub type DuplicateId = Id<Duplicate>
 pub type AnnotationId = Id<Annotation>
+pub type NoteId = Id<Note>
 
 pub type Collection {
   pub readonly taxonomy: Taxonomy = Taxonomy.new(),
   pub readonly specimens: NamedIdMap<Text, Specimen> = NamedIdMap.new(),
   pub readonly duplicates: IdMap<Duplicate> = IdMap.new(),
   pub readonly annotations: IdMap<Annotation> = IdMap.new(),
+  pub readonly notes: IdMap<Note> = IdMap.new(),
   pub readonly specimen_duplicates: Groups<Specimen, Duplicate> = Groups.new(),
   pub readonly specimen_annotations: Groups<Specimen, Annotation> = Groups.new(),
+  pub readonly specimen_notes: Groups<Specimen, Note> = Groups.new(),
   pub readonly name_annotations: Groups<Name, Annotation> = Groups.new(),
   duplicates_by_key: Map<SheetKey, DuplicateId> = Map(),
 }
   // Every link finds the records at both of its ends.
   claim @specimen_duplicates.joins(@specimens.by_id, @duplicates)
   claim @specimen_annotations.joins(@specimens.by_id, @annotations)
+  claim @specimen_notes.joins(@specimens.by_id, @notes)
   claim @name_annotations.joins(@taxonomy.names.by_id, @annotations)
 
   // Each specimen is filed under its own barcode and no other, so no two have the same one.
@@ -64,6 +69,9 @@ pub type Collection {
     if @annotations.has(id) {
       @specimen_annotations.owner_of(id) is not none and @name_annotations.owner_of(id) is not none
     }
+  }
+  claim every id: NoteId {
+    if @notes.has(id) { @specimen_notes.owner_of(id) is not none }
   }
 
   // No sheet is recorded twice, so each real sheet has exactly one specimen too.
@@ -122,6 +130,13 @@ pub type Collection {
     }
   }
 
+  // A note is never changed, moved or removed.
+  claim every method {
+    every id: NoteId {
+      if (old self).notes.has(id) { @has_same_note(old self, id) }
+    }
+  }
+
   // Those links are by id, so each id has to go on meaning the same specimen or spelling.
   claim every method {
     every id: SpecimenId {
@@ -145,6 +160,11 @@ pub spec fn Collection.has_same_annotation(self, other: Collection, id: Annotati
 pub spec fn Collection.has_same_duplicate(self, other: Collection, id: DuplicateId) -> Bool {
   @duplicates.get(id) == other.duplicates.get(id)
     and @specimen_duplicates.owner_of(id) == other.specimen_duplicates.owner_of(id)
+}
+
+pub spec fn Collection.has_same_note(self, other: Collection, id: NoteId) -> Bool {
+  @notes.get(id) == other.notes.get(id)
+    and @specimen_notes.owner_of(id) == other.specimen_notes.owner_of(id)
 }
 
 // Duplicates without a barcode can't be told apart, so they never count as the same sheet.
@@ -220,6 +240,11 @@ pub fn Collection.annotations_of(self, specimen: SpecimenId) -> [AnnotationId] {
   claim every id in result { @annotations.has(id) }
 
   @specimen_annotations.members_of(specimen)
+}
+
+// Returns a specimen's notes in the order that they were made.
+pub fn Collection.notes_on(self, specimen: SpecimenId) -> List<Note> {
+  @specimen_notes.members_of(specimen).map(id => copy @notes.at(id))
 }
 
 // Returns the name that the determiner wrote, which may since have been sunk.
@@ -439,4 +464,11 @@ pub fn Collection.determine(
   }
 
   id
+}
+
+pub fn Collection.add_note(edit self, specimen: SpecimenId, note: Note) {
+  require @specimens.has(specimen)
+
+  if labels.is_blank(note.signature.corrected_by) { fail Refusal.blank("name in \"Corrected by\"") }
+  @specimen_notes.put(specimen, @notes.add(note))
 }

@@ -2,6 +2,7 @@
 import extra/term_ui as ui
 import extra/tui { Style }
 import ./collection { AnnotationId, Collection, SpecimenId }
+import ./entries { Note }
 import ./labels
 import ./page { Row }
 import ./styles
@@ -59,10 +60,10 @@ pub fn specimen_summary(records: Collection, id: SpecimenId) {
   field("Duplicates", duplicate_list(records, id))
 }
 
-fn field(title: Str, value: Str, style: Style = Style {}) {
+fn field(title: Str, value: Str, style: Style = Style {}, width: u8 = 14) {
   ui.row(() => {
-    ui.label(title, style: styles.muted, width: :fixed(14))
-    ui.text(if labels.is_blank(value) { "none" } else { value }, style: style, width: :fill)
+    ui.label(title, style: styles.muted, width: :fixed(width))
+    ui.text(entries.or_none(value), style: style, width: :fill)
   })
 }
 
@@ -77,6 +78,26 @@ pub fn history(records: Collection, specimen: SpecimenId) {
   for at, id in annotations { annotation(records, id, is_latest: at == 0) }
   ui.separator()
   specimen_summary(records, specimen)
+
+  notes = records.notes_on(specimen)
+  if notes.is_empty() { return }
+  ui.separator()
+  ui.label("Corrections", style: styles.heading)
+  for _, note in reverse notes { correction(note) }
+}
+
+fn correction(note: Note) {
+  signature = note.signature
+  action = if note.became is none { "Withdrawn" } else { "Corrected" }
+  reason = if labels.is_blank(signature.reason) { "" } else { ": {signature.reason}" }
+  ui.row(gap: 2, () => {
+    ui.label("{signature.date}")
+    ui.column(width: :fill, () => {
+      ui.text("{action} by {signature.corrected_by}{reason}")
+      field("Was", note.was.label(), width: 7)
+      if note.became is some(entry) { field("Became", entry.label(), width: 7) }
+    })
+  })
 }
 
 fn annotation(records: Collection, id: AnnotationId, is_latest: Bool) {

@@ -8,6 +8,7 @@ import time { Date }
 import xxh
 import ./change { Change }
 import ./collection { Collection, Duplicate, Specimen, SpecimenId }
+import ./entries { Determination, Gathering, Note, Signature }
 import ./labels
 import ./refusal { Refusal }
 import ./taxonomy { NameId, Taxonomy }
@@ -22,10 +23,27 @@ data SavedSpecimen {
   duplicates: List<SavedDuplicate> = [],
   // These are in the order that they were entered, which is what settles a tie.
   determinations: List<SavedDetermination> = [],
+  // These are in the order that they were made. Most specimens have none, and leave the field out.
+  corrections: List<SavedNote>? = none,
 }
 
 data SavedDuplicate { institution: Text, barcode: Text = "" }
 data SavedDetermination { name: Text, determiner: Text, date: Date }
+data SavedGathering { collector: Text = "", locality: Text = "" }
+
+// An entry that was withdrawn has no `became`.
+data SavedNote {
+  date: Date,
+  corrected_by: Text,
+  reason: Text = "",
+  was: SavedEntry,
+  became: SavedEntry? = none,
+}
+
+type SavedEntry =
+  | gathering(SavedGathering)
+  | determination(SavedDetermination)
+  | duplicate(SavedDuplicate)
 
 SavedCollection is Json { is_saved = true }
 
@@ -216,6 +234,30 @@ fn restore_specimen(edit restored: Collection, saved: SavedSpecimen) {
     name = restored.taxonomy.look_up(slip.name)
     _ = restored.determine(specimen, name, slip.determiner, slip.date)
   }
+
+  if saved.corrections is some(notes) {
+    for note in notes { restored.add_note(specimen, restore_note(note)) }
+  }
+}
+
+fn restore_note(saved: SavedNote) -> Note {
+  signature = Signature { date: saved.date, corrected_by: saved.corrected_by, reason: saved.reason }
+  Note {
+    signature: signature.tidied(),
+    was: restore_entry(saved.was).tidied(),
+    became: saved.became.map(entry => restore_entry(entry).tidied()),
+  }
+}
+
+fn restore_entry(saved: SavedEntry) -> entries.Entry {
+  match saved {
+    :gathering(SavedGathering { collector, locality }) =>
+      :gathering(Gathering { collector, locality })
+    :determination(SavedDetermination { name, determiner, date }) =>
+      :determination(Determination { name, determiner, date })
+    :duplicate(SavedDuplicate { institution, barcode }) =>
+      :duplicate(Duplicate { institution, barcode })
+  }
 }
 
 fn encode(current: Collection) -> Text {
@@ -247,11 +289,34 @@ fn saved_specimen(current: Collection, id: SpecimenId) -> SavedSpecimen {
     SavedDetermination { name, determiner: slip.determiner, date: slip.date }
   })
 
+  notes = current.notes_on(id)
   SavedSpecimen {
     barcode: specimen.barcode,
     collector: specimen.collector,
     locality: specimen.locality,
     duplicates,
     determinations,
+    corrections: if notes.is_empty() { none } else { notes.map(saved_note) },
+  }
+}
+
+fn saved_note(note: Note) -> SavedNote {
+  SavedNote {
+    date: note.signature.date,
+    corrected_by: note.signature.corrected_by,
+    reason: note.signature.reason,
+    was: saved_entry(note.was),
+    became: note.became.map(saved_entry),
+  }
+}
+
+fn saved_entry(entry: entries.Entry) -> SavedEntry {
+  match entry {
+    :gathering(Gathering { collector, locality }) =>
+      :gathering(SavedGathering { collector, locality })
+    :determination(Determination { name, determiner, date }) =>
+      :determination(SavedDetermination { name, determiner, date })
+    :duplicate(Duplicate { institution, barcode }) =>
+      :duplicate(SavedDuplicate { institution, barcode })
   }
 }

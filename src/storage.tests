@@ -14,6 +14,45 @@ test "what's read is written back the same" {
   expect encode(decode(compact)) == json.pretty(compact) + "\n"
 }
 
+// Its notes quote a name that's gone, and a sheet that's still recorded.
+const corrected = compact.trim_suffix("}]}")
+  + `,"corrections":[{"date":"2027-01-07","corrected_by":"A. Ng","reason":"misread",`
+  + `"was":{"determination":{"name":"Gone","determiner":"Pim","date":"2019-05-05"}},`
+  + `"became":{"determination":{"name":"C","determiner":"Pym","date":"1990-01-01"}}},`
+  + `{"date":"2026-12-31","corrected_by":"Bo","reason":"",`
+  + `"was":{"duplicate":{"institution":"K","barcode":"K1"}}},`
+  + `{"date":"2027-01-08","corrected_by":"Bo","reason":"",`
+  + `"was":{"gathering":{"collector":"","locality":"Kant"}},`
+  + `"became":{"gathering":{"collector":"Ng 12","locality":"Kent"}}}]}]}`
+
+test "notes are written back the same and in the same order, with their spaces tidied" {
+  written = json.pretty(corrected) + "\n"
+  expect encode(decode(corrected)) == written
+  word = each("A. Ng", "misread", "Gone", "Pim", "Pym", "Kant", "Ng 12", "K1")
+  expect encode(decode(corrected.replace(word, "  {word} "))) == written
+}
+
+expect complaint(corrected.replace("A. Ng", " "))
+  == `In specimen "H1": The name in "Corrected by" can't be blank.`
+
+test "an unknown field in a note is refused, and named" {
+  known = each(`"reason":`, `"name":"Gone"`, `"locality":"Kant"`, `"duplicate":`, `"gathering":`)
+  reason = complaint(corrected.replace(known, `"page":"3",` + known))
+  expect reason.contains("specimens[0].corrections[") and reason.contains("page")
+}
+
+test "a note with a field that's written twice is refused" {
+  (extra, known) = each(
+    (`"corrections":[],`, `"corrections":`),
+    (`"reason":"",`, `"reason":`),
+    (`"was":{"gathering":{}},`, `"was":`),
+    (`"gathering":{},`, `"gathering":`),
+    (`"gathering":{},`, `"duplicate":`),
+  )
+
+  expect complaint(corrected.replace(known, extra + known)) != "accepted"
+}
+
 test "a tie goes to the determination that's listed later" {
   loaded = decode(compact)
   specimen = loaded.find_specimen("H1") else panic("it's in the file")
@@ -97,6 +136,7 @@ data Contents {
   specimens: List<Specimen> = [],
   duplicates: Map<Text, List<Duplicate>> = Map(),
   histories: Map<Text, List<(Text, Text, Date)>> = Map(),
+  notes: Map<Text, List<Note>> = Map(),
 }
 
 fn contents_of(records: Collection) -> Contents {
@@ -114,6 +154,9 @@ fn contents_of(records: Collection) -> Contents {
       slip = records.annotations.at(id)
       (copy names.spelling(records.name_on(id)), copy slip.determiner, slip.date)
     })
+
+    found.notes[barcode] =
+      records.specimen_notes.members_of(specimen).map(id => copy records.notes.at(id))
   }
 
   found
@@ -130,6 +173,7 @@ type Entry =
   | specimen(Specimen)
   | duplicate(u8, Duplicate)
   | determination(u8, u8, Text, Date)
+  | note(u8, Note)
 
 fn enter(edit records: Collection, entry: Entry) {
   names = records.taxonomy.names.by_id.ids()
@@ -146,6 +190,11 @@ fn enter(edit records: Collection, entry: Entry) {
       determiner,
       date,
     )
+    :note(specimen, typed) => records.add_note(specimens[specimen % specimens.size], Note {
+      signature: typed.signature.tidied(),
+      was: typed.was.tidied(),
+      became: typed.became.map(became => became.tidied()),
+    })
   }
 }
 

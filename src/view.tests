@@ -159,6 +159,37 @@ test "the history marks the latest determination, and says what each name is now
   expect bold.contains("1984-03-15") and not bold.contains("1952-10-02")
 }
 
+test "the history shows a specimen's notes apart, with the last one made first" {
+  notes = `"corrections": [{"date": "2027-01-07", "corrected_by": "A. Ng", "reason": "misread",`
+    + ` "was": {"gathering": {"locality": "Tornio"}},`
+    + ` "became": {"gathering": {"collector": "I. Lind 23", "locality": "Lake bed"}}},`
+    + ` {"date": "2026-12-31", "corrected_by": "Bo",`
+    + ` "was": {"determination": {"name": "Poa anua", "determiner": "Li", "date": "2019-05-05"}}}]`
+  Fs.files["plants.json"] = sample.replace(`"H0005",`, `"H0005", ` + notes + ",")
+  var user = User.new()
+  expect not user.press("sym nov\rh").contains("Corrections")
+  expect corrections_in(user.press("q/isoetes\rh")) == [
+    "2026-12-31 Withdrawn by Bo",
+    "Was Determination: Poa anua, by Li, 2019-05-05",
+    "2027-01-07 Corrected by A. Ng: misread",
+    "Was Collector: none. Locality: Tornio",
+    "Became Collector: I. Lind 23. Locality: Lake bed",
+  ]
+}
+
+// Returns the lines of text in the open dialog, on a screen of 80 columns.
+fn dialog_lines(screen: Str) -> List<Text> {
+  rows = screen.lines().map(line => line.char_list()).filter(row => row.get(4) == '│')
+  rows.map(row => labels.tidy(row[5..75].map(char => "{char}").join(""))).filter(line => line != "")
+}
+
+// Returns the lines under the history's heading "Corrections".
+fn corrections_in(screen: Str) -> List<Text> {
+  lines = dialog_lines(screen)
+  heading = lines.find("Corrections") else return []
+  copy lines[heading + 1..]
+}
+
 test "the chain lists each link from a name, and the names that are sunk into it" {
   var user = User.new()
   screen = user.press("virgulus\rc")

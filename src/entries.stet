@@ -1,0 +1,48 @@
+// What a specimen's record says, as plain values that link to nothing, and the notes that quote it.
+import time { Date }
+import ./collection { Duplicate }
+import ./labels
+
+pub data Gathering { collector: Text, locality: Text }
+pub data Determination { name: Text, determiner: Text, date: Date }
+
+// A part of a specimen's record that can be corrected.
+pub type Entry = gathering(Gathering) | determination(Determination) | duplicate(Duplicate)
+
+pub data Signature { date: Date, corrected_by: Text, reason: Text }
+
+// The lasting record of a correction. An entry that was withdrawn `became` none.
+pub data Note { signature: Signature, was: Entry, became: Entry? }
+
+pub fn Entry.tidied(self) -> Entry {
+  match self {
+    :gathering(typed) => :gathering(Gathering {
+      collector: labels.tidy(typed.collector),
+      locality: labels.tidy(typed.locality),
+    })
+    :determination(typed) => :determination(Determination {
+      name: labels.tidy(typed.name),
+      determiner: labels.tidy(typed.determiner),
+      date: typed.date,
+    })
+    :duplicate(typed) => :duplicate(typed.tidied())
+  }
+}
+
+pub fn Signature.tidied(self) -> Signature {
+  Signature { date: @date, corrected_by: labels.tidy(@corrected_by), reason: labels.tidy(@reason) }
+}
+
+// Gives the whole entry, with what kind it is.
+pub fn Entry.label(self) -> Text {
+  match self {
+    :gathering(gathering) =>
+      "Collector: {or_none(gathering.collector)}. Locality: {or_none(gathering.locality)}"
+    :determination(slip) => "Determination: {slip.name}, by {slip.determiner}, {slip.date}"
+    :duplicate(sheet) => "Duplicate: {sheet.label()}"
+  }
+}
+
+pub fn or_none(value: Str) -> Str {
+  if labels.is_blank(value) { "none" } else { value }
+}
