@@ -1,7 +1,10 @@
 // What a user can do to the collection. A change is applied to the file as it is at that moment,
 // which someone else may have changed, so it names records by spelling or barcode and not by id.
 import time { Date }
-import ./collection { AnnotationId, Collection, Duplicate, DuplicateId, Specimen, SpecimenId }
+import ./collection {
+  AnnotationId, Collection, Duplicate, DuplicateId, EntryId, NoteId, Specimen, SpecimenId,
+}
+import ./entries { Dossier, Signature }
 import ./labels
 import ./refusal { Refusal }
 import ./taxonomy { NameId, Taxonomy }
@@ -14,6 +17,11 @@ pub type Change =
   | add_specimen(Specimen)
   | add_duplicate(of_barcode: Text, Duplicate)
   | determine(barcode: Text, name: Text, determiner: Text, date: Date)
+  | correct(SeenEntry, entries.Entry, Signature)
+
+// The entry that the user chose, by its position in the specimen's record as they saw that. Two
+// entries may say the same, so a change to one is refused unless the whole record is as it was.
+pub data SeenEntry { dossier: Dossier, at: Size } where at < dossier.entries.size
 
 // A name and its link, as the user saw them. Links have no history, so a change that replaces or
 // drops one is refused if that's no longer the one in the file.
@@ -48,6 +56,8 @@ pub fn apply(edit records: Collection, change: Change) {
   claim if succeeds { specimens_are_right(old records, records, change) }
   claim if succeeds { duplicates_are_right(old records, records, change) }
   claim if succeeds { annotations_are_right(old records, records, change) }
+  claim if succeeds { notes_are_right(old records, records, change) }
+  claim if succeeds { corrected_entry_is_right(old records, records, change) }
 
   match change {
     :add_name(spelling) => _ = records.add_name(spelling)
@@ -62,7 +72,26 @@ pub fn apply(edit records: Collection, change: Change) {
       specimen = records.look_up_specimen(barcode)
       _ = records.determine(specimen, records.taxonomy.look_up(name), determiner, date)
     }
+    :correct(seen, typed, signature) =>
+      records.correct(look_up_entry(records, seen), typed, signature)
   }
+}
+
+fn look_up_entry(records: Collection, seen: SeenEntry) -> EntryId {
+  claim succeeds == (chosen_entry(records, seen) is not none)
+  claim if succeeds { chosen_entry(records, seen) == result }
+
+  specimen = records.look_up_specimen(seen.dossier.barcode)
+  now = records.dossier(specimen)
+  if now != seen.dossier { fail Refusal.specimen_changed(now.barcode) }
+  records.entries_of(specimen)[seen.at]
+}
+
+// The entry that the user chose, or none if its specimen is no longer just as they saw it.
+spec fn chosen_entry(records: Collection, seen: SeenEntry) -> EntryId? {
+  specimen = try records.find_specimen(seen.dossier.barcode)
+  if records.dossier(specimen) != seen.dossier { return none }
+  records.entries_of(specimen).get(seen.at)
 }
 
 fn look_up_unchanged(names: Taxonomy, seen: SeenName) -> NameId {
@@ -99,11 +128,36 @@ spec fn is_allowed(records: Collection, change: Change) -> Bool {
       and records.find_specimen(labels.tidy(typed.barcode)) is none
     :add_duplicate(barcode, typed) => records.find_specimen(barcode) is not none
       and not labels.is_blank(typed.institution)
-      and not records.has_sheet(typed.tidied())
+      and not records.has_sheet(typed.tidied(), besides: none)
     :determine(barcode, name, determiner, _) => records.find_specimen(barcode) is not none
       and names.find(name) is not none
       and not labels.is_blank(determiner)
+    :correct(seen, typed, signature) => chosen_entry(records, seen) is some(entry)
+      and is_valid_for(records, entry, typed)
+      and as_recorded(names, typed) != records.quote(entry)
+      and not labels.is_blank(signature.corrected_by)
   }
+}
+
+spec fn is_valid_for(records: Collection, entry: EntryId, typed: entries.Entry) -> Bool {
+  match (entry, typed) {
+    (:gathering(_), :gathering(_)) => true
+    (:annotation(_), :determination(slip)) =>
+      records.taxonomy.find(slip.name) is not none and not labels.is_blank(slip.determiner)
+    (:duplicate(id), :duplicate(sheet)) =>
+      not labels.is_blank(sheet.institution) and not records.has_sheet(sheet.tidied(), besides: id)
+    else => false
+  }
+}
+
+// What was typed, with its spaces tidied and its name spelled as the list of names has it.
+spec fn as_recorded(names: Taxonomy, typed: entries.Entry) -> entries.Entry? {
+  :determination(slip) = typed else return typed.tidied()
+  :determination(entries.Determination {
+    name: names.spelling(try names.find(slip.name)),
+    determiner: labels.tidy(slip.determiner),
+    date: slip.date,
+  })
 }
 
 // Each of these compares one kind of record before and after a change. Any change that it doesn't
@@ -132,7 +186,43 @@ spec fn links_are_right(was: Taxonomy, now: Taxonomy, change: Change) -> Bool {
   }
 }
 
+spec fn corrected_entry(was: Collection, change: Change) -> EntryId? {
+  :correct(seen, _, _) = change else return none
+  chosen_entry(was, seen)
+}
+
+// The entry said what the user saw, and now says what they typed.
+spec fn corrected_entry_is_right(was: Collection, now: Collection, change: Change) -> Bool {
+  :correct(seen, typed, _) = change else return true
+  chosen_entry(was, seen) is some(entry)
+    and was.specimen_of(entry) == was.find_specimen(seen.dossier.barcode)
+    and was.quote(entry) == seen.dossier.entries[seen.at]
+    and now.quote(entry) == as_recorded(was.taxonomy, typed)
+}
+
+spec fn notes_are_right(was: Collection, now: Collection, change: Change) -> Bool {
+  :correct(seen, _, signature) = change else return identical(now.notes, was.notes)
+    and identical(now.specimen_notes, was.specimen_notes)
+
+  entry = chosen_entry(was, seen) else return false
+  any added: NoteId {
+    not was.notes.has(added)
+      and now.notes.get(added) is some(note)
+      and note.signature == signature.tidied()
+      and note.was == was.quote(entry)
+      and note.became == now.quote(entry)
+      and now.specimen_notes.owner_of(added) == was.specimen_of(entry)
+      and every id: NoteId { id == added or now.has_same_note(was, id) }
+  }
+}
+
 spec fn specimens_are_right(was: Collection, now: Collection, change: Change) -> Bool {
+  if corrected_entry(was, change) is some(:gathering(corrected)) {
+    return every id: SpecimenId {
+      id == corrected or now.specimens.get(id) == was.specimens.get(id)
+    }
+  }
+
   :add_specimen(typed) = change else return identical(now.specimens, was.specimens)
   any added: SpecimenId {
     not was.specimens.has(added)
@@ -147,6 +237,10 @@ spec fn specimens_are_right(was: Collection, now: Collection, change: Change) ->
 }
 
 spec fn duplicates_are_right(was: Collection, now: Collection, change: Change) -> Bool {
+  if corrected_entry(was, change) is some(:duplicate(corrected)) {
+    return every id: DuplicateId { id == corrected or now.has_same_duplicate(was, id) }
+  }
+
   :add_duplicate(barcode, typed) = change
     else return identical(now.duplicates, was.duplicates)
       and identical(now.specimen_duplicates, was.specimen_duplicates)
@@ -162,6 +256,10 @@ spec fn duplicates_are_right(was: Collection, now: Collection, change: Change) -
 }
 
 spec fn annotations_are_right(was: Collection, now: Collection, change: Change) -> Bool {
+  if corrected_entry(was, change) is some(:annotation(corrected)) {
+    return every id: AnnotationId { id == corrected or now.has_same_annotation(was, id) }
+  }
+
   :determine(barcode, name, determiner, date) = change
     else return identical(now.annotations, was.annotations)
       and identical(now.specimen_annotations, was.specimen_annotations)

@@ -1,6 +1,7 @@
 // Compares the collection with a plain model of SPEC.md, after each of a series of changes.
 import json
 import system { FakeDisk }
+import ./finder
 import ./page { Page }
 import ./storage
 
@@ -37,9 +38,16 @@ type Step =
   | add_specimen(Sheet)
   | add_duplicate(Sent)
   | determine(Sheet, Taxon, Year)
+  | correct_gathering(Sheet, collector: Entry, locality: Entry)
+  // Each number picks one of the records that there are so far, whichever specimen has it.
+  | correct_determination(u8, Taxon, Year, keeps_determiner: Bool)
+  | correct_duplicate(u8, institution: Entry, barcode: Entry)
 
-// A step's position in the series serves as its determiner.
-data Determination { sheet: Sheet, taxon: Taxon, year: Year, step: Int }
+// A step's position in the series serves as its determiner, or as who corrected an entry.
+data Determination { sheet: Sheet, taxon: Taxon, year: Year, step: Int, determiner: Int }
+
+fn Determination.text(self) -> Text { "{@taxon.name} {@year}-01-01 {@determiner}" }
+fn Sent.text(self) -> Text { "{@institution.recorded}/{@barcode.recorded}" }
 
 type Model {
   names: List<Taxon> = [],
@@ -47,6 +55,28 @@ type Model {
   sheets: List<Sheet> = [],
   duplicates: List<Sent> = [],
   determinations: List<Determination> = [],
+  gatherings: Map<Sheet, Text> = Map(),
+  notes: List<(Sheet, Text)> = [],
+}
+
+fn Model.gathering(self, sheet: Sheet) -> Text { @gatherings.get(sheet) else "/" }
+
+// Returns the specimen that a step corrects, and the entry's position among that specimen's.
+fn Model.target(self, step: Step) -> (Sheet, Size)? {
+  match step {
+    :correct_gathering(sheet, _, _) if @sheets.has(sheet) => (sheet, 0)
+    :correct_determination(pick, _, _, _) if not @determinations.is_empty() => {
+      at = pick % @determinations.size
+      sheet = @determinations[at].sheet
+      (sheet, 1 + @determinations[..at].count(each => each.sheet == sheet))
+    }
+    :correct_duplicate(pick, _, _) if not @duplicates.is_empty() => {
+      at = pick % @duplicates.size
+      sheet = @duplicates[at].sheet
+      (sheet, 1 + @history(sheet).size + @duplicates[..at].count(each => each.sheet == sheet))
+    }
+    else => none
+  }
 }
 
 // Returns the earlier record of the same sheet, if there is one.
@@ -70,6 +100,18 @@ fn Model.allows(self, step: Step) -> Bool {
     :add_duplicate(sent) =>
       @sheets.has(sent.sheet) and sent.institution.meaning != 0 and @earlier_record(sent) is none
     :determine(sheet, taxon, _) => @sheets.has(sheet) and @names.has(taxon)
+    :correct_gathering(sheet, collector, locality) =>
+      @gathering(sheet) != "{collector.recorded}/{locality.recorded}"
+    :correct_determination(pick, taxon, year, keeps_determiner) => {
+      was = @determinations[pick % @determinations.size]
+      @names.has(taxon) and not (keeps_determiner and was.taxon == taxon and was.year == year)
+    }
+    :correct_duplicate(pick, institution, barcode) => {
+      var others = copy self
+      was = others.duplicates.remove(pick % @duplicates.size)
+      sent = Sent { ..was, institution, barcode }
+      others.allows(:add_duplicate(sent)) and sent.text() != was.text()
+    }
   }
 }
 
@@ -84,8 +126,31 @@ fn Model.perform(edit self, step: Step, position: Int) {
     :reinstate(taxon) => _ = @links.swap_remove(taxon)
     :add_specimen(sheet) => @sheets.push(sheet)
     :add_duplicate(sent) => @duplicates.push(sent)
-    :determine(sheet, taxon, year) =>
-      @determinations.push(Determination { sheet, taxon, year, step: position })
+    :determine(sheet, taxon, year) => @determinations.push(Determination {
+      sheet,
+      taxon,
+      year,
+      step: position,
+      determiner: position,
+    })
+    :correct_gathering(sheet, collector, locality) => {
+      became = "{collector.recorded}/{locality.recorded}"
+      @notes.push((sheet, "{position}: {@gathering(sheet)} > {became}"))
+      @gatherings[sheet] = became
+    }
+    :correct_determination(pick, taxon, year, keeps_determiner) => {
+      at = pick % @determinations.size
+      was = @determinations[at]
+      determiner = if keeps_determiner { was.determiner } else { position }
+      @determinations[at] = Determination { ..was, taxon, year, determiner }
+      @notes.push((was.sheet, "{position}: {was.text()} > {@determinations[at].text()}"))
+    }
+    :correct_duplicate(pick, institution, barcode) => {
+      at = pick % @duplicates.size
+      was = @duplicates[at]
+      @duplicates[at] = Sent { ..was, institution, barcode }
+      @notes.push((was.sheet, "{position}: {was.text()} > {@duplicates[at].text()}"))
+    }
   }
 }
 
@@ -115,7 +180,16 @@ fn Model.seen(self, taxon: Taxon) -> SeenName {
   SeenName { spelling: taxon.name, synonym_of: @links.get(taxon).map(target => copy target.name) }
 }
 
-fn Model.as_change(self, step: Step, position: Int) -> Change {
+// Returns none if the step corrects an entry, and there isn't one to choose.
+fn Model.as_change(self, step: Step, position: Int, shown: Collection) -> Change? {
+  signature = Signature { date: first_of(2027), corrected_by: " {position}", reason: "" }
+  seen = @target(step).map(((sheet, at)) => {
+    SeenEntry {
+      dossier: shown.dossier(shown.find_specimen(sheet.name) else panic("it's there")),
+      at,
+    }
+  })
+
   match step {
     :add_name(taxon) => :add_name(taxon.name)
     :delete_name(taxon) => :delete_name(@seen(taxon))
@@ -128,7 +202,34 @@ fn Model.as_change(self, step: Step, position: Int) -> Change {
       barcode: sent.barcode.typed,
     })
     :determine(sheet, taxon, year) =>
-      :determine(sheet.name, taxon.name, "{position}", Date { year, month: 1, day: 1 })
+      :determine(sheet.name, taxon.name, "{position}", first_of(year))
+    :correct_gathering(_, collector, locality) => {
+      typed = entries.Gathering { collector: collector.typed, locality: locality.typed }
+      :correct(try seen, :gathering(typed), signature)
+    }
+    :correct_determination(pick, taxon, year, keeps_determiner) => {
+      chosen = try seen
+      was = @determinations[pick % @determinations.size]
+      determiner = "{if keeps_determiner { was.determiner } else { position }} "
+      name = taxon.name.upper_ascii()
+      typed = entries.Determination { name, determiner, date: first_of(year) }
+      :correct(chosen, :determination(typed), signature)
+    }
+    :correct_duplicate(_, institution, barcode) => {
+      typed = Duplicate { institution: institution.typed, barcode: barcode.typed }
+      :correct(try seen, :duplicate(typed), signature)
+    }
+  }
+}
+
+fn first_of(year: Int) -> Date { Date { year, month: 1, day: 1 } }
+
+fn quoted(entry: entries.Entry?) -> Text {
+  match entry {
+    some(:gathering(gathering)) => "{gathering.collector}/{gathering.locality}"
+    some(:determination(slip)) => "{slip.name} {slip.date} {slip.determiner}"
+    some(:duplicate(sheet)) => "{sheet.institution}/{sheet.barcode}"
+    none => "withdrawn"
   }
 }
 
@@ -166,24 +267,63 @@ fn expect_same_specimens(records: Collection, model: Model) {
     })
 
     expected = model.history(sheet)
-    expect history == expected.map(each => "{each.taxon.name} {each.year}-01-01 {each.step}")
+    expect history == expected.map(each => each.text())
 
     current = records.current_name(specimen).map(found => records.taxonomy.describe(found))
     expect current == expected.first().map(latest => model.current_name(latest.taxon))
+
+    recorded = records.specimens.at(specimen)
+    expect "{recorded.collector}/{recorded.locality}" == model.gathering(sheet)
+    notes = records.notes_on(specimen)
+      .map(note => "{note.signature.corrected_by}: {quoted(note.was)} > {quoted(note.became)}")
+    expect notes == model.notes.filter(note => note.0 == sheet).map(note => note.1)
+  }
+}
+
+fn expect_same_finds(records: Collection, model: Model) {
+  for wanted in Entry.all {
+    own = model.sheets.filter(sheet => sheet.name == wanted.recorded)
+    others = Sheet.all.filter(sheet => {
+      wanted.meaning != 0
+        and not own.has(sheet)
+        and model.duplicates.any(
+          sent => sent.sheet == sheet and sent.barcode.meaning == wanted.meaning
+        )
+    })
+
+    found = finder.find(records, wanted.typed).map(id => records.specimens.at(id).barcode[..])
+    expect found == (own + others).map(sheet => sheet.name)
   }
 }
 
 const first_steps: List<Step> = [:add_name(:c), :add_name(:a), :add_name(:b), :add_specimen(:h2)]
 
 test "the collection and its file agree with the model" (steps: List<Step>) {
-  var model = Model {}
-  for position, step in first_steps + steps {
-    outcome =
-      storage.save("plants.json", model.as_change(step, position), may_create: position == 0)
+  check_series(first_steps + steps)
+}
+
+// Random steps seldom give one specimen enough entries for their order to matter.
+test "they also agree when there are ties and duplicates to correct" (steps: List<Step>) {
+  var full = first_steps + [:add_specimen(:h1)]
+  for taxon in [Taxon.a, :b, :c, :a] { full.push(:determine(:h2, taxon, 2001)) }
+  for barcode in [Entry.plain, :empty, :ours, :digit] {
+    full.push(:add_duplicate(Sent { sheet: :h2, institution: :letter, barcode }))
+  }
+
+  check_series(full + steps)
+}
+
+fn check_series(steps: [Step]) {
+  var model = Model {}, shown = Collection.new()
+  for position, step in steps {
+    wanted = model.as_change(step, position, shown) else continue
+    outcome = storage.save("plants.json", wanted, may_create: position == 0)
     expect (outcome.refusal is none) == model.allows(step)
     if model.allows(step) { model.perform(step, position) }
     expect_same_names(outcome.current, model)
     expect_same_specimens(outcome.current, model)
+    expect_same_finds(outcome.current, model)
+    shown = outcome.current
   }
 
   reloaded = storage.load("plants.json").current
@@ -220,7 +360,8 @@ fn check_pair(first: Sent, second: Sent) {
   Fs.files["typed.json"] = file_with([first]).into_bytes()
   Fs.files["edited.json"] = file_with([first, second]).into_bytes()
   var model = Model { sheets: Sheet.all, duplicates: [first] }
-  outcome = storage.save("typed.json", model.as_change(:add_duplicate(second), 0))
+  wanted = model.as_change(:add_duplicate(second), 0, Collection.new()) else panic("it only adds")
+  outcome = storage.save("typed.json", wanted)
 
   if model.earlier_record(second) is none {
     model.perform(:add_duplicate(second), 0)

@@ -1,7 +1,9 @@
 // The specimens, with their duplicates, determinations and notes, and the links between them.
+part corrections
+
 import idmap { Groups, Id, IdMap, NamedIdMap }
 import time { Date }
-import ./entries { Note }
+import ./entries { Determination, Dossier, Entry, Gathering, Note, Signature }
 import ./labels
 import ./refusal { Refusal }
 import ./taxonomy { Name, NameId, Resolution, Taxonomy }
@@ -116,17 +118,47 @@ pub type Collection {
     }
   }
 
-  // History is never rewritten: an annotation keeps its contents, its specimen and its name.
+  // History is never rewritten without a trace: an annotation keeps its contents and its name,
+  // unless a new note quotes it. Even then, it keeps its specimen and its place in the order.
   claim every method {
     every id: AnnotationId {
-      if (old self).annotations.has(id) { @has_same_annotation(old self, id) }
+      if (old self).annotations.has(id) {
+        @has_same_annotation(old self, id) or @has_note_since(old self, :annotation(id))
+      }
+    }
+  }
+  claim every method {
+    every id: AnnotationId {
+      if (old self).annotations.has(id) and @annotations.has(id) {
+        @specimen_annotations.owner_of(id) == (old self).specimen_annotations.owner_of(id)
+          and @annotations.at(id).entry == (old self).annotations.at(id).entry
+      }
     }
   }
 
-  // Likewise a duplicate stays as it was recorded, and with the same specimen.
+  // Likewise a duplicate stays as it was recorded unless a new note quotes it, and never moves.
   claim every method {
     every id: DuplicateId {
-      if (old self).duplicates.has(id) { @has_same_duplicate(old self, id) }
+      if (old self).duplicates.has(id) {
+        @has_same_duplicate(old self, id) or @has_note_since(old self, :duplicate(id))
+      }
+    }
+  }
+  claim every method {
+    every id: DuplicateId {
+      if (old self).duplicates.has(id) and @duplicates.has(id) {
+        @specimen_duplicates.owner_of(id) == (old self).specimen_duplicates.owner_of(id)
+      }
+    }
+  }
+
+  // So do a specimen's collector and locality.
+  claim every method {
+    every id: SpecimenId {
+      if (old self).specimens.has(id) {
+        @specimens.get(id) == (old self).specimens.get(id)
+          or @has_note_since(old self, :gathering(id))
+      }
     }
   }
 
@@ -140,7 +172,9 @@ pub type Collection {
   // Those links are by id, so each id has to go on meaning the same specimen or spelling.
   claim every method {
     every id: SpecimenId {
-      if (old self).specimens.has(id) { @specimens.get(id) == (old self).specimens.get(id) }
+      if (old self).specimens.has(id) {
+        @specimens.has(id) and @specimens.at(id).barcode == (old self).specimens.at(id).barcode
+      }
     }
   }
   claim every method {
@@ -399,29 +433,42 @@ pub fn Collection.add_specimen(edit self, typed: Specimen) -> SpecimenId {
 
 pub fn Collection.add_duplicate(edit self, specimen: SpecimenId, typed: Duplicate) -> DuplicateId {
   require @specimens.has(specimen)
-  claim fails == (labels.is_blank(typed.institution) or (old self).has_sheet(typed.tidied()))
+  claim fails
+    == (labels.is_blank(typed.institution) or (old self).has_sheet(typed.tidied(), besides: none))
   claim if succeeds {
     @specimen_duplicates.owner_of(result) == specimen and @duplicates.at(result) == typed.tidied()
   }
 
-  if labels.is_blank(typed.institution) { fail Refusal.blank("institution") }
-  sheet = typed.tidied()
-  sheet_key = if sheet.has_barcode() { sheet.key() } else { none }
-  if sheet_key is some(key) and @duplicates_by_key.get(key) is some(recorded) {
-    owner = @specimen_duplicates.owner_of(recorded) else panic("every duplicate has a specimen")
-    barcode = @specimens.at(owner).barcode
-    fail Refusal.duplicate_exists(@duplicates.at(recorded).label(), barcode, sheet.label())
-  }
-
+  (sheet, sheet_key) = @checked_duplicate(typed, replacing: none)
   id = @duplicates.add(sheet)
   if sheet_key is some(key) { @duplicates_by_key[key] = id }
   @specimen_duplicates.put(specimen, id)
   id
 }
 
-pub spec fn Collection.has_sheet(self, sheet: Duplicate) -> Bool {
+// Returns a duplicate as it would be recorded, and its key if it has a barcode.
+fn Collection.checked_duplicate(
+  self,
+  typed: Duplicate,
+  replacing: DuplicateId?,
+) -> (Duplicate, SheetKey?) {
+  if labels.is_blank(typed.institution) { fail Refusal.blank("institution") }
+  sheet = typed.tidied()
+  if not sheet.has_barcode() { return (sheet, none) }
+
+  key = sheet.key()
+  if @duplicates_by_key.get(key) is some(recorded) and recorded != replacing {
+    owner = @specimen_duplicates.owner_of(recorded) else panic("every duplicate has a specimen")
+    barcode = @specimens.at(owner).barcode
+    fail Refusal.duplicate_exists(@duplicates.at(recorded).label(), barcode, sheet.label())
+  }
+
+  (sheet, key)
+}
+
+pub spec fn Collection.has_sheet(self, sheet: Duplicate, besides: DuplicateId?) -> Bool {
   any id: DuplicateId {
-    @duplicates.has(id) and is_same_sheet(@duplicates.at(id), sheet)
+    id != besides and @duplicates.has(id) and is_same_sheet(@duplicates.at(id), sheet)
   }
 }
 
@@ -470,5 +517,6 @@ pub fn Collection.add_note(edit self, specimen: SpecimenId, note: Note) {
   require @specimens.has(specimen)
 
   if labels.is_blank(note.signature.corrected_by) { fail Refusal.blank("name in \"Corrected by\"") }
-  @specimen_notes.put(specimen, @notes.add(note))
+  id = @notes.add(Note { ..note, signature: note.signature.tidied() })
+  @specimen_notes.put(specimen, id)
 }

@@ -14,12 +14,16 @@ pub data Signature { date: Date, corrected_by: Text, reason: Text }
 // The lasting record of a correction. An entry that was withdrawn `became` none.
 pub data Note { signature: Signature, was: Entry, became: Entry? }
 
+// Everything that's recorded for one specimen.
+pub data Dossier { barcode: Text, entries: List<Entry>, notes: List<Note> }
+
+pub fn Gathering.tidied(self) -> Gathering {
+  Gathering { collector: labels.tidy(@collector), locality: labels.tidy(@locality) }
+}
+
 pub fn Entry.tidied(self) -> Entry {
   match self {
-    :gathering(typed) => :gathering(Gathering {
-      collector: labels.tidy(typed.collector),
-      locality: labels.tidy(typed.locality),
-    })
+    :gathering(typed) => :gathering(typed.tidied())
     :determination(typed) => :determination(Determination {
       name: labels.tidy(typed.name),
       determiner: labels.tidy(typed.determiner),

@@ -10,6 +10,9 @@ pub type Refusal =
   | duplicate_exists(sheet: Text, of_barcode: Text, twin: Text)
   | name_has_annotations(count: Size)
   | name_has_synonyms(count: Size)
+  | specimen_changed(barcode: Text)
+  | not_correctable
+  | nothing_changed
 
 // A repeat is written twice, and its message quotes one of the two. This returns the other.
 pub fn Refusal.twin(self) -> Str? {
@@ -36,6 +39,10 @@ pub Refusal is Shown {
         "Not deleted: the name is used in {count.with_noun("determination", "determinations")}."
       :name_has_synonyms(count) =>
         "Not deleted: the name has {count.with_noun("synonym", "synonyms")}."
+      :specimen_changed(barcode) =>
+        "Not saved: someone else has meanwhile changed {barcode}. These are its entries now."
+      :not_correctable => "That entry can't be changed in that way."
+      :nothing_changed => "Nothing was changed."
     }
   }
 }

@@ -241,9 +241,12 @@ fn restore_specimen(edit restored: Collection, saved: SavedSpecimen) {
 }
 
 fn restore_note(saved: SavedNote) -> Note {
-  signature = Signature { date: saved.date, corrected_by: saved.corrected_by, reason: saved.reason }
   Note {
-    signature: signature.tidied(),
+    signature: Signature {
+      date: saved.date,
+      corrected_by: saved.corrected_by,
+      reason: saved.reason,
+    },
     was: restore_entry(saved.was).tidied(),
     became: saved.became.map(entry => restore_entry(entry).tidied()),
   }

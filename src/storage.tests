@@ -191,7 +191,7 @@ fn enter(edit records: Collection, entry: Entry) {
       date,
     )
     :note(specimen, typed) => records.add_note(specimens[specimen % specimens.size], Note {
-      signature: typed.signature.tidied(),
+      signature: typed.signature,
       was: typed.was.tidied(),
       became: typed.became.map(became => became.tidied()),
     })
