@@ -17,7 +17,8 @@ pub type Change =
   | add_specimen(Specimen)
   | add_duplicate(of_barcode: Text, Duplicate)
   | determine(barcode: Text, name: Text, determiner: Text, date: Date)
-  | correct(SeenEntry, entries.Entry, Signature)
+  // With no new entry, this withdraws the chosen one.
+  | correct(SeenEntry, entries.Entry?, Signature)
 
 // The entry that the user chose, by its position in the specimen's record as they saw that. Two
 // entries may say the same, so a change to one is refused unless the whole record is as it was.
@@ -139,20 +140,21 @@ spec fn is_allowed(records: Collection, change: Change) -> Bool {
   }
 }
 
-spec fn is_valid_for(records: Collection, entry: EntryId, typed: entries.Entry) -> Bool {
+spec fn is_valid_for(records: Collection, entry: EntryId, typed: entries.Entry?) -> Bool {
   match (entry, typed) {
-    (:gathering(_), :gathering(_)) => true
-    (:annotation(_), :determination(slip)) =>
+    (:gathering(_), some(:gathering(_))) | (:annotation(_) | :duplicate(_), none) => true
+    (:annotation(_), some(:determination(slip))) =>
       records.taxonomy.find(slip.name) is not none and not labels.is_blank(slip.determiner)
-    (:duplicate(id), :duplicate(sheet)) =>
+    (:duplicate(id), some(:duplicate(sheet))) =>
       not labels.is_blank(sheet.institution) and not records.has_sheet(sheet.tidied(), besides: id)
     else => false
   }
 }
 
 // What was typed, with its spaces tidied and its name spelled as the list of names has it.
-spec fn as_recorded(names: Taxonomy, typed: entries.Entry) -> entries.Entry? {
-  :determination(slip) = typed else return typed.tidied()
+spec fn as_recorded(names: Taxonomy, typed: entries.Entry?) -> entries.Entry? {
+  entry = try typed
+  :determination(slip) = entry else return entry.tidied()
   :determination(entries.Determination {
     name: names.spelling(try names.find(slip.name)),
     determiner: labels.tidy(slip.determiner),
@@ -191,7 +193,7 @@ spec fn corrected_entry(was: Collection, change: Change) -> EntryId? {
   chosen_entry(was, seen)
 }
 
-// The entry said what the user saw, and now says what they typed.
+// The entry said what the user saw, and now says what they typed, or is gone.
 spec fn corrected_entry_is_right(was: Collection, now: Collection, change: Change) -> Bool {
   :correct(seen, typed, _) = change else return true
   chosen_entry(was, seen) is some(entry)

@@ -42,6 +42,8 @@ type Step =
   // Each number picks one of the records that there are so far, whichever specimen has it.
   | correct_determination(u8, Taxon, Year, keeps_determiner: Bool)
   | correct_duplicate(u8, institution: Entry, barcode: Entry)
+  | withdraw_determination(u8)
+  | withdraw_duplicate(u8)
 
 // A step's position in the series serves as its determiner, or as who corrected an entry.
 data Determination { sheet: Sheet, taxon: Taxon, year: Year, step: Int, determiner: Int }
@@ -65,12 +67,13 @@ fn Model.gathering(self, sheet: Sheet) -> Text { @gatherings.get(sheet) else "/"
 fn Model.target(self, step: Step) -> (Sheet, Size)? {
   match step {
     :correct_gathering(sheet, _, _) if @sheets.has(sheet) => (sheet, 0)
-    :correct_determination(pick, _, _, _) if not @determinations.is_empty() => {
+    :correct_determination(pick, _, _, _) | :withdraw_determination(pick)
+        if not @determinations.is_empty() => {
       at = pick % @determinations.size
       sheet = @determinations[at].sheet
       (sheet, 1 + @determinations[..at].count(each => each.sheet == sheet))
     }
-    :correct_duplicate(pick, _, _) if not @duplicates.is_empty() => {
+    :correct_duplicate(pick, _, _) | :withdraw_duplicate(pick) if not @duplicates.is_empty() => {
       at = pick % @duplicates.size
       sheet = @duplicates[at].sheet
       (sheet, 1 + @history(sheet).size + @duplicates[..at].count(each => each.sheet == sheet))
@@ -112,6 +115,7 @@ fn Model.allows(self, step: Step) -> Bool {
       sent = Sent { ..was, institution, barcode }
       others.allows(:add_duplicate(sent)) and sent.text() != was.text()
     }
+    :withdraw_determination(_) | :withdraw_duplicate(_) => true
   }
 }
 
@@ -150,6 +154,14 @@ fn Model.perform(edit self, step: Step, position: Int) {
       was = @duplicates[at]
       @duplicates[at] = Sent { ..was, institution, barcode }
       @notes.push((was.sheet, "{position}: {was.text()} > {@duplicates[at].text()}"))
+    }
+    :withdraw_determination(pick) => {
+      was = @determinations.remove(pick % @determinations.size)
+      @notes.push((was.sheet, "{position}: {was.text()} > withdrawn"))
+    }
+    :withdraw_duplicate(pick) => {
+      was = @duplicates.remove(pick % @duplicates.size)
+      @notes.push((was.sheet, "{position}: {was.text()} > withdrawn"))
     }
   }
 }
@@ -219,6 +231,7 @@ fn Model.as_change(self, step: Step, position: Int, shown: Collection) -> Change
       typed = Duplicate { institution: institution.typed, barcode: barcode.typed }
       :correct(try seen, :duplicate(typed), signature)
     }
+    :withdraw_determination(_) | :withdraw_duplicate(_) => :correct(try seen, none, signature)
   }
 }
 

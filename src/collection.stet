@@ -98,7 +98,9 @@ pub type Collection {
 
   // The next entry number is higher than any that's in use.
   claim every id: AnnotationId {
-    if @annotations.get(id) is some(annotation) { annotation.entry < @annotations.size() }
+    if @annotations.get(id) is some(annotation) {
+      annotation.entry < @annotations.size() + @notes.size()
+    }
   }
 
   // No two annotations have the same entry number, so every tie of dates is settled.
@@ -498,7 +500,10 @@ pub fn Collection.determine(
   }
 
   if labels.is_blank(determiner) { fail Refusal.blank("determiner") }
-  annotation = Annotation { determiner: labels.tidy(determiner), date, entry: @annotations.size() }
+
+  // This sum never goes down, since an annotation that's withdrawn leaves a note.
+  entry = @annotations.size() + @notes.size()
+  annotation = Annotation { determiner: labels.tidy(determiner), date, entry }
   id = @annotations.add(annotation)
   @specimen_annotations.put(specimen, id)
   @name_annotations.put(name, id)

@@ -59,3 +59,19 @@ test "a record needs the field that identifies it" {
     "determiner"
   )
 }
+
+test "a determination that's added after some are withdrawn still wins a tie" {
+  var collection = with_names()
+  specimen = collection.add_specimen(sheet("H1"))
+  name = collection.taxonomy.look_up("A")
+  ids = ["Ng", "Ode", "Pym", "Roy"].map(
+    who => collection.determine(specimen, name, who, date("2001-01-01"))
+  )
+  signature = Signature { date: date("2027-01-07"), corrected_by: "Ng", reason: "" }
+  for id in ids[..2] { collection.correct(:annotation(id), none, signature) }
+
+  added = collection.determine(specimen, name, "Sen", date("2001-01-01"))
+  expect collection.history(specimen) == [added, ids[3], ids[2]]
+  expect collection.annotations_of(specimen) == [ids[2], ids[3], added]
+  expect collection.correct(:gathering(specimen), none, signature) fails Refusal.not_correctable
+}

@@ -56,14 +56,16 @@ pub spec fn Collection.has_note_since(self, earlier: Collection, entry: EntryId)
   }
 }
 
-// Replaces an entry with what was typed.
-pub fn Collection.correct(edit self, entry: EntryId, typed: Entry, signature: Signature) {
+// Replaces an entry with what was typed, or withdraws it if that's none.
+pub fn Collection.correct(edit self, entry: EntryId, typed: Entry?, signature: Signature) {
   require @specimen_of(entry) is not none
 
   match (entry, typed) {
-    (:gathering(id), :gathering(gathering)) => @correct_gathering(id, gathering, signature)
-    (:annotation(id), :determination(slip)) => @correct_annotation(id, slip, signature)
-    (:duplicate(id), :duplicate(sheet)) => @correct_duplicate(id, sheet, signature)
+    (:gathering(id), some(:gathering(gathering))) => @correct_gathering(id, gathering, signature)
+    (:annotation(id), some(:determination(slip))) => @correct_annotation(id, slip, signature)
+    (:annotation(id), none) => @withdraw_annotation(id, signature)
+    (:duplicate(id), some(:duplicate(sheet))) => @correct_duplicate(id, sheet, signature)
+    (:duplicate(id), none) => @withdraw_duplicate(id, signature)
     else => fail Refusal.not_correctable
   }
 }
@@ -119,4 +121,30 @@ fn Collection.correct_duplicate(
   replaced = replace(edit @duplicates.at(id), sheet)
   if replaced.has_barcode() { _ = @duplicates_by_key.swap_remove(replaced.key()) }
   if sheet_key is some(key) { @duplicates_by_key[key] = id }
+}
+
+fn Collection.withdraw_annotation(edit self, id: AnnotationId, signature: Signature) {
+  require @annotations.has(id)
+
+  @note_change(:annotation(id), none, signature)
+  remove_in_order(edit @specimen_annotations, id)
+  _ = @name_annotations.remove_member(id)
+  _ = @annotations.remove(id)
+}
+
+fn Collection.withdraw_duplicate(edit self, id: DuplicateId, signature: Signature) {
+  require @duplicates.has(id)
+
+  @note_change(:duplicate(id), none, signature)
+  remove_in_order(edit @specimen_duplicates, id)
+  withdrawn = @duplicates.remove(id) else panic("it's there")
+  if withdrawn.has_barcode() { _ = @duplicates_by_key.swap_remove(withdrawn.key()) }
+}
+
+// `remove_member` alone would move the last member into the gap, and the file keeps this order.
+fn remove_in_order<T>(edit groups: Groups<Specimen, T>, removed: Id<T>) {
+  specimen = groups.owner_of(removed) else return
+  for member in groups.remove_owner(specimen) {
+    if member != removed { groups.put(specimen, member) }
+  }
 }
