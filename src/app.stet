@@ -2,10 +2,11 @@
 import io
 import time { Date }
 import ./catalog { Catalog }
-import ./change { Change, SeenName }
+import ./change { Change, SeenEntry, SeenName }
 import ./collection { Collection, Specimen, SpecimenId }
+import ./entries { Determination, Dossier, Entry, Signature }
 import ./finder { Match }
-import ./forms { Form, Slip }
+import ./forms { Correction, Draft, Form, Slip }
 import ./labels
 import ./page { Page }
 import ./picker { Choice, Picker }
@@ -19,11 +20,15 @@ pub type Dialog =
   | choose_name(Purpose, Picker)
   | find(typed: Text)
   | choose_match(Frozen<List<Match>>, selected: Size)
+  | entries(Dossier, selected: Size)
   | form(Form)
   | confirm(question: Text, wanted: Change, success: Text)
 
 // What a name is being chosen for.
-pub type Purpose = to_sink(synonym: SeenName) | to_determine(barcode: Text)
+pub type Purpose =
+  | to_sink(synonym: SeenName)
+  | to_determine(barcode: Text)
+  | to_correct(SeenEntry, Determination)
 
 // What came of the last key.
 pub type Notice = done(Text) | problem(Text)
@@ -41,6 +46,7 @@ pub data App {
   warning: Text? = none,
   // One person usually determines many sheets in a row.
   last_determiner: Text = "",
+  last_corrector: Text = "",
 }
 
 pub fn App.load(file: Path) -> App {
@@ -158,6 +164,12 @@ pub fn App.finish_choosing(edit self, purpose: Purpose, choice: Choice, today: D
   match purpose {
     :to_sink(synonym) => @sink(synonym, chosen)
     :to_determine(barcode) => @start_slip(barcode, chosen, today)
+    :to_correct(seen, was) => @start_correction(seen, :determination(Slip {
+      barcode: seen.dossier.barcode,
+      name: chosen,
+      determiner: was.determiner,
+      date: "{was.date}",
+    }))
   }
 }
 
@@ -183,13 +195,14 @@ fn App.sink(edit self, seen: SeenName, target: Str) {
 
 // A form that isn't saved stays open, with what was typed.
 pub fn App.submit(edit self, take form: Form, today: Date) {
-  is_saved = match edit form {
+  is_done = match edit form {
     :determination(slip) => @determine(edit slip, today)
     :specimen(specimen) => @add_specimen(specimen, today)
     :duplicate(barcode, sheet) => @save(:add_duplicate(barcode, sheet), "Added the duplicate.")
+    :correction(correction) => @correct(edit correction, today)
   }
 
-  if not is_saved { @dialog = :form(form) }
+  if not is_done { @dialog = :form(form) }
 }
 
 // A new specimen has no name yet, so on a name's page this goes on to determine it as that name.
@@ -211,18 +224,26 @@ fn App.select(edit self, barcode: Str) {
   if edit @page is some(shown) { shown.select(@catalog.collection, barcode) }
 }
 
-fn App.determine(edit self, edit slip: Slip, today: Date) -> Bool {
-  date = Date.parse(labels.tidy(slip.date)) else {
+fn App.read_date(edit self, slip: Slip) -> Date? {
+  date = Date.parse(labels.tidy(slip.date))
+  if date is none {
     @notice = :problem("The date has to be a real one, written as YYYY-MM-DD.")
-    return false
   }
 
-  // A mistyped year would outrank every correction for years to come.
-  if date > today and slip.queried_date != date {
-    slip.queried_date = date
-    @notice = :problem("{date} is in the future. Press Enter again to save it anyway.")
-    return false
-  }
+  date
+}
+
+// Returns true if it has to warn first. A mistyped year would outrank every later determination.
+fn App.query_date(edit self, edit slip: Slip, date: Date, today: Date) -> Bool {
+  if date <= today or slip.queried_date == date { return false }
+  slip.queried_date = date
+  @notice = :problem("{date} is in the future. Press Enter again to save it anyway.")
+  true
+}
+
+fn App.determine(edit self, edit slip: Slip, today: Date) -> Bool {
+  date = @read_date(slip) else return false
+  if @query_date(edit slip, date, today) { return false }
 
   wanted = Change.determine(slip.barcode, slip.name, slip.determiner, date)
   if not @save(wanted, "Added the determination.") { return false }
@@ -233,6 +254,62 @@ fn App.determine(edit self, edit slip: Slip, today: Date) -> Bool {
   specimen = records.find_specimen(slip.barcode) else panic("it has just been determined")
   if records.latest(specimen) != records.annotations_of(specimen).last() {
     @notice = :done("Added to the history. A later determination still sets the current name.")
+  }
+
+  true
+}
+
+// Lists a specimen's entries as the file now has them.
+pub fn App.open_entries(edit self, barcode: Str) {
+  @refresh()
+  @list_entries(barcode)
+}
+
+fn App.list_entries(edit self, barcode: Str) {
+  records = @catalog.collection
+  match records.find_specimen(barcode) {
+    some(specimen) => @dialog = :entries(records.dossier(specimen), 0)
+    none => @notice = :problem("{Refusal.no_such_specimen(barcode)}")
+  }
+}
+
+pub fn App.choose_entry(edit self, seen: SeenEntry) {
+  match seen.entry() {
+    :gathering(was) => @start_correction(seen, :gathering(was))
+    :determination(was) => @choose_name(:to_correct(seen, was), was.name)
+    :duplicate(was) => @start_correction(seen, :duplicate(was))
+  }
+}
+
+fn App.start_correction(edit self, seen: SeenEntry, take draft: Draft) {
+  @dialog = :form(:correction(Correction { seen, draft, corrected_by: @last_corrector }))
+}
+
+// Returns true if the form is finished with. That includes one whose specimen has changed, since it
+// could never be saved, and `save` has listed the new entries in its place.
+fn App.correct(edit self, edit form: Correction, today: Date) -> Bool {
+  if not labels.is_blank(form.corrected_by) { @last_corrector = form.corrected_by }
+  seen = copy form.seen
+  typed: Entry = match edit form.draft {
+    :gathering(gathering) => :gathering(gathering)
+    :determination(slip) => {
+      date = @read_date(slip) else return false
+      entry =
+        Entry.determination(Determination { name: slip.name, determiner: slip.determiner, date })
+      if entry.tidied() != seen.entry() and @query_date(edit slip, date, today) { return false }
+      entry
+    }
+    :duplicate(sheet) => :duplicate(sheet)
+  }
+
+  signature = Signature { date: today, corrected_by: form.corrected_by, reason: form.reason }
+  success = "Corrected the entry."
+  if not @save(:correct(seen, typed, signature), success) { return @dialog is some(:entries(_, _)) }
+
+  barcode = seen.dossier.barcode
+  @select(barcode)
+  if @page?.specimen() != @catalog.collection.find_specimen(barcode) {
+    @notice = :done("{success} {barcode} has left the list.")
   }
 
   true
@@ -275,6 +352,7 @@ pub fn App.save(edit self, wanted: Change, success: Str) -> ignorable Bool {
   @adopt(outcome.current)
   @version = outcome.version
   @warning = none
+  if outcome.refusal is some(:specimen_changed(barcode)) { @list_entries(barcode) }
   @notice = if outcome.refusal is some(reason) { :problem("{reason}") } else { :done(success) }
   outcome.refusal is none
 }

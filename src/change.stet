@@ -24,6 +24,8 @@ pub type Change =
 // entries may say the same, so a change to one is refused unless the whole record is as it was.
 pub data SeenEntry { dossier: Dossier, at: Size } where at < dossier.entries.size
 
+pub fn SeenEntry.entry(self) -> entries.Entry { @dossier.entries[@at] }
+
 // A name and its link, as the user saw them. Links have no history, so a change that replaces or
 // drops one is refused if that's no longer the one in the file.
 pub data SeenName { spelling: Text, synonym_of: Text? = none }
@@ -198,7 +200,7 @@ spec fn corrected_entry_is_right(was: Collection, now: Collection, change: Chang
   :correct(seen, typed, _) = change else return true
   chosen_entry(was, seen) is some(entry)
     and was.specimen_of(entry) == was.find_specimen(seen.dossier.barcode)
-    and was.quote(entry) == seen.dossier.entries[seen.at]
+    and was.quote(entry) == seen.entry()
     and now.quote(entry) == as_recorded(was.taxonomy, typed)
 }
 

@@ -60,7 +60,7 @@ pub fn specimen_summary(records: Collection, id: SpecimenId) {
   field("Duplicates", duplicate_list(records, id))
 }
 
-fn field(title: Str, value: Str, style: Style = Style {}, width: u8 = 14) {
+pub fn field(title: Str, value: Str, style: Style = Style {}, width: u8 = 14) {
   ui.row(() => {
     ui.label(title, style: styles.muted, width: :fixed(width))
     ui.text(entries.or_none(value), style: style, width: :fill)

@@ -2,8 +2,9 @@
 import time { Date }
 import extra/term_ui as ui
 import ./app { App, Notice, Purpose }
-import ./change { SeenName }
+import ./change { SeenEntry, SeenName }
 import ./details
+import ./entries { Dossier }
 import ./finder { Match }
 import ./forms { Form }
 import ./picker { Choice }
@@ -27,6 +28,7 @@ pub fn show(edit app: App, today: Date) {
     :choose_name(purpose, _) => name_chooser(edit app, purpose, today)
     :find(_) => barcode_prompt(edit app)
     :choose_match(matches, selected) => match_chooser(edit app, matches, selected)
+    :entries(dossier, selected) => entry_chooser(edit app, dossier, selected)
     :form(form) => form_dialog(edit app, form.title(), today)
     :confirm(question, wanted, success) => ui.dialog("confirm", "Confirm", width: width, () => {
       ui.text(question)
@@ -67,10 +69,12 @@ fn name_chooser(edit app: App, purpose: Purpose, today: Date) {
   title = match purpose {
     :to_sink(synonym) => "Make {synonym.spelling} a synonym of"
     :to_determine(barcode) => "Determine {barcode} as"
+    :to_correct(seen, _) => "Keep or correct the name, for {seen.dossier.barcode}"
   }
 
   ui.dialog("choose", title, width: width, height: :percent(70), () => {
     if purpose is :to_sink(synonym) { link_line(synonym) }
+    if purpose is :to_correct(seen, _) { ui.text(seen.entry().label()) }
     var choice: Choice? = none
     if edit app.dialog is some(:choose_name(_, search)) { choice = search.show(app.catalog) }
     notice_line(app.notice)
@@ -102,6 +106,16 @@ fn match_chooser(edit app: App, matches: Frozen<List<Match>>, selected: Size) {
     app.dialog = :choose_match(matches, at)
     if ui.is_pressed(:enter, help: "open") { app.open_all_at(matches[at].barcode) }
     if ui.is_pressed(:escape, help: "cancel") { app.dialog = none }
+  })
+}
+
+fn entry_chooser(edit app: App, dossier: Dossier, selected: Size) {
+  ui.dialog("entries", "Entries of {dossier.barcode}", width: width, height: :percent(70), () => {
+    at = choice_list(dossier.entries.size, selected, row => ui.text(dossier.entries[row].label()))
+    app.dialog = :entries(dossier, at)
+    notice_line(app.notice)
+    if ui.is_pressed(:enter, help: "correct") { app.choose_entry(SeenEntry { dossier, at }) }
+    if ui.is_pressed(:escape, help: "close") { app.dialog = none }
   })
 }
 

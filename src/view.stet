@@ -96,6 +96,8 @@ fn page_keys(edit app: App) {
     if ui.is_pressed(:char('a'), help: "add duplicate") {
       app.dialog = :form(Form.new_duplicate(barcode))
     }
+
+    if ui.is_pressed(:char('e'), help: "correct") { app.open_entries(barcode) }
   }
 
   if ui.is_pressed(:char('n'), help: "add specimen") { app.dialog = :form(Form.new_specimen()) }

@@ -3,6 +3,7 @@ import io
 import system { FakeDisk }
 import tasks
 import extra/tui
+import ./entries
 import ./storage
 
 const sample: [u8] = embed "../sample/collection.json"
@@ -246,6 +247,7 @@ table Edit      | keys: Str                      | last_key: Str | success: Str 
   add_specimen  | "\x13nH0007\r\r"               | "\r"          | "Added H0007"
   add_duplicate | "\x13aNY\r"                    | "\r"          | "Added the duplicate."
   determine     | "isoetes\rdpoa annua\rA. Ng\r" | "\r"          | "Added the determination."
+  correct       | "\x13e\rX\r\rA. Ng\r"          | "\r"          | "Corrected the entry."
 }
 
 test "a save that fails after the file was replaced says that it may have worked" {
@@ -798,9 +800,12 @@ test "a list that has just opened shows what's in the file, or else warns" (
 }
 
 // Each kind of `Edit` alters this.
-fn summary(records: Collection) -> (Map<Text, Text>, Int, Int, Int) {
+fn summary(records: Collection) -> (Map<Text, Text>, List<Int>) {
   specimens = records.specimens.by_id.size()
-  (links_in(records), specimens, records.duplicates.size(), records.annotations.size())
+  (
+    links_in(records),
+    [specimens, records.duplicates.size(), records.annotations.size(), records.notes.size()],
+  )
 }
 
 fn paste(text: Str) -> Text { "\x1b[200~{text}\x1b[201~" }
@@ -957,6 +962,176 @@ test "Ctrl-B is in the help, and in a dialog's field it still moves the cursor" 
   expect user.press("aY{find}N\r\r").contains("Duplicates    K (K000101), NY, NY ")
   user.press("/{find}H004{find}0\r")
   expect user.selection().contains("H0004")
+}
+
+// Fills in "Corrected by", leaves the reason blank, and saves.
+const sign = "{clear_field}A. Ng\r\r"
+
+fn saved_dossier(barcode: Str) -> entries.Dossier {
+  records = storage.load("plants.json").current
+  records.dossier(records.look_up_specimen(barcode))
+}
+
+fn saved_entries(barcode: Str) -> List<Text> {
+  saved_dossier(barcode).entries.map(entry => entry.label())
+}
+
+// Returns the dates of the determinations in the history that's on the screen.
+fn history_dates(screen: Str) -> List<Text> {
+  lines = dialog_lines(screen)
+  determinations = lines[..lines.find("Corrections") else lines.size]
+  determinations.filter(line => line[0].is_digit()).map(line => copy line[..10])
+}
+
+test "a specimen's entries are listed, and each form starts from the present values" {
+  var user = User.new()
+  user.press("\x13e")
+  expect user.choices() == [
+    "Collector: E. Marsh 412. Locality: Wet meadow near Concord",
+    "Determination: Aster novae-angliae, by E. Marsh, 1911-09-20",
+    "Duplicate: K (K000101)",
+    "Duplicate: NY",
+  ]
+
+  keys = each("kkk\r\r\r", "kk\r\r\r\r", "k\r\r\r", "\r\r\r")
+  expect user.press(keys + sign).contains("Nothing was changed.")
+  expect user.app.dialog is some(:form(_)) and Fs.files["plants.json"] == sample
+}
+
+test "a mistyped determination is corrected, and its note outlasts the misspelled name" {
+  var user = User.new()
+  user.press("\x13jjdpoa anua\rL. Berg\r{clear_field}2019-05-05\r")
+  user.press("ejjj\r{clear_field}poa annua\r\r{clear_field}1919-05-05\rA. Ng\rmisread slip\r")
+  expect user.selection().contains("H0003   Symphyotrichum puniceum")
+  expect history_dates(user.press("h")) == ["2003-06-11", "1952-10-02", "1919-05-05"]
+  expect user.press("q/poa anua\r").contains("No specimens.")
+  expect user.press("xy").contains("Deleted Poa anua.")
+
+  var next_day = User.new()
+  expect corrections_in(next_day.press("\x13jjh")) == [
+    "2027-01-07 Corrected by A. Ng: misread slip",
+    "Was Determination: Poa anua, by L. Berg, 2019-05-05",
+    "Became Determination: Poa annua, by L. Berg, 1919-05-05",
+  ]
+}
+
+test "a locality is corrected only if it differs by more than spaces" {
+  var user = User.new()
+  screen = user.press("\x13jjjjje\r\r{clear_field}Herbarium  car park\r{sign}")
+  expect screen.contains("Nothing was changed.") and Fs.files["plants.json"] == sample
+
+  screen_after = user.press("\t\t{clear_field}Herbarium courtyard\r\r\r")
+  expect screen_after.contains("Corrected the entry.") and not screen_after.contains("has left")
+  expect user.selection().contains("H0006")
+  expect corrections_in(user.press("h")) == [
+    "2027-01-07 Corrected by A. Ng",
+    "Was Collector: R. Núñez 305. Locality: Herbarium car",
+    "park",
+    "Became Collector: R. Núñez 305. Locality: Herbarium",
+    "courtyard",
+  ]
+}
+
+test "a corrected date has to be real, and one in the future needs a second Enter" {
+  var user = User.new()
+  screen = user.press("\x13ej\r\r\r{clear_field}1911-02-30\r{sign}")
+  expect screen.contains("The date has to be a real one")
+  expect user.press("\t\t{clear_field}2911-09-20\r\r\r").contains("2911-09-20 is in the future.")
+  user.press(escape)
+  expect user.app.dialog is none and Fs.files["plants.json"] == sample
+
+  expect user.press("ej\r\r\r{clear_field}2911-09-20\r\r\r").contains("is in the future.")
+  expect user.press("\r").contains("by E. Marsh, 2911-09-20")
+  expect user.press("ej\r\r\r\r\r\r").contains("Nothing was changed.")
+}
+
+test "a correction is refused if it leaves a blank where a new record can't" {
+  (keys, field) = each(
+    ("j\r\r{clear_field}\r\r{sign}", "determiner"),
+    ("jj\r{clear_field}\r\r{sign}", "institution"),
+    ("\rX\r\r \u{200b}\r\r", `name in "Corrected by"`),
+  )
+
+  var user = User.new()
+  expect user.press("\x13e{keys}").contains("The {field} can't be blank.")
+  expect user.app.dialog is some(:form(_)) and Fs.files["plants.json"] == sample
+}
+
+test "the last corrector is remembered, but not the reason or a corrected determiner" {
+  var user = User.new()
+  user.press("\x13ej\r\r Jr\r\rA. Ng\rmisread\r")
+  expect dialog_lines(user.press("je\r")).has("Corrected by A. Ng")
+  expect dialog_lines(user.press("")).has("Reason optional") and user.app.last_determiner == ""
+}
+
+test "a specimen that's corrected to a new name leaves the old name's list" {
+  var user = User.new()
+  screen = user.press("sym nov\rej\r{clear_field}Carex nigra{add_as_new}\r\r{sign}")
+  expect screen.contains("H0001 has left the list.") and listed(screen) == "H0002 H0003"
+  expect listed(user.press("/carex\r")) == "H0001"
+}
+
+test "a correction is saved along with others' changes to other specimens and to links" {
+  var ann = User.new(), bo = User.new()
+  ann.press("\x13e\r\r, Mass.")
+  bo.press("\x13jjjaP\rP0042\rnH0007\r\r\r/poa anua\rspoa annua\r")
+  expect ann.press("\r{sign}").contains("Corrected the entry.")
+  expect saved_entries("H0001")[0].ends_with("Concord, Mass.")
+  expect saved_entries("H0004").has("Duplicate: P (P0042)") and saved_entries("H0007").size == 1
+  expect links_in(storage.load("plants.json").current)["Poa anua"] == "Poa annua"
+
+  ann.press(find)
+  bo.press("/\x13nH0008\r\r\r")
+  ann.press("H0008\r")
+  expect ann.selection().contains("H0008")
+}
+
+test "sinking a determination's own name doesn't stop its correction" {
+  var ann = User.new(), bo = User.new()
+  ann.press("isoetes\rej\r\r Jr\r\r")
+  bo.press("isoetes\rspoa annua\r")
+  expect ann.press(sign).contains("Isoëtes lacustris, by I. Lind Jr, 1979-08-09")
+}
+
+test "a correction is refused if anything about its specimen has changed, and can be tried again" {
+  var ann = User.new(), bo = User.new()
+  (before, after) = each(
+    ("", "jj\r\r2\r{sign}"),
+    ("jj\r\r2\r", sign),
+    // Adding a name reads the file, but doesn't show the entries again.
+    ("j\r{clear_field}Carex nigra", "{add_as_new}\r\r{sign}"),
+  )
+
+  ann.press("\x13e{before}")
+  bo.press(
+    "\x13" + each(
+      "aP\r\r",
+      "dpoa annua\rBo\r\r",
+      "e\rX\r\r{sign}",
+      "e\rX\r\r{sign}e\r\x7f\r\r{sign}",  // Only the notes are left to show for this.
+    )
+  )
+
+  saved_by_bo = saved_dossier("H0001")
+  screen = ann.press(after)
+  expect screen.contains("Not saved: someone else has meanwhile changed H0001.")
+  expect saved_dossier("H0001") == saved_by_bo and ann.choices() == saved_entries("H0001")
+  expect ann.press("\r\r2\r\r\r").contains("Corrected the entry.")
+}
+
+test "the entries are listed as the file now has them" {
+  var ann = User.new(), bo = User.new()
+  ann.press("\x13")
+  bo.press("\x13aP\r\r")
+  expect ann.press("e").contains("Duplicate: P")
+
+  ann.press("\rX\r\r")
+  edited = sample.replace("H0001", "H0007")
+  Fs.write_file("plants.json", edited)
+  expect ann.press(sign).contains("There's no specimen H0001.")
+  expect Fs.files["plants.json"] == edited
+
+  expect bo.press("e").contains("There's no specimen H0001.") and bo.app.dialog is none
 }
 
 test "a long history and a long loop can be scrolled to their ends" {
