@@ -281,7 +281,7 @@ pub fn App.choose_entry(edit self, seen: SeenEntry) {
   }
 }
 
-fn App.start_correction(edit self, seen: SeenEntry, take draft: Draft) {
+pub fn App.start_correction(edit self, seen: SeenEntry, take draft: Draft) {
   @dialog = :form(:correction(Correction { seen, draft, corrected_by: @last_corrector }))
 }
 
@@ -290,7 +290,7 @@ fn App.start_correction(edit self, seen: SeenEntry, take draft: Draft) {
 fn App.correct(edit self, edit form: Correction, today: Date) -> Bool {
   if not labels.is_blank(form.corrected_by) { @last_corrector = form.corrected_by }
   seen = copy form.seen
-  typed: Entry = match edit form.draft {
+  typed: Entry? = match edit form.draft {
     :gathering(gathering) => :gathering(gathering)
     :determination(slip) => {
       date = @read_date(slip) else return false
@@ -300,10 +300,11 @@ fn App.correct(edit self, edit form: Correction, today: Date) -> Bool {
       entry
     }
     :duplicate(sheet) => :duplicate(sheet)
+    :withdrawn => none
   }
 
   signature = Signature { date: today, corrected_by: form.corrected_by, reason: form.reason }
-  success = "Corrected the entry."
+  success = if typed is none { "Withdrew the entry." } else { "Corrected the entry." }
   if not @save(:correct(seen, typed, signature), success) { return @dialog is some(:entries(_, _)) }
 
   barcode = seen.dossier.barcode

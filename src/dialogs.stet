@@ -74,7 +74,6 @@ fn name_chooser(edit app: App, purpose: Purpose, today: Date) {
 
   ui.dialog("choose", title, width: width, height: :percent(70), () => {
     if purpose is :to_sink(synonym) { link_line(synonym) }
-    if purpose is :to_correct(seen, _) { ui.text(seen.entry().label()) }
     var choice: Choice? = none
     if edit app.dialog is some(:choose_name(_, search)) { choice = search.show(app.catalog) }
     notice_line(app.notice)
@@ -115,6 +114,10 @@ fn entry_chooser(edit app: App, dossier: Dossier, selected: Size) {
     app.dialog = :entries(dossier, at)
     notice_line(app.notice)
     if ui.is_pressed(:enter, help: "correct") { app.choose_entry(SeenEntry { dossier, at }) }
+    if dossier.entries[at] is not :gathering(_) and ui.is_pressed(:char('w'), help: "withdraw") {
+      app.start_correction(SeenEntry { dossier, at }, :withdrawn)
+    }
+
     if ui.is_pressed(:escape, help: "close") { app.dialog = none }
   })
 }

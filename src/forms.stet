@@ -26,7 +26,7 @@ pub data Slip {
 pub data Correction { seen: SeenEntry, draft: Draft, corrected_by: Text, reason: Text = "" }
 
 // What an entry is to become.
-pub type Draft = gathering(Gathering) | determination(Slip) | duplicate(Duplicate)
+pub type Draft = gathering(Gathering) | determination(Slip) | duplicate(Duplicate) | withdrawn
 
 pub fn Form.new_specimen() -> Form {
   :specimen(Specimen { barcode: "", collector: "", locality: "" })
@@ -41,7 +41,10 @@ pub fn Form.title(self) -> Text {
     :determination(slip) => "Determine {slip.barcode} as {slip.name}"
     :specimen(_) => "New specimen"
     :duplicate(barcode, _) => "New duplicate of {barcode}"
-    :correction(correction) => "Correct an entry of {correction.seen.dossier.barcode}"
+    :correction(correction) => {
+      action = if correction.draft is :withdrawn { "Withdraw" } else { "Correct" }
+      "{action} this entry of {correction.seen.dossier.barcode}"
+    }
   }
 }
 
@@ -59,8 +62,6 @@ pub fn Form.show(edit self) -> Bool {
 }
 
 fn Correction.show(edit self) -> Bool {
-  ui.text(@seen.entry().label())
-  ui.separator()
   is_entered = match edit @draft {
     :gathering(gathering) => gathering_fields(edit gathering.collector, edit gathering.locality)
     :determination(slip) => {
@@ -68,6 +69,10 @@ fn Correction.show(edit self) -> Bool {
       slip_fields(edit slip)
     }
     :duplicate(sheet) => duplicate_fields(edit sheet)
+    :withdrawn => {
+      ui.text(@seen.entry().label())
+      false
+    }
   }
 
   if is_entered { ui.focus("Corrected by") }

@@ -248,6 +248,7 @@ table Edit      | keys: Str                      | last_key: Str | success: Str 
   add_duplicate | "\x13aNY\r"                    | "\r"          | "Added the duplicate."
   determine     | "isoetes\rdpoa annua\rA. Ng\r" | "\r"          | "Added the determination."
   correct       | "\x13e\rX\r\rA. Ng\r"          | "\r"          | "Corrected the entry."
+  withdraw      | "\x13ejwA. Ng\r"               | "\r"          | "Withdrew the entry."
 }
 
 test "a save that fails after the file was replaced says that it may have worked" {
@@ -1045,6 +1046,11 @@ test "a corrected date has to be real, and one in the future needs a second Ente
   expect user.press("ej\r\r\r\r\r\r").contains("Nothing was changed.")
 }
 
+test "a correction's warning is in view on a small terminal" {
+  var user = User.new((40, 10))
+  expect user.press("\x13ej\r\r\r{clear_field}2911-09-20\r{sign}").contains("is in the future.")
+}
+
 test "a correction is refused if it leaves a blank where a new record can't" {
   (keys, field) = each(
     ("j\r\r{clear_field}\r\r{sign}", "determiner"),
@@ -1132,6 +1138,128 @@ test "the entries are listed as the file now has them" {
   expect Fs.files["plants.json"] == edited
 
   expect bo.press("e").contains("There's no specimen H0001.") and bo.app.dialog is none
+}
+
+test "a corrected determination keeps its place in a tie, and a withdrawn one no longer counts" {
+  var user = User.new()
+  screen = user.press("\x13jej\r\r\r{clear_field}1984-03-15\r{sign}")
+  expect screen.contains("Latest det.   Virgulus novae-angliae")
+
+  var next_day = User.new()
+  expect next_day.press("\x13j").contains("Latest det.   Virgulus novae-angliae")
+  expect dialog_lines(next_day.press("ejjw"))[0]
+    == "Determination: Virgulus novae-angliae, by L. Berg, 1984-03-15"
+  next_day.press(sign)
+  expect next_day.selection().contains("H0002   Symphyotrichum puniceum")
+
+  history = next_day.press("h")
+  expect history_dates(history) == ["1984-03-15"]
+  expect corrections_in(history).filter(line => line.starts_with("2027"))
+    == ["2027-01-07 Withdrawn by A. Ng", "2027-01-07 Corrected by A. Ng"]
+  expect listed(next_day.press("q/sym nov\r")) == "H0001 H0003"
+  expect next_day.text_where(style => style.dim).contains("H0003")
+}
+
+test "a withdrawal has to be signed, and the screen says when the specimen leaves the list" {
+  var user = User.new()
+  expect user.press("isoetes\rejw\r\r").contains(`The name in "Corrected by" can't be blank.`)
+  expect Fs.files["plants.json"] == sample
+
+  screen = user.press("\t{sign}")
+  expect screen.contains("No specimens.") and screen.contains("H0005 has left the list.")
+  user.press("{find}H0005\r")
+  expect user.selection().contains("H0005   (undetermined)")
+  expect corrections_in(user.press("h")).count(line => line.starts_with("2027")) == 1
+}
+
+test "a collector and locality can't be withdrawn, and Esc cancels a withdrawal" {
+  var user = User.new()
+  expect not user.press("\x13ew").contains("ithdraw")
+  expect user.press("jwA. Ng\r").contains("Withdraw this entry of H0001")
+  user.press(escape)
+  expect user.app.dialog is none and Fs.files["plants.json"] == sample
+}
+
+test "a duplicate clashes with others but not itself, and a withdrawn one is free again" {
+  var user = User.new()
+  move_sheet = "{find}H0002\rejjj\r{clear_field}K\rK000101\r{sign}"
+  expect user.press(move_sheet).contains("K (K000101) is already a duplicate of H0001.")
+  expect user.app.dialog is some(:form(_)) and Fs.files["plants.json"] == sample
+
+  user.press(escape)
+  expect user.press("kejj\r\r{clear_field}k000101\r{sign}")
+    .contains("Duplicates    K (k000101), NY")
+  expect user.press("ejjw{sign}").contains("Duplicates    NY ")
+  expect user.press("{find}K000101\r").contains("No sheet has the barcode K000101.")
+
+  user.press(escape)
+  expect user.press(move_sheet).contains("Corrected the entry.")
+  user.press("k{find}K000101\r")
+  expect user.selection().contains("H0002")
+  expect saved_entries("H0001")[2..] == ["Duplicate: NY"] and saved_dossier("H0001").notes.size == 2
+}
+
+test "two users who withdraw the first of two equal determinations don't remove both" {
+  var ann = User.new()
+  ann.press("\x13daster novae-angliae\rE. Marsh\r{clear_field}1911-09-20\r")
+  var bo = User.new()
+  ann.press("ejw")
+  expect bo.press("\x13ejw{sign}").contains("Withdrew the entry.")
+
+  expect ann.press(sign).contains("Not saved")
+  expect ann.choices().count(line => line.starts_with("Determination")) == 1
+  expect saved_entries("H0001").count(line => line.starts_with("Determination")) == 1
+  expect saved_dossier("H0001").notes.size == 1
+}
+
+// A user who has chosen an entry saves at their next turn, so that the other can cut in.
+type Turn = choose(row: u8, withdraws: Bool) | add_twin
+
+test "nobody's correction touches an entry that they didn't choose, or goes without a note" (
+  turns: List<(Bool, Turn)>,
+) {
+  set_time_limit(120s)
+  var users = [User.new(), User.new()]
+  var chosen: List<(entries.Dossier, Size, Bool)?> = [none, none]
+  for edit user in users { user.press("\x13") }
+
+  // Both users start with an entry chosen, and end by saving any that they have.
+  first: List<(Bool, Turn)> = [(true, :choose(3, false)), (false, :choose(2, true))]
+  for (is_first, turn) in first + turns + [(true, :add_twin), (false, :add_twin)] {
+    who = if is_first { 0 } else { 1 }
+    edit user = users[who]
+    before = saved_dossier("H0001")
+    if chosen[who].take() is some((shown, at, withdraws)) {
+      is_slip = shown.entries[at] is :determination(_)
+      user.press(if withdraws { sign } else if is_slip { "\rX\r\r{sign}" } else { "X\rX\r{sign}" })
+      expect_only_change(before, saved_dossier("H0001"), if shown == before { at } else { none })
+      if user.app.dialog is not none { user.press(escape) }
+      continue
+    }
+
+    match turn {
+      :choose(row, wants_to_withdraw) => {
+        at = row % before.entries.size
+        withdraws = wants_to_withdraw and at > 0
+        user.press("e{"j".repeat(at)}{if withdraws { "w" } else { "\r" }}")
+        chosen[who] = (before, at, withdraws)
+      }
+      :add_twin => user.press("aNY\r\r")
+    }
+  }
+}
+
+fn expect_only_change(before: entries.Dossier, after: entries.Dossier, changed: Size?) {
+  at = changed else {
+    expect after == before
+    return
+  }
+
+  note = after.notes.last() else panic("no note was saved")
+  expect after.notes == before.notes + [note] and note.was == before.entries[at]
+  var expected = copy before.entries
+  if note.became is some(entry) { expected[at] = entry } else { _ = expected.remove(at) }
+  expect after.entries == expected
 }
 
 test "a long history and a long loop can be scrolled to their ends" {
