@@ -153,6 +153,27 @@ test "of users who add one sheet at the same moment, just one succeeds" {
   })
 }
 
+test "of users who withdraw one entry at the same moment, just one succeeds" {
+  scenarios.run(main, autostart: false, () => {
+    write_file("plants.json", sample)
+    users = List.filled_by(3, _ => start_on_terminal())
+
+    // Ctrl-B
+    for user in users {
+      press(user, "\x02H0002\rejwA. Ng\r", "Withdraw this entry of H0002")
+    }
+
+    for user in users { user.type_text("\r") }
+    wait(5s)
+
+    expect users.count(user => screen(user).contains("Withdrew the entry.")) == 1
+    expect users.count(user => screen(user).contains("has meanwhile changed H0002.")) == 2
+    expect read_file("plants.json") is some(saved)
+      and saved.count("corrected_by") == 1
+      and saved.contains("L. Berg")
+  })
+}
+
 test "a save waits 30 seconds for someone else's, and then gives up" {
   scenarios.run(main, autostart: false, () => {
     write_file("plants.json", two_names)
@@ -219,6 +240,27 @@ test "whatever fails during a save, the file has all of the old records or all o
     shown = screen(start_on_terminal())
     expect shown.contains("Aster amellus") and shown.contains("Poa annua")
     if was_confirmed { expect shown.contains("Carex nigra") }
+  })
+}
+
+test "whatever fails during a correction, the file has both it and its note, or neither" {
+  scenarios.run(main, autostart: false, () => {
+    write_file("plants.json", sample)
+    herbarium = start_on_terminal()
+    press(herbarium, "\x02H0006\re\r\r, north\rA. Ng\r", "A. Ng")  // Ctrl-B
+    simulate(() => {
+      herbarium.type_text("\r")
+      wait(1s)
+    })
+
+    was_confirmed = screen(herbarium).contains("Corrected the entry.")
+    power_loss()
+    restarted = start_on_terminal()
+    press(restarted, "\x02H0006\rh", "History of H0006")
+    shown = screen(restarted)
+    is_corrected = shown.contains("Locality      Herbarium car park, north")
+    expect shown.contains("2027-03-01  Corrected by A. Ng") == is_corrected
+    expect is_corrected or not was_confirmed
   })
 }
 

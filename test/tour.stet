@@ -89,6 +89,17 @@ pub fn run(sizes: Sizes) {
     press(terminal, edit screen, "\x13", "All specimens")
   }
 
+  // Ctrl-B finds the last specimen by its duplicate. Its latest determination is corrected, and
+  // then its duplicate with no barcode is withdrawn.
+  last = "H{(sizes.specimens - 1).zero_pad(6)}"
+  press(terminal, edit screen, "\x02P-\r", "No sheet has the barcode P-.")
+  press(terminal, edit screen, "{last}\r", "╭ {last}")
+  press(terminal, edit screen, "e", "Entries of {last}")
+  press(terminal, edit screen, "j\r\r", "Corrected by")
+  press(terminal, edit screen, "er\r\rA. Ng\r\r", "by L. Berger, 1984-03-15")
+  press(terminal, edit screen, "ejjjw\r\r", "Duplicates    P (P-{last})")
+  press(terminal, edit screen, "\x02h000002\r", "╭ H000002")
+
   // Someone corrects a record in place, which leaves the file the same size.
   io.open_to_write("plants.json").write_at(0, io.read_text("plants.json").replace("Marsh", "Moore"))
   press(terminal, edit screen, "/\x13", "E. Moore")
@@ -101,7 +112,9 @@ pub fn run(sizes: Sizes) {
   if not saved.contains("A. Ng") { panic("the determination wasn't saved") }
 
   // Every record is still there, with one more determination, duplicate and synonym link.
-  determinations = 2 * sizes.specimens + 1
+  // The notes quote two more determinations, and the duplicate that was withdrawn.
+  determinations = 2 * sizes.specimens + 1 + 2
+  check_count(saved, "corrected_by", 2)
   check_count(saved, "collector", sizes.specimens)
   check_count(saved, "institution", 2 * sizes.specimens + 1)
   check_count(saved, "determiner", determinations)
