@@ -2,7 +2,7 @@
 // which someone else may have changed, so it names records by spelling or barcode and not by id.
 import time { Date }
 import ./collection {
-  AnnotationId, Collection, Duplicate, DuplicateId, EntryId, NoteId, Specimen, SpecimenId,
+  AnnotationId, Collection, Duplicate, DuplicateId, EntryId, Specimen, SpecimenId,
 }
 import ./entries { Dossier, Signature }
 import ./labels
@@ -56,11 +56,19 @@ pub fn apply(edit records: Collection, change: Change) {
     links_are_right((old records).taxonomy, records.taxonomy, change)
   }
 
-  claim if succeeds { specimens_are_right(old records, records, change) }
-  claim if succeeds { duplicates_are_right(old records, records, change) }
-  claim if succeeds { annotations_are_right(old records, records, change) }
-  claim if succeeds { notes_are_right(old records, records, change) }
-  claim if succeeds { corrected_entry_is_right(old records, records, change) }
+  claim if succeeds and change is :correct(_, _, _) {
+    correction_is_right(old records, records, change)
+  }
+
+  // Only a correction alters an entry or makes a note.
+  spec is_other = change is not :correct(_, _, _)
+  claim if succeeds and is_other { specimens_are_right(old records, records, change) }
+  claim if succeeds and is_other { duplicates_are_right(old records, records, change) }
+  claim if succeeds and is_other { annotations_are_right(old records, records, change) }
+  claim if succeeds and is_other {
+    identical(records.notes, (old records).notes)
+      and identical(records.specimen_notes, (old records).specimen_notes)
+  }
 
   match change {
     :add_name(spelling) => _ = records.add_name(spelling)
@@ -74,6 +82,7 @@ pub fn apply(edit records: Collection, change: Change) {
     :determine(barcode, name, determiner, date) => {
       specimen = records.look_up_specimen(barcode)
       _ = records.determine(specimen, records.taxonomy.look_up(name), determiner, date)
+      prove annotations_are_right(old records, records, change)
     }
     :correct(seen, typed, signature) =>
       records.correct(look_up_entry(records, seen), typed, signature)
@@ -82,7 +91,12 @@ pub fn apply(edit records: Collection, change: Change) {
 
 fn look_up_entry(records: Collection, seen: SeenEntry) -> EntryId {
   claim succeeds == (chosen_entry(records, seen) is not none)
-  claim if succeeds { chosen_entry(records, seen) == result }
+  claim if succeeds {
+    chosen_entry(records, seen) == result
+      and records.specimen_of(result) is some(specimen)
+      and records.find_specimen(seen.dossier.barcode) == specimen
+      and records.quote(result) == seen.entry()
+  }
 
   specimen = records.look_up_specimen(seen.dossier.barcode)
   now = records.dossier(specimen)
@@ -92,6 +106,7 @@ fn look_up_entry(records: Collection, seen: SeenEntry) -> EntryId {
 
 // The entry that the user chose, or none if its specimen is no longer just as they saw it.
 spec fn chosen_entry(records: Collection, seen: SeenEntry) -> EntryId? {
+  opaque
   specimen = try records.find_specimen(seen.dossier.barcode)
   if records.dossier(specimen) != seen.dossier { return none }
   records.entries_of(specimen).get(seen.at)
@@ -99,7 +114,7 @@ spec fn chosen_entry(records: Collection, seen: SeenEntry) -> EntryId? {
 
 fn look_up_unchanged(names: Taxonomy, seen: SeenName) -> NameId {
   claim succeeds == is_as_seen(names, seen)
-  claim if succeeds { names.find(seen.spelling) == result }
+  claim if succeeds { names.find(seen.spelling) == result and names.has(result) }
 
   name = names.look_up(seen.spelling)
   now = SeenName.new(names, name)
@@ -136,32 +151,17 @@ spec fn is_allowed(records: Collection, change: Change) -> Bool {
       and names.find(name) is not none
       and not labels.is_blank(determiner)
     :correct(seen, typed, signature) => chosen_entry(records, seen) is some(entry)
-      and is_valid_for(records, entry, typed)
-      and as_recorded(names, typed) != records.quote(entry)
-      and not labels.is_blank(signature.corrected_by)
+      and records.allows_correction(entry, typed, signature)
   }
 }
 
-spec fn is_valid_for(records: Collection, entry: EntryId, typed: entries.Entry?) -> Bool {
-  match (entry, typed) {
-    (:gathering(_), some(:gathering(_))) | (:annotation(_) | :duplicate(_), none) => true
-    (:annotation(_), some(:determination(slip))) =>
-      records.taxonomy.find(slip.name) is not none and not labels.is_blank(slip.determiner)
-    (:duplicate(id), some(:duplicate(sheet))) =>
-      not labels.is_blank(sheet.institution) and not records.has_sheet(sheet.tidied(), besides: id)
-    else => false
-  }
-}
-
-// What was typed, with its spaces tidied and its name spelled as the list of names has it.
-spec fn as_recorded(names: Taxonomy, typed: entries.Entry?) -> entries.Entry? {
-  entry = try typed
-  :determination(slip) = entry else return entry.tidied()
-  :determination(entries.Determination {
-    name: names.spelling(try names.find(slip.name)),
-    determiner: labels.tidy(slip.determiner),
-    date: slip.date,
-  })
+// The entry that was corrected is the one that the user saw and chose.
+spec fn correction_is_right(was: Collection, now: Collection, change: Change) -> Bool {
+  :correct(seen, typed, signature) = change else return false
+  chosen_entry(was, seen) is some(entry)
+    and was.specimen_of(entry) == was.find_specimen(seen.dossier.barcode)
+    and was.quote(entry) == seen.entry()
+    and now.is_corrected_from(was, entry, typed, signature)
 }
 
 // Each of these compares one kind of record before and after a change. Any change that it doesn't
@@ -190,43 +190,7 @@ spec fn links_are_right(was: Taxonomy, now: Taxonomy, change: Change) -> Bool {
   }
 }
 
-spec fn corrected_entry(was: Collection, change: Change) -> EntryId? {
-  :correct(seen, _, _) = change else return none
-  chosen_entry(was, seen)
-}
-
-// The entry said what the user saw, and now says what they typed, or is gone.
-spec fn corrected_entry_is_right(was: Collection, now: Collection, change: Change) -> Bool {
-  :correct(seen, typed, _) = change else return true
-  chosen_entry(was, seen) is some(entry)
-    and was.specimen_of(entry) == was.find_specimen(seen.dossier.barcode)
-    and was.quote(entry) == seen.entry()
-    and now.quote(entry) == as_recorded(was.taxonomy, typed)
-}
-
-spec fn notes_are_right(was: Collection, now: Collection, change: Change) -> Bool {
-  :correct(seen, _, signature) = change else return identical(now.notes, was.notes)
-    and identical(now.specimen_notes, was.specimen_notes)
-
-  entry = chosen_entry(was, seen) else return false
-  any added: NoteId {
-    not was.notes.has(added)
-      and now.notes.get(added) is some(note)
-      and note.signature == signature.tidied()
-      and note.was == was.quote(entry)
-      and note.became == now.quote(entry)
-      and now.specimen_notes.owner_of(added) == was.specimen_of(entry)
-      and every id: NoteId { id == added or now.has_same_note(was, id) }
-  }
-}
-
 spec fn specimens_are_right(was: Collection, now: Collection, change: Change) -> Bool {
-  if corrected_entry(was, change) is some(:gathering(corrected)) {
-    return every id: SpecimenId {
-      id == corrected or now.specimens.get(id) == was.specimens.get(id)
-    }
-  }
-
   :add_specimen(typed) = change else return identical(now.specimens, was.specimens)
   any added: SpecimenId {
     not was.specimens.has(added)
@@ -241,10 +205,6 @@ spec fn specimens_are_right(was: Collection, now: Collection, change: Change) ->
 }
 
 spec fn duplicates_are_right(was: Collection, now: Collection, change: Change) -> Bool {
-  if corrected_entry(was, change) is some(:duplicate(corrected)) {
-    return every id: DuplicateId { id == corrected or now.has_same_duplicate(was, id) }
-  }
-
   :add_duplicate(barcode, typed) = change
     else return identical(now.duplicates, was.duplicates)
       and identical(now.specimen_duplicates, was.specimen_duplicates)
@@ -260,10 +220,6 @@ spec fn duplicates_are_right(was: Collection, now: Collection, change: Change) -
 }
 
 spec fn annotations_are_right(was: Collection, now: Collection, change: Change) -> Bool {
-  if corrected_entry(was, change) is some(:annotation(corrected)) {
-    return every id: AnnotationId { id == corrected or now.has_same_annotation(was, id) }
-  }
-
   :determine(barcode, name, determiner, date) = change
     else return identical(now.annotations, was.annotations)
       and identical(now.specimen_annotations, was.specimen_annotations)

@@ -246,6 +246,13 @@ pub fn Collection.with_duplicate_barcode(self, barcode: Str) -> List<SpecimenId>
   wanted = labels.key(barcode)
   var found = Set<SpecimenId>()
   for key, id in @duplicates_by_key {
+    invariant every specimen in found { @has_duplicate_with_barcode(specimen, barcode) }
+    invariant every done, sheet in @duplicates_by_key {
+      if not _rest.has(done) and done.barcode == wanted {
+        @specimen_duplicates.owner_of(sheet) is some(owner) and found.has(owner)
+      }
+    }
+
     if key.barcode == wanted {
       found.add(@specimen_duplicates.owner_of(id) else panic("every duplicate has a specimen"))
     }
@@ -418,6 +425,10 @@ pub spec fn Collection.is_pointed_at(self, name: NameId) -> Bool {
 }
 
 pub fn Collection.add_specimen(edit self, typed: Specimen) -> SpecimenId {
+  claim succeeds
+    == (not labels.is_blank(typed.barcode)
+      and (old self).find_specimen(labels.tidy(typed.barcode)) is none)
+
   if labels.is_blank(typed.barcode) { fail Refusal.blank("barcode") }
   specimen = Specimen {
     barcode: labels.tidy(typed.barcode),
@@ -454,6 +465,17 @@ fn Collection.checked_duplicate(
   typed: Duplicate,
   replacing: DuplicateId?,
 ) -> (Duplicate, SheetKey?) {
+  claim fails == (labels.is_blank(typed.institution) or @has_sheet(typed.tidied(), replacing))
+  claim if succeeds {
+    result.0 == typed.tidied() and (result.1 is none) == labels.is_blank(result.0.barcode)
+  }
+
+  claim if succeeds and result.1 is some(key) {
+    key.institution == labels.key(result.0.institution)
+      and key.barcode == labels.key(result.0.barcode)
+      and (if @duplicates_by_key.get(key) is some(id) { id == replacing })
+  }
+
   if labels.is_blank(typed.institution) { fail Refusal.blank("institution") }
   sheet = typed.tidied()
   if not sheet.has_barcode() { return (sheet, none) }
@@ -487,7 +509,9 @@ pub fn Collection.determine(
     not (old self).annotations.has(result)
       and @specimen_annotations.owner_of(result) == specimen
       and @name_annotations.owner_of(result) == name
+      and @annotations.at(result).determiner == labels.tidy(determiner)
       and @annotations.at(result).date == date
+      and every id: AnnotationId { id == result or @has_same_annotation(old self, id) }
   }
 
   // It counts as entered after every other annotation.

@@ -6,6 +6,9 @@ pub type EntryId = gathering(SpecimenId) | annotation(AnnotationId) | duplicate(
 
 // Lists a specimen's gathering, its annotations in the order of entry, and its duplicates.
 pub fn Collection.entries_of(self, specimen: SpecimenId) -> List<EntryId> {
+  require @specimens.has(specimen)
+  claim every entry: EntryId { result.has(entry) == (@specimen_of(entry) == specimen) }
+
   [EntryId.gathering(specimen)]
     + @annotations_of(specimen).map(id => EntryId.annotation(id))
     + @duplicates_of(specimen).map(id => EntryId.duplicate(id))
@@ -37,6 +40,8 @@ pub fn Collection.quote(self, entry: EntryId) -> Entry? {
 
 pub fn Collection.dossier(self, specimen: SpecimenId) -> Dossier {
   require @specimens.has(specimen)
+  claim result.entries.size == @entries_of(specimen).size
+  claim every at, entry in @entries_of(specimen) { @quote(entry) == result.entries[at] }
 
   Dossier {
     barcode: @specimens.at(specimen).barcode,
@@ -59,6 +64,10 @@ pub spec fn Collection.has_note_since(self, earlier: Collection, entry: EntryId)
 // Replaces an entry with what was typed, or withdraws it if that's none.
 pub fn Collection.correct(edit self, entry: EntryId, typed: Entry?, signature: Signature) {
   require @specimen_of(entry) is not none
+  claim succeeds == (old self).allows_correction(entry, typed, signature)
+  claim if fails { identical(self, old self) }
+  claim if succeeds { identical(@taxonomy, old @taxonomy) }
+  claim if succeeds { @is_corrected_from(old self, entry, typed, signature) }
 
   match (entry, typed) {
     (:gathering(id), some(:gathering(gathering))) => @correct_gathering(id, gathering, signature)
@@ -70,7 +79,86 @@ pub fn Collection.correct(edit self, entry: EntryId, typed: Entry?, signature: S
   }
 }
 
+pub spec fn Collection.allows_correction(
+  self,
+  entry: EntryId,
+  typed: Entry?,
+  signature: Signature,
+) -> Bool {
+  opaque
+  @is_valid_for(entry, typed)
+    and @as_recorded(typed) != @quote(entry)
+    and not labels.is_blank(signature.corrected_by)
+}
+
+spec fn Collection.is_valid_for(self, entry: EntryId, typed: Entry?) -> Bool {
+  match (entry, typed) {
+    (:gathering(_), some(:gathering(_))) | (:annotation(_) | :duplicate(_), none) => true
+    (:annotation(_), some(:determination(slip))) =>
+      @taxonomy.find(slip.name) is not none and not labels.is_blank(slip.determiner)
+    (:duplicate(id), some(:duplicate(sheet))) =>
+      not labels.is_blank(sheet.institution) and not @has_sheet(sheet.tidied(), besides: id)
+    else => false
+  }
+}
+
+// What was typed, with its spaces tidied and its name spelled as the list of names has it.
+spec fn Collection.as_recorded(self, typed: Entry?) -> Entry? {
+  entry = try typed
+  :determination(slip) = entry else return entry.tidied()
+  :determination(Determination {
+    name: @taxonomy.spelling(try @taxonomy.find(slip.name)),
+    determiner: labels.tidy(slip.determiner),
+    date: slip.date,
+  })
+}
+
+// The entry says what was typed, or is gone. There's one more note, and nothing else has changed.
+pub spec fn Collection.is_corrected_from(
+  self,
+  was: Collection,
+  entry: EntryId,
+  typed: Entry?,
+  signature: Signature,
+) -> Bool {
+  opaque
+  @quote(entry) == was.as_recorded(typed)
+    and @has_same_entries(was, besides: entry)
+    and @has_one_more_note(was, entry, @quote(entry), signature)
+}
+
+spec fn Collection.has_same_entries(self, was: Collection, besides: EntryId) -> Bool {
+  (every id: SpecimenId {
+    besides == :gathering(id) or @specimens.get(id) == was.specimens.get(id)
+  })
+    and (every id: AnnotationId { besides == :annotation(id) or @has_same_annotation(was, id) })
+    and every id: DuplicateId { besides == :duplicate(id) or @has_same_duplicate(was, id) }
+}
+
+spec fn Collection.has_one_more_note(
+  self,
+  was: Collection,
+  entry: EntryId,
+  became: Entry?,
+  signature: Signature,
+) -> Bool {
+  any added: NoteId {
+    not was.notes.has(added)
+      and @notes.get(added) is some(note)
+      and note.signature == signature.tidied()
+      and note.was == was.quote(entry)
+      and note.became == became
+      and @specimen_notes.owner_of(added) == was.specimen_of(entry)
+      and every id: NoteId { id == added or @has_same_note(was, id) }
+  }
+}
+
 fn Collection.note_change(edit self, entry: EntryId, became: Entry?, signature: Signature) {
+  require @specimen_of(entry) is not none
+  claim fails == (became == (old self).quote(entry) or labels.is_blank(signature.corrected_by))
+  claim if fails { identical(self, old self) }
+  claim if succeeds { @has_one_more_note(old self, entry, became, signature) }
+
   specimen = @specimen_of(entry) else panic("only an entry that's there is changed")
   was = @quote(entry) else panic("it has a specimen")
   if became == was { fail Refusal.nothing_changed }
@@ -79,6 +167,11 @@ fn Collection.note_change(edit self, entry: EntryId, became: Entry?, signature: 
 
 fn Collection.correct_gathering(edit self, id: SpecimenId, typed: Gathering, signature: Signature) {
   require @specimens.has(id)
+  claim succeeds == (old self).allows_correction(:gathering(id), Entry.gathering(typed), signature)
+  claim if fails { identical(self, old self) }
+  claim if succeeds {
+    @is_corrected_from(old self, :gathering(id), Entry.gathering(typed), signature)
+  }
 
   gathering = typed.tidied()
   @note_change(:gathering(id), :gathering(gathering), signature)
@@ -94,6 +187,12 @@ fn Collection.correct_annotation(
   signature: Signature,
 ) {
   require @annotations.has(id)
+  claim succeeds
+    == (old self).allows_correction(:annotation(id), Entry.determination(typed), signature)
+  claim if fails { identical(self, old self) }
+  claim if succeeds {
+    @is_corrected_from(old self, :annotation(id), Entry.determination(typed), signature)
+  }
 
   name = @taxonomy.look_up(typed.name)
   if labels.is_blank(typed.determiner) { fail Refusal.blank("determiner") }
@@ -114,17 +213,29 @@ fn Collection.correct_duplicate(
   signature: Signature,
 ) {
   require @duplicates.has(id)
+  claim succeeds == (old self).allows_correction(:duplicate(id), Entry.duplicate(typed), signature)
+  claim if fails { identical(self, old self) }
+  claim if succeeds {
+    @is_corrected_from(old self, :duplicate(id), Entry.duplicate(typed), signature)
+  }
 
   (sheet, sheet_key) = @checked_duplicate(typed, replacing: id)
   @note_change(:duplicate(id), :duplicate(sheet), signature)
 
-  replaced = replace(edit @duplicates.at(id), sheet)
+  replaced = @duplicates.at(id)
   if replaced.has_barcode() { _ = @duplicates_by_key.swap_remove(replaced.key()) }
+  prove every _, other in @duplicates_by_key { other != id }
+  @duplicates.at(id) = sheet
   if sheet_key is some(key) { @duplicates_by_key[key] = id }
 }
 
 fn Collection.withdraw_annotation(edit self, id: AnnotationId, signature: Signature) {
   require @annotations.has(id)
+  claim succeeds == (old self).allows_correction(:annotation(id), none, signature)
+  claim if fails { identical(self, old self) }
+  claim if succeeds {
+    @is_corrected_from(old self, :annotation(id), none, signature)
+  }
 
   @note_change(:annotation(id), none, signature)
   remove_in_order(edit @specimen_annotations, id)
@@ -134,6 +245,11 @@ fn Collection.withdraw_annotation(edit self, id: AnnotationId, signature: Signat
 
 fn Collection.withdraw_duplicate(edit self, id: DuplicateId, signature: Signature) {
   require @duplicates.has(id)
+  claim succeeds == (old self).allows_correction(:duplicate(id), none, signature)
+  claim if fails { identical(self, old self) }
+  claim if succeeds {
+    @is_corrected_from(old self, :duplicate(id), none, signature)
+  }
 
   @note_change(:duplicate(id), none, signature)
   remove_in_order(edit @specimen_duplicates, id)
@@ -143,8 +259,27 @@ fn Collection.withdraw_duplicate(edit self, id: DuplicateId, signature: Signatur
 
 // `remove_member` alone would move the last member into the gap, and the file keeps this order.
 fn remove_in_order<T>(edit groups: Groups<Specimen, T>, removed: Id<T>) {
+  claim every id: Id<T> {
+    groups.owner_of(id) == if id == removed { none } else { (old groups).owner_of(id) }
+  }
+
+  claim every each: SpecimenId {
+    groups.members_of(each) == (old groups).members_of(each).filter(id => id != removed)
+  }
+
   specimen = groups.owner_of(removed) else return
-  for member in groups.remove_owner(specimen) {
+  members = groups.remove_owner(specimen)
+  for done, member in members {
+    invariant every id: Id<T> {
+      groups.owner_of(id)
+        == if id == removed or members[done..].has(id) { none } else { (old groups).owner_of(id) }
+    }
+
+    invariant groups.members_of(specimen) == members[..done].filter(id => id != removed)
+    invariant every each: SpecimenId {
+      each == specimen or groups.members_of(each) == (old groups).members_of(each)
+    }
+
     if member != removed { groups.put(specimen, member) }
   }
 }

@@ -38,6 +38,9 @@ pub fn Taxonomy.find(self, spelling: Str) -> NameId? {
 }
 
 pub fn Taxonomy.look_up(self, spelling: Str) -> NameId {
+  claim succeeds == (@find(spelling) is not none)
+  claim if succeeds { @find(spelling) == result and @has(result) }
+
   @find(spelling) else fail Refusal.no_such_name(spelling)
 }
 
