@@ -261,7 +261,7 @@ fn App.determine(edit self, edit slip: Slip, today: Date) -> Bool {
 
 // Lists a specimen's entries as the file now has them.
 pub fn App.open_entries(edit self, barcode: Str) {
-  @refresh()
+  @refresh_in_place()
   @list_entries(barcode)
 }
 

@@ -167,7 +167,7 @@ test "of users who withdraw one entry at the same moment, just one succeeds" {
     wait(5s)
 
     expect users.count(user => screen(user).contains("Withdrew the entry.")) == 1
-    expect users.count(user => screen(user).contains("has meanwhile changed H0002.")) == 2
+    expect users.count(user => screen(user).contains("H0002 has meanwhile been changed.")) == 2
     expect read_file("plants.json") is some(saved)
       and saved.count("corrected_by") == 1
       and saved.contains("L. Berg")

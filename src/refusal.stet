@@ -40,7 +40,7 @@ pub Refusal is Shown {
       :name_has_synonyms(count) =>
         "Not deleted: the name has {count.with_noun("synonym", "synonyms")}."
       :specimen_changed(barcode) =>
-        "Not saved: someone else has meanwhile changed {barcode}. These are its entries now."
+        "Not saved: {barcode} has meanwhile been changed. These are its entries now."
       :not_correctable => "That entry can't be changed in that way."
       :nothing_changed => "Nothing was changed."
     }

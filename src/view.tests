@@ -1120,7 +1120,7 @@ test "a correction is refused if anything about its specimen has changed, and ca
 
   saved_by_bo = saved_dossier("H0001")
   screen = ann.press(after)
-  expect screen.contains("Not saved: someone else has meanwhile changed H0001.")
+  expect screen.contains("Not saved: H0001 has meanwhile been changed.")
   expect saved_dossier("H0001") == saved_by_bo and ann.choices() == saved_entries("H0001")
   expect ann.press("\r\r2\r\r\r").contains("Corrected the entry.")
 }
@@ -1210,6 +1210,26 @@ test "two users who withdraw the first of two equal determinations don't remove 
   expect ann.choices().count(line => line.starts_with("Determination")) == 1
   expect saved_entries("H0001").count(line => line.starts_with("Determination")) == 1
   expect saved_dossier("H0001").notes.size == 1
+}
+
+test "a withdrawal that may have been saved isn't made again by a second Enter" {
+  var user = User.new()
+  user.press("\x13aNY\r\rejjjwA. Ng\r")
+  Fs.syncs_before_failure = 1  // The new file's sync works, and its folder's doesn't.
+  expect user.press("\r").contains("This may or may not have been saved.")
+  expect user.press("\r").contains("H0001 has meanwhile been changed.")
+  expect saved_entries("H0001").last() == "Duplicate: NY" and saved_dossier("H0001").notes.size == 1
+}
+
+test "the search keeps its highlighted name when Ctrl-B or e takes up others' changes" {
+  var ann = User.new(), bo = User.new()
+  ann.press("aster{down}")
+  highlighted = ann.selection()
+  ann.press("\r")
+  bo.press("Zea mays{add_as_new}")
+  ann.press(each("e", "{find}H9\r"))
+  for _ in 0..2 { ann.press(escape) }
+  expect ann.selection() == highlighted
 }
 
 // A user who has chosen an entry saves at their next turn, so that the other can cut in.
