@@ -10,13 +10,40 @@ Type `sym nov` and Enter, then `j` and `h`, to see how one specimen's name has c
 
 Each change is saved as it's made, and several people on one computer can have one file open. Don't change it from two computers at once, as over a network drive, since their saves don't take turns. A file that doesn't exist yet is an empty collection.
 
-Other people's changes appear when you make one, start or clear a search, go back to it, or open a list of specimens. If the file is then missing or can't be read, you can go on browsing, and the screen warns that what's shown may be out of date.
+Other people's changes appear when you make one, start or clear a search, go back to it, open a list of specimens, look for a barcode, or list a specimen's entries. If the file is then missing or can't be read, you can go on browsing, and the screen warns that what's shown may be out of date.
 
-The file is JSON, so to import records or correct one, write it as in [the sample](sample/collection.json). Do that while nobody is making changes, or your editor may save over theirs.
+The file is JSON, so to import records, write it as in [the sample](sample/collection.json). Do that while nobody is making changes, or your editor may save over theirs.
 
 A sheet at another institution is known by that institution and its barcode there, and can be recorded only once. Duplicates without a barcode can't be told apart, so any number may go to one institution, and the program can't notice if one is entered twice.
 
 Invisible characters that come along with pasted text, such as a soft hyphen or a zero-width space, are saved with it, but never make it a different name, specimen or sheet. A file with such a pair is refused until it's mended, and the message spells them out, as in `K000101<U+200B>`.
+
+## Corrections
+
+With a sheet in hand, press Ctrl-B and type its barcode, which may be ours or a duplicate's. Then `e` lists the specimen's entries: its collector and locality, each determination and each duplicate. Enter corrects the chosen one, and `w` withdraws a determination or a duplicate. Correcting a determination starts with its name, which Enter keeps and Ctrl-U clears. If the specimen has changed since its entries were shown, nothing is saved, and they're shown again as they now are.
+
+Each correction or withdrawal leaves a note, which the history shows under "Corrections". In the file, a specimen that has notes lists them in the order that they were made:
+
+```json
+"corrections": [
+  {
+    "date": "2027-01-07", "corrected_by": "A. Ng", "reason": "misread slip",
+    "was": {"determination": {"name": "Poa anua", "determiner": "L. Berg", "date": "2019-05-05"}},
+    "became": {"determination": {"name": "Poa annua", "determiner": "L. Berg", "date": "1919-05-05"}}
+  },
+  {
+    "date": "2027-01-08", "corrected_by": "A. Ng", "reason": "",
+    "was": {"gathering": {"collector": "T. Okafor 91", "locality": "Alder swamp"}},
+    "became": {"gathering": {"collector": "T. Okafor 91", "locality": "Alder swamp, Tompkins County"}}
+  },
+  {
+    "date": "2027-01-08", "corrected_by": "A. Ng", "reason": "never sent",
+    "was": {"duplicate": {"institution": "K", "barcode": "K000103"}}
+  }
+]
+```
+
+A note with no `became` is a withdrawal. A note only quotes, so its names needn't be in the list of names. Versions of the program from before corrections refuse a file that has a note, and leave it alone.
 
 ## Keys
 
@@ -25,7 +52,7 @@ Invisible characters that come along with pasted text, such as a soft hyphen or 
 | letters | Narrow the list. They needn't be adjacent, and case and accents are ignored |
 | Up, Down, Enter | Pick a name |
 | Ctrl-N | Add what's typed as a new name, and pick it |
-| Ctrl-S, Ctrl-Q | On the first screen, list all specimens, or quit |
+| Ctrl-B, Ctrl-S, Ctrl-Q | On the first screen, find a barcode, list all specimens, or quit |
 
 | In a list of specimens | |
 |-|-|
@@ -33,6 +60,8 @@ Invisible characters that come along with pasted text, such as a soft hyphen or 
 | `h`, Enter | Open its annotation history. Page Up and Page Down scroll a long one |
 | `d` | Add a determination |
 | `a`, `n` | Add a duplicate, or a new specimen |
+| `e` | List its entries. There, Enter corrects the chosen one, and `w` withdraws it |
+| Ctrl-B | Find a specimen by its barcode, or by a duplicate's |
 | `c` | Show the picked name's whole synonym chain |
 | `s`, `u` | Sink the picked name as a synonym of another, or make it accepted again |
 | `x` | Delete the picked name |
@@ -47,19 +76,24 @@ Reading the collection in memory:
 - The latest determination is the one with the latest date, and ties go to the one entered last.
 - A specimen's history has each of its annotations once, from the latest to the earliest. The first is the one that sets the current name.
 - A name lists exactly the specimens that were ever determined as that name, or as a synonym whose chain passes through it, each once. Just those whose latest determination is neither are marked to be dimmed. The list of all specimens has each one once.
+- A barcode finds exactly the specimens that have it as their own or on a duplicate, each once, and with the one whose own it is first. A blank finds none.
 - Finding a current name, a history or a list of specimens always ends, and never crashes, however the synonyms are linked.
 
 Changing it:
 
-- Each annotation and each duplicate belongs to exactly one specimen, and every link finds its records.
+- Each annotation, duplicate and note belongs to exactly one specimen, and every link finds its records.
 - No two names have the same spelling, and no two specimens the same barcode. Looking one up finds that record, if there is one, and never another.
 - No two duplicates have the same institution and the same barcode, unless that barcode is blank.
-- No change alters or removes a specimen, a duplicate or an annotation, moves one to another specimen or name, or respells a name.
+- No change alters or removes an entry without adding a note to its specimen, which quotes it as it was and as it became. Only a correction or a withdrawal does either. That a quotation has all of an entry's values is only tested.
+- No change alters or removes a note, removes a specimen, changes its barcode, moves a record to another specimen, reorders a specimen's annotations, or respells a name.
+- A correction or a withdrawal changes only the entry that was chosen, which said just what the user saw, and it adds exactly one note.
 - A change that succeeds does what was asked, and leaves every other record and link as it was. One that's refused leaves the whole collection as it was. Either way it ends, and never crashes.
 - A change is refused exactly when it:
   - needs a name or a specimen that isn't there,
-  - leaves a name, a specimen's barcode, an institution or a determiner blank,
-  - repeats a name, a specimen or a sheet,
+  - leaves a name, a specimen's barcode, an institution, a determiner or "Corrected by" blank,
+  - repeats a name, a specimen or another duplicate's sheet,
+  - corrects an entry to just what it says already or to another kind of entry, or withdraws a collector and locality,
+  - corrects or withdraws an entry of a specimen whose record isn't as the user saw it. That every change shows in the record that's compared, and that the screen passes on the one that it showed, are only tested,
   - deletes a name that an annotation or a synonym link points at, or
   - sinks, unsinks or deletes a name whose own link has changed since the user saw it. That the screen shows that link, and passes on the one that it showed, is only tested.
 
@@ -69,7 +103,7 @@ Saving it:
 
 Browsing while others change it:
 
-- Opening a list of specimens checks the file for changes. That check only reads, and it leaves a warning exactly when it fails. That it finds each change, and that the warning is drawn, are only tested.
+- Opening a list of specimens or looking for a barcode checks the file for changes. That check only reads, and it leaves a warning exactly when it fails. That it finds each change, and that the warning is drawn, are only tested.
 - Opening a name opens the one that now has that spelling, and never another. If there's none, the search stays, with a message.
 
 ## Where the proofs stop
@@ -79,14 +113,15 @@ Browsing while others change it:
 - They don't cover which change a key or a form asks for, or how an answer is drawn. The screen also refuses a date that isn't real, and a name sunk into itself.
 - They rely on what Stet's libraries claim, including that the sorts are right, which is assumed and not proved.
 
-That the screen opens only a name that exists, and that a record can be found just after it's saved, are checked at run time.
+That the screen opens only a name that exists, that the entry it passes on is one that it listed, and that a record can be found just after it's saved, are checked at run time.
 
 ## What's only tested
 
 - That case, extra spaces, invisible characters and how an accent was typed are ignored when text is compared, and that nothing else is.
 - Reading and writing the file. Random text and dates are read back as they were saved, and random series of changes are compared with a plain model.
+- That a correction and its note reach the file together, and that notes and duplicates keep their order.
 - That a saved change outlasts a power failure, a failed save leaves the file whole, users who share a file keep each other's changes, and a save waits 30 seconds for another.
 - That nothing is saved while an open file is missing or unreadable, and that "Couldn't save" means that the file wasn't changed.
 - That a new search and a list that has just opened show what's in the file, and that browsing doesn't wait for a save. A change is found by the file's size, identity and times, and by a checksum until those times are 3 seconds old.
-- The search, the screens and the keys, the order of a list of specimens, today's date, and the wording of a loop, a refusal or a complaint about the file.
-- Size. With 100,000 specimens and 50,000 names (slow/large.stet), starting or taking up someone else's change took about half a second, and saving a change about a second. Finding that the file is unchanged takes about 20 ms just after a change, and next to nothing later.
+- The search, the screens and the keys, the order of a list of specimens or of the other matches for a barcode, today's date, and the wording of a loop, a refusal or a complaint about the file.
+- Size. With 100,000 specimens and 50,000 names (slow/large.stet), starting or taking up someone else's change took half a second to a second, saving a change or a correction a little over a second, and finding a barcode under a tenth of one. Finding that the file is unchanged takes about 20 ms just after a change, and next to nothing later.
