@@ -111,7 +111,7 @@ fn match_chooser(edit app: App, matches: Frozen<List<Match>>, selected: Size) {
 fn entry_chooser(edit app: App, dossier: Dossier, selected: Size) {
   ui.dialog("entries", "Entries of {dossier.barcode}", width: width, height: :percent(70), () => {
     at = choice_list(dossier.entries.size, selected, row => ui.text(dossier.entries[row].label()))
-    app.dialog = :entries(dossier, at)
+    if at != selected { app.dialog = :entries(dossier, at) }
     notice_line(app.notice)
     if ui.is_pressed(:enter, help: "correct") { app.choose_entry(SeenEntry { dossier, at }) }
     if dossier.entries[at] is not :gathering(_) and ui.is_pressed(:char('w'), help: "withdraw") {

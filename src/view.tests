@@ -1239,6 +1239,15 @@ test "nobody's correction touches an entry that they didn't choose, or goes with
   turns: List<(Bool, Turn)>,
 ) {
   set_time_limit(120s)
+  check_turns(turns)
+}
+
+test "of two equal duplicates, only one can be corrected to a given sheet" {
+  turns: List<Turn> = [:add_twin, :add_twin, :choose(2, false), :add_twin, :choose(3, false)]
+  check_turns(turns.map(turn => (false, copy turn)))
+}
+
+fn check_turns(turns: [(Bool, Turn)]) {
   var users = [User.new(), User.new()]
   var chosen: List<(entries.Dossier, Size, Bool)?> = [none, none]
   for edit user in users { user.press("\x13") }
@@ -1252,7 +1261,14 @@ test "nobody's correction touches an entry that they didn't choose, or goes with
     if chosen[who].take() is some((shown, at, withdraws)) {
       is_slip = shown.entries[at] is :determination(_)
       user.press(if withdraws { sign } else if is_slip { "\rX\r\r{sign}" } else { "X\rX\r{sign}" })
-      expect_only_change(before, saved_dossier("H0001"), if shown == before { at } else { none })
+      clashes = not withdraws
+        and shown.entries[at] is :duplicate(sheet)
+        and before.entries.any(entry => {
+          entry.label() == "Duplicate: {sheet.institution}X ({sheet.barcode}X)"
+        })
+
+      is_accepted = shown == before and not clashes
+      expect_only_change(before, saved_dossier("H0001"), if is_accepted { at } else { none })
       if user.app.dialog is not none { user.press(escape) }
       continue
     }
