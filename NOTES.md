@@ -1,5 +1,8 @@
 # Notes
 
+## Open question
+- Which is later when one date falls within another, as with 1984 and 1984-03-15? The slips don't say, and neither does the ticket. For now a year or a month is put in order by when it begins, as it is for the warning about the future. So 1984-03-15 sets the current name, whichever was entered last, and 1984 ties with 1984-01 and 1984-01-01. Taking out an invented first of the month or 1 January then never changes a current name, but taking out another day can. The alternative is to let the order of entry decide, but then 1984 could have to come both before 1984-03-15 and after 1984-06-01.
+
 ## Rules that must always hold
 1. The name shown as current is the end of the synonym chain, or a reported loop that lists the names in it.
 2. Looking up a name never hangs, however the synonyms are linked.
@@ -12,6 +15,7 @@
 9. Two names, specimens or barcoded sheets never differ by invisible characters alone.
 10. The program never alters or removes an entry without saving, together with that change, a lasting note of what it said. An entry is a specimen's collector and locality, a determination or a duplicate.
 11. A correction or withdrawal changes only the entry that the user chose, and never overwrites a change that they haven't been shown.
+12. The program never adds a month or a day to a date, or drops one, on the screen or in the file.
 
 ## Other rules
 - Names that differ only in case or spacing are the same name, and likewise specimens' barcodes. Accents count. Both are unique.
@@ -23,8 +27,9 @@
 - A name lists all the specimens that were ever determined as that name, or as a synonym whose chain passes through it. Those that have since been determined as something else are dimmed.
 - Specimens are listed by barcode, compared as text.
 - A determination keeps the name that its determiner wrote, even after that's sunk.
-- A determination is dated today, in the local time zone, unless the user changes that. Its determiner starts as the last one that was entered.
-- A date has to be a whole one, with its month and day. One in the future is accepted only after a warning and a second Enter.
+- A determination is dated today, in full and in the local time zone, unless the user changes that. Its determiner starts as the last one that was entered.
+- A determination's date is a real one, written as YYYY, YYYY-MM or YYYY-MM-DD. Spaces at either end are dropped from what's typed. Anything else is refused, and the form stays open, with "The date has to be a real one, written as YYYY, YYYY-MM or YYYY-MM-DD."
+- A date in the future is accepted only after a warning and a second Enter. A year or a month is in the future only if it hasn't begun.
 - Finding a barcode compares all of it with ours and the duplicates', as barcodes are always compared. A blank matches nothing. If nothing matches, the field stays open, with "No sheet has the barcode X."
 - If several specimens match, each is offered once, with all its sheets that matched. The one whose own barcode it is comes first, and the rest are in their usual order.
 - Ctrl-B finds a barcode even in the first screen's search. In a dialog's field, it moves the cursor back.
@@ -32,13 +37,13 @@
 - Only a correction or a withdrawal alters or removes an entry. A specimen, its own barcode and its notes can't be changed or removed on the screen, and its collector and locality can't be withdrawn.
 - "Corrected by" can't be blank. It starts as the last one that was entered since the program started, even in a form that was refused. The reason is optional, and starts blank.
 - Corrected values get the same checks and warnings as new ones, but a duplicate never clashes with itself. A refused form stays open.
-- If every value would stay exactly the same, once spaces are tidied, nothing is saved: "Nothing was changed." A difference of case or of invisible characters is a change.
+- If every value would stay exactly the same, once spaces are tidied, nothing is saved: "Nothing was changed." A difference of case or of invisible characters is a change, and so is adding or dropping a date's month or day.
 - A corrected entry keeps its place in the order of entry, and a withdrawal leaves the others in theirs.
 - What was withdrawn or replaced no longer counts for the current name, a name's list of specimens, deleting a name, finding a barcode, or a sheet being recorded once.
 - After a correction or withdrawal, the specimen stays selected, or the screen says that it has left the list.
 - A correction or withdrawal is refused if anything recorded for that specimen, even a note, has changed since its entries were shown. The form then gives way to the entries as they now are. Changes to other specimens or to synonym links don't matter.
-- Each correction or withdrawal adds one note, dated today in the local time zone. The history shows the last one made first, whatever their dates.
-- A note only quotes. What it quotes isn't checked or linked to anything, so it never keeps a name from being deleted, and reads the same afterwards.
+- Each correction or withdrawal adds one note, dated today in the local time zone. That date is always a whole one, even in the file. The history shows the last one made first, whatever their dates.
+- A note only quotes. Apart from a date's form, what it quotes isn't checked or linked to anything, so it never keeps a name from being deleted, and reads the same afterwards.
 - A name is a synonym of at most one other, so sinking it again replaces its link.
 - The dialog for sinking, unsinking or deleting a synonym names the link that would be replaced or dropped.
 - Sinking, unsinking or deleting a name is refused if someone else has changed its link since this user's screen last read the file. The screen then shows the new link, and the user may try again.
@@ -47,6 +52,7 @@
 - A synonym's own link doesn't point at it, so a synonym can be deleted, and that link goes with it.
 - In the file, the order of a specimen's determinations is the order in which they were entered.
 - A file with an unknown field, a repeated field, name, specimen barcode or sheet, a blank where none is allowed, or a link to a missing name is refused and never overwritten. For a repeated sheet, the message gives the sheet and both specimens.
+- A file with a date that isn't real or is in any other form, even a number or with spaces around it, is refused and never overwritten. The message gives the entry's place, as in `specimens[4].determinations[0].date`, counting from 0.
 - The message for an unknown field gives its place and its name as it's written, up to the name's first 100 bytes.
 - A message about the file spells out each invisible character that it quotes, as in `K000101<U+200B>`. For a repeat, it quotes each of the two spellings that has one.
 - If someone else has already added the name that Ctrl-N asks for, the list stays open with that name first, and Enter picks it.
