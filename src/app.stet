@@ -245,7 +245,7 @@ fn App.determine(edit self, edit slip: Slip, today: Date) -> Bool {
   date = @read_date(slip) else return false
   if @query_date(edit slip, date, today) { return false }
 
-  wanted = Change.determine(slip.barcode, slip.name, slip.determiner, date)
+  wanted = Change.determine(slip.barcode, slip.name, slip.determiner, :day(date))
   if not @save(wanted, "Added the determination.") { return false }
   @last_determiner = slip.determiner
   @select(slip.barcode)
@@ -294,8 +294,12 @@ fn App.correct(edit self, edit form: Correction, today: Date) -> Bool {
     :gathering(gathering) => :gathering(gathering)
     :determination(slip) => {
       date = @read_date(slip) else return false
-      entry =
-        Entry.determination(Determination { name: slip.name, determiner: slip.determiner, date })
+      entry = Entry.determination(Determination {
+        name: slip.name,
+        determiner: slip.determiner,
+        date: :day(date),
+      })
+
       if entry.tidied() != seen.entry() and @query_date(edit slip, date, today) { return false }
       entry
     }

@@ -1,9 +1,9 @@
 // What a user can do to the collection. A change is applied to the file as it is at that moment,
 // which someone else may have changed, so it names records by spelling or barcode and not by id.
-import time { Date }
 import ./collection {
   AnnotationId, Collection, Duplicate, DuplicateId, EntryId, Specimen, SpecimenId,
 }
+import ./dates { SlipDate }
 import ./entries { Dossier, Signature }
 import ./labels
 import ./refusal { Refusal }
@@ -16,7 +16,7 @@ pub type Change =
   | reinstate(SeenName)
   | add_specimen(Specimen)
   | add_duplicate(of_barcode: Text, Duplicate)
-  | determine(barcode: Text, name: Text, determiner: Text, date: Date)
+  | determine(barcode: Text, name: Text, determiner: Text, date: SlipDate)
   // With no new entry, this withdraws the chosen one.
   | correct(SeenEntry, entries.Entry?, Signature)
 

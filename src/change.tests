@@ -1,6 +1,7 @@
 // Compares the collection with a plain model of SPEC.md, after each of a series of changes.
 import json
 import system { FakeDisk }
+import time { Date }
 import ./finder
 import ./page { Page }
 import ./storage
@@ -214,7 +215,7 @@ fn Model.as_change(self, step: Step, position: Int, shown: Collection) -> Change
       barcode: sent.barcode.typed,
     })
     :determine(sheet, taxon, year) =>
-      :determine(sheet.name, taxon.name, "{position}", first_of(year))
+      :determine(sheet.name, taxon.name, "{position}", :day(first_of(year)))
     :correct_gathering(_, collector, locality) => {
       typed = entries.Gathering { collector: collector.typed, locality: locality.typed }
       :correct(try seen, :gathering(typed), signature)
@@ -224,7 +225,7 @@ fn Model.as_change(self, step: Step, position: Int, shown: Collection) -> Change
       was = @determinations[pick % @determinations.size]
       determiner = "{if keeps_determiner { was.determiner } else { position }} "
       name = taxon.name.upper_ascii()
-      typed = entries.Determination { name, determiner, date: first_of(year) }
+      typed = entries.Determination { name, determiner, date: :day(first_of(year)) }
       :correct(chosen, :determination(typed), signature)
     }
     :correct_duplicate(_, institution, barcode) => {

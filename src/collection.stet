@@ -3,6 +3,7 @@ part corrections
 
 import idmap { Groups, Id, IdMap, NamedIdMap }
 import time { Date }
+import ./dates { SlipDate }
 import ./entries { Determination, Dossier, Entry, Gathering, Note, Signature }
 import ./labels
 import ./refusal { Refusal }
@@ -32,7 +33,7 @@ fn Duplicate.key(self) -> SheetKey {
 }
 
 // A determination. Of two annotations, the one that was entered later has the higher `entry`.
-pub data Annotation { determiner: Text, date: Date, entry: Size }
+pub data Annotation { determiner: Text, date: SlipDate, entry: Size }
 
 pub type SpecimenId = Id<Specimen>
 pub type DuplicateId = Id<Duplicate>
@@ -332,8 +333,10 @@ spec fn Collection.was_determined_as(self, specimen: SpecimenId, names: [NameId]
   }
 }
 
+// A year or a month is put in order by when it begins.
 spec fn is_no_later(a: Annotation, b: Annotation) -> Bool {
-  a.date < b.date or (a.date == b.date and a.entry <= b.entry)
+  (a_begins, b_begins) = (a.date.first_day(), b.date.first_day())
+  a_begins < b_begins or (a_begins == b_begins and a.entry <= b.entry)
 }
 
 spec fn Collection.is_latest(self, specimen: SpecimenId, latest: AnnotationId) -> Bool {
@@ -348,7 +351,7 @@ fn Collection.recency(self, id: AnnotationId) -> (Date, Size) {
   require @annotations.has(id)
 
   annotation = @annotations.at(id)
-  (annotation.date, annotation.entry)
+  (annotation.date.first_day(), annotation.entry)
 }
 
 // Returns a specimen's annotations, with the latest first.
@@ -501,7 +504,7 @@ pub fn Collection.determine(
   specimen: SpecimenId,
   name: NameId,
   determiner: Str,
-  date: Date,
+  date: SlipDate,
 ) -> AnnotationId {
   require @specimens.has(specimen) and @taxonomy.has(name)
   claim fails == labels.is_blank(determiner)

@@ -1,4 +1,4 @@
-fn date(text: Str) -> Date { Date.parse(text) else panic("a test's dates are valid") }
+fn date(text: Str) -> SlipDate { SlipDate.parse(text) else panic("a test's dates are valid") }
 
 fn sheet(barcode: Str) -> Specimen { Specimen { barcode, collector: "", locality: "" } }
 
@@ -31,6 +31,22 @@ expect history_after("A:2001-01-01 B:1999-12-31 C:2000-06-15") == "A C B"
 expect history_after("B:2001-01-01 C:2001-01-01 A:2001-01-01") == "A C B"
 expect history_after("A:2001-01-01 B:2001-01-01 C:1850-01-01") == "B A C"
 expect history_after("A:9999-12-31 B:0000-01-01 C:2027-01-01") == "A C B"
+
+// A year or a month comes after all that ended before it, and before all that began after it.
+expect history_after("A:1985-01-01 B:1984 C:1983-12-31") == "A B C"
+expect history_after("A:1984-10-01 B:1984-09 C:1984-08-31") == "A B C"
+expect history_after("A:9999 B:0000 C:2027-01") == "A C B"
+
+test "a date that falls within another is the later one, in any order of entry" {
+  (a, b, c) = ("A:1984-03-15", "B:1984-03", "C:1984")
+  entered = each([a, b, c], [a, c, b], [b, a, c], [b, c, a], [c, a, b], [c, b, a])
+  expect history_after(entered.join(" ")) == "A B C"
+}
+
+test "dates that begin on the same day tie, and the one entered last wins" {
+  same_start = ["1984", "1984-01", "1984-01-01"]
+  expect history_after("A:{each(same_start)} B:{each(same_start)} C:{each(same_start)}") == "C B A"
+}
 
 test "duplicates and annotations stay with their own specimen" {
   var collection = with_names()
@@ -67,7 +83,12 @@ test "a determination that's added after some are withdrawn still wins a tie" {
   ids = ["Ng", "Ode", "Pym", "Roy"].map(
     who => collection.determine(specimen, name, who, date("2001-01-01"))
   )
-  signature = Signature { date: date("2027-01-07"), corrected_by: "Ng", reason: "" }
+  signature = Signature {
+    date: Date { year: 2027, month: 1, day: 7 },
+    corrected_by: "Ng",
+    reason: "",
+  }
+
   for id in ids[..2] { collection.correct(:annotation(id), none, signature) }
 
   added = collection.determine(specimen, name, "Sen", date("2001-01-01"))

@@ -104,7 +104,8 @@ fn annotation(records: Collection, id: AnnotationId, is_latest: Bool) {
   slip = records.annotations.at(id)
   written = records.name_on(id)
   ui.row(gap: 2, () => {
-    ui.label("{slip.date}", style: Style { bold: is_latest })
+    // A year or a month takes a whole date's width, so that the names line up.
+    ui.label("{slip.date}", style: Style { bold: is_latest }, width: :fixed(10))
     ui.column(width: :fill, () => {
       ui.text(records.taxonomy.spelling(written), style: Style { bold: is_latest })
       ui.text("det. {slip.determiner}", style: styles.muted)

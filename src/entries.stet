@@ -1,10 +1,11 @@
 // What a specimen's record says, as plain values that link to nothing, and the notes that quote it.
 import time { Date }
 import ./collection { Duplicate }
+import ./dates { SlipDate }
 import ./labels
 
 pub data Gathering { collector: Text, locality: Text }
-pub data Determination { name: Text, determiner: Text, date: Date }
+pub data Determination { name: Text, determiner: Text, date: SlipDate }
 
 // A part of a specimen's record that can be corrected.
 pub type Entry = gathering(Gathering) | determination(Determination) | duplicate(Duplicate)

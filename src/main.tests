@@ -94,6 +94,17 @@ test "a file with an unknown field is reported with the field's name, and left a
   })
 }
 
+test "a file with a month that isn't one is reported with the entry, and left alone" {
+  month = each("1979-8", "1979-13")
+  scenarios.run(main, autostart: false, () => {
+    edited = sample.utf8_lossy().replace("1979-08-09", month)
+    write_file("plants.json", edited)
+    herbarium = start_command("plants.json", has_terminal: true)
+    expect herbarium.wait_for_exit(1s) == 1 and read_file("plants.json") == edited
+    expect herbarium.terminal_output().contains("specimens[4].determinations[0].date")
+  })
+}
+
 test "a file that can't be read isn't taken for an empty collection" {
   scenarios.run(main, autostart: false, () => {
     write_file("plants.json", two_names)

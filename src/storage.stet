@@ -8,6 +8,7 @@ import time { Date }
 import xxh
 import ./change { Change }
 import ./collection { Collection, Duplicate, Specimen, SpecimenId }
+import ./dates { SlipDate }
 import ./entries { Determination, Gathering, Note, Signature }
 import ./labels
 import ./refusal { Refusal }
@@ -28,7 +29,7 @@ data SavedSpecimen {
 }
 
 data SavedDuplicate { institution: Text, barcode: Text = "" }
-data SavedDetermination { name: Text, determiner: Text, date: Date }
+data SavedDetermination { name: Text, determiner: Text, date: SlipDate }
 data SavedGathering { collector: Text = "", locality: Text = "" }
 
 // An entry that was withdrawn has no `became`.

@@ -53,6 +53,40 @@ test "a note with a field that's written twice is refused" {
   expect complaint(corrected.replace(known, extra + known)) != "accepted"
 }
 
+// Each date that's a determination's, and where it is in `corrected`.
+const slip_dates = [
+  (`"Ode","date":"2001-01-01"`, "specimens[0].determinations[1].date"),
+  (`"Pim","date":"2019-05-05"`, "specimens[0].corrections[0].was.determination.date"),
+  (`"Pym","date":"1990-01-01"}}`, "specimens[0].corrections[0].became.determination.date"),
+]
+
+fn with_date(known: Str, value: Str) -> Text {
+  at = known.find_bytes(`"date":`) else panic("it has a date")
+  corrected.replace(known, known.replace(known[at..at + 19], "\"date\":{value}"))
+}
+
+test "a year or a month is written back as it was, in a determination or a note's quotation" {
+  edited = with_date(each(slip_dates).0, each(`"1984"`, `"0984"`, `"1984-01"`, `"1911-09"`))
+  expect edited != corrected and encode(decode(edited)) == json.pretty(edited) + "\n"
+}
+
+test "a date in any other form is refused, with its place" {
+  (known, place) = each(slip_dates)
+  text = each("", "84", "19845", " 1984", "1984-", "1979-8", "1979-13", "1984-09-00", "Sept 1984")
+  expect complaint(with_date(known, "\"{text}\""))
+    == "\"{place}\": must be a real date, written as YYYY, YYYY-MM or YYYY-MM-DD"
+}
+
+test "a date that isn't text is refused, with its place" {
+  (known, place) = each(slip_dates)
+  expect complaint(with_date(known, each("1984", "null", `{"year":1984}`))).contains(place)
+}
+
+test "a note's own date has to be a whole one" {
+  expect complaint(corrected.replace("2026-12-31", each("2026", "2026-12")))
+    .contains("specimens[0].corrections[1].date")
+}
+
 test "a tie goes to the determination that's listed later" {
   loaded = decode(compact)
   specimen = loaded.find_specimen("H1") else panic("it's in the file")
@@ -135,7 +169,7 @@ data Contents {
   links: Map<Text, Text?> = Map(),
   specimens: List<Specimen> = [],
   duplicates: Map<Text, List<Duplicate>> = Map(),
-  histories: Map<Text, List<(Text, Text, Date)>> = Map(),
+  histories: Map<Text, List<(Text, Text, SlipDate)>> = Map(),
   notes: Map<Text, List<Note>> = Map(),
 }
 
@@ -172,7 +206,7 @@ type Entry =
   | link(u8, u8)
   | specimen(Specimen)
   | duplicate(u8, Duplicate)
-  | determination(u8, u8, Text, Date)
+  | determination(u8, u8, Text, SlipDate)
   | note(u8, Note)
 
 fn enter(edit records: Collection, entry: Entry) {
@@ -214,7 +248,7 @@ test "long text, many duplicates and a long history of ties are read back whole"
   enter(edit records, :name(long))
   enter(edit records, :specimen(Specimen { barcode: long, collector: long, locality: long }))
   for at in 0..300 {
-    date = Date { year: 2000 + at % 3, month: 12, day: 31 }
+    date = SlipDate.day(Date { year: 2000 + at % 3, month: 12, day: 31 })
     enter(edit records, :duplicate(0, Duplicate { institution: "K", barcode: "X{at}" }))
     enter(edit records, :determination(0, u8(at % 4), "Ng {at}", date))
   }
@@ -284,4 +318,10 @@ test "a file that's replaced by a pipe is reported, and isn't waited for" {
   io.remove("plants.json")
   file_details.make_pipe("plants.json", 0o600)
   expect load_if_changed("plants.json", edit known) fails io.Error { reason: :not_file, .. }
+}
+
+// The file used to have a Date there.
+test "any whole date is read and written just as it used to be" (date: Date) {
+  expect json.decode<SlipDate>(json.encode(date)) == :day(date)
+  expect json.encode(SlipDate.day(date)) == json.encode(date)
 }

@@ -981,7 +981,7 @@ fn saved_entries(barcode: Str) -> List<Text> {
 fn history_dates(screen: Str) -> List<Text> {
   lines = dialog_lines(screen)
   determinations = lines[..lines.find("Corrections") else lines.size]
-  determinations.filter(line => line[0].is_digit()).map(line => copy line[..10])
+  determinations.filter(line => line[0].is_digit()).map(line => copy line.cut(' ').0)
 }
 
 test "a specimen's entries are listed, and each form starts from the present values" {
@@ -1298,6 +1298,29 @@ fn expect_only_change(before: entries.Dossier, after: entries.Dossier, changed: 
   expect after.entries == expected
 }
 
+test "a month in the file is shown and kept, and is quoted when it's withdrawn" {
+  Fs.write_file("plants.json", sample.replace("1979-08-09", "1979-08"))
+  var user = User.new()
+  expect user.press("\x13jjjj").contains("Isoëtes lacustris, by I. Lind, 1979-08 ")
+  expect user.press("kaP\r\r").contains("Added the duplicate.")
+  expect Fs.files["plants.json"].contains(`"date": "1979-08"`)
+
+  expect corrections_in(user.press("jejw{sign}h")) == [
+    "2027-01-07 Withdrawn by A. Ng",
+    "Was Determination: Isoëtes lacustris, by I. Lind,",
+    "1979-08",
+  ]
+
+  expect Fs.files["plants.json"].contains(`"date": "1979-08"`)
+}
+
+test "the history's names line up, however much their dates give" {
+  Fs.write_file("plants.json", sample.replace("1952-10-02", "1952"))
+  var user = User.new()
+  screen = user.press("\x13jh")
+  expect screen.contains("1984-03-15  Virgulus") and screen.contains("1952        Aster puniceus")
+}
+
 test "a long history and a long loop can be scrolled to their ends" {
   for at in 0..40 { _ = storage.save("plants.json", :add_name("Link {at}")) }
   for at in 0..40 {
@@ -1305,7 +1328,7 @@ test "a long history and a long loop can be scrolled to their ends" {
       "plants.json",
       :sink(SeenName { spelling: "Link {at}" }, "Link {(at + 1) % 40}"),
     )
-    _ = storage.save("plants.json", :determine("H0005", "Poa annua", "A. Ng", today))
+    _ = storage.save("plants.json", :determine("H0005", "Poa annua", "A. Ng", :day(today)))
   }
 
   page_down = "\x1b[6~"
