@@ -4,6 +4,7 @@ import time { Date }
 import ./catalog { Catalog }
 import ./change { Change, SeenEntry, SeenName }
 import ./collection { Collection, Specimen, SpecimenId }
+import ./dates { SlipDate }
 import ./entries { Determination, Dossier, Entry, Signature }
 import ./finder { Match }
 import ./forms { Correction, Draft, Form, Slip }
@@ -224,18 +225,18 @@ fn App.select(edit self, barcode: Str) {
   if edit @page is some(shown) { shown.select(@catalog.collection, barcode) }
 }
 
-fn App.read_date(edit self, slip: Slip) -> Date? {
-  date = Date.parse(labels.tidy(slip.date))
+fn App.read_date(edit self, slip: Slip) -> SlipDate? {
+  date = SlipDate.parse(labels.tidy(slip.date))
   if date is none {
-    @notice = :problem("The date has to be a real one, written as YYYY-MM-DD.")
+    @notice = :problem("The date has to be a real one, written as {dates.formats}.")
   }
 
   date
 }
 
 // Returns true if it has to warn first. A mistyped year would outrank every later determination.
-fn App.query_date(edit self, edit slip: Slip, date: Date, today: Date) -> Bool {
-  if date <= today or slip.queried_date == date { return false }
+fn App.query_date(edit self, edit slip: Slip, date: SlipDate, today: Date) -> Bool {
+  if date.first_day() <= today or slip.queried_date == date { return false }
   slip.queried_date = date
   @notice = :problem("{date} is in the future. Press Enter again to save it anyway.")
   true
@@ -245,7 +246,7 @@ fn App.determine(edit self, edit slip: Slip, today: Date) -> Bool {
   date = @read_date(slip) else return false
   if @query_date(edit slip, date, today) { return false }
 
-  wanted = Change.determine(slip.barcode, slip.name, slip.determiner, :day(date))
+  wanted = Change.determine(slip.barcode, slip.name, slip.determiner, date)
   if not @save(wanted, "Added the determination.") { return false }
   @last_determiner = slip.determiner
   @select(slip.barcode)
@@ -294,12 +295,8 @@ fn App.correct(edit self, edit form: Correction, today: Date) -> Bool {
     :gathering(gathering) => :gathering(gathering)
     :determination(slip) => {
       date = @read_date(slip) else return false
-      entry = Entry.determination(Determination {
-        name: slip.name,
-        determiner: slip.determiner,
-        date: :day(date),
-      })
-
+      entry =
+        Entry.determination(Determination { name: slip.name, determiner: slip.determiner, date })
       if entry.tidied() != seen.entry() and @query_date(edit slip, date, today) { return false }
       entry
     }

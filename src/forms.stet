@@ -1,8 +1,8 @@
 // The forms that add or correct records: what's typed into each, and how it's drawn.
-import time { Date }
 import extra/term_ui as ui
 import ./change { SeenEntry }
 import ./collection { Duplicate, Specimen }
+import ./dates { SlipDate }
 import ./details
 import ./entries { Gathering }
 import ./styles
@@ -20,7 +20,7 @@ pub data Slip {
   determiner: Text,
   date: Text,
   // The future date that the user has been warned about, and may now go ahead with.
-  queried_date: Date? = none,
+  queried_date: SlipDate? = none,
 }
 
 pub data Correction { seen: SeenEntry, draft: Draft, corrected_by: Text, reason: Text = "" }
@@ -82,7 +82,7 @@ fn Correction.show(edit self) -> Bool {
 
 fn slip_fields(edit slip: Slip) -> Bool {
   if field("Determiner", edit slip.determiner) { ui.focus("Date") }
-  field("Date", edit slip.date, hint: "YYYY-MM-DD")
+  field("Date", edit slip.date, hint: dates.formats)
 }
 
 fn gathering_fields(edit collector: Text, edit locality: Text) -> Bool {
