@@ -11,7 +11,19 @@ with Fs, Disk, FileInfo, FileControl = FakeDisk.new()
 // With so few values, random steps often make chains, loops, ties and refusals.
 type Taxon = a | b | c | d
 type Sheet = h1 | h2
-type Year = Int where 2000 <= it <= 2002
+
+// A date as it's written. One with a higher `rank` begins later, and those with the same one tie.
+table Dated   | written: Str | rank: Int {
+  year_before | "2000"       | 0
+  eve         | "2000-12-31" | 1
+  year        | "2001"       | 2
+  january     | "2001-01"    | 2
+  new_year    | "2001-01-01" | 2
+  next_day    | "2001-01-02" | 3
+  february    | "2001-02"    | 4
+}
+
+fn Dated.parsed(self) -> SlipDate { SlipDate.parse(@written) else panic("it's a date") }
 
 // What may be typed for a duplicate's institution or barcode, and how it's then recorded. Entries
 // with the same `meaning` differ only in case, spacing or invisible characters, and 0 is blank.
@@ -38,18 +50,18 @@ type Step =
   | reinstate(Taxon)
   | add_specimen(Sheet)
   | add_duplicate(Sent)
-  | determine(Sheet, Taxon, Year)
+  | determine(Sheet, Taxon, Dated)
   | correct_gathering(Sheet, collector: Entry, locality: Entry)
   // Each number picks one of the records that there are so far, whichever specimen has it.
-  | correct_determination(u8, Taxon, Year, keeps_determiner: Bool)
+  | correct_determination(u8, Taxon, Dated, keeps_determiner: Bool)
   | correct_duplicate(u8, institution: Entry, barcode: Entry)
   | withdraw_determination(u8)
   | withdraw_duplicate(u8)
 
 // A step's position in the series serves as its determiner, or as who corrected an entry.
-data Determination { sheet: Sheet, taxon: Taxon, year: Year, step: Int, determiner: Int }
+data Determination { sheet: Sheet, taxon: Taxon, date: Dated, step: Int, determiner: Int }
 
-fn Determination.text(self) -> Text { "{@taxon.name} {@year}-01-01 {@determiner}" }
+fn Determination.text(self) -> Text { "{@taxon.name} {@date.written} {@determiner}" }
 fn Sent.text(self) -> Text { "{@institution.recorded}/{@barcode.recorded}" }
 
 type Model {
@@ -106,9 +118,9 @@ fn Model.allows(self, step: Step) -> Bool {
     :determine(sheet, taxon, _) => @sheets.has(sheet) and @names.has(taxon)
     :correct_gathering(sheet, collector, locality) =>
       @gathering(sheet) != "{collector.recorded}/{locality.recorded}"
-    :correct_determination(pick, taxon, year, keeps_determiner) => {
+    :correct_determination(pick, taxon, date, keeps_determiner) => {
       was = @determinations[pick % @determinations.size]
-      @names.has(taxon) and not (keeps_determiner and was.taxon == taxon and was.year == year)
+      @names.has(taxon) and not (keeps_determiner and was.taxon == taxon and was.date == date)
     }
     :correct_duplicate(pick, institution, barcode) => {
       var others = copy self
@@ -131,10 +143,10 @@ fn Model.perform(edit self, step: Step, position: Int) {
     :reinstate(taxon) => _ = @links.swap_remove(taxon)
     :add_specimen(sheet) => @sheets.push(sheet)
     :add_duplicate(sent) => @duplicates.push(sent)
-    :determine(sheet, taxon, year) => @determinations.push(Determination {
+    :determine(sheet, taxon, date) => @determinations.push(Determination {
       sheet,
       taxon,
-      year,
+      date,
       step: position,
       determiner: position,
     })
@@ -143,11 +155,11 @@ fn Model.perform(edit self, step: Step, position: Int) {
       @notes.push((sheet, "{position}: {@gathering(sheet)} > {became}"))
       @gatherings[sheet] = became
     }
-    :correct_determination(pick, taxon, year, keeps_determiner) => {
+    :correct_determination(pick, taxon, date, keeps_determiner) => {
       at = pick % @determinations.size
       was = @determinations[at]
       determiner = if keeps_determiner { was.determiner } else { position }
-      @determinations[at] = Determination { ..was, taxon, year, determiner }
+      @determinations[at] = Determination { ..was, taxon, date, determiner }
       @notes.push((was.sheet, "{position}: {was.text()} > {@determinations[at].text()}"))
     }
     :correct_duplicate(pick, institution, barcode) => {
@@ -186,16 +198,20 @@ fn Model.current_name(self, start: Taxon) -> Text {
 }
 
 fn Model.history(self, sheet: Sheet) -> List<Determination> {
-  @determinations.filter(each => each.sheet == sheet).sorted_by(each => (-each.year, -each.step))
+  @determinations
+    .filter(each => each.sheet == sheet)
+    .sorted_by(each => (-each.date.rank, -each.step))
 }
 
 fn Model.seen(self, taxon: Taxon) -> SeenName {
   SeenName { spelling: taxon.name, synonym_of: @links.get(taxon).map(target => copy target.name) }
 }
 
+const today = Date { year: 2027, month: 1, day: 1 }
+
 // Returns none if the step corrects an entry, and there isn't one to choose.
 fn Model.as_change(self, step: Step, position: Int, shown: Collection) -> Change? {
-  signature = Signature { date: first_of(2027), corrected_by: " {position}", reason: "" }
+  signature = Signature { date: today, corrected_by: " {position}", reason: "" }
   seen = @target(step).map(((sheet, at)) => {
     SeenEntry {
       dossier: shown.dossier(shown.find_specimen(sheet.name) else panic("it's there")),
@@ -214,18 +230,18 @@ fn Model.as_change(self, step: Step, position: Int, shown: Collection) -> Change
       institution: sent.institution.typed,
       barcode: sent.barcode.typed,
     })
-    :determine(sheet, taxon, year) =>
-      :determine(sheet.name, taxon.name, "{position}", :day(first_of(year)))
+    :determine(sheet, taxon, date) =>
+      :determine(sheet.name, taxon.name, "{position}", date.parsed())
     :correct_gathering(_, collector, locality) => {
       typed = entries.Gathering { collector: collector.typed, locality: locality.typed }
       :correct(try seen, :gathering(typed), signature)
     }
-    :correct_determination(pick, taxon, year, keeps_determiner) => {
+    :correct_determination(pick, taxon, date, keeps_determiner) => {
       chosen = try seen
       was = @determinations[pick % @determinations.size]
       determiner = "{if keeps_determiner { was.determiner } else { position }} "
       name = taxon.name.upper_ascii()
-      typed = entries.Determination { name, determiner, date: :day(first_of(year)) }
+      typed = entries.Determination { name, determiner, date: date.parsed() }
       :correct(chosen, :determination(typed), signature)
     }
     :correct_duplicate(_, institution, barcode) => {
@@ -235,8 +251,6 @@ fn Model.as_change(self, step: Step, position: Int, shown: Collection) -> Change
     :withdraw_determination(_) | :withdraw_duplicate(_) => :correct(try seen, none, signature)
   }
 }
-
-fn first_of(year: Int) -> Date { Date { year, month: 1, day: 1 } }
 
 fn quoted(entry: entries.Entry?) -> Text {
   match entry {
@@ -319,7 +333,10 @@ test "the collection and its file agree with the model" (steps: List<Step>) {
 // Random steps seldom give one specimen enough entries for their order to matter.
 test "they also agree when there are ties and duplicates to correct" (steps: List<Step>) {
   var full = first_steps + [:add_specimen(:h1)]
-  for taxon in [Taxon.a, :b, :c, :a] { full.push(:determine(:h2, taxon, 2001)) }
+  for (taxon, date) in [(Taxon.a, Dated.new_year), (:b, :year), (:c, :new_year), (:a, :january)] {
+    full.push(:determine(:h2, taxon, date))
+  }
+
   for barcode in [Entry.plain, :empty, :ours, :digit] {
     full.push(:add_duplicate(Sent { sheet: :h2, institution: :letter, barcode }))
   }
