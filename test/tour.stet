@@ -21,12 +21,16 @@ fn name_json(number: Int, chain_length: Size) -> Text {
   "\{\"name\": \"{taxon(number)}\", \"synonym_of\": \"{taxon(target)}\"}"
 }
 
+// The specimens take turns to have each of these as their first determination's date.
+const first_dates = ["1911-09", "1911-09-20", "1911"]
+
 fn specimen_json(number: Int, name_count: Size) -> Text {
   template = `{"barcode": "BARCODE", "collector": "E. Marsh",`
     + ` "duplicates": [{"institution": "K"}, {"institution": "P", "barcode": "P-BARCODE"}],`
     + ` "determinations": [{"name": "LATEST", "determiner": "L. Berg", "date": "1984-03-15"},`
-    + ` {"name": "FIRST", "determiner": "E. Marsh", "date": "1911-09-20"}]}`
+    + ` {"name": "FIRST", "determiner": "E. Marsh", "date": "DATE"}]}`
   template
+    .replace("DATE", first_dates[number % first_dates.size])
     .replace("BARCODE", "H{number.zero_pad(6)}")
     .replace("LATEST", taxon(number % name_count))
     .replace("FIRST", taxon(number * 7 % name_count))
@@ -89,14 +93,14 @@ pub fn run(sizes: Sizes) {
     press(terminal, edit screen, "\x13", "All specimens")
   }
 
-  // Ctrl-B finds the last specimen by its duplicate. Its latest determination is corrected, and
-  // then its duplicate with no barcode is withdrawn.
+  // Ctrl-B finds the last specimen by its duplicate. Its latest determination is corrected and
+  // loses its day, and then its duplicate with no barcode is withdrawn.
   last = "H{(sizes.specimens - 1).zero_pad(6)}"
   press(terminal, edit screen, "\x02P-\r", "No sheet has the barcode P-.")
   press(terminal, edit screen, "{last}\r", "╭ {last}")
   press(terminal, edit screen, "e", "Entries of {last}")
   press(terminal, edit screen, "j\r\r", "Corrected by")
-  press(terminal, edit screen, "er\r\rA. Ng\r\r", "by L. Berger, 1984-03-15")
+  press(terminal, edit screen, "er\r\x7f\x7f\x7f\rA. Ng\r\r", "by L. Berger, 1984-03 ")
   press(terminal, edit screen, "ejjjw\r\r", "Duplicates    P (P-{last})")
   press(terminal, edit screen, "\x02h000002\r", "╭ H000002")
 
@@ -120,6 +124,11 @@ pub fn run(sizes: Sizes) {
   check_count(saved, "determiner", determinations)
   check_count(saved, "name", sizes.names + determinations)
   check_count(saved, "synonym_of", 2 * sizes.chain_length)
+
+  for at, date in first_dates {
+    expected = (sizes.specimens - at).ceil_div(first_dates.size)
+    if saved.count("\"{date}\"") != expected { panic("the file doesn't have {expected} of {date}") }
+  }
 }
 
 fn check_count(saved: Str, field: Str, expected: Int) {
