@@ -339,6 +339,12 @@ spec fn is_no_later(a: Annotation, b: Annotation) -> Bool {
   a_begins < b_begins or (a_begins == b_begins and a.entry <= b.entry)
 }
 
+spec fn is_surely_older(a: Annotation, b: Annotation) -> Bool {
+  every a_day: Date, b_day: Date {
+    if a.date.includes(a_day) and b.date.includes(b_day) { a_day < b_day }
+  }
+}
+
 spec fn Collection.is_latest(self, specimen: SpecimenId, latest: AnnotationId) -> Bool {
   @specimen_annotations.owner_of(latest) == specimen and every other: AnnotationId {
     if @specimen_annotations.owner_of(other) == specimen {
@@ -386,6 +392,13 @@ pub fn Collection.history(self, specimen: SpecimenId) -> List<AnnotationId> {
 pub fn Collection.latest(self, specimen: SpecimenId) -> AnnotationId? {
   claim (result is none) == @annotations_of(specimen).is_empty()
   claim if result is some(latest) { @is_latest(specimen, latest) }
+
+  // However little its date says, a slip that's surely older than another never sets the name.
+  claim if result is some(latest) {
+    every other in @annotations_of(specimen) {
+      not is_surely_older(@annotations.at(latest), @annotations.at(other))
+    }
+  }
 
   @annotations_of(specimen).max_by(id => @recency(id))
 }
