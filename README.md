@@ -18,6 +18,14 @@ A sheet at another institution is known by that institution and its barcode ther
 
 Invisible characters that come along with pasted text, such as a soft hyphen or a zero-width space, are saved with it, but never make it a different name, specimen or sheet. A file with such a pair is refused until it's mended, and the message spells them out, as in `K000101<U+200B>`.
 
+## Dates
+
+Enter a determination's date as its slip gives it: a year (`1984`), a year and a month (`1911-09`), or a whole date (`1984-03-15`). It's shown that way everywhere, and the file has the same text, as in `"date": "1984"`, in quotes. A file with a date in any other form is refused and left alone, and the message says which entry has it. To add or drop a month or a day, correct the determination. The date on which a correction was made is always a whole one.
+
+A year or a month is put in order by when it begins. So 1984-03-15 counts as later than 1984, and 1984 ties with 1984-01-01, where the one entered last wins.
+
+Earlier versions of the program refuse a file that has such a year or month, and leave it alone.
+
 ## Corrections
 
 With a sheet in hand, press Ctrl-B and type its barcode, which may be ours or a duplicate's. Then `e` lists the specimen's entries: its collector and locality, each determination and each duplicate. Enter corrects the chosen one, and `w` withdraws a determination or a duplicate. Correcting a determination starts with its name, which Enter keeps and Ctrl-U clears. If the specimen has changed since its entries were shown, nothing is saved, and they're shown again as they now are.
@@ -73,11 +81,16 @@ A note with no `became` is a withdrawal. A note only quotes, so its names needn'
 Reading the collection in memory:
 
 - A specimen's current name is the end of the synonym chain from its latest determination, or else the loop that the chain runs into, with each of that loop's names listed once.
-- The latest determination is the one with the latest date, and ties go to the one entered last.
+- The latest determination is the one with the latest date, and ties go to the one entered last. A year or a month counts from its first day.
+- A determination whose year, month or day ended before another's began never sets the current name.
 - A specimen's history has each of its annotations once, from the latest to the earliest. The first is the one that sets the current name.
 - A name lists exactly the specimens that were ever determined as that name, or as a synonym whose chain passes through it, each once. Just those whose latest determination is neither are marked to be dimmed. The list of all specimens has each one once.
 - A barcode finds exactly the specimens that have it as their own or on a duplicate, each once, and with the one whose own it is first. A blank finds none.
 - Finding a current name, a history or a list of specimens always ends, and never crashes, however the synonyms are linked.
+
+Dates:
+
+- Any text that's accepted as a determination's date is written out again as exactly that text, and every date that's written out reads back as the same one. Which texts are accepted, and that each screen and the file use that text, are only tested.
 
 Changing it:
 
@@ -123,5 +136,5 @@ That the screen opens only a name that exists, that the entry it passes on is on
 - That a saved change outlasts a power failure, a failed save leaves the file whole, users who share a file keep each other's changes, and a save waits 30 seconds for another.
 - That nothing is saved while an open file is missing or unreadable, and that "Couldn't save" means that the file wasn't changed.
 - That a new search and a list that has just opened show what's in the file, and that browsing doesn't wait for a save. A change is found by the file's size, identity and times, and by a checksum until those times are 3 seconds old.
-- The search, the screens and the keys, the order of a list of specimens or of the other matches for a barcode, today's date, and the wording of a loop, a refusal or a complaint about the file.
+- The search, the screens and the keys, the order of a list of specimens or of the other matches for a barcode, today's date, the warning about a date in the future, and the wording of a loop, a refusal or a complaint about the file.
 - Size. With 100,000 specimens and 50,000 names (slow/large.stet), starting or taking up someone else's change took half a second to a second, saving a change or a correction a little over a second, and finding a barcode under a tenth of one. Finding that the file is unchanged takes about 20 ms just after a change, and next to nothing later.
