@@ -82,48 +82,49 @@ Reading the collection in memory:
 
 - A specimen's current name is the end of the synonym chain from its latest determination, or else the loop that the chain runs into, with each of that loop's names listed once.
 - The latest determination is the one with the latest date, and ties go to the one entered last. A year or a month counts from its first day.
-- A determination whose year, month or day ended before another's began never sets the current name.
-- A specimen's history has each of its annotations once, from the latest to the earliest. The first is the one that sets the current name.
-- A name lists exactly the specimens that were ever determined as that name, or as a synonym whose chain passes through it, each once. Just those whose latest determination is neither are marked to be dimmed. The list of all specimens has each one once.
+- A determination that's surely older than another never sets the current name. So 1983 never beats 1984-03.
+- A specimen's history has each of its determinations once, from the latest to the earliest. The first is the one that sets the current name.
+- A name lists exactly the specimens that were ever determined as that name, or as a synonym whose chain passes through it, each once. A specimen is marked to be dimmed exactly when its latest determination is no longer under that name. The list of all specimens has each one once.
 - A barcode finds exactly the specimens that have it as their own or on a duplicate, each once, and with the one whose own it is first. A blank finds none.
 - Finding a current name, a history or a list of specimens always ends, and never crashes, however the synonyms are linked.
 
 Dates:
 
-- Any text that's accepted as a determination's date is written out again as exactly that text, and every date that's written out reads back as the same one. Which texts are accepted, and that each screen and the file use that text, are only tested.
+- A determination's date is written out just as it was given, with no month or day added or dropped, and it reads back as the same date. Which dates are accepted, and that each screen and the file write them this way, are only tested.
 
-Changing it:
+Changing the collection in memory:
 
-- Each annotation, duplicate and note belongs to exactly one specimen, and every link finds its records.
+- Each determination, duplicate and note belongs to exactly one specimen, and every link finds its records.
 - No two names have the same spelling, and no two specimens the same barcode. Looking one up finds that record, if there is one, and never another.
 - No two duplicates have the same institution and the same barcode, unless that barcode is blank.
 - No change alters or removes an entry without adding a note to its specimen, which quotes it as it was and as it became. Only a correction or a withdrawal does either. That a quotation has all of an entry's values is only tested.
-- No change alters or removes a note, removes a specimen, changes its barcode, moves a record to another specimen, reorders a specimen's annotations, or respells a name.
-- A correction or a withdrawal changes only the entry that was chosen, which said just what the user saw, and it adds exactly one note.
+- No change alters or removes a note, removes a specimen, changes its barcode, moves a record to another specimen, reorders a specimen's determinations, or respells a name.
+- A correction or a withdrawal changes only the entry that was chosen, and adds exactly one note.
 - A change that succeeds does what was asked, and leaves every other record and link as it was. One that's refused leaves the whole collection as it was. Either way it ends, and never crashes.
 - A change is refused exactly when it:
   - needs a name or a specimen that isn't there,
   - leaves a name, a specimen's barcode, an institution, a determiner or "Corrected by" blank,
   - repeats a name, a specimen or another duplicate's sheet,
   - corrects an entry to just what it says already or to another kind of entry, or withdraws a collector and locality,
-  - corrects or withdraws an entry of a specimen whose record isn't as the user saw it. That every change shows in the record that's compared, and that the screen passes on the one that it showed, are only tested,
-  - deletes a name that an annotation or a synonym link points at, or
-  - sinks, unsinks or deletes a name whose own link has changed since the user saw it. That the screen shows that link, and passes on the one that it showed, is only tested.
+  - corrects or withdraws an entry of a specimen whose record has changed since the user saw it,
+  - deletes a name that a determination or a synonym link points at, or
+  - sinks, unsinks or deletes a name whose own link has changed since the user saw it.
 
-Saving it:
+Saving:
 
-- A save reports success exactly when its update of the file has finished. Nothing else in the program writes to a file.
+- Only a save writes to a file, and it reports success only once the write has finished. What it reports after a failure is only tested.
 
-Browsing while others change it:
+Browsing while others make changes:
 
-- Opening a list of specimens or looking for a barcode checks the file for changes. That check only reads, and it leaves a warning exactly when it fails. That it finds each change, and that the warning is drawn, are only tested.
-- Opening a name opens the one that now has that spelling, and never another. If there's none, the search stays, with a message.
+- Opening a list of specimens or looking for a barcode checks the file for changes. That check only reads, and it leaves a warning exactly when it fails. That the screen then shows each change, or the warning, is only tested.
+- Opening a name never opens a different one. If that check finds that it has been deleted, the search stays, with a message. Which name is highlighted in the search isn't proved.
 
 ## Where the proofs stop
 
 - They take as given how text is tidied, when it's blank and when two spellings are the same (src/labels.stet).
-- They don't cover turning the collection into JSON or back, so they don't say that the file has the right contents.
+- They don't cover turning the collection into JSON or back, which every save does to all of it. So they don't say that the file has the right contents, or that it keeps the records that weren't changed.
 - They don't cover which change a key or a form asks for, or how an answer is drawn. The screen also refuses a date that isn't real, and a name sunk into itself.
+- They take as given what "the user saw". That it's the record or link that was on the screen, and that it leaves nothing out, is only tested.
 - They rely on what Stet's libraries claim, including that the sorts are right, which is assumed and not proved.
 
 That the screen opens only a name that exists, that the entry it passes on is one that it listed, and that a record can be found just after it's saved, are checked at run time.
