@@ -32,3 +32,36 @@ README.md or NOTES.md allows each of these, but they could hurt a user.
 - **Size:** 100,000 specimens under one name, and with 400,000 names, saved in 1 to 1.5 s. Two million started in 10 to 15 s, saved in 18 s, and opened again from a file of 1.2 GB.
 
 I couldn't try two accounts, two computers or a real power failure.
+
+## 2027-01-07, a second review, at a4c2ac2
+
+I typed into the built program on a terminal, and looked where the review above didn't. I found one bug, which can save a change that the user never asked for. The code hasn't changed, so the bug above is still open too.
+
+### Bug: an Esc that's pressed during a save is lost, and the next search can sink a name
+
+- **Input:** Add 100,000 specimens to the sample, so that a save takes 0.65 s or more. Mine each had a duplicate and two determinations as Isoëtes lacustris. Type `isoetes` and Enter, and add a duplicate with `a`, `NY`, Enter and Enter. A fifth of a second later, go on to the next search at four keys a second: Esc, Ctrl-U to clear the field, `sym nov` and Enter.
+- **Right answer:** The duplicate is saved, Symphyotrichum novae-angliae opens, and no link changes. README.md says that Esc goes back to the last search, and the same keys changed nothing when I waited for "Added the duplicate." first.
+- **What it did:** Esc and Ctrl-U had no effect, so the list of specimens took the `s` as "sink". It saved "Isoëtes lacustris is now a synonym of Symphyotrichum novae-angliae", which changed the current name of 100,001 specimens. That happened three times out of three.
+
+Other keys that are typed during a save do count. With `aster` as the next search, the same keys opened a new duplicate and put `ster` in its institution. `u` undoes the sinking if the user notices the message, but nothing records a link that it replaced.
+
+### For the owner to decide
+
+README.md or NOTES.md allows each of these, or doesn't say.
+
+1. **Long names can't be told apart when one is picked.** At 80 columns, a dialog's list shows a name's first 66 characters. Three names that begin "Dactylorhiza majalis (Rchb.) P.F.Hunt & Summerh. subsp. traunsteinerioides" were three equal rows. The determination's form showed even less, and sinking saves at that Enter, so the whole name first appears once it's saved.
+2. **A name's capitals can't be corrected while it's in use.** Determine a specimen as a new name "Poa Alpina", and correct that to "Poa alpina". Ctrl-N isn't offered, Enter picks the old spelling, and the form says "Nothing was changed." NOTES.md counts them as one name, but also says that a difference of case is a change.
+3. **A future date in an imported file gets no warning.** With H0005's determination dated 2979, the file opens as usual, and today's determination doesn't set the current name.
+4. **Two hard links to one file part at the first save.** Two users each opened one and added a duplicate. Both saw "Added the duplicate.", and each file had only one of the two.
+5. **When a specimen leaves the list, the selection goes to the top.** I withdrew the last determination of the 161st specimen, and was back at the first.
+6. **Nothing shows that a save is waiting.** Behind another user's stalled save, the form stood unchanged for 30 seconds, as if Enter hadn't been pressed. That invites more keys, as in the bug above.
+
+### What else I tried
+
+- **Pastes into a form:** each kind of line break, tabs, control characters, noncharacters, bytes that aren't UTF-8, and JSON's own punctuation. The file opened again afterwards.
+- **Searches:** ø, ł, đ, Turkish, Greek, Cyrillic and Vietnamese letters, which are found. `caes` doesn't find Cæsalpinia, nor `weiss` Weißia.
+- **Screens:** the mouse, Tab, Ctrl-N on a name that exists, resizing from 1×1 to 1000×500 with a dialog open, and a name with 70,000 synonyms.
+- **Files:** malformed notes, leap days, other ISO forms of a date, a file name of 255 bytes, a missing folder and a dangling link. A save keeps the file's owner, group and permissions.
+- **During a save:** SIGTERM, SIGHUP, Ctrl-C and closing the terminal each left a whole file, and nothing beside it. After one user was stopped in the middle of a save and resumed, the other's second try kept both changes.
+
+I ran as root, so I couldn't tell whether a read-only file keeps an ordinary user from saving.
