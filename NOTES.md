@@ -1,13 +1,10 @@
 # Notes
 
-## Open question
-- Which is later when one date falls within another, as with 1984 and 1984-03-15? The slips don't say, and neither does the ticket. For now a year or a month is put in order by when it begins, as it is for the warning about the future. So 1984-03-15 sets the current name, whichever was entered last, and 1984 ties with 1984-01 and 1984-01-01. Taking out an invented first of the month or 1 January then never changes a current name, but taking out another day can. The alternative is to let the order of entry decide, but then 1984 could have to come both before 1984-03-15 and after 1984-06-01.
-
 ## Rules that must always hold
 1. The name shown as current is the end of the synonym chain, or a reported loop that lists the names in it.
 2. Looking up a name never hangs, however the synonyms are linked.
 3. Each annotation and each duplicate belongs to exactly one specimen. A sheet with a barcode is recorded once, however it got into the collection.
-4. A specimen's latest determination is the one with the latest date, and ties go to the one entered last.
+4. A specimen's latest determination is the one with the latest date, and ties go to the one entered last. A year or a month counts from its first day, so 1984-03-15 is later than 1984, and 1984 ties with 1984-01-01.
 5. A name can't be deleted while any annotation or synonym link points at it.
 6. Nothing that was shown as saved is lost, even if the power fails or someone else has the same file open.
 7. A list of specimens that has just opened shows what was saved before it opened, or warns that it may be out of date.
