@@ -293,3 +293,38 @@ test "whatever fails while browsing, a list that opens is up to date or warns, a
     expect read_file("plants.json") == sample.utf8_lossy()
   })
 }
+
+const escape = "\x1b"
+const clear_field = "\x15"  // Ctrl-U
+const find = "\x02"         // Ctrl-B
+
+// Presses each key by itself, as a person does.
+fn type_by_hand(herbarium: HostProcess, keys: Str) {
+  for key in keys.chars {
+    herbarium.type_text("{key}")
+    wait(100ms)
+  }
+}
+
+test "an Esc that's pressed during a save counts, and so does the search after it" {
+  (keys, shown) = each(
+    ("{escape}{clear_field}sym nov\r", " Symphyotrichum novae-angliae\n Accepted name"),
+    ("{escape}{find}H0001\r", "╭ H0001"),
+    ("{escape}\r", " Isoëtes lacustris\n Accepted name"),
+    ("{escape}{escape}Osmunda\r", "│Osmunda "),
+  )
+
+  scenarios.run(main, autostart: false, () => {
+    write_file("plants.json", sample)
+    herbarium = start_on_terminal()
+    press(herbarium, "isoetes\raNY\r", "New duplicate of H0005")
+    set_disk_fault(:slow(2s))
+    type_by_hand(herbarium, "\r{keys}")
+    wait(10s)
+
+    expect screen(herbarium).contains(shown) and not screen(herbarium).contains("History of")
+    expect read_file("plants.json") is some(saved)
+      and saved.count(`"NY"`) == 2
+      and saved.count("synonym_of") == 6
+  })
+}
