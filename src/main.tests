@@ -328,3 +328,79 @@ test "an Esc that's pressed during a save counts, and so does the search after i
       and saved.count("synonym_of") == 6
   })
 }
+
+// What keeps the program from its keys. test/type_ahead.stet tries its start as well.
+type Busy = idle | saving | waiting_to_save | reading
+
+// Starts the program on a new copy of the sample, in which another user adds a name. This user adds
+// a duplicate and opens the list again, and then presses the keys. If `busy` names one of those
+// steps, it lasts until the last key. Returns the screen and the file.
+fn outcome(keys: [Str], busy: Busy) -> (Text, Text?) {
+  file = "{busy.name}.json"
+  write_file(file, sample)
+  other = start_command(file, has_terminal: true)
+  press(other, "Zea mays", "No name matches.")
+  if busy is :waiting_to_save { set_disk_fault(:slow(20s)) }
+  other.type_text("\x0e")  // Ctrl-N
+  wait(1s)
+
+  set_disk_fault(:ok)
+  herbarium = start_command(file, has_terminal: true)
+  press(herbarium, "", "Names")
+  type_by_hand(herbarium, "iso\raNY\r")
+  if busy is :saving { set_disk_fault(:slow(20s)) }
+  type_by_hand(herbarium, "\r")
+  if busy is :reading { set_disk_fault(:stalled(file)) }
+  type_by_hand(herbarium, "{escape}\r")
+  for key in keys {
+    herbarium.type_text(key)
+    wait(100ms)
+  }
+
+  set_disk_fault(:ok)
+  wait(25s)
+  (screen(herbarium), read_file(file))
+}
+
+// Most of these can be part of a longer key's bytes, or have several bytes themselves.
+table Stroke   | keys: List<Str> {
+  escape       | [escape]
+  enter        | ["\r"]
+  clear        | [clear_field]
+  down         | ["\x1b[B"]
+  home         | ["\x1bOH"]
+  word_back    | ["\x1bb"]
+  other_alt    | ["\x1bs"]
+  pasted       | ["\x1b[200~poa\x1b[201~"]
+  sink         | ["s"]
+  duplicate    | ["a", "K"]
+  back_then_b  | [escape, "b"]
+  back_then_os | [escape, "O", "s"]
+  back_then_oa | [escape, "O", "A"]
+  bracket      | [escape, "[", "B"]
+  reply        | [escape, "P", "1"]
+}
+
+type Strokes = List<Stroke> where it.size <= 12
+
+test "keys do the same whether or not the program was busy when they were pressed" (
+  strokes: Strokes,
+) {
+  set_time_limit(120s)
+  keys = strokes.flat_map(stroke => stroke.keys)
+  scenarios.run(main, autostart: false, () => {
+    waited = outcome(keys, :idle)
+    for busy in [Busy.saving, :waiting_to_save, :reading] { expect outcome(keys, busy) == waited }
+  })
+}
+
+// Until then, the terminal itself acts on keys such as Enter, Ctrl-U and Ctrl-S.
+test "the program has the keyboard before it reads the file" {
+  scenarios.run(main, autostart: false, () => {
+    write_file("plants.json", "shopping list")
+    herbarium = start_command("plants.json", has_terminal: true)
+    expect herbarium.wait_for_exit(1s) == 1
+    expect herbarium.terminal_output().cut_text("\x1b[?1049l").1 is some(after_the_screen)
+      and after_the_screen.contains("isn't a valid collection")
+  })
+}

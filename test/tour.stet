@@ -44,7 +44,7 @@ fn collection_json(sizes: Sizes) -> Text {
 }
 
 // Types the keys, and plays the program's output on `screen` until that shows `text`.
-fn press(terminal: net.Conn, edit screen: tui.Pane, keys: Str, text: Str) {
+pub fn press(terminal: net.Conn, edit screen: tui.Pane, keys: Str, text: Str) {
   started = Clock.monotonic()
   terminal.add(keys.bytes)
   while not screen.frame(0).text().contains(text) {
@@ -55,7 +55,8 @@ fn press(terminal: net.Conn, edit screen: tui.Pane, keys: Str, text: Str) {
   Console.print("{Clock.monotonic() - started} to show {text}")
 }
 
-pub fn run(sizes: Sizes) {
+// Starts the program on plants.json, with a terminal of its own.
+pub fn start() -> exec.Child {
   program = settings.program("PROGRAM") else panic("PROGRAM isn't set")
   options = exec.Start {
     input: :terminal,
@@ -65,8 +66,13 @@ pub fn run(sizes: Sizes) {
     input_permit: exec.any_input(),
   }
 
-  io.save("plants.json", collection_json(sizes))
   :started(child) = exec.start("{program} plants.json", options) else panic("it didn't start")
+  child
+}
+
+pub fn run(sizes: Sizes) {
+  io.save("plants.json", collection_json(sizes))
+  child = start()
   terminal = Exec.stream(child, :input) else panic("it has no terminal")
   var screen = tui.Pane.new(80, 24, 0)
 
@@ -131,7 +137,7 @@ pub fn run(sizes: Sizes) {
   }
 }
 
-fn check_count(saved: Str, field: Str, expected: Int) {
+pub fn check_count(saved: Str, field: Str, expected: Int) {
   found = saved.count("\"{field}\":")
   if found != expected { panic("the file has {found} of {field}, and not {expected}") }
 }
