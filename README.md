@@ -76,6 +76,8 @@ A note with no `became` is a withdrawal. A note only quotes, so its names needn'
 | `/`, Esc | Start a new search, or go back to the last one. Esc also closes a dialog |
 | `q` | Quit |
 
+You needn't wait for the program. Keys that you press while it starts, saves, waits for someone else's save or reads the file count afterwards, in order.
+
 ## What's proved
 
 Reading the collection in memory:
