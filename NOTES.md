@@ -13,7 +13,7 @@
 10. The program never alters or removes an entry without saving, together with that change, a lasting note of what it said. An entry is a specimen's collector and locality, a determination or a duplicate.
 11. A correction or withdrawal changes only the entry that the user chose, and never overwrites a change that they haven't been shown.
 12. The program never adds a month or a day to a date, or drops one, on the screen or in the file.
-13. What a user's keys do never depends on whether the program was busy when they were pressed.
+13. What a user's keys do never depends on whether the program was busy when they were pressed. A run of keys that can't be told from another doesn't change the collection.
 
 ## Other rules
 - Names that differ only in case or spacing are the same name, and likewise specimens' barcodes. Accents count. Both are unique.

@@ -78,6 +78,12 @@ A note with no `became` is a withdrawal. A note only quotes, so its names needn'
 
 You needn't wait for the program. Keys that you press while it starts, saves, waits for someone else's save or reads the file count afterwards, in order.
 
+The limit is an Esc that reaches the program within 50 ms of the next key, as it can over a slow connection. A terminal sends Alt-B as Esc and `b`, and Home as Esc, `O` and `H`, so only the pause tells them apart.
+
+- Alt-B, Alt-D, Alt-F and Alt-Backspace, which edit a field by words, and keys such as Home and F1, count as one key if their bytes arrive at one instant and alone. An arrow's bytes, such as Esc, `[` and `A`, always do.
+- Esc and any other key count as those two keys.
+- If the first kind arrives among other keys, or the second arrives as an Alt key would, the program can't tell which you pressed. It then saves nothing until you've pressed Ctrl-G, and says so if you try.
+
 ## What's proved
 
 Reading the collection in memory:

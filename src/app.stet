@@ -45,6 +45,8 @@ pub data App {
   notice: Notice? = none,
   // Says why the records may be out of date. Unlike a notice, it lasts until they no longer are.
   warning: Text? = none,
+  // Some keys may have been misread, so the user may not be where they think they are.
+  is_in_doubt: Bool = false,
   // One person usually determines many sheets in a row.
   last_determiner: Text = "",
   last_corrector: Text = "",
@@ -332,12 +334,17 @@ pub fn App.ask_to_delete(edit self, name: SeenName) {
 
 // Returns true if the change is known to be on the disk. Until it is, the screen doesn't show it.
 pub fn App.save(edit self, wanted: Change, success: Str) -> ignorable Bool {
-  claim storage.save.calls.size == 1
+  claim storage.save.calls.size == if old @is_in_doubt { 0 } else { 1 }
   claim result == any storage.save(path, saved, _) returned outcome {
     path == old @file and saved == wanted and outcome.refusal is none
   }
 
   claim result == (@notice is some(:done(_)))
+
+  if @is_in_doubt {
+    @notice = :problem("Not saved: some keys ran together. If this is right, press Ctrl-G and try again.")
+    return false
+  }
 
   // Starting a new file would drop any records that are on the screen.
   outcome = storage.save(@file, wanted, may_create: @catalog.collection.is_empty()) catch e {

@@ -11,6 +11,10 @@ import extra/tui
 // Esc as kitty's keyboard protocol writes it, which can't be the start of another key.
 const whole_escape = "\x1b[27u"
 
+// Comes ahead of keys that may have been misread. No keyboard has such a key.
+pub const doubt = tui.Event.key(:char('?'), :super_ctrl_alt_shift)
+const doubt_bytes = "\x1b[63;16u"
+
 // As in term_ui, a longer paste arrives as several.
 const max_paste_bytes = 16 << 20
 
@@ -39,26 +43,46 @@ pub fn listen_during<R: Copy + Owned, E: Copy>(body: concurrent fn() -> R fails 
 }
 
 fn listen() {
-  var parser = tui.InputParser.new(max_paste_bytes)
+  var parser = tui.InputParser.new(max_paste_bytes), last_read = List<u8>()
   loop {
     match tasks.limit_waits(parser.next_timeout() else forever, () => Stdin.read(64 << 10)) {
-      :ok(bytes) => parser.push(bytes)
+      :ok(bytes) => {
+        parser.push(bytes)
+        last_read = bytes
+      }
       :timed_out => parser.flush()
       else => return Heard.close()
     }
 
     var keys = List<u8>()
-    while parser.next() is some(event) { keys.append(restate(event, parser.last_bytes())) }
+    while parser.next() is some(event) {
+      sent = parser.last_bytes()
+      keys.append(restate(event, sent, is_alone: sent == last_read))
+    }
+
     if not keys.is_empty() { Heard.add(keys) }
   }
 }
 
 // Returns bytes that mean this event, whatever comes straight after them.
-fn restate(event: tui.Event, sent: [u8]) -> List<u8> {
-  match event {
-    :key(:escape, :plain) => copy whole_escape.bytes
-    :key(:char('O' | '['), :alt) | :unknown(_) => []
-    :paste(text) => concat(["\x1b[200~", text, "\x1b[201~"])
+//
+// A slow connection can take out pauses too. Bytes that could be one key or several are judged by
+// whether they arrived alone, as one key does, and by whether that one key would have any use.
+// Where the two disagree, there's doubt.
+fn restate(event: tui.Event, sent: [u8], is_alone: Bool) -> List<u8> {
+  doubt_if_one_key = if is_alone { "" } else { doubt_bytes }
+  doubt_if_several = if is_alone { doubt_bytes } else { "" }
+  match (event, sent) {
+    (:key(:escape, :plain), _) => copy whole_escape.bytes
+    (:paste(text), _) => concat(["\x1b[200~", text, "\x1b[201~"])
+    (:unknown(_), ['\x1b', ..]) => copy doubt_if_one_key.bytes
+    (:unknown(_), _) => []
+
+    // Arrows and the mouse often come in a rush, and nobody types their bytes.
+    (_, ['\x1b', '[', _, ..]) => copy sent
+    (:key(:char('b' | 'd' | 'f') | :backspace, :alt), _) | (_, ['\x1b', 'O', _, ..]) =>
+      concat([doubt_if_one_key, sent])
+    (_, ['\x1b', ..]) => concat([doubt_if_several, whole_escape, sent[1..]])
     else => copy sent
   }
 }

@@ -404,3 +404,61 @@ test "the program has the keyboard before it reads the file" {
       and after_the_screen.contains("isn't a valid collection")
   })
 }
+
+test "an Esc that arrives in a rush of keys still counts" {
+  (keys, shown) = each(
+    ("{escape}{clear_field}sym nov\r", "3 specimens"),
+    ("{escape}{find}H0001\r", "╭ H0001"),
+    ("{escape}{escape}Poa annua\r", "0 specimens"),
+    ("h{escape}{escape}{escape}\x1b[B\r", " Aster puniceus\n"),
+    ("h{escape}aK\r\r", "Added the duplicate."),
+  )
+
+  scenarios.run(main, autostart: false, () => {
+    write_file("plants.json", sample)
+    herbarium = start_on_terminal()
+    press(herbarium, "isoetes\r{keys}", shown)
+    expect read_file("plants.json")?.count("synonym_of") == 6
+  })
+}
+
+test "Alt-B still goes back a word in a field, and Home to its start" {
+  scenarios.run(main, autostart: false, () => {
+    write_file("plants.json", sample)
+    herbarium = start_on_terminal()
+    for keys in ["isoetes\raBotanic Garden", "\x1bb", "old ", "\x1bOH"] {
+      herbarium.type_text(keys)
+      wait(100ms)
+    }
+
+    press(herbarium, "The \r\r", "Duplicates    The Botanic old Garden")
+  })
+}
+
+// Each of these would save something that the user didn't mean, if it were read the wrong way.
+test "after keys that could be others, nothing is saved until Ctrl-G" {
+  arrivals: List<Text> = each(
+    ["{escape}Osaxifraga\r\r"],
+    ["{escape}basella\r\r"],
+    ["aK{escape}dpoa\r\r"],
+    ["aK{escape}OPHRYS\r\r"],
+    ["aK{escape}[sic]\r\r"],
+    ["aK", "\x1bs", "\r"],
+  )
+
+  scenarios.run(main, autostart: false, () => {
+    write_file("plants.json", sample)
+    herbarium = start_on_terminal()
+    press(herbarium, "isoetes\r", "1 specimen")
+    for keys in arrivals {
+      herbarium.type_text(keys)
+      wait(100ms)
+    }
+
+    expect screen(herbarium).contains("Not saved: some keys ran together.")
+    type_by_hand(herbarium, "\r\r\r")
+    expect read_file("plants.json") == sample.utf8_lossy()
+    type_by_hand(herbarium, "\x07\r")
+    expect read_file("plants.json") != sample.utf8_lossy()
+  })
+}

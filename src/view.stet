@@ -7,6 +7,7 @@ import ./collection { Collection }
 import ./details
 import ./dialogs
 import ./forms { Form }
+import ./keyboard
 import ./labels
 import ./page { Page }
 import ./styles
@@ -17,8 +18,10 @@ const rows_for_summary = 17
 // This runs again after every key, so it changes the state only inside a handler.
 pub fn show(edit app: App, today: Date) {
   // A notice lasts until the next key, which then does what it usually does.
-  ui.intercept_keys(_ => {
+  ui.intercept_keys(event => {
     app.notice = none
+    if event == keyboard.doubt { app.is_in_doubt = true }
+    if event is :key(:char('g'), :ctrl) { app.is_in_doubt = false }
     false
   })
 
