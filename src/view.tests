@@ -1481,3 +1481,45 @@ test "an empty collection says how to begin" {
   var user = User.new()
   expect user.press("").contains("To add one, type it in full and press Ctrl-N.")
 }
+
+// A name may wrap at a space or after a hyphen.
+fn unwrapped(text: Str) -> Text { text.replace(" ", "").replace("\n", "") }
+
+// Returns all the text in the open dialog, with no spaces or line breaks.
+fn User.dialog_text(edit self) -> Text {
+  rows = @frame()
+    .text()
+    .lines()
+    .filter_map(line => line.split_text("│").get(if line.starts_with("│") { 2 } else { 1 }))
+  unwrapped(rows.join(""))
+}
+
+// Each list of names, by the keys that open it with nothing typed.
+table NameList | keys: Str {
+  first_screen | ""
+  sinking      | "isoetes\rs"
+  determining  | "isoetes\rd"
+  correcting   | "isoetes\rej\r\x15"
+}
+
+test "long names that begin alike are each shown in full, in every list and in the form" {
+  start = "Dactylorhiza majalis (Rchb.) P.F.Hunt & Summerh. subsp. traunsteinerioides"
+  names = [
+    "{start} (Pugsley) R.M.Bateman & Denholm",
+    "{start} var. eborensis (Godfery) R.M.Bateman & Denholm",
+    "{start} var. francis-drucei (Wilmott) R.M.Bateman & Denholm",
+    "{start} var. {"longissima ".repeat(11).trim()}",
+  ]
+
+  expect names[3].char_count() == 200
+  for name in names { _ = storage.save("plants.json", :add_name(name)) }
+  list = each(NameList.all)
+  at = each(0..names.size)
+  var user = User.new()
+  user.press("{list.keys}dactyl{down.repeat(at)}")
+  expect unwrapped(user.selection()) == unwrapped(names[at])
+  if list is :determining | :correcting {
+    expect user.press("\r").contains("Determiner")
+      and user.dialog_text().contains(unwrapped(names[at]))
+  }
+}
