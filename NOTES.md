@@ -14,6 +14,7 @@
 11. A correction or withdrawal changes only the entry that the user chose, and never overwrites a change that they haven't been shown.
 12. The program never adds a month or a day to a date, or drops one, on the screen or in the file.
 13. What a user's keys do never depends on whether the program was busy when they were pressed. A run of keys that can't be told from another doesn't change the collection.
+14. On a terminal of 80 by 24 or more, all of a name of up to 200 characters can be read before a determination or a link is saved with it.
 
 ## Other rules
 - Names that differ only in case or spacing are the same name, and likewise specimens' barcodes. Accents count. Both are unique.

@@ -34,6 +34,12 @@ pub type Purpose =
 // What came of the last key.
 pub type Notice = done(Text) | problem(Text)
 
+pub fn Notice.message(self) -> Str {
+  match self {
+    :done(message) | :problem(message) => message
+  }
+}
+
 pub data App {
   file: Path,
   version: storage.Version,
@@ -342,7 +348,8 @@ pub fn App.save(edit self, wanted: Change, success: Str) -> ignorable Bool {
   claim result == (@notice is some(:done(_)))
 
   if @is_in_doubt {
-    @notice = :problem("Not saved: some keys ran together. If this is right, press Ctrl-G and try again.")
+    @notice =
+      :problem("Not saved: some keys ran together. If this is right, press Ctrl-G and try again.")
     return false
   }
 

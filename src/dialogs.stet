@@ -1,18 +1,33 @@
 // The dialogs that open over the search or a list of specimens, and their keys.
 import time { Date }
 import extra/term_ui as ui
+import extra/tui
 import ./app { App, Notice, Purpose }
 import ./change { SeenEntry, SeenName }
 import ./details
 import ./entries { Dossier }
 import ./finder { Match }
 import ./forms { Form }
-import ./picker { Choice }
+import ./layout { Room }
+import ./picker { Choice, Picker }
 import ./styles
 
 const width: ui.Length = :percent(90)
 
-pub fn show(edit app: App, today: Date) {
+// The room inside the border and padding of a dialog that's as tall as the screen.
+fn room_inside(screen: Room) -> Room {
+  Room {
+    columns: layout.left_over(screen.columns * 90 / 100, 4),
+    rows: layout.left_over(screen.rows, 2),
+  }
+}
+
+// A dialog with a list takes most of the screen's height, or more if its contents need that.
+fn list_height(screen: Room, rows_needed: Int) -> ui.Length {
+  :fixed(max(screen.rows * 70 / 100, min(rows_needed + 2, screen.rows)))
+}
+
+pub fn show(edit app: App, today: Date, screen: Room) {
   records = app.catalog.collection
   open = app.dialog else return
   match open {
@@ -25,14 +40,14 @@ pub fn show(edit app: App, today: Date) {
     :chain(name) => {
       if reader("Synonym chain", () => details.chain(records.taxonomy, name)) { app.dialog = none }
     }
-    :choose_name(purpose, _) => name_chooser(edit app, purpose, today)
+    :choose_name(purpose, picker) => name_chooser(edit app, purpose, picker, today, screen)
     :find(_) => barcode_prompt(edit app)
     :choose_match(matches, selected) => match_chooser(edit app, matches, selected)
     :entries(dossier, selected) => entry_chooser(edit app, dossier, selected)
     :form(form) => form_dialog(edit app, form.title(), today)
     :confirm(question, wanted, success) => ui.dialog("confirm", "Confirm", width: width, () => {
       ui.text(question)
-      if wanted is :reinstate(name) | :delete_name(name) { link_line(name) }
+      if wanted is :reinstate(name) | :delete_name(name) { layout.paragraph(link_line(name)) }
       notice_line(app.notice)
       if ui.is_pressed(:char('y'), help: "yes") { app.save(wanted, success) }
       if ui.is_pressed(:char('n'), help: "no") or ui.is_pressed(:escape) { app.dialog = none }
@@ -50,8 +65,8 @@ pub fn notice_line(notice: Notice?) {
 
 // The link that a change would replace or drop. A page's heading gives only the end of the chain,
 // which can stay the same when someone else changes the link.
-fn link_line(name: SeenName) {
-  if name.synonym_of is some(target) { ui.text("At present it's a synonym of {target}.") }
+fn link_line(name: SeenName) -> Text {
+  name.synonym_of.map(target => "At present it's a synonym of {target}.") else ""
 }
 
 // A dialog that's only read. Returns true when the user closes it.
@@ -65,21 +80,42 @@ fn reader(title: Str, content: fn()) -> Bool {
   is_closed
 }
 
-fn name_chooser(edit app: App, purpose: Purpose, today: Date) {
+fn name_chooser(edit app: App, purpose: Purpose, picker: Picker, today: Date, screen: Room) {
   title = match purpose {
     :to_sink(synonym) => "Make {synonym.spelling} a synonym of"
     :to_determine(barcode) => "Determine {barcode} as"
     :to_correct(seen, _) => "Keep or correct the name, for {seen.dossier.barcode}"
   }
 
-  ui.dialog("choose", title, width: width, height: :percent(70), () => {
-    if purpose is :to_sink(synonym) { link_line(synonym) }
-    var choice: Choice? = none
-    if edit app.dialog is some(:choose_name(_, search)) { choice = search.show(app.catalog) }
-    notice_line(app.notice)
-    if choice is some(made) { app.finish_choosing(purpose, made, today) }
-    if ui.is_pressed(:escape, help: "cancel") { app.dialog = none }
-  })
+  room = room_inside(screen)
+  link = if purpose is :to_sink(synonym) { link_line(synonym) } else { "" }
+  notice_rows = min(3, layout.rows_for(app.notice?.message() else "", room.columns))
+  rows_needed = picker.rows_needed(app.catalog, room.columns)
+    + layout.rows_for(link, room.columns)
+    + notice_rows
+
+  // The border cuts a long title, so that's repeated inside, as far as there's room.
+  is_cut = tui.display_width(title) > room.columns
+  title_rows = min(
+    if is_cut { layout.rows_for(title, room.columns) } else { 0 },
+    layout.left_over(room.rows, rows_needed),
+  )
+
+  ui.dialog(
+    "choose",
+    title,
+    width: width,
+    height: list_height(screen, rows_needed + title_rows),
+    () => {
+      ui.column(height: :at_most(title_rows), () => ui.text(title))
+      layout.paragraph(link)
+      var choice: Choice? = none
+      if edit app.dialog is some(:choose_name(_, search)) { choice = search.show(app.catalog) }
+      if app.notice is not none { notice_line(app.notice) }
+      if choice is some(made) { app.finish_choosing(purpose, made, today) }
+      if ui.is_pressed(:escape, help: "cancel") { app.dialog = none }
+    },
+  )
 }
 
 fn barcode_prompt(edit app: App) {

@@ -64,10 +64,7 @@ pub fn Form.show(edit self) -> Bool {
 fn Correction.show(edit self) -> Bool {
   is_entered = match edit @draft {
     :gathering(gathering) => gathering_fields(edit gathering.collector, edit gathering.locality)
-    :determination(slip) => {
-      details.field("Name", slip.name)
-      slip_fields(edit slip)
-    }
+    :determination(slip) => slip_fields(edit slip)
     :duplicate(sheet) => duplicate_fields(edit sheet)
     :withdrawn => {
       ui.text(@seen.entry().label())
@@ -81,6 +78,7 @@ fn Correction.show(edit self) -> Bool {
 }
 
 fn slip_fields(edit slip: Slip) -> Bool {
+  details.field("Name", slip.name)
   if field("Determiner", edit slip.determiner) { ui.focus("Date") }
   field("Date", edit slip.date, hint: dates.formats)
 }

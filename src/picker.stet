@@ -4,8 +4,11 @@ import extra/term_ui as ui
 import extra/tui { Run, Style }
 import ./catalog { Catalog }
 import ./labels
+import ./layout { Room }
 import ./styles
 import ./taxonomy { NameId }
+
+const no_match = "No name matches. To add one, type it in full and press Ctrl-N."
 
 // The whole state is copied for each key, so a list that may be long is shared.
 pub type Picker { pub readonly typed: Text, matches: Frozen<List<NameId>>, selected: Size }
@@ -24,6 +27,30 @@ pub fn Picker.highlight(edit self, names: Catalog, spelling: Str) {
   if @matches.find_where(name => name == wanted) is some(at) { @selected = at }
 }
 
+// Adding has its own key, so that Enter after a misspelling can't create a name.
+fn Picker.can_add(self, names: Catalog) -> Bool {
+  not labels.is_blank(@typed) and names.collection.taxonomy.find(@typed) is none
+}
+
+// Returns what Ctrl-N would add, if the field is too narrow to show all of it, and otherwise "".
+fn Picker.overflow(self, names: Catalog, columns: Size) -> Text {
+  if tui.display_width(@typed) >= columns and @can_add(names) { labels.tidy(@typed) } else { "" }
+}
+
+// Returns how many rows the highlighted name takes, or the advice that's given if there's none.
+fn Picker.highlight_rows(self, names: Catalog, columns: Size) -> Size {
+  name = @highlighted() else return layout.rows_for(no_match, columns)
+  layout.rows_for(names.collection.taxonomy.spelling(name), name_columns(columns))
+}
+
+// Returns the height at which nothing that could be picked is cut.
+pub fn Picker.rows_needed(self, names: Catalog, columns: Size) -> Int {
+  field_and_separator = 2
+  field_and_separator
+    + layout.rows_for(@overflow(names, columns), columns)
+    + @highlight_rows(names, columns)
+}
+
 // Draws the picker, and returns a choice at the key that makes one.
 pub fn Picker.show(edit self, names: Catalog) -> Choice? {
   var typed = copy @typed
@@ -31,22 +58,40 @@ pub fn Picker.show(edit self, names: Catalog) -> Choice? {
   if typed != @typed { self = Picker.new(names, typed) }
 
   ui.separator()
-  if @matches.is_empty() {
-    ui.text("No name matches. To add one, type it in full and press Ctrl-N.", style: styles.muted)
+  ui.with_size((columns, rows) => @show_matches(names, Room { columns, rows }))
+  if @can_add(names) and ui.is_pressed(:char('n'), mods: :ctrl, help: "add as new") {
+    return :new(typed)
   }
 
-  @selected = ui.list("matches", @matches.size, @selected, takes_focus: false, row => {
-    ui.styled_text(match_row(names, @matches[row], typed), wraps: false)
-  })
-
-  // Adding has its own key, so that Enter after a misspelling can't create a name.
-  is_new = not labels.is_blank(typed) and names.collection.taxonomy.find(typed) is none
-  if is_new and ui.is_pressed(:char('n'), mods: :ctrl, help: "add as new") { return :new(typed) }
   if is_entered { :listed(try @highlighted()) } else { none }
 }
 
-// The name with its matching letters marked, and then its current name if it's a synonym.
-fn match_row(names: Catalog, name: NameId, typed: Str) -> List<Run> {
+fn Picker.show_matches(edit self, names: Catalog, room: Room) {
+  overflow = @overflow(names, room.columns)
+  spare_rows = layout.left_over(room.rows, @highlight_rows(names, room.columns))
+  ui.column(height: :at_most(spare_rows), () => layout.paragraph(overflow))
+  if @matches.is_empty() { ui.text(no_match, style: styles.muted) }
+
+  @selected = ui.list("matches", @matches.size, @selected, takes_focus: false, row => {
+    name = @matches[row]
+    marked = marked_spelling(names, name, @typed)
+    var lines: List<List<Run>> = if row == @selected {
+      tui.wrap(marked, name_columns(room.columns))
+    } else {
+      [marked]
+    }
+
+    for edit line in lines { tui.trim_row_end(edit line) }
+    if current_name(names, name) is some(ending) { lines[lines.size - 1].push(ending) }
+    for line in take lines { ui.styled_text(line, wraps: false) }
+  })
+}
+
+// The highlighted name wraps short of the scrollbar, and of the ellipsis that may follow it.
+fn name_columns(columns: Size) -> Size { layout.left_over(columns, 2) }
+
+// The name with its matching letters marked.
+fn marked_spelling(names: Catalog, name: NameId, typed: Str) -> List<Run> {
   spelling = names.collection.taxonomy.spelling(name)
   matched = catalog.query(typed).match_offsets(labels.without_invisible(spelling))
 
@@ -58,11 +103,13 @@ fn match_row(names: Catalog, name: NameId, typed: Str) -> List<Run> {
     offset += labels.without_invisible(letter).size
   }
 
-  current = names.collection.taxonomy.resolve(name)
-  if current != :accepted(name) {
-    style = if current is :looped(_) { styles.problem } else { styles.muted }
-    runs.push(Run { text: "  = {names.collection.taxonomy.describe(current)}", style })
-  }
-
   runs
+}
+
+// What follows a synonym in the list.
+fn current_name(names: Catalog, name: NameId) -> Run? {
+  current = names.collection.taxonomy.resolve(name)
+  if current == :accepted(name) { return none }
+  style = if current is :looped(_) { styles.problem } else { styles.muted }
+  Run { text: "  = {names.collection.taxonomy.describe(current)}", style }
 }

@@ -9,6 +9,7 @@ import ./dialogs
 import ./forms { Form }
 import ./keyboard
 import ./labels
+import ./layout { Room }
 import ./page { Page }
 import ./styles
 
@@ -25,6 +26,10 @@ pub fn show(edit app: App, today: Date) {
     false
   })
 
+  ui.with_size((columns, rows) => whole_screen(edit app, today, Room { columns, rows }))
+}
+
+fn whole_screen(edit app: App, today: Date, screen: Room) {
   if edit app.page is some(shown) {
     ui.with_size((_, rows) => specimen_page(app.catalog.collection, edit shown, rows))
     page_keys(edit app)
@@ -35,7 +40,7 @@ pub fn show(edit app: App, today: Date) {
   // An open dialog shows the notice itself, since it could cover this line.
   notice = if app.dialog is none { app.notice } else { none }
   dialogs.notice_line(notice else app.warning.map(warning => Notice.problem(warning)))
-  dialogs.show(edit app, today)
+  dialogs.show(edit app, today, screen)
   ui.key_help()
 }
 

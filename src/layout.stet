@@ -1,0 +1,18 @@
+// Measures text, so that a screen can make room for what has to be read.
+import extra/term_ui as ui
+import extra/tui { Run }
+
+pub data Room { columns: Size, rows: Size }
+
+// Returns how many columns or rows are left, which is none if there weren't enough.
+pub fn left_over(total: Size, taken: Int) -> Size { max(total - taken, 0) }
+
+// Draws text that wraps. If it's empty, it takes no row.
+pub fn paragraph(text: Str) {
+  if not text.is_empty() { ui.text(text) }
+}
+
+// Returns how many rows `paragraph` takes.
+pub fn rows_for(text: Str, columns: Size) -> Size {
+  if text.is_empty() { 0 } else { tui.wrap([Run { text }], columns).size }
+}
