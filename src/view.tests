@@ -1605,3 +1605,19 @@ test "names that take the most rows, or just fill one, can be read in full at 80
   words: Words = each([(:wide, 80)], [(:plain, 35)], [(:plain, 80)])
   check_name_can_be_read(words, each(200, 35, 69, 70, 77, 78), (80, 24), each(NameList.all))
 }
+
+test "the name that was opened is still highlighted after a change, even a refused one" {
+  var user = User.new()
+  user.press("aster{down}\r")
+  user.press(each("aNY\r\r", "xy"))
+  expect user.press(escape).contains("│aster ")
+  expect user.press("\r").starts_with(" Aster novae-angliae\n")
+}
+
+test "the name that was opened is still highlighted after two users' changes" {
+  var ann = User.new(), bo = User.new()
+  expect ann.press("{down.repeat(7)}\rspoa annua\r").contains("Poa anua is now a synonym")
+  bo.press("Abies alba{add_as_new}")
+  expect ann.press(escape).contains("Abies alba")
+  expect ann.press("\r").starts_with(" Poa anua\n")
+}
