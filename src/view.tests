@@ -1621,3 +1621,65 @@ test "the name that was opened is still highlighted after two users' changes" {
   expect ann.press(escape).contains("Abies alba")
   expect ann.press("\r").starts_with(" Poa anua\n")
 }
+
+table Search | typed: Str {
+  blank      | ""
+  broad      | "a"
+  genus      | "aster"
+  unlisted   | "Poa an"
+}
+
+// What can be done on a name's page. Some of these are refused, or need a specimen that isn't
+// there.
+table Errand    | keys: Str {
+  duplicate     | "aNY\r\r"
+  repeat_sheet  | "aK\rK000101\r"
+  specimen      | "nH0007\r\r\rA. Ng\r\r"
+  determine     | "dAa nova\x0e\rA. Ng\r\r"
+  sink          | "sisoetes\r"
+  unsink        | "uy"
+  delete        | "xy"
+  correct       | "e\rX\r\rA. Ng\r\r"
+  find_sheet    | "\x02H0004\r"
+  find_no_sheet | "\x02H9\r"
+}
+
+type Interlude = mine(Errand) | theirs(Edit) | their_new_name(Search)
+type Interludes = List<Interlude> where it.size <= 6
+
+test "whatever is saved while a name is open, Esc finds the search as it was left" (
+  search: Search,
+  row: u8,
+  adds_name: Bool,
+  interludes: Interludes,
+) {
+  set_time_limit(120s)
+  var user = User.new()
+  user.press("{search.typed}{down.repeat(row % 11)}{if adds_name { add_as_new } else { "\r" }}")
+  name = user.app.page?.name else return  // A blank can't be added.
+  opened = copy user.app.catalog.collection.taxonomy.spelling(name)
+
+  for interlude in interludes {
+    match interlude {
+      :mine(errand) => for key in errand.keys.chars {
+        if user.app.page is not none { user.press("{key}") }
+        if user.app.dialog is none { break }
+      }
+      :theirs(made) => {
+        var other = User.new()
+        other.press(made.keys + made.last_key)
+      }
+      :their_new_name(like) => {
+        var other = User.new()
+        other.press("{like.typed} A{add_as_new}")
+      }
+    }
+
+    if user.app.dialog is not none { user.press(escape) }
+    if storage.load("plants.json").current.taxonomy.find(opened) is none { return }
+  }
+
+  user.press(escape)
+  expect user.app.search.typed == search.typed
+  expect user.press("\r").starts_with(" {opened}\n")
+}
