@@ -59,7 +59,7 @@
 - "Couldn't save" means that the file wasn't changed. After an error from the disk that leaves this unknown, the screen says so, and asks the user to restart and check.
 - If the file is moved or deleted while a collection with any records is open, no change is saved until it's back, and the records stay on the screen.
 - Other users' changes appear when you make a change, go back to the search or clear it (`/` or Esc), begin typing in the first screen's blank search, open a list of specimens (Enter or Ctrl-S), look for a barcode, or list a specimen's entries (`e`). While the file is unchanged, those keys stay quick.
-- Enter opens the name that was highlighted, and going back to the search keeps it highlighted. If it has been deleted, Enter leaves the search open, with "There's no name X."
+- Enter opens the name that was highlighted, and going back to the search keeps it highlighted, with the same text, whatever anyone has saved or been refused meanwhile. A name that Ctrl-N adds there is highlighted likewise. If it has been deleted, Enter leaves the search open, with "There's no name X."
 - If those keys find the file missing or unreadable, browsing goes on with the records that the screen had. Until the file is read or saved again, the screen says why, and that they may be out of date. A new collection that has no file yet gets no warning.
 - Browsing never writes or creates the file, and never waits for someone else's save. A save waits up to 30 seconds for one.
 - The exit code is 0 after quitting, 130 after Ctrl-C, and 1 if the file, the time zone or the terminal can't be used.

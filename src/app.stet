@@ -81,13 +81,7 @@ pub fn App.refresh(edit self) {
 // Goes back to the last search, with the same name highlighted if it's still there.
 pub fn App.resume_search(edit self) {
   @page = none
-  @refresh_in_place()
-}
-
-fn App.refresh_in_place(edit self) {
-  highlighted = @search.highlighted().map(name => copy @catalog.collection.taxonomy.spelling(name))
   @refresh()
-  if highlighted is some(spelling) { @search.highlight(@catalog, spelling) }
 }
 
 pub fn App.start_search(edit self) {
@@ -96,8 +90,16 @@ pub fn App.start_search(edit self) {
   @search = Picker.new(@catalog)
 }
 
+// Opens the name that was chosen in the search. One that's typed as new is highlighted, even if
+// someone else has added it first.
+pub fn App.finish_search(edit self, choice: Choice) {
+  name = @settle(choice)
+  if choice is :new(spelling) { @search.highlight(@catalog, spelling) }
+  @open(name else return)
+}
+
 // Shows a name's specimens as the file now has them. If the name has gone, the search stays.
-pub fn App.open(edit self, name: NameId) {
+fn App.open(edit self, name: NameId) {
   claim App.refresh called
 
   // It never opens another name, and it refuses only if this one isn't there.
@@ -125,7 +127,7 @@ pub fn App.open_all(edit self) {
 pub fn App.find_sheet(edit self, typed: Str) {
   claim App.refresh called
 
-  @refresh_in_place()
+  @refresh()
   records = @catalog.collection
   matches = finder.find(records, typed).map(specimen => Match.new(records, specimen, typed))
   match matches {
@@ -148,7 +150,7 @@ pub fn App.open_all_at(edit self, barcode: Str) {
 }
 
 // Returns the name that was chosen in a picker, after adding it if it's new.
-pub fn App.settle(edit self, choice: Choice) -> NameId? {
+fn App.settle(edit self, choice: Choice) -> NameId? {
   match choice {
     :listed(name) => name
     :new(spelling) => {
@@ -270,7 +272,7 @@ fn App.determine(edit self, edit slip: Slip, today: Date) -> Bool {
 
 // Lists a specimen's entries as the file now has them.
 pub fn App.open_entries(edit self, barcode: Str) {
-  @refresh_in_place()
+  @refresh()
   @list_entries(barcode)
 }
 
@@ -377,7 +379,8 @@ pub fn App.save(edit self, wanted: Change, success: Str) -> ignorable Bool {
 // has to replace every id that the interface holds.
 fn App.adopt(edit self, take current: Collection) {
   if @page is some(shown) { @page = shown.carried_over(@catalog.collection, current) }
-  @catalog = Frozen.of(Catalog.new(current))
-  @search = Picker.new(@catalog, @search.typed)
+  catalog = Frozen.of(Catalog.new(current))
+  @search = @search.carried_over(@catalog, catalog)
+  @catalog = catalog
   @dialog = none
 }

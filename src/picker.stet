@@ -27,6 +27,19 @@ pub fn Picker.highlight(edit self, names: Catalog, spelling: Str) {
   if @matches.find_where(name => name == wanted) is some(at) { @selected = at }
 }
 
+pub fn Picker.highlight_best(edit self) { @selected = 0 }
+
+// Returns the same search in a later reading of the collection, with the same name highlighted
+// unless that has been deleted.
+pub fn Picker.carried_over(self, before: Catalog, now: Catalog) -> Picker {
+  var carried = Picker.new(now, @typed)
+  if @highlighted() is some(name) {
+    carried.highlight(now, before.collection.taxonomy.spelling(name))
+  }
+
+  carried
+}
+
 // Adding has its own key, so that Enter after a misspelling can't create a name.
 fn Picker.can_add(self, names: Catalog) -> Bool {
   not labels.is_blank(@typed) and names.collection.taxonomy.find(@typed) is none

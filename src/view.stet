@@ -47,11 +47,11 @@ fn whole_screen(edit app: App, today: Date, screen: Room) {
 fn name_search(edit app: App) {
   ui.panel("Names", height: :fill, () => {
     was_typed = copy app.search.typed
-    if app.search.show(app.catalog) is some(choice) and app.settle(choice) is some(name) {
-      app.open(name)
+    if app.search.show(app.catalog) is some(choice) { app.finish_search(choice) }
+    if labels.is_blank(was_typed) and app.search.typed != was_typed {
+      app.refresh()
+      app.search.highlight_best()
     }
-
-    if labels.is_blank(was_typed) and app.search.typed != was_typed { app.refresh() }
   })
 
   if ui.is_pressed(:char('s'), mods: :ctrl, help: "all specimens") { app.open_all() }
