@@ -1683,3 +1683,12 @@ test "whatever is saved while a name is open, Esc finds the search as it was lef
   expect user.app.search.typed == search.typed
   expect user.press("\r").starts_with(" {opened}\n")
 }
+
+test "an unknown barcode leaves its message and an empty field, ready for the next" {
+  var user = User.new()
+  screen = user.press("{find}H0009\r\n")
+  expect dialog_lines(screen) == ["Barcode", "No sheet has the barcode H0009."]
+  expect user.press("\r") == screen
+  user.press("K000101\r")
+  expect user.selection().contains("H0001") and user.app.dialog is none
+}
