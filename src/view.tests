@@ -1692,3 +1692,52 @@ test "an unknown barcode leaves its message and an empty field, ready for the ne
   user.press("K000101\r")
   expect user.selection().contains("H0001") and user.app.dialog is none
 }
+
+table Scan  | barcode: Str | finds: Str? {
+  ours      | "H0005"      | "H0005"
+  duplicate | "K000101"    | "H0001"
+  unknown   | "H0009"      | none
+  partial   | "H000"       | none
+}
+
+// Keys that don't begin a barcode.
+table Idle  | keys: Str {
+  nothing   | ""
+  enter     | "\r"
+  line_feed | "\n"
+  blank     | " \r"
+  invisible | "\u{200b}\r"
+  backspace | "\x7f"
+  arrow     | "\x1b[D"
+  tab       | "\t"
+}
+
+type Scans = List<(Scan, Idle, Bool)> where it.size <= 8
+
+test "each scan is answered by itself, and the answer stays until the next begins" (scans: Scans) {
+  var user = User.new()
+  for (scan, idle, has_line_feed) in scans {
+    if user.app.dialog is none { user.press(find) }
+    expect not user.press(scan.barcode[..1]).contains("No sheet")
+    screen = user.press("{scan.barcode[1..]}\r{if has_line_feed { "\n" } else { "" }}")
+    if scan.finds is some(barcode) {
+      expect user.selection().starts_with(barcode) and user.app.dialog is none
+      continue
+    }
+
+    expect dialog_lines(screen) == ["Barcode", "No sheet has the barcode {scan.barcode}."]
+    expect user.press(idle.keys) == screen
+  }
+
+  expect not user.press(escape).contains("No sheet") and user.app.dialog is none
+}
+
+test "a scanner's line feed wipes no message, whichever form it ends" {
+  (keys, message) = each(
+    ("\x13aK\rK000101", "K (K000101) is already a duplicate of H0001."),
+    ("\x13aK\rK000102", "Added the duplicate."),
+  )
+
+  var user = User.new()
+  expect user.press("{keys}\r\n").contains(message)
+}
