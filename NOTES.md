@@ -29,7 +29,8 @@
 - A determination is dated today, in full and in the local time zone, unless the user changes that. Its determiner starts as the last one that was entered.
 - A determination's date is a real one, written as YYYY, YYYY-MM or YYYY-MM-DD. Spaces at either end are dropped from what's typed. Anything else is refused, and the form stays open, with "The date has to be a real one, written as YYYY, YYYY-MM or YYYY-MM-DD."
 - A date in the future is accepted only after a warning and a second Enter. A year or a month is in the future only if it hasn't begun.
-- Finding a barcode compares all of it with ours and the duplicates', as barcodes are always compared. A blank matches nothing. If nothing matches, the field stays open, with "No sheet has the barcode X."
+- Finding a barcode compares all of it with ours and the duplicates', as barcodes are always compared. Enter in a blank field does nothing. If nothing matches, the field stays open and is emptied. "No sheet has the barcode X." then stays until something that isn't blank is typed, or Esc is pressed.
+- Any other message lasts until the next key. A line feed, which a scanner may send after Enter, doesn't count as one.
 - If several specimens match, each is offered once, with all its sheets that matched. The one whose own barcode it is comes first, and the rest are in their usual order.
 - Ctrl-B finds a barcode even in the first screen's search. In a dialog's field, it moves the cursor back.
 - A specimen's entries are listed as its collector and locality, its determinations in the order of entry, and its duplicates.
@@ -59,7 +60,7 @@
 - "Couldn't save" means that the file wasn't changed. After an error from the disk that leaves this unknown, the screen says so, and asks the user to restart and check.
 - If the file is moved or deleted while a collection with any records is open, no change is saved until it's back, and the records stay on the screen.
 - Other users' changes appear when you make a change, go back to the search or clear it (`/` or Esc), begin typing in the first screen's blank search, open a list of specimens (Enter or Ctrl-S), look for a barcode, or list a specimen's entries (`e`). While the file is unchanged, those keys stay quick.
-- Enter opens the name that was highlighted, and going back to the search keeps it highlighted, with the same text, whatever anyone has saved or been refused meanwhile. A name that Ctrl-N adds there is highlighted likewise. If it has been deleted, Enter leaves the search open, with "There's no name X."
+- Enter opens the name that was highlighted, and going back to the search keeps it highlighted, with the same text, whatever anyone has saved or been refused meanwhile. A name that Ctrl-N adds there is highlighted likewise. If the highlighted name has been deleted, Enter leaves the search open, with "There's no name X."
 - If those keys find the file missing or unreadable, browsing goes on with the records that the screen had. Until the file is read or saved again, the screen says why, and that they may be out of date. A new collection that has no file yet gets no warning.
 - Browsing never writes or creates the file, and never waits for someone else's save. A save waits up to 30 seconds for one.
 - The exit code is 0 after quitting, 130 after Ctrl-C, and 1 if the file, the time zone or the terminal can't be used.

@@ -28,7 +28,7 @@ Earlier versions of the program refuse a file that has such a year or month, and
 
 ## Corrections
 
-With a sheet in hand, press Ctrl-B and type its barcode, which may be ours or a duplicate's. Then `e` lists the specimen's entries: its collector and locality, each determination and each duplicate. Enter corrects the chosen one, and `w` withdraws a determination or a duplicate. Correcting a determination starts with its name, which Enter keeps and Ctrl-U clears. If the specimen has changed since its entries were shown, nothing is saved, and they're shown again as they now are.
+With a sheet in hand, press Ctrl-B and type its barcode, which may be ours or a duplicate's. If no sheet has it, the field is emptied for the next one. Otherwise `e` lists the specimen's entries: its collector and locality, each determination and each duplicate. Enter corrects the chosen one, and `w` withdraws a determination or a duplicate. Correcting a determination starts with its name, which Enter keeps and Ctrl-U clears. If the specimen has changed since its entries were shown, nothing is saved, and they're shown again as they now are.
 
 Each correction or withdrawal leaves a note, which the history shows under "Corrections". In the file, a specimen that has notes lists them in the order that they were made:
 

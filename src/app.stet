@@ -123,7 +123,8 @@ pub fn App.open_all(edit self) {
   @page = Page.new(@catalog.collection, none)
 }
 
-// Looks for a barcode in the file as it now is. If nothing matches, the field stays open.
+// Looks for a barcode in the file as it now is. If nothing matches, the field stays open, and is
+// emptied for the next scan.
 pub fn App.find_sheet(edit self, typed: Str) {
   claim App.refresh called
 
@@ -132,7 +133,7 @@ pub fn App.find_sheet(edit self, typed: Str) {
   matches = finder.find(records, typed).map(specimen => Match.new(records, specimen, typed))
   match matches {
     [] => {
-      @dialog = :find(typed)
+      @dialog = :find("")
       @notice = :problem("No sheet has the barcode {labels.tidy(typed)}.")
     }
     [only] => @open_all_at(only.barcode)

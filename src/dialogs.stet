@@ -8,6 +8,7 @@ import ./details
 import ./entries { Dossier }
 import ./finder { Match }
 import ./forms { Form }
+import ./labels
 import ./layout { Room }
 import ./picker { Choice, Picker }
 import ./styles
@@ -121,13 +122,17 @@ fn name_chooser(edit app: App, purpose: Purpose, picker: Picker, today: Date, sc
 fn barcode_prompt(edit app: App) {
   ui.dialog("find", "Find a sheet", width: width, () => {
     var entered: Text? = none
-    if edit app.dialog is some(:find(typed)) and forms.field("Barcode", edit typed) {
-      entered = typed
+    if edit app.dialog is some(:find(typed)) {
+      is_entered = forms.field("Barcode", edit typed)
+      if not labels.is_blank(typed) {
+        app.notice = none
+        if is_entered { entered = typed }
+      }
     }
 
     notice_line(app.notice)
     if entered is some(barcode) { app.find_sheet(barcode) }
-    if ui.is_pressed(:escape, help: "cancel") { app.dialog = none }
+    if ui.is_pressed(:escape, help: "cancel") { (app.dialog, app.notice) = (none, none) }
   })
 }
 

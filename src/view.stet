@@ -1,6 +1,7 @@
 // What the screen shows, and what each key does.
 import time { Date }
 import extra/term_ui as ui
+import extra/tui
 import ./app { App, Notice }
 import ./change { SeenName }
 import ./collection { Collection }
@@ -18,15 +19,21 @@ const rows_for_summary = 17
 
 // This runs again after every key, so it changes the state only inside a handler.
 pub fn show(edit app: App, today: Date) {
-  // A notice lasts until the next key, which then does what it usually does.
   ui.intercept_keys(event => {
-    app.notice = none
+    if ends_notice(app, event) { app.notice = none }
     if event == keyboard.doubt { app.is_in_doubt = true }
     if event is :key(:char('g'), :ctrl) { app.is_in_doubt = false }
     false
   })
 
   ui.with_size((columns, rows) => whole_screen(edit app, today, Room { columns, rows }))
+}
+
+// A notice lasts until the next key, which then does what it usually does. But a line feed is just
+// the end of a scanner's Enter, and the barcode field keeps its notice until the next scan.
+fn ends_notice(app: App, event: tui.Event) -> Bool {
+  is_line_feed = event is :key(:char('j'), :ctrl)
+  not is_line_feed and app.dialog is not some(:find(_))
 }
 
 fn whole_screen(edit app: App, today: Date, screen: Room) {

@@ -2,7 +2,6 @@
 import io
 import system { FakeDisk }
 import tasks
-import extra/tui
 import ./entries
 import ./storage
 
@@ -892,8 +891,10 @@ test "part of a barcode or a blank finds nothing, and the field stays open" {
   typed = each("H000", "000101", "K", "", " ", "\u{200b}")
   var user = User.new()
   screen = user.press("sym nov\rj{find}{paste(typed)}\r")
-  expect screen.contains("No sheet has the barcode {labels.visible(typed)}.")
-  expect user.app.dialog is some(:find(kept)) and kept == typed
+  is_blank = labels.is_blank(typed)
+  expect dialog_lines(screen)[1..]
+    == if is_blank { [] } else { ["No sheet has the barcode {typed}."] }
+  expect user.app.dialog is some(:find(kept)) and kept == if is_blank { typed } else { "" }
   expect listed(user.press(escape)) == "H0001 H0002 H0003" and user.selection().contains("H0002")
 }
 
@@ -936,7 +937,7 @@ test "a barcode is looked for in the file as it is at Enter" {
   bo.press("\x13nH0008\r\r\r")
   expect ann.press("H000\r").contains("No sheet has the barcode H000.")
   bo.press("nH0009\r\r\r")
-  ann.press("9\r")
+  ann.press("H0009\r")
   expect ann.selection().contains("H0009")
 }
 

@@ -103,7 +103,7 @@ pub fn run(sizes: Sizes) {
   // loses its day, and then its duplicate with no barcode is withdrawn.
   last = "H{(sizes.specimens - 1).zero_pad(6)}"
   press(terminal, edit screen, "\x02P-\r", "No sheet has the barcode P-.")
-  press(terminal, edit screen, "{last}\r", "╭ {last}")
+  press(terminal, edit screen, "P-{last}\r", "╭ {last}")
   press(terminal, edit screen, "e", "Entries of {last}")
   press(terminal, edit screen, "j\r\r", "Corrected by")
   press(terminal, edit screen, "er\r\x7f\x7f\x7f\rA. Ng\r\r", "by L. Berger, 1984-03 ")
