@@ -1742,3 +1742,16 @@ test "a scanner's line feed wipes no message, whichever form it ends" {
   var user = User.new()
   expect user.press("{keys}\r\n").contains(message)
 }
+
+test "a small window shows the selected specimen's row" {
+  var user = User.new(each((40, 8), (40, 10), (40, 12), (80, 8)))
+  expect listed(user.press("aster nov\r")).contains("H0001")
+  expect listed(user.press("j")).contains("H0003")
+}
+
+test "a small window shows the selected specimen's row under the warning" {
+  var user = User.new(each((40, 8), (80, 10)))
+  Mishap.removed.happen()
+  screen = user.press("aster nov\r")
+  expect listed(screen).contains("H0001") and screen.contains("What's shown may be out of date.")
+}
