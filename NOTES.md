@@ -63,4 +63,6 @@
 - Enter opens the name that was highlighted, and going back to the search keeps it highlighted, with the same text, whatever anyone has saved or been refused meanwhile. A name that Ctrl-N adds there is highlighted likewise. If the highlighted name has been deleted, Enter leaves the search open, with "There's no name X."
 - If those keys find the file missing or unreadable, browsing goes on with the records that the screen had. Until the file is read or saved again, the screen says why, and that they may be out of date. A new collection that has no file yet gets no warning.
 - Browsing never writes or creates the file, and never waits for someone else's save. A save waits up to 30 seconds for one.
+- When rows are short, the reminder of the keys gives way first, then all but the selected row of the list, then the heading. A specimen's summary is shown only if that leaves room for the list.
+- A message or a warning is cut at 3 rows, or at about 240 characters' worth in a narrow window, or sooner if it would hide the selected row. If there's one of each, both are shown. In a dialog, the fields scroll to make room for a message.
 - The exit code is 0 after quitting, 130 after Ctrl-C, and 1 if the file, the time zone or the terminal can't be used.

@@ -78,6 +78,8 @@ A note with no `became` is a withdrawal. A note only quotes, so its names needn'
 
 On a terminal of 80 by 24 or more, a name of up to 200 characters is shown in full while it's highlighted in a list, while it's typed for Ctrl-N, and in the form that follows. Other rows may be cut, and so may a longer name. A smaller terminal shows as much as fits.
 
+On a terminal of at least 40 by 8, the selected specimen's row and any message or warning are on the screen unless a dialog covers them. The reminder of the keys gives way first, and a very long message is cut.
+
 You needn't wait for the program. Keys that you press while it starts, saves, waits for someone else's save or reads the file count afterwards, in order.
 
 The limit is an Esc that reaches the program within 50 ms of the next key, as it can over a slow connection. A terminal sends Alt-B as Esc and `b`, and Home as Esc, `O` and `H`, so only the pause tells them apart.

@@ -4,6 +4,7 @@ import extra/tui { Style }
 import ./collection { AnnotationId, Collection, SpecimenId }
 import ./entries { Note }
 import ./labels
+import ./layout
 import ./page { Row }
 import ./styles
 import ./taxonomy { NameId, Resolution, Taxonomy }
@@ -36,13 +37,22 @@ fn style_of(current: Resolution) -> Style {
   if current is :looped(_) { styles.problem } else { Style {} }
 }
 
+const most_status_rows = 2
+
 pub fn name_heading(names: Taxonomy, name: NameId) {
   ui.label(names.spelling(name), style: styles.heading)
+  (text, style) = status(names, name)
+  ui.column(height: :at_most(most_status_rows), () => ui.text(text, style: style))
+}
+
+pub fn heading_rows(names: Taxonomy, name: NameId, columns: Size) -> Size {
+  1 + min(layout.rows_for(status(names, name).0, columns), most_status_rows)
+}
+
+fn status(names: Taxonomy, name: NameId) -> (Text, Style) {
   current = names.resolve(name)
-  if current == :accepted(name) { return ui.label("Accepted name", style: styles.muted) }
-  ui.column(height: :at_most(2), () => {
-    ui.text("Synonym. Current name: {names.describe(current)}", style: style_of(current))
-  })
+  if current == :accepted(name) { return ("Accepted name", styles.muted) }
+  ("Synonym. Current name: {names.describe(current)}", style_of(current))
 }
 
 pub fn specimen_summary(records: Collection, id: SpecimenId) {

@@ -11,11 +11,19 @@ import ./forms { Form }
 import ./keyboard
 import ./labels
 import ./layout { Room }
+import ./notices
 import ./page { Page }
 import ./styles
 
 // With fewer rows than this, a specimen's summary would crowd out the list.
 const rows_for_summary = 17
+
+// Each has a border and the selected row, below the columns' titles or a field and a separator.
+const least_list_rows = 4
+const least_search_rows = 5
+
+// So many more rows of a list are worth more than the reminder of the keys.
+const more_list_rows = 2
 
 // This runs again after every key, so it changes the state only inside a handler.
 pub fn show(edit app: App, today: Date) {
@@ -36,7 +44,27 @@ fn ends_notice(app: App, event: tui.Event) -> Bool {
   not is_line_feed and app.dialog is not some(:find(_))
 }
 
+// The rows go first to the list and what's selected in it, then to the messages, then to the
+// heading and a few more of the list, and last to the reminder of the keys.
 fn whole_screen(edit app: App, today: Date, screen: Room) {
+  // An open dialog shows the notice itself, since it could cover these lines.
+  notice: Notice? = if app.dialog is none { copy app.notice } else { none }
+  warning = app.warning.map(text => Notice.problem(text))
+
+  // A warning's first row says what matters, so it's all that a notice has to leave.
+  least_rows = if app.page is none { least_search_rows } else { least_list_rows }
+  spare_rows = layout.left_over(screen.rows, least_rows)
+  notice_rows = min(
+    notices.rows_for(notice, screen.columns),
+    layout.left_over(spare_rows, if warning is none { 0 } else { 1 }),
+  )
+
+  warning_rows = min(notices.rows_for(warning, screen.columns), spare_rows - notice_rows)
+  rows_left = layout.left_over(screen.rows, notice_rows + warning_rows + wanted_rows(app, screen))
+
+  // A row is kept for a message, so that the list seldom moves.
+  blank_rows = if notice_rows + warning_rows == 0 { min(rows_left, 1) } else { 0 }
+
   if edit app.page is some(shown) {
     ui.with_size((_, rows) => specimen_page(app.catalog.collection, edit shown, rows))
     page_keys(edit app)
@@ -44,11 +72,24 @@ fn whole_screen(edit app: App, today: Date, screen: Room) {
     name_search(edit app)
   }
 
-  // An open dialog shows the notice itself, since it could cover this line.
-  notice = if app.dialog is none { app.notice } else { none }
-  dialogs.notice_line(notice else app.warning.map(warning => Notice.problem(warning)))
+  notices.show(notice, notice_rows + blank_rows)
+  notices.show(warning, warning_rows)
   dialogs.show(edit app, today, screen)
-  ui.key_help()
+  ui.column(height: :at_most(rows_left - blank_rows), () => ui.key_help())
+}
+
+// Returns the height that the search or the page gets before the reminder of the keys has any.
+fn wanted_rows(app: App, screen: Room) -> Int {
+  border = 2
+  columns = layout.left_over(screen.columns, border)
+  shown =
+    app.page else return border + app.search.rows_needed(app.catalog, columns) + more_list_rows
+  heading_rows = match shown.name {
+    some(name) => details.heading_rows(app.catalog.collection.taxonomy, name, columns)
+    none => 1
+  }
+
+  heading_rows + least_list_rows + min(layout.left_over(shown.rows.size, 1), more_list_rows)
 }
 
 fn name_search(edit app: App) {
@@ -71,7 +112,8 @@ fn name_search(edit app: App) {
 }
 
 fn specimen_page(records: Collection, edit shown: Page, rows: Size) {
-  ui.column(padding: (1, 0), () => match shown.name {
+  heading_height = ui.Length.at_most(layout.left_over(rows, least_list_rows))
+  ui.column(height: heading_height, padding: (1, 0), () => match shown.name {
     some(name) => details.name_heading(records.taxonomy, name)
     none => ui.label("All specimens", style: styles.heading)
   })
