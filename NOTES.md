@@ -65,4 +65,5 @@
 - Browsing never writes or creates the file, and never waits for someone else's save. A save waits up to 30 seconds for one.
 - When rows are short, the reminder of the keys gives way first, then all but the selected row of the list, then the heading. A specimen's summary is shown only if that leaves room for the list.
 - A message or a warning is cut at 3 rows, or at about 240 characters' worth in a narrow window, or sooner if it would hide the selected row. If there's one of each, both are shown. In a dialog, the fields scroll to make room for a message.
+- Keys that are already waiting behind a Ctrl-Z are dropped, since they were meant for the shell.
 - The exit code is 0 after quitting, 130 after Ctrl-C, and 1 if the file, the time zone or the terminal can't be used.

@@ -90,7 +90,7 @@ fn restate(event: tui.Event, sent: [u8], is_alone: Bool) -> List<u8> {
 // The keys that have been heard, and that the screen hasn't yet asked for.
 type Backlog { batches: Deque<List<u8>> = Deque(), has_ended: Bool = false }
 
-locked port Heard = Backlog { add, close, is_closed, next }
+locked port Heard = Backlog { add, close, forget, is_closed, next }
 default Heard = Backlog {}
 
 const heard_more = tasks.Notify.new()
@@ -105,6 +105,8 @@ fn Backlog.close(edit self) {
   heard_more.wake_all()
 }
 
+fn Backlog.forget(edit self) { @batches = Deque() }
+
 fn Backlog.is_closed(self) -> Bool { @has_ended }
 
 fn Backlog.next(edit self, max_bytes: Size) -> ScreenIo.read? {
@@ -117,10 +119,16 @@ fn Backlog.next(edit self, max_bytes: Size) -> ScreenIo.read? {
 pub data Relay {}
 
 pub Relay is ScreenIo {
-  forward size, palette, is_full_screen, hold, release, draw, write, wait_for_resize, suspend
+  forward size, palette, is_full_screen, hold, release, draw, write, wait_for_resize
 
   fn read(self, max_bytes: Size) -> ScreenIo.read {
     :ok(answer) = heard_more.wait_for_item(() => Heard.next(max_bytes)) else return :canceled
     answer
+  }
+
+  // What was typed behind a Ctrl-Z was meant for the shell.
+  fn suspend(self) -> ScreenIo.suspend {
+    Heard.forget()
+    ScreenIo.suspend()
   }
 }

@@ -462,3 +462,22 @@ test "after keys that could be others, nothing is saved until Ctrl-G" {
     expect read_file("plants.json") != sample.utf8_lossy()
   })
 }
+
+// Had the user waited, those keys would have gone to their shell.
+test "what's typed behind a Ctrl-Z during a save isn't taken as commands afterwards" {
+  waits_for_another = each(false, true)
+  scenarios.run(main, autostart: false, () => {
+    write_file("plants.json", sample)
+    herbarium = start_on_terminal()
+    press(herbarium, "isoetes\raNY\r", "New duplicate of H0005")
+    set_disk_fault(:slow(2s))
+    if waits_for_another { type_by_hand(start_on_terminal(), "Z\x0e") }  // Ctrl-N
+    type_by_hand(herbarium, "\r\x1als\r")
+    wait(10s)
+    herbarium.signal(:cont)
+    wait(10s)
+    expect read_file("plants.json") is some(saved)
+      and saved.count(`"NY"`) == 2
+      and saved.count("synonym_of") == 6
+  })
+}
