@@ -1,5 +1,8 @@
 # Notes
 
+## Open question
+- Should Alt-B, Alt-D, Alt-F and Alt-Backspace also hold up saves until Ctrl-G? Each has the same bytes as Esc and one more key. Nobody presses two keys at one instant, but a connection that stalled could deliver just that pair together, and the Esc would then be lost, which rule 13 forbids. For now they're taken at face value when they arrive alone, as are the arrows, Home and the like, since otherwise ordinary editing would keep stopping saves.
+
 ## Rules that must always hold
 1. The name shown as current is the end of the synonym chain, or a reported loop that lists the names in it.
 2. Looking up a name never hangs, however the synonyms are linked.
@@ -63,7 +66,7 @@
 - Enter opens the name that was highlighted, and going back to the search keeps it highlighted, with the same text, whatever anyone has saved or been refused meanwhile. A name that Ctrl-N adds there is highlighted likewise. If the highlighted name has been deleted, Enter leaves the search open, with "There's no name X."
 - If those keys find the file missing or unreadable, browsing goes on with the records that the screen had. Until the file is read or saved again, the screen says why, and that they may be out of date. A new collection that has no file yet gets no warning.
 - Browsing never writes or creates the file, and never waits for someone else's save. A save waits up to 30 seconds for one.
-- When rows are short, the reminder of the keys gives way first, then all but the selected row of the list, then the heading. A specimen's summary is shown only if that leaves room for the list.
-- A message or a warning is cut at 3 rows, or at about 240 characters' worth in a narrow window, or sooner if it would hide the selected row. If there's one of each, both are shown. In a dialog, the fields scroll to make room for a message.
+- The reminder of the keys gets only the rows that are left after the heading, any message and up to three rows of the list. With fewer still, the list shrinks to its selected row, and then the heading gives way. Below 13 rows, a form has no reminder.
+- A message or a warning is cut at 3 rows, or at as many as 240 characters fill in a narrow window, or sooner if it would hide the selected row. If there's one of each, both are shown. In a dialog, the fields scroll to make room for a message.
 - Keys that are already waiting behind a Ctrl-Z are dropped, since they were meant for the shell.
 - The exit code is 0 after quitting, 130 after Ctrl-C, and 1 if the file, the time zone or the terminal can't be used.

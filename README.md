@@ -73,10 +73,10 @@ A note with no `became` is a withdrawal. A note only quotes, so its names needn'
 | `c` | Show the picked name's whole synonym chain |
 | `s`, `u` | Sink the picked name as a synonym of another, or make it accepted again |
 | `x` | Delete the picked name |
-| `/`, Esc | Start a new search, or go back to the last one. Esc also closes a dialog |
+| `/`, Esc | Start a new search, or go back to the last one as you left it. Esc also closes a dialog |
 | `q` | Quit |
 
-On a terminal of 80 by 24 or more, a name of up to 200 characters is shown in full while it's highlighted in a list, while it's typed for Ctrl-N, and in the form that follows. Other rows may be cut, and so may a longer name. A smaller terminal shows as much as fits.
+On a terminal of 80 by 24 or more, a name of up to 200 characters is shown in full while it's highlighted in a list, while it's typed for Ctrl-N, and in the form that follows. Other rows may be cut, and so may a longer name. A smaller terminal shows as much as fits. When a name is being sunk, the dialog also gives that name in full, unless the others leave it no room.
 
 On a terminal of at least 40 by 8, the selected specimen's row and any message or warning are on the screen unless a dialog covers them. The reminder of the keys gives way first, and a very long message is cut.
 
@@ -149,5 +149,7 @@ That the screen opens only a name that exists, that the entry it passes on is on
 - That a saved change outlasts a power failure, a failed save leaves the file whole, users who share a file keep each other's changes, and a save waits 30 seconds for another.
 - That nothing is saved while an open file is missing or unreadable, and that "Couldn't save" means that the file wasn't changed.
 - That a new search and a list that has just opened show what's in the file, and that browsing doesn't wait for a save. A change is found by the file's size, identity and times, and by a checksum until those times are 3 seconds old.
+- That keys do the same whether or not the program was busy, and that saves are held up after keys that could be others.
+- That a long name can be read in full, and that a small terminal shows what's selected and each message.
 - The search, the screens and the keys, the order of a list of specimens or of the other matches for a barcode, today's date, the warning about a date in the future, and the wording of a loop, a refusal or a complaint about the file.
 - Size. With 100,000 specimens and 50,000 names (slow/large.stet), starting or taking up someone else's change took half a second to a second, saving a change or a correction a little over a second, and finding a barcode under a tenth of one. Finding that the file is unchanged takes about 20 ms just after a change, and next to nothing later.

@@ -1,5 +1,7 @@
 # Reviews
 
+Both bugs below have since been fixed, as have the long names that couldn't be told apart and the small terminals with no room for a specimen. The question about dates is settled as it was built.
+
 ## 2027-01-07, at e232fb7
 
 I read the code and its claims, and typed into the built program on a terminal. I found one small bug, and no lost data, wrong current name or panic.
