@@ -4,6 +4,10 @@ import server/scenarios {
   HostProcess, becomes_true, main_host, power_loss, read_file, run_command, set_disk_fault,
   start_command, wait, write_file,
 }
+import /test/keystrokes {
+  add_as_new, allow_saves, alt, clear_field, down, escape, find, home, interrupt, list_all, paste,
+  quit, suspend,
+}
 
 with scenarios
 
@@ -33,7 +37,7 @@ test "it lists the file's names until the user quits" {
     write_file("plants.json", two_names)
     herbarium = start_on_terminal()
     expect screen(herbarium).contains("Aster amellus") and screen(herbarium).contains("Poa annua")
-    herbarium.type_text("\x11")  // Ctrl-Q
+    herbarium.type_text(quit)
     expect herbarium.wait_for_exit(1s) == 0
   })
 }
@@ -41,7 +45,7 @@ test "it lists the file's names until the user quits" {
 test "Ctrl-C isn't a success, and browsing creates no file" {
   scenarios.run(main, autostart: false, () => {
     herbarium = start_on_terminal()
-    herbarium.type_text("\x03")
+    herbarium.type_text(interrupt)
     expect herbarium.wait_for_exit(1s) == 130 and read_file("plants.json") is none
   })
 }
@@ -142,7 +146,7 @@ test "users who save at the same moment all keep their changes" {
   scenarios.run(main, autostart: false, () => {
     names = ["Carex nigra", "Juncus effusus", "Luzula pilosa"]
     users = names.map(_ => start_on_terminal())
-    for at, user in users { user.type_text("{names[at]}\x0e") }
+    for at, user in users { user.type_text("{names[at]}{add_as_new}") }
     for user in users { press(user, "", "Added the name.") }
 
     saved = read_file("plants.json") else panic("the first change creates the file")
@@ -154,7 +158,7 @@ test "of users who add one sheet at the same moment, just one succeeds" {
   scenarios.run(main, autostart: false, () => {
     write_file("plants.json", sample)
     users = List.filled_by(3, _ => start_on_terminal())
-    for at, user in users { press(user, "\x13{"j".repeat(at)}aP\rP0042", "P0042") }  // Ctrl-S
+    for at, user in users { press(user, "{list_all}{"j".repeat(at)}aP\rP0042", "P0042") }
     for user in users { user.type_text("\r") }
     wait(5s)
 
@@ -169,9 +173,8 @@ test "of users who withdraw one entry at the same moment, just one succeeds" {
     write_file("plants.json", sample)
     users = List.filled_by(3, _ => start_on_terminal())
 
-    // Ctrl-B
     for user in users {
-      press(user, "\x02H0002\rejwA. Ng\r", "Withdraw this entry of H0002")
+      press(user, "{find}H0002\rejwA. Ng\r", "Withdraw this entry of H0002")
     }
 
     for user in users { user.type_text("\r") }
@@ -191,10 +194,10 @@ test "a save waits 30 seconds for someone else's, and then gives up" {
     ann = start_on_terminal()
     bo = start_on_terminal()
     set_disk_fault(:slow(40s))
-    ann.type_text("Carex nigra\x0e")
+    ann.type_text("Carex nigra{add_as_new}")
     wait(1s)
     set_disk_fault(:ok)  // Ann's sync has begun, so only hers is slow.
-    bo.type_text("Zea mays\x0e")
+    bo.type_text("Zea mays{add_as_new}")
     wait(29s)
     expect not screen(bo).contains("Couldn't save")
     wait(2s)
@@ -203,7 +206,7 @@ test "a save waits 30 seconds for someone else's, and then gives up" {
     wait(10s)
     press(ann, "", "Added the name.")
     expect read_file("plants.json")?.contains("Zea mays") == false
-    press(bo, "\x0e", "Added the name.")
+    press(bo, add_as_new, "Added the name.")
     expect read_file("plants.json") is some(saved)
       and saved.contains("Carex nigra")
       and saved.contains("Zea mays")
@@ -216,21 +219,21 @@ test "browsing doesn't wait for someone else's save, and shows it once it's done
     ann = start_on_terminal()
     bo = start_on_terminal()
     set_disk_fault(:slow(40s))
-    ann.type_text("\x13nH0007\r\r\r")
+    ann.type_text("{list_all}nH0007\r\r\r")
     wait(1s)
     set_disk_fault(:ok)  // Ann's sync has begun, so only hers is slow.
-    press(bo, "\x13", "6 specimens")
+    press(bo, list_all, "6 specimens")
     expect not screen(bo).contains("out of date")
 
     wait(40s)
     press(ann, "", "Added H0007")
-    press(bo, "/\x13", "7 specimens")
+    press(bo, "/{list_all}", "7 specimens")
   })
 }
 
 test "a change that was shown as saved outlasts a power failure" {
   scenarios.run(main, autostart: false, () => {
-    press(start_on_terminal(), "Carex nigra\x0e", "Added the name.")
+    press(start_on_terminal(), "Carex nigra{add_as_new}", "Added the name.")
     power_loss()
     expect screen(start_on_terminal()).contains("Carex nigra")
   })
@@ -242,7 +245,7 @@ test "whatever fails during a save, the file has all of the old records or all o
     herbarium = start_on_terminal()
     press(herbarium, "Carex nigra", "Carex nigra")
     simulate(() => {
-      herbarium.type_text("\x0e")
+      herbarium.type_text(add_as_new)
       wait(1s)
     })
 
@@ -258,7 +261,7 @@ test "whatever fails during a correction, the file has both it and its note, or 
   scenarios.run(main, autostart: false, () => {
     write_file("plants.json", sample)
     herbarium = start_on_terminal()
-    press(herbarium, "\x02H0006\re\r\r, north\rA. Ng\r", "A. Ng")  // Ctrl-B
+    press(herbarium, "{find}H0006\re\r\r, north\rA. Ng\r", "A. Ng")
     simulate(() => {
       herbarium.type_text("\r")
       wait(1s)
@@ -267,7 +270,7 @@ test "whatever fails during a correction, the file has both it and its note, or 
     was_confirmed = screen(herbarium).contains("Corrected the entry.")
     power_loss()
     restarted = start_on_terminal()
-    press(restarted, "\x02H0006\rh", "History of H0006")
+    press(restarted, "{find}H0006\rh", "History of H0006")
     shown = screen(restarted)
     is_corrected = shown.contains("Locality      Herbarium car park, north")
     expect shown.contains("2027-03-01  Corrected by A. Ng") == is_corrected
@@ -281,7 +284,7 @@ test "whatever fails while browsing, a list that opens is up to date or warns, a
     herbarium = start_on_terminal()
     write_file("plants.json", sample)
     simulate(() => {
-      herbarium.type_text("p\x13")  // Ctrl-S
+      herbarium.type_text("p{list_all}")
       wait(1s)
     })
 
@@ -293,10 +296,6 @@ test "whatever fails while browsing, a list that opens is up to date or warns, a
     expect read_file("plants.json") == sample.utf8_lossy()
   })
 }
-
-const escape = "\x1b"
-const clear_field = "\x15"  // Ctrl-U
-const find = "\x02"         // Ctrl-B
 
 // Presses each key by itself, as a person does.
 fn type_by_hand(herbarium: HostProcess, keys: Str) {
@@ -341,7 +340,7 @@ fn outcome(keys: [Str], busy: Busy) -> (Text, Text?) {
   other = start_command(file, has_terminal: true)
   press(other, "Zea mays", "No name matches.")
   if busy is :waiting_to_save { set_disk_fault(:slow(20s)) }
-  other.type_text("\x0e")  // Ctrl-N
+  other.type_text(add_as_new)
   wait(1s)
 
   set_disk_fault(:ok)
@@ -367,11 +366,11 @@ table Stroke   | keys: List<Str> {
   escape       | [escape]
   enter        | ["\r"]
   clear        | [clear_field]
-  down         | ["\x1b[B"]
-  home         | ["\x1bOH"]
-  word_back    | ["\x1bb"]
-  other_alt    | ["\x1bs"]
-  pasted       | ["\x1b[200~poa\x1b[201~"]
+  down         | [down]
+  home         | [home]
+  word_back    | [alt("b")]
+  other_alt    | [alt("s")]
+  pasted       | [paste("poa")]
   sink         | ["s"]
   duplicate    | ["a", "K"]
   back_then_b  | [escape, "b"]
@@ -410,7 +409,7 @@ test "an Esc that arrives in a rush of keys still counts" {
     ("{escape}{clear_field}sym nov\r", "3 specimens"),
     ("{escape}{find}H0001\r", "╭ H0001"),
     ("{escape}{escape}Poa annua\r", "0 specimens"),
-    ("h{escape}{escape}{escape}\x1b[B\r", " Aster puniceus\n"),
+    ("h{escape}{escape}{escape}{down}\r", " Aster puniceus\n"),
     ("h{escape}aK\r\r", "Added the duplicate."),
   )
 
@@ -426,7 +425,7 @@ test "Alt-B still goes back a word in a field, and Home to its start" {
   scenarios.run(main, autostart: false, () => {
     write_file("plants.json", sample)
     herbarium = start_on_terminal()
-    for keys in ["isoetes\raBotanic Garden", "\x1bb", "old ", "\x1bOH"] {
+    for keys in ["isoetes\raBotanic Garden", alt("b"), "old ", home] {
       herbarium.type_text(keys)
       wait(100ms)
     }
@@ -443,7 +442,7 @@ test "after keys that could be others, nothing is saved until Ctrl-G" {
     ["aK{escape}dpoa\r\r"],
     ["aK{escape}OPHRYS\r\r"],
     ["aK{escape}[sic]\r\r"],
-    ["aK", "\x1bs", "\r"],
+    ["aK", alt("s"), "\r"],
   )
 
   scenarios.run(main, autostart: false, () => {
@@ -458,7 +457,7 @@ test "after keys that could be others, nothing is saved until Ctrl-G" {
     expect screen(herbarium).contains("Not saved: some keys ran together.")
     type_by_hand(herbarium, "\r\r\r")
     expect read_file("plants.json") == sample.utf8_lossy()
-    type_by_hand(herbarium, "\x07\r")
+    type_by_hand(herbarium, "{allow_saves}\r")
     expect read_file("plants.json") != sample.utf8_lossy()
   })
 }
@@ -471,8 +470,8 @@ test "what's typed behind a Ctrl-Z during a save isn't taken as commands afterwa
     herbarium = start_on_terminal()
     press(herbarium, "isoetes\raNY\r", "New duplicate of H0005")
     set_disk_fault(:slow(2s))
-    if waits_for_another { type_by_hand(start_on_terminal(), "Z\x0e") }  // Ctrl-N
-    type_by_hand(herbarium, "\r\x1als\r")
+    if waits_for_another { type_by_hand(start_on_terminal(), "Z{add_as_new}") }
+    type_by_hand(herbarium, "\r{suspend}ls\r")
     wait(10s)
     herbarium.signal(:cont)
     wait(10s)

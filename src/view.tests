@@ -4,14 +4,12 @@ import system { FakeDisk }
 import tasks
 import ./entries
 import ./storage
+import /test/keystrokes {
+  add_as_new, backspace, clear_field, down, escape, find, left, list_all, page_down, paste,
+}
 
 const sample: [u8] = embed "../sample/collection.json"
-const down = "\x1b[B"
-const add_as_new = "\x0e"  // Ctrl-N
 const today = Date { year: 2027, month: 1, day: 7 }
-const clear_field = "\x15"  // Ctrl-U
-const find = "\x02"         // Ctrl-B
-const escape = "\x1b"
 
 fn disk_with_sample() -> FakeDisk {
   var disk = FakeDisk.new()
@@ -112,7 +110,7 @@ test "a specimen that has since been determined as something else is dimmed" {
 
 test "specimens are listed by barcode, compared as text" {
   var user = User.new()
-  expect listed(user.press("\x13nH009\r\r\rnH0000\r\r\rnH0010\r\r\r"))
+  expect listed(user.press("{list_all}nH009\r\r\rnH0000\r\r\rnH0010\r\r\r"))
     == "H0000 H0001 H0002 H0003 H0004 H0005 H0006 H0010 H009 "
 }
 
@@ -136,7 +134,7 @@ test "a specimen whose name leads into a loop shows the loop" {
 
 test "an undetermined specimen is in the list of all of them" {
   var user = User.new()
-  expect listed(user.press("\x13")) == "H0001 H0002 H0003 H0004 H0005 H0006"  // Ctrl-S
+  expect listed(user.press(list_all)) == "H0001 H0002 H0003 H0004 H0005 H0006"
   user.press("jjjjj")
   expect user.selection().contains("H0006   (undetermined)")
   expect user.press("h").contains("No determinations")
@@ -243,16 +241,16 @@ table Edit      | keys: Str                      | last_key: Str | success: Str 
   delete_name   | "poa anua\rx"                  | "y"           | "Deleted Poa anua."
   sink          | "poa anua\rspoa annua"         | "\r"          | "is now a synonym"
   reinstate     | "virgulus\ru"                  | "y"           | "is accepted again."
-  add_specimen  | "\x13nH0007\r\r"               | "\r"          | "Added H0007"
-  add_duplicate | "\x13aNY\r"                    | "\r"          | "Added the duplicate."
+  add_specimen  | "{list_all}nH0007\r\r"         | "\r"          | "Added H0007"
+  add_duplicate | "{list_all}aNY\r"              | "\r"          | "Added the duplicate."
   determine     | "isoetes\rdpoa annua\rA. Ng\r" | "\r"          | "Added the determination."
-  correct       | "\x13e\rX\r\rA. Ng\r"          | "\r"          | "Corrected the entry."
-  withdraw      | "\x13ejwA. Ng\r"               | "\r"          | "Withdrew the entry."
+  correct       | "{list_all}e\rX\r\rA. Ng\r"    | "\r"          | "Corrected the entry."
+  withdraw      | "{list_all}ejwA. Ng\r"         | "\r"          | "Withdrew the entry."
 }
 
 test "a save that fails after the file was replaced says that it may have worked" {
   var user = User.new()
-  user.press("\x13aNY\r")
+  user.press("{list_all}aNY\r")
   Fs.syncs_before_failure = 1  // The new file's sync works, and its folder's doesn't.
   screen = user.press("\r")
   expect Fs.files["plants.json"].utf8_lossy().count(`"NY"`) == 2
@@ -582,7 +580,7 @@ test "a specimen that's added on a name's page is then determined as that name" 
 
 test "a barcode can't be used twice" {
   var user = User.new()
-  expect user.press("\x13nh0001\rA. Ng 1\r\r").contains("There's already a specimen h0001.")
+  expect user.press("{list_all}nh0001\rA. Ng 1\r\r").contains("There's already a specimen h0001.")
   expect Fs.files["plants.json"] == sample
   user.press("\t{clear_field}H0007\r\r\r")
   expect user.selection().contains("H0007   (undetermined)")
@@ -597,7 +595,7 @@ test "a duplicate is added to the selected specimen alone" {
 
 test "a sheet that another specimen has is refused, and the form can be corrected" {
   var user = User.new()
-  screen = user.press("\x13jaK\rK000101\r")
+  screen = user.press("{list_all}jaK\rK000101\r")
   expect screen.contains("K (K000101) is already a duplicate of H0001.")
   expect screen.contains("Institution   K ") and screen.contains("Barcode there K000101 ")
   expect Fs.files["plants.json"] == sample
@@ -606,27 +604,28 @@ test "a sheet that another specimen has is refused, and the form can be correcte
 
 test "a specimen can't have one sheet twice, however that's typed" {
   var user = User.new()
-  expect user.press("\x13a k \rk000101\r").contains("K (K000101) is already a duplicate of H0001.")
+  expect user.press("{list_all}a k \rk000101\r")
+    .contains("K (K000101) is already a duplicate of H0001.")
   expect user.press(escape).contains("Duplicates    K (K000101), NY ")
   expect Fs.files["plants.json"] == sample
 }
 
 test "any number of duplicates without a barcode may go to one institution" {
   var user = User.new()
-  expect user.press("\x13aNY\r\r").contains("Duplicates    K (K000101), NY, NY ")
+  expect user.press("{list_all}aNY\r\r").contains("Duplicates    K (K000101), NY, NY ")
   expect user.press("jaNY\r\r").contains("Duplicates    MO, NY ")
 }
 
 test "a barcode may be another institution's too, or one of our own" {
   var user = User.new()
-  screen = user.press("\x13jaBM\rK000101\raK\rH0001\raKK\r000101\r")
+  screen = user.press("{list_all}jaBM\rK000101\raK\rH0001\raKK\r000101\r")
   expect screen.contains("Duplicates    MO, BM (K000101), K (H0001), KK (000101) ")
 }
 
 test "a sheet that someone else has just added is refused" {
   var ann = User.new(), bo = User.new()
-  bo.press("\x13jjjjaP\rP0042")
-  expect ann.press("\x13jjaP\rP0042\r").contains("Added the duplicate.")
+  bo.press("{list_all}jjjjaP\rP0042")
+  expect ann.press("{list_all}jjaP\rP0042\r").contains("Added the duplicate.")
   expect bo.press("\r").contains("P (P0042) is already a duplicate of H0003.")
   expect Fs.files["plants.json"].utf8_lossy().count("P0042") == 1
 }
@@ -643,7 +642,7 @@ test "a file that's edited to have one sheet twice while it's open isn't overwri
 test "someone who only browses sees others' changes" {
   var ann = User.new(), bo = User.new()
   ann.press("poa annua")
-  bo.press("poa anua\rspoa annua\r/\x13jjjjjdpoa anua\rBo\r\r")
+  bo.press("poa anua\rspoa annua\r/{list_all}jjjjjdpoa anua\rBo\r\r")
   expect ann.press("\r").contains("H0006   Poa annua")
 
   ann.press("/")
@@ -658,10 +657,10 @@ table Look     | keys: Str   | last_key: Str {
   last_search  | "isoetes\r" | escape
   clear        | "zzz"       | escape
   first_letter | ""          | "i"
-  first_paste  | ""          | "\x1b[200~iso\x1b[201~"
+  first_paste  | ""          | paste("iso")
   after_space  | " "         | "i"
   open_name    | "isoetes"   | "\r"
-  open_all     | ""          | "\x13"
+  open_all     | ""          | list_all
 }
 
 test "each way of looking shows a name as it now is, and writes nothing" {
@@ -705,13 +704,13 @@ test "Enter on a name that has been deleted opens nothing" {
 test "a file that has been moved away can still be browsed, with a warning until it's back" {
   var user = User.new()
   io.rename("plants.json", "away.json")
-  screen = user.press("\x13")
+  screen = user.press(list_all)
   expect listed(screen) == "H0001 H0002 H0003 H0004 H0005 H0006"
   expect screen.contains("What's shown may be out of date. The file has been moved or deleted.")
   expect user.press("j").contains("out of date") and not Fs.files.has("plants.json")
 
   io.rename("away.json", "plants.json")
-  screen_after = user.press("/\x13")
+  screen_after = user.press("/{list_all}")
   expect listed(screen_after) == listed(screen) and not screen_after.contains("out of date")
 }
 
@@ -730,7 +729,7 @@ test "while the file can't be read, each way of looking keeps the records and sa
     :forbidden => "denied"
   }
 
-  for keys in [look.last_key, escape, "\x13"] {
+  for keys in [look.last_key, escape, list_all] {
     screen = user.press(keys)
     expect screen.contains("may be out of date") and screen.contains(reason)
   }
@@ -741,7 +740,7 @@ test "while the file can't be read, each way of looking keeps the records and sa
 test "a save that works ends the warning" {
   var user = User.new()
   Mishap.removed.happen()
-  expect user.press("\x13aNY\r").contains("out of date")
+  expect user.press("{list_all}aNY\r").contains("out of date")
   Fs.files["plants.json"] = copy sample
   expect not user.press("\rj").contains("out of date")
 }
@@ -749,13 +748,13 @@ test "a save that works ends the warning" {
 test "a new collection gets no warning until it has had a file, even an empty one" {
   Mishap.removed.happen()
   var user = User.new()
-  for keys in ["a", escape, "\x13", "/"] { expect not user.press(keys).contains("out of date") }
+  for keys in ["a", escape, list_all, "/"] { expect not user.press(keys).contains("out of date") }
   expect not Fs.files.has("plants.json")
 
   Fs.files["plants.json"] = copy `{}`.bytes
   expect not user.press(escape).contains("out of date")
   Mishap.removed.happen()
-  expect user.press("\x13").contains("out of date")
+  expect user.press(list_all).contains("out of date")
 }
 
 type Happening = edited(Edit) | mishap(Mishap) | restored | paused | looked(is_all: Bool)
@@ -779,7 +778,7 @@ test "a list that has just opened shows what's in the file, or else warns" (
       :paused => _ = tasks.sleep(1m)
       :looked(is_all) => {
         has_names = visitor.app.search.highlighted() is not none
-        screen = visitor.press(if has_names and not is_all { "\r" } else { "\x13" })
+        screen = visitor.press(if has_names and not is_all { "\r" } else { list_all })
         saved = (if Fs.files.has("plants.json") {
           storage.load("plants.json").current
         } else {
@@ -808,8 +807,6 @@ fn summary(records: Collection) -> (Map<Text, Text>, List<Int>) {
   )
 }
 
-fn paste(text: Str) -> Text { "\x1b[200~{text}\x1b[201~" }
-
 test "a sheet that's pasted with an invisible character is still the same sheet" {
   mark = each("\u{200b}", "\u{ad}", "\u{200e}", "\u{2060}", "\u{feff}")
   (institution, barcode) = each(
@@ -821,7 +818,7 @@ test "a sheet that's pasted with an invisible character is still the same sheet"
   )
 
   var user = User.new()
-  user.press("\x13ja{paste(institution.replace("_", mark))}\r")
+  user.press("{list_all}ja{paste(institution.replace("_", mark))}\r")
   screen = user.press("{paste(barcode.replace("_", mark))}\r")
   expect screen.contains("K (K000101) is already a duplicate of H0001.")
   expect screen.contains("New duplicate of H0002") and Fs.files["plants.json"] == sample
@@ -843,7 +840,8 @@ test "a name that's pasted with a soft hyphen is found, and isn't added again" {
 test "an invisible character makes no new specimen or name, but is saved with its text" {
   var user = User.new()
   user.press(paste("\u{200b}") + add_as_new)
-  expect user.press("\x13n{paste("\u{feff}H0001")}\r\r\r").contains("already a specimen H0001.")
+  expect user.press("{list_all}n{paste("\u{feff}H0001")}\r\r\r")
+    .contains("already a specimen H0001.")
   user.press(escape)
   expect user.press("n{paste("\u{200b}")}\r\r\r").contains("The barcode can't be blank.")
   expect Fs.files["plants.json"] == sample
@@ -856,7 +854,7 @@ test "an invisible character makes no new specimen or name, but is saved with it
 // Each screen that searches, sorts or lists names, barcodes or sheets, with its styles.
 fn browse() -> List<List<List<tui.Run>>> {
   var user = User.new()
-  ["", "a", "n a", "\r", "/chamaenerion\rc", "q/\x13", "j", "/poa an"].map(keys => {
+  ["", "a", "n a", "\r", "/chamaenerion\rc", "q/{list_all}", "j", "/poa an"].map(keys => {
     user.session.send_keys(keys)
     user.frame().runs()
   })
@@ -874,13 +872,14 @@ test "an invisible character in the file changes nothing that's found, marked or
 
 test "a duplicate whose barcode is invisible is shown as having none" {
   var user = User.new()
-  expect user.press("\x13aNY\r{paste("\u{200b}")}\r").contains("Duplicates    K (K000101), NY, NY ")
+  expect user.press("{list_all}aNY\r{paste("\u{200b}")}\r")
+    .contains("Duplicates    K (K000101), NY, NY ")
 }
 
 test "a barcode, ours or a duplicate's, opens all specimens with its own selected" {
   (typed, barcode) = each(("h0004", "H0004"), ("k000101", "H0001"), (" S07-\u{200b}114 ", "H0004"))
   var user = User.new()
-  user.press(each("", "poa", "isoetes\r", "\x13jj"))
+  user.press(each("", "poa", "isoetes\r", "{list_all}jj"))
   screen = user.press("{find}{paste(typed)}\r")
   expect screen.contains("All specimens") and user.selection().contains(barcode)
   expect user.app.dialog is none and Fs.files["plants.json"] == sample
@@ -911,7 +910,7 @@ fn User.choices(edit self) -> List<Text> {
 
 test "if several specimens have a barcode, ours is offered first" {
   var user = User.new()
-  user.press("\x13aNY\rH0002\r{find}H0002\r")
+  user.press("{list_all}aNY\rH0002\r{find}H0002\r")
   expect user.choices() == ["H0002 our own sheet", "H0001 NY (H0002)"]
   (keys, barcode) = each(("\r", "H0001"), ("k\r", "H0002"))
   expect user.press(keys).contains("All specimens") and user.selection().starts_with(barcode)
@@ -920,21 +919,23 @@ test "if several specimens have a barcode, ours is offered first" {
 
 test "each specimen that has a barcode is offered once, in the usual order" {
   var user = User.new()
-  user.press("\x13jjjjaP\rh0003\raK\rH0003\rkkaE\rH0003\rnH0000\r\r\raS\rH0003\r{find}h0003\r")
+  user.press(
+    "{list_all}jjjjaP\rh0003\raK\rH0003\rkkaE\rH0003\rnH0000\r\r\raS\rH0003\r{find}h0003\r"
+  )
   expect user.choices()
     == ["H0003 our own sheet, E (H0003)", "H0000 S (H0003)", "H0005 P (h0003), K (H0003)"]
 }
 
 test "one specimen with two sheets that match is opened at once" {
   var user = User.new()
-  user.press("\x13jaP\rH0002\rk{find}H0002\r")
+  user.press("{list_all}jaP\rH0002\rk{find}H0002\r")
   expect user.app.dialog is none and user.selection().contains("H0002")
 }
 
 test "a barcode is looked for in the file as it is at Enter" {
   var ann = User.new(), bo = User.new()
   ann.press(each("", "isoetes\r") + find)
-  bo.press("\x13nH0008\r\r\r")
+  bo.press("{list_all}nH0008\r\r\r")
   expect ann.press("H000\r").contains("No sheet has the barcode H000.")
   bo.press("nH0009\r\r\r")
   ann.press("H0009\r")
@@ -943,7 +944,7 @@ test "a barcode is looked for in the file as it is at Enter" {
 
 test "the list that opens from a choice of specimens is up to date" {
   var user = User.new()
-  user.press("\x13aNY\rH0002\r{find}H0002\r")
+  user.press("{list_all}aNY\rH0002\r{find}H0002\r")
   Fs.write_file("plants.json", sample.replace("H0002", "H0007"))
   screen = user.press("\r")
   expect screen.contains("There's no specimen H0002.") and listed(screen).contains("H0007")
@@ -960,7 +961,7 @@ test "while the file can't be read, a barcode is looked for in what's shown, wit
 
 test "Ctrl-B is in the help, and in a dialog's field it still moves the cursor" {
   var user = User.new((160, 24))
-  expect user.press("").contains("barcode") and user.press("\x13").contains("barcode")
+  expect user.press("").contains("barcode") and user.press(list_all).contains("barcode")
   expect user.press("aY{find}N\r\r").contains("Duplicates    K (K000101), NY, NY ")
   user.press("/{find}H004{find}0\r")
   expect user.selection().contains("H0004")
@@ -987,7 +988,7 @@ fn history_dates(screen: Str) -> List<Text> {
 
 test "a specimen's entries are listed, and each form starts from the present values" {
   var user = User.new()
-  user.press("\x13e")
+  user.press("{list_all}e")
   expect user.choices() == [
     "Collector: E. Marsh 412. Locality: Wet meadow near Concord",
     "Determination: Aster novae-angliae, by E. Marsh, 1911-09-20",
@@ -1002,7 +1003,7 @@ test "a specimen's entries are listed, and each form starts from the present val
 
 test "a mistyped determination is corrected, and its note outlasts the misspelled name" {
   var user = User.new()
-  user.press("\x13jjdpoa anua\rL. Berg\r{clear_field}2019-05-05\r")
+  user.press("{list_all}jjdpoa anua\rL. Berg\r{clear_field}2019-05-05\r")
   user.press("ejjj\r{clear_field}poa annua\r\r{clear_field}1919-05-05\rA. Ng\rmisread slip\r")
   expect user.selection().contains("H0003   Symphyotrichum puniceum")
   expect history_dates(user.press("h")) == ["2003-06-11", "1952-10-02", "1919-05-05"]
@@ -1010,7 +1011,7 @@ test "a mistyped determination is corrected, and its note outlasts the misspelle
   expect user.press("xy").contains("Deleted Poa anua.")
 
   var next_day = User.new()
-  expect corrections_in(next_day.press("\x13jjh")) == [
+  expect corrections_in(next_day.press("{list_all}jjh")) == [
     "2027-01-07 Corrected by A. Ng: misread slip",
     "Was Determination: Poa anua, by L. Berg, 2019-05-05",
     "Became Determination: Poa annua, by L. Berg, 1919-05-05",
@@ -1019,7 +1020,7 @@ test "a mistyped determination is corrected, and its note outlasts the misspelle
 
 test "a locality is corrected only if it differs by more than spaces" {
   var user = User.new()
-  screen = user.press("\x13jjjjje\r\r{clear_field}Herbarium  car park\r{sign}")
+  screen = user.press("{list_all}jjjjje\r\r{clear_field}Herbarium  car park\r{sign}")
   expect screen.contains("Nothing was changed.") and Fs.files["plants.json"] == sample
 
   screen_after = user.press("\t\t{clear_field}Herbarium courtyard\r\r\r")
@@ -1036,7 +1037,7 @@ test "a locality is corrected only if it differs by more than spaces" {
 
 test "a corrected date has to be real, and one in the future needs a second Enter" {
   var user = User.new()
-  screen = user.press("\x13ej\r\r\r{clear_field}1911-02-30\r{sign}")
+  screen = user.press("{list_all}ej\r\r\r{clear_field}1911-02-30\r{sign}")
   expect screen.contains("The date has to be a real one")
   expect user.press("\t\t{clear_field}2911-09-20\r\r\r").contains("2911-09-20 is in the future.")
   user.press(escape)
@@ -1049,7 +1050,8 @@ test "a corrected date has to be real, and one in the future needs a second Ente
 
 test "a correction's warning is in view on a small terminal" {
   var user = User.new((40, 10))
-  expect user.press("\x13ej\r\r\r{clear_field}2911-09-20\r{sign}").contains("is in the future.")
+  expect user.press("{list_all}ej\r\r\r{clear_field}2911-09-20\r{sign}")
+    .contains("is in the future.")
 }
 
 test "a correction is refused if it leaves a blank where a new record can't" {
@@ -1060,13 +1062,13 @@ test "a correction is refused if it leaves a blank where a new record can't" {
   )
 
   var user = User.new()
-  expect user.press("\x13e{keys}").contains("The {field} can't be blank.")
+  expect user.press("{list_all}e{keys}").contains("The {field} can't be blank.")
   expect user.app.dialog is some(:form(_)) and Fs.files["plants.json"] == sample
 }
 
 test "the last corrector is remembered, but not the reason or a corrected determiner" {
   var user = User.new()
-  user.press("\x13ej\r\r Jr\r\rA. Ng\rmisread\r")
+  user.press("{list_all}ej\r\r Jr\r\rA. Ng\rmisread\r")
   expect dialog_lines(user.press("je\r")).has("Corrected by A. Ng")
   expect dialog_lines(user.press("")).has("Reason optional") and user.app.last_determiner == ""
 }
@@ -1080,15 +1082,15 @@ test "a specimen that's corrected to a new name leaves the old name's list" {
 
 test "a correction is saved along with others' changes to other specimens and to links" {
   var ann = User.new(), bo = User.new()
-  ann.press("\x13e\r\r, Mass.")
-  bo.press("\x13jjjaP\rP0042\rnH0007\r\r\r/poa anua\rspoa annua\r")
+  ann.press("{list_all}e\r\r, Mass.")
+  bo.press("{list_all}jjjaP\rP0042\rnH0007\r\r\r/poa anua\rspoa annua\r")
   expect ann.press("\r{sign}").contains("Corrected the entry.")
   expect saved_entries("H0001")[0].ends_with("Concord, Mass.")
   expect saved_entries("H0004").has("Duplicate: P (P0042)") and saved_entries("H0007").size == 1
   expect links_in(storage.load("plants.json").current)["Poa anua"] == "Poa annua"
 
   ann.press(find)
-  bo.press("/\x13nH0008\r\r\r")
+  bo.press("/{list_all}nH0008\r\r\r")
   ann.press("H0008\r")
   expect ann.selection().contains("H0008")
 }
@@ -1109,13 +1111,13 @@ test "a correction is refused if anything about its specimen has changed, and ca
     ("j\r{clear_field}Carex nigra", "{add_as_new}\r\r{sign}"),
   )
 
-  ann.press("\x13e{before}")
+  ann.press("{list_all}e{before}")
   bo.press(
-    "\x13" + each(
+    list_all + each(
       "aP\r\r",
       "dpoa annua\rBo\r\r",
       "e\rX\r\r{sign}",
-      "e\rX\r\r{sign}e\r\x7f\r\r{sign}",  // Only the notes are left to show for this.
+      "e\rX\r\r{sign}e\r{backspace}\r\r{sign}",  // Only the notes are left to show for this.
     )
   )
 
@@ -1128,8 +1130,8 @@ test "a correction is refused if anything about its specimen has changed, and ca
 
 test "the entries are listed as the file now has them" {
   var ann = User.new(), bo = User.new()
-  ann.press("\x13")
-  bo.press("\x13aP\r\r")
+  ann.press(list_all)
+  bo.press("{list_all}aP\r\r")
   expect ann.press("e").contains("Duplicate: P")
 
   ann.press("\rX\r\r")
@@ -1143,11 +1145,11 @@ test "the entries are listed as the file now has them" {
 
 test "a corrected determination keeps its place in a tie, and a withdrawn one no longer counts" {
   var user = User.new()
-  screen = user.press("\x13jej\r\r\r{clear_field}1984-03-15\r{sign}")
+  screen = user.press("{list_all}jej\r\r\r{clear_field}1984-03-15\r{sign}")
   expect screen.contains("Latest det.   Virgulus novae-angliae")
 
   var next_day = User.new()
-  expect next_day.press("\x13j").contains("Latest det.   Virgulus novae-angliae")
+  expect next_day.press("{list_all}j").contains("Latest det.   Virgulus novae-angliae")
   expect dialog_lines(next_day.press("ejjw"))[0]
     == "Determination: Virgulus novae-angliae, by L. Berg, 1984-03-15"
   next_day.press(sign)
@@ -1175,7 +1177,7 @@ test "a withdrawal has to be signed, and the screen says when the specimen leave
 
 test "a collector and locality can't be withdrawn, and Esc cancels a withdrawal" {
   var user = User.new()
-  expect not user.press("\x13ew").contains("ithdraw")
+  expect not user.press("{list_all}ew").contains("ithdraw")
   expect user.press("jwA. Ng\r").contains("Withdraw this entry of H0001")
   user.press(escape)
   expect user.app.dialog is none and Fs.files["plants.json"] == sample
@@ -1202,10 +1204,10 @@ test "a duplicate clashes with others but not itself, and a withdrawn one is fre
 
 test "two users who withdraw the first of two equal determinations don't remove both" {
   var ann = User.new()
-  ann.press("\x13daster novae-angliae\rE. Marsh\r{clear_field}1911-09-20\r")
+  ann.press("{list_all}daster novae-angliae\rE. Marsh\r{clear_field}1911-09-20\r")
   var bo = User.new()
   ann.press("ejw")
-  expect bo.press("\x13ejw{sign}").contains("Withdrew the entry.")
+  expect bo.press("{list_all}ejw{sign}").contains("Withdrew the entry.")
 
   expect ann.press(sign).contains("Not saved")
   expect ann.choices().count(line => line.starts_with("Determination")) == 1
@@ -1215,7 +1217,7 @@ test "two users who withdraw the first of two equal determinations don't remove 
 
 test "a withdrawal that may have been saved isn't made again by a second Enter" {
   var user = User.new()
-  user.press("\x13aNY\r\rejjjwA. Ng\r")
+  user.press("{list_all}aNY\r\rejjjwA. Ng\r")
   Fs.syncs_before_failure = 1  // The new file's sync works, and its folder's doesn't.
   expect user.press("\r").contains("This may or may not have been saved.")
   expect user.press("\r").contains("H0001 has meanwhile been changed.")
@@ -1251,7 +1253,7 @@ test "of two equal duplicates, only one can be corrected to a given sheet" {
 fn check_turns(turns: [(Bool, Turn)]) {
   var users = [User.new(), User.new()]
   var chosen: List<(entries.Dossier, Size, Bool)?> = [none, none]
-  for edit user in users { user.press("\x13") }
+  for edit user in users { user.press(list_all) }
 
   // Both users start with an entry chosen, and end by saving any that they have.
   first: List<(Bool, Turn)> = [(true, :choose(3, false)), (false, :choose(2, true))]
@@ -1329,7 +1331,7 @@ test "a date in any other form is refused, and the form stays open" {
   years = ["", " ", "84", "198", "19845", "Sept 1984"]
   others = ["1984-", "1984-9", "1984-00", "1984-13", "1984-09-00", "1984-02-30", "1984 -09"]
   typed = each(years[..] + others)
-  keys = each("{to_date_field("H0006")}{typed}\r", "\x13ej\r\r\r{clear_field}{typed}\r{sign}")
+  keys = each("{to_date_field("H0006")}{typed}\r", "{list_all}ej\r\r\r{clear_field}{typed}\r{sign}")
   var user = User.new()
   expect dialog_lines(user.press(keys))
     .join(" ")
@@ -1369,13 +1371,13 @@ fn redate(date: Str) -> Text { "ej\r\r\r{clear_field}{date}\r{sign}" }
 
 test "an invented day is taken out by a correction, whose note quotes both dates" {
   var user = User.new()
-  user.press("\x13")
+  user.press(list_all)
   for date in ["1911-01-01", "1911"] {
     expect user.press(redate(date)).contains("Corrected the entry.")
   }
 
   var next_day = User.new()
-  expect corrections_in(next_day.press("\x13h"))
+  expect corrections_in(next_day.press("{list_all}h"))
     .join(" ")
     .starts_with(
       "2027-01-07 Corrected by A. Ng"
@@ -1394,7 +1396,7 @@ test "adding or dropping a month or a day is a change, and correcting a determin
   (was, typed) = (each(same_start), each(same_start))
   Fs.write_file("plants.json", sample.replace("1911-09-20", was))
   var user = User.new()
-  expect user.press("\x13{redate(typed)}")
+  expect user.press("{list_all}{redate(typed)}")
     .contains(if typed == was { "Nothing was changed." } else { "Corrected the entry." })
   if typed == was { user.press(escape) }
 
@@ -1405,7 +1407,7 @@ test "adding or dropping a month or a day is a change, and correcting a determin
 test "a day that someone else has just taken out isn't put back by a waiting correction" {
   Fs.write_file("plants.json", sample.replace("1911-09-20", "1911-01-01"))
   var user = User.new()
-  user.press("\x13ej\r\r Jr\r\r")
+  user.press("{list_all}ej\r\r Jr\r\r")
   edited = sample.replace("1911-09-20", "1911")
   Fs.write_file("plants.json", edited)
   expect user.press(sign).contains("H0001 has meanwhile been changed.")
@@ -1415,7 +1417,7 @@ test "a day that someone else has just taken out isn't put back by a waiting cor
 test "a month in the file is shown and kept, and is quoted when it's withdrawn" {
   Fs.write_file("plants.json", sample.replace("1979-08-09", "1979-08"))
   var user = User.new()
-  expect user.press("\x13jjjj").contains("Isoëtes lacustris, by I. Lind, 1979-08 ")
+  expect user.press("{list_all}jjjj").contains("Isoëtes lacustris, by I. Lind, 1979-08 ")
   expect user.press("kaP\r\r").contains("Added the duplicate.")
   expect Fs.files["plants.json"].contains(`"date": "1979-08"`)
 
@@ -1431,7 +1433,7 @@ test "a month in the file is shown and kept, and is quoted when it's withdrawn" 
 test "the history's names line up, however much their dates give" {
   Fs.write_file("plants.json", sample.replace("1952-10-02", "1952"))
   var user = User.new()
-  screen = user.press("\x13jh")
+  screen = user.press("{list_all}jh")
   expect screen.contains("1984-03-15  Virgulus") and screen.contains("1952        Aster puniceus")
 }
 
@@ -1445,7 +1447,6 @@ test "a long history and a long loop can be scrolled to their ends" {
     _ = storage.save("plants.json", :determine("H0005", "Poa annua", "A. Ng", :day(today)))
   }
 
-  page_down = "\x1b[6~"
   var user = User.new()
   expect not user.press("isoetes\rh").contains("1979-08-09")
   expect user.press(page_down.repeat(10)).contains("1979-08-09  Isoëtes lacustris")
@@ -1500,7 +1501,7 @@ table NameList | keys: Str {
   first_screen | ""
   sinking      | "isoetes\rs"
   determining  | "isoetes\rd"
-  correcting   | "isoetes\rej\r\x15"
+  correcting   | "isoetes\rej\r{clear_field}"
 }
 
 test "long names that begin alike are each shown in full, in every list and in the form" {
@@ -1636,13 +1637,13 @@ table Errand    | keys: Str {
   duplicate     | "aNY\r\r"
   repeat_sheet  | "aK\rK000101\r"
   specimen      | "nH0007\r\r\rA. Ng\r\r"
-  determine     | "dAa nova\x0e\rA. Ng\r\r"
+  determine     | "dAa nova{add_as_new}\rA. Ng\r\r"
   sink          | "sisoetes\r"
   unsink        | "uy"
   delete        | "xy"
   correct       | "e\rX\r\rA. Ng\r\r"
-  find_sheet    | "\x02H0004\r"
-  find_no_sheet | "\x02H9\r"
+  find_sheet    | "{find}H0004\r"
+  find_no_sheet | "{find}H9\r"
 }
 
 type Interlude = mine(Errand) | theirs(Edit) | their_new_name(Search)
@@ -1708,8 +1709,8 @@ table Idle  | keys: Str {
   line_feed | "\n"
   blank     | " \r"
   invisible | "\u{200b}\r"
-  backspace | "\x7f"
-  arrow     | "\x1b[D"
+  backspace | backspace
+  arrow     | left
   tab       | "\t"
 }
 
@@ -1735,8 +1736,8 @@ test "each scan is answered by itself, and the answer stays until the next begin
 
 test "a scanner's line feed wipes no message, whichever form it ends" {
   (keys, message) = each(
-    ("\x13aK\rK000101", "K (K000101) is already a duplicate of H0001."),
-    ("\x13aK\rK000102", "Added the duplicate."),
+    ("{list_all}aK\rK000101", "K (K000101) is already a duplicate of H0001."),
+    ("{list_all}aK\rK000102", "Added the duplicate."),
   )
 
   var user = User.new()

@@ -6,6 +6,7 @@ import net
 import settings
 import tasks
 import extra/tui
+import ./keystrokes { backspace, find, list_all }
 
 // The first `chain_length` names form one synonym chain, and as many again form a loop.
 pub data Sizes { names: Size, specimens: Size, chain_length: Size }
@@ -90,29 +91,34 @@ pub fn run(sizes: Sizes) {
   press(terminal, edit screen, "1\r", "K, P (P-H000001), p (p-h0000001)")
   press(terminal, edit screen, "s{accepted}\r", "is now a synonym of {accepted}")
   press(terminal, edit screen, "xy", "Not deleted")
-  press(terminal, edit screen, "/\x13", "{sizes.specimens.with_commas()} specimens")  // Ctrl-S
+  press(terminal, edit screen, "/{list_all}", "{sizes.specimens.with_commas()} specimens")
 
   // Once the file has been left alone for a few seconds, these keys read it once and no more.
   _ = tasks.sleep(4s)
   for _ in 0..2 {
     press(terminal, edit screen, "/", "Type part of a name")
-    press(terminal, edit screen, "\x13", "All specimens")
+    press(terminal, edit screen, list_all, "All specimens")
   }
 
   // Ctrl-B finds the last specimen by its duplicate. Its latest determination is corrected and
   // loses its day, and then its duplicate with no barcode is withdrawn.
   last = "H{(sizes.specimens - 1).zero_pad(6)}"
-  press(terminal, edit screen, "\x02P-\r", "No sheet has the barcode P-.")
+  press(terminal, edit screen, "{find}P-\r", "No sheet has the barcode P-.")
   press(terminal, edit screen, "P-{last}\r", "╭ {last}")
   press(terminal, edit screen, "e", "Entries of {last}")
   press(terminal, edit screen, "j\r\r", "Corrected by")
-  press(terminal, edit screen, "er\r\x7f\x7f\x7f\rA. Ng\r\r", "by L. Berger, 1984-03 ")
+  press(
+    terminal,
+    edit screen,
+    "er\r{backspace}{backspace}{backspace}\rA. Ng\r\r",
+    "by L. Berger, 1984-03 ",
+  )
   press(terminal, edit screen, "ejjjw\r\r", "Duplicates    P (P-{last})")
-  press(terminal, edit screen, "\x02h000002\r", "╭ H000002")
+  press(terminal, edit screen, "{find}h000002\r", "╭ H000002")
 
   // Someone corrects a record in place, which leaves the file the same size.
   io.open_to_write("plants.json").write_at(0, io.read_text("plants.json").replace("Marsh", "Moore"))
-  press(terminal, edit screen, "/\x13", "E. Moore")
+  press(terminal, edit screen, "/{list_all}", "E. Moore")
   terminal.add("q".bytes)
 
   // Read to the end, since it can't end while the terminal's buffer is full.

@@ -5,6 +5,7 @@ import io
 import net
 import tasks
 import extra/tui
+import ./keystrokes { clear_field, escape, find, list_all }
 import ./tour
 
 const sample: [u8] = embed "../sample/collection.json"
@@ -30,16 +31,20 @@ pub fn run(specimens: Size) {
   child = tour.start()
   terminal = Exec.stream(child, :input) else panic("it has no terminal")
   var screen = tui.Pane.new(80, 24, 0)
-  next_search = "\x1b\x15sym nov\r"  // Esc, Ctrl-U
+  next_search = "{escape}{clear_field}sym nov\r"
   next_page = " Symphyotrichum novae-angliae\n Accepted name"
 
   // Its first output only takes over the terminal.
   _ = screen.push(terminal.next() else panic("it ended at once"))
-  type_by_hand(terminal, "\x13{next_search}")  // Ctrl-S
+  type_by_hand(terminal, "{list_all}{next_search}")
   tour.press(terminal, edit screen, "", next_page)
 
   // Esc and Enter leave no mark, so `j` shows that they've opened the list and not a history.
-  after_saving = [(next_search, next_page), ("\x1b\x02H0001\r", "╭ H0001"), ("\x1b\rj", "╭ X0")]
+  after_saving = [
+    (next_search, next_page),
+    ("{escape}{find}H0001\r", "╭ H0001"),
+    ("{escape}\rj", "╭ X0"),
+  ]
   for (keys, shown) in after_saving {
     tour.press(terminal, edit screen, "/isoetes\raNY\r", "Institution   NY")
     type_by_hand(terminal, "\r{keys}")
