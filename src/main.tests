@@ -8,11 +8,14 @@ import /test/keystrokes {
   add_as_new, allow_saves, alt, clear_field, down, escape, find, home, interrupt, list_all, paste,
   quit, suspend,
 }
+import /test/samples { links_in_sample, sample }
 
 with scenarios
 
-const sample: [u8] = embed "../sample/collection.json"
 const two_names = `{"names": [{"name": "Poa annua"}, {"name": "Aster amellus"}]}`
+
+// What the program writes to put the terminal back.
+const leave_full_screen = "\x1b[?1049l"
 
 fn screen(herbarium: HostProcess) -> Text {
   var pane = tui.Pane.new(80, 24, 0)
@@ -31,6 +34,24 @@ fn start_on_terminal() -> HostProcess {
   press(herbarium, "", "Names")
   herbarium
 }
+
+// Presses each key by itself, as a person does.
+fn type_by_hand(herbarium: HostProcess, keys: Str) {
+  for key in keys.chars {
+    herbarium.type_text("{key}")
+    wait(100ms)
+  }
+}
+
+// Starts the program on a file that it has to refuse and leave alone. Returns what it printed.
+fn complaint_about(contents: Str) -> Text {
+  write_file("plants.json", contents)
+  herbarium = start_command("plants.json", has_terminal: true)
+  expect herbarium.wait_for_exit(1s) == 1 and read_file("plants.json") == contents
+  herbarium.terminal_output()
+}
+
+fn sample_with(known: Str, written: Str) -> Text { sample.utf8_lossy().replace(known, written) }
 
 test "it lists the file's names until the user quits" {
   scenarios.run(main, autostart: false, () => {
@@ -52,34 +73,22 @@ test "Ctrl-C isn't a success, and browsing creates no file" {
 
 test "a file that isn't a collection is reported and left alone" {
   scenarios.run(main, autostart: false, () => {
-    write_file("plants.json", "shopping list")
-    ended = run_command("plants.json", has_terminal: true)
-    expect ended.exit_code == 1 and read_file("plants.json") == "shopping list"
-    expect (ended.stdout + ended.stderr).contains("isn't a valid collection")
+    expect complaint_about("shopping list").contains("isn't a valid collection")
   })
 }
 
 test "a file that has one sheet twice is reported with both specimens, and left alone" {
   scenarios.run(main, autostart: false, () => {
     repeated = `"duplicates": [{"institution": "S", "barcode": "s07-114"}]`
-    edited = sample.utf8_lossy().replace(`"H0005",`, `"H0005", ` + repeated + ",")
-    write_file("plants.json", edited)
-    herbarium = start_command("plants.json", has_terminal: true)
-    expect herbarium.wait_for_exit(1s) == 1 and read_file("plants.json") == edited
-    expect herbarium.terminal_output()
+    expect complaint_about(sample_with(`"H0005",`, `"H0005", ` + repeated + ","))
       .contains(`In specimen "H0005": S (S07-114) is already a duplicate of H0004.`)
   })
 }
 
 test "a file whose sheets differ by an invisible character is reported with it, and left alone" {
   scenarios.run(main, autostart: false, () => {
-    edited = sample.utf8_lossy().replace(`"MO"`, "\"K\", \"barcode\": \"K000101\u{200b}\"")
-    write_file("plants.json", edited)
-    herbarium = start_command("plants.json", has_terminal: true)
-    expect herbarium.wait_for_exit(1s) == 1 and read_file("plants.json") == edited
-    for part in ["K000101<U+200B>", "H0001", "H0002"] {
-      expect herbarium.terminal_output().contains(part)
-    }
+    complaint = complaint_about(sample_with(`"MO"`, "\"K\", \"barcode\": \"K000101\u{200b}\""))
+    for part in ["K000101<U+200B>", "H0001", "H0002"] { expect complaint.contains(part) }
   })
 }
 
@@ -90,22 +99,15 @@ test "a file with an unknown field is reported with the field's name, and left a
   )
 
   scenarios.run(main, autostart: false, () => {
-    edited = sample.utf8_lossy().replace(known, written)
-    write_file("plants.json", edited)
-    herbarium = start_command("plants.json", has_terminal: true)
-    expect herbarium.wait_for_exit(1s) == 1 and read_file("plants.json") == edited
-    expect herbarium.terminal_output().contains(field)
+    expect complaint_about(sample_with(known, written)).contains(field)
   })
 }
 
 test "a file with a month that isn't one is reported with the entry, and left alone" {
   month = each("1979-8", "1979-13")
   scenarios.run(main, autostart: false, () => {
-    edited = sample.utf8_lossy().replace("1979-08-09", month)
-    write_file("plants.json", edited)
-    herbarium = start_command("plants.json", has_terminal: true)
-    expect herbarium.wait_for_exit(1s) == 1 and read_file("plants.json") == edited
-    expect herbarium.terminal_output().contains("specimens[4].determinations[0].date")
+    expect complaint_about(sample_with("1979-08-09", month))
+      .contains("specimens[4].determinations[0].date")
   })
 }
 
@@ -297,14 +299,6 @@ test "whatever fails while browsing, a list that opens is up to date or warns, a
   })
 }
 
-// Presses each key by itself, as a person does.
-fn type_by_hand(herbarium: HostProcess, keys: Str) {
-  for key in keys.chars {
-    herbarium.type_text("{key}")
-    wait(100ms)
-  }
-}
-
 test "an Esc that's pressed during a save counts, and so does the search after it" {
   (keys, shown) = each(
     ("{escape}{clear_field}sym nov\r", " Symphyotrichum novae-angliae\n Accepted name"),
@@ -324,7 +318,7 @@ test "an Esc that's pressed during a save counts, and so does the search after i
     expect screen(herbarium).contains(shown) and not screen(herbarium).contains("History of")
     expect read_file("plants.json") is some(saved)
       and saved.count(`"NY"`) == 2
-      and saved.count("synonym_of") == 6
+      and saved.count("synonym_of") == links_in_sample
   })
 }
 
@@ -396,10 +390,7 @@ test "keys do the same whether or not the program was busy when they were presse
 // Until then, the terminal itself acts on keys such as Enter, Ctrl-U and Ctrl-S.
 test "the program has the keyboard before it reads the file" {
   scenarios.run(main, autostart: false, () => {
-    write_file("plants.json", "shopping list")
-    herbarium = start_command("plants.json", has_terminal: true)
-    expect herbarium.wait_for_exit(1s) == 1
-    expect herbarium.terminal_output().cut_text("\x1b[?1049l").1 is some(after_the_screen)
+    expect complaint_about("shopping list").cut_text(leave_full_screen).1 is some(after_the_screen)
       and after_the_screen.contains("isn't a valid collection")
   })
 }
@@ -417,7 +408,7 @@ test "an Esc that arrives in a rush of keys still counts" {
     write_file("plants.json", sample)
     herbarium = start_on_terminal()
     press(herbarium, "isoetes\r{keys}", shown)
-    expect read_file("plants.json")?.count("synonym_of") == 6
+    expect read_file("plants.json")?.count("synonym_of") == links_in_sample
   })
 }
 
@@ -477,6 +468,6 @@ test "what's typed behind a Ctrl-Z during a save isn't taken as commands afterwa
     wait(10s)
     expect read_file("plants.json") is some(saved)
       and saved.count(`"NY"`) == 2
-      and saved.count("synonym_of") == 6
+      and saved.count("synonym_of") == links_in_sample
   })
 }

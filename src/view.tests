@@ -7,8 +7,8 @@ import ./storage
 import /test/keystrokes {
   add_as_new, backspace, clear_field, down, escape, find, left, list_all, page_down, paste,
 }
+import /test/samples { sample }
 
-const sample: [u8] = embed "../sample/collection.json"
 const today = Date { year: 2027, month: 1, day: 7 }
 
 fn disk_with_sample() -> FakeDisk {

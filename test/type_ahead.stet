@@ -6,9 +6,8 @@ import net
 import tasks
 import extra/tui
 import ./keystrokes { clear_field, escape, find, list_all }
+import ./samples { links_in_sample, sample }
 import ./tour
-
-const sample: [u8] = embed "../sample/collection.json"
 
 // The sample, with so many more specimens of Isoëtes lacustris.
 fn collection_json(specimens: Size) -> Text {
@@ -53,7 +52,7 @@ pub fn run(specimens: Size) {
 
   saved = io.read_text("plants.json")
   tour.check_count(saved, "institution", specimens + 4 + after_saving.size)
-  tour.check_count(saved, "synonym_of", 6)
+  tour.check_count(saved, "synonym_of", links_in_sample)
 
   tour.press(terminal, edit screen, "/isoetes", "│isoetes")
   edited = saved.replace("Marsh", "Moore")
