@@ -175,10 +175,13 @@ test "the history shows a specimen's notes apart, with the last one made first" 
   ]
 }
 
-// Returns the lines of text in the open dialog, on a screen of 80 columns.
+// Returns the lines of text between the open dialog's borders. A line of the screen may begin with
+// the border of a panel that's behind it.
 fn dialog_lines(screen: Str) -> List<Text> {
-  rows = screen.lines().map(line => line.char_list()).filter(row => row.get(4) == '│')
-  rows.map(row => labels.tidy(row[5..75].map(char => "{char}").join(""))).filter(line => line != "")
+  screen.lines()
+    .filter_map(line => line.split_text("│").get(if line.starts_with("│") { 2 } else { 1 }))
+    .map(line => labels.tidy(line))
+    .filter(line => line != "")
 }
 
 // Returns the lines under the history's heading "Corrections".
@@ -235,17 +238,47 @@ test "a file that has been moved since it was opened isn't started afresh" {
   expect not Fs.files.has("plants.json")
 }
 
-// Each kind of change, starting from the sample. Its `last_key` is the one that saves it.
-table Edit      | keys: Str                      | last_key: Str | success: Str {
-  add_name      | "Carex nigra"                  | add_as_new    | "Added the name."
-  delete_name   | "poa anua\rx"                  | "y"           | "Deleted Poa anua."
-  sink          | "poa anua\rspoa annua"         | "\r"          | "is now a synonym"
-  reinstate     | "virgulus\ru"                  | "y"           | "is accepted again."
-  add_specimen  | "{list_all}nH0007\r\r"         | "\r"          | "Added H0007"
-  add_duplicate | "{list_all}aNY\r"              | "\r"          | "Added the duplicate."
-  determine     | "isoetes\rdpoa annua\rA. Ng\r" | "\r"          | "Added the determination."
-  correct       | "{list_all}e\rX\r\rA. Ng\r"    | "\r"          | "Corrected the entry."
-  withdraw      | "{list_all}ejwA. Ng\r"         | "\r"          | "Withdrew the entry."
+// Each kind of change. From the sample's first screen, the `opening` goes to a page where it works,
+// or types a new name. The `keys` get it ready, and the `last_key` saves it.
+table Edit      | opening: Str  | keys: Str             | last_key: Str | success: Str {
+  add_name      | "Carex nigra" | ""                    | add_as_new    | "Added the name."
+  delete_name   | "poa anua\r"  | "x"                   | "y"           | "Deleted Poa anua."
+  sink          | "poa anua\r"  | "spoa annua"          | "\r"          | "is now a synonym"
+  reinstate     | "virgulus\r"  | "u"                   | "y"           | "is accepted again."
+  add_specimen  | list_all      | "nH0007\r\r"          | "\r"          | "Added H0007"
+  add_duplicate | list_all      | "aNY\r"               | "\r"          | "Added the duplicate."
+  determine     | "isoetes\r"   | "dpoa annua\rA. Ng\r" | "\r"          | "Added the determination."
+  correct       | list_all      | "e\rX\r\rA. Ng\r"     | "\r"          | "Corrected the entry."
+  withdraw      | list_all      | "ejwA. Ng\r"          | "\r"          | "Withdrew the entry."
+}
+
+fn Edit.all_but_last_key(self) -> Text { "{@opening}{@keys}" }
+fn Edit.all_keys(self) -> Text { "{@opening}{@keys}{@last_key}" }
+
+// What can be tried on whichever page is open: each edit, and what takes two saves or none. It may
+// be refused there, or need a specimen that isn't there.
+type Errand =
+  | attempt(Edit)
+  | add_and_determine
+  | determine_as_new
+  | repeat_sheet
+  | find_sheet
+  | find_no_sheet
+
+fn every_errand() -> List<Errand> {
+  Edit.all.map(made => Errand.attempt(made))
+    + [:add_and_determine, :determine_as_new, :repeat_sheet, :find_sheet, :find_no_sheet]
+}
+
+fn Errand.keys(self) -> Text {
+  match self {
+    :attempt(made) => "{made.keys}{made.last_key}"
+    :add_and_determine => "{Errand.attempt(:add_specimen).keys()}A. Ng\r\r"
+    :determine_as_new => "dAa nova{add_as_new}\rA. Ng\r\r"
+    :repeat_sheet => "aK\rK000101\r"
+    :find_sheet => "{find}H0004\r"
+    :find_no_sheet => "{find}H9\r"
+  }
 }
 
 test "a save that fails after the file was replaced says that it may have worked" {
@@ -261,7 +294,7 @@ test "whichever call to the disk fails, what the screen says about the save is t
   set_time_limit(120s)
   attempt = each(Edit.all)
   var user = User.new()
-  user.press(attempt.keys)
+  user.press(attempt.all_but_last_key())
   calls_that_work = each(0..=40)
   Fs.failing_calls = [calls_that_work]
   screen = user.press(attempt.last_key)
@@ -288,7 +321,7 @@ fn Mishap.happen(self) {
 test "while the file can't be read, no change is made and no record leaves the screen" {
   attempt = each(Edit.all)
   var user = User.new()
-  user.press(attempt.keys)
+  user.press(attempt.all_but_last_key())
   shown = links_in(user.app.catalog.collection)
   each(Mishap.all).happen()
   files = copy Fs.files
@@ -768,7 +801,7 @@ test "a list that has just opened shows what's in the file, or else warns" (
     match happening {
       :edited(made) => {
         var curator = User.new() catch _ { continue }
-        curator.press(made.keys + made.last_key)
+        curator.press(made.all_keys())
       }
       :mishap(mishap) => mishap.happen()
       :restored => {
@@ -1488,13 +1521,7 @@ test "an empty collection says how to begin" {
 fn unwrapped(text: Str) -> Text { text.replace(" ", "").replace("\n", "") }
 
 // Returns all the text in the open dialog, with no spaces or line breaks.
-fn User.dialog_text(edit self) -> Text {
-  rows = @frame()
-    .text()
-    .lines()
-    .filter_map(line => line.split_text("│").get(if line.starts_with("│") { 2 } else { 1 }))
-  unwrapped(rows.join(""))
-}
+fn User.dialog_text(edit self) -> Text { unwrapped(dialog_lines(@frame().text()).join("")) }
 
 // Each list of names, by the keys that open it with nothing typed.
 table NameList | keys: Str {
@@ -1631,21 +1658,6 @@ table Search | typed: Str {
   unlisted   | "Poa an"
 }
 
-// What can be done on a name's page. Some of these are refused, or need a specimen that isn't
-// there.
-table Errand    | keys: Str {
-  duplicate     | "aNY\r\r"
-  repeat_sheet  | "aK\rK000101\r"
-  specimen      | "nH0007\r\r\rA. Ng\r\r"
-  determine     | "dAa nova{add_as_new}\rA. Ng\r\r"
-  sink          | "sisoetes\r"
-  unsink        | "uy"
-  delete        | "xy"
-  correct       | "e\rX\r\rA. Ng\r\r"
-  find_sheet    | "{find}H0004\r"
-  find_no_sheet | "{find}H9\r"
-}
-
 type Interlude = mine(Errand) | theirs(Edit) | their_new_name(Search)
 type Interludes = List<Interlude> where it.size <= 6
 
@@ -1663,13 +1675,13 @@ test "whatever is saved while a name is open, Esc finds the search as it was lef
 
   for interlude in interludes {
     match interlude {
-      :mine(errand) => for key in errand.keys.chars {
+      :mine(errand) => for key in errand.keys().chars {
         if user.app.page is not none { user.press("{key}") }
         if user.app.dialog is none { break }
       }
       :theirs(made) => {
         var other = User.new()
-        other.press(made.keys + made.last_key)
+        other.press(made.all_keys())
       }
       :their_new_name(like) => {
         var other = User.new()
@@ -1796,8 +1808,8 @@ fn check_nothing_is_hidden(size: (Int, Int), moves: [Move]) {
   user.press("aster nov\r")
   for move in moves {
     keys: Text = match move {
-      :errand(errand) => errand.keys
-      :edited(made) => "/{made.keys}{made.last_key}"
+      :errand(errand) => errand.keys()
+      :edited(made) => "/{made.all_keys()}"
       :mishap(mishap) => {
         mishap.happen()
         "{escape}\r"
@@ -1825,8 +1837,9 @@ test "from 40 by 8 up, nothing hides what's selected, a message or a warning" (
 
 test "at 40 by 8, each change shows what's selected and what came of it, even if it can't be saved" {
   set_time_limit(120s)
-  move =
-    each(Errand.all.map(errand => Move.errand(errand)) + Edit.all.map(made => Move.edited(made)))
+  move = each(
+    every_errand().map(errand => Move.errand(errand)) + Edit.all.map(made => Move.edited(made))
+  )
   before: List<Move> = each([], [:mishap(:removed)], [:mishap(:cut_short)])
   check_nothing_is_hidden((40, 8), before + [move])
 }
