@@ -1,6 +1,5 @@
 // These tests type into the view, with no terminal, and start from the sample collection.
 import io
-import system { FakeDisk }
 import tasks
 import ./entries
 import ./storage
@@ -8,40 +7,14 @@ import /test/keystrokes {
   add_as_new, backspace, clear_field, down, escape, find, left, list_all, page_down, paste,
 }
 import /test/samples { sample }
-
-const today = Date { year: 2027, month: 1, day: 7 }
-
-fn disk_with_sample() -> FakeDisk {
-  var disk = FakeDisk.new()
-  disk.files["plants.json"] = copy sample
-  disk
+import ./view_tests/helpers/actions { Edit, Errand, Mishap, every_errand, sign }
+import ./view_tests/helpers/records { links_in, saved_dossier, saved_entries }
+import ./view_tests/helpers/screens {
+  corrections_in, dialog_lines, history_dates, listed, unwrapped,
 }
+import ./view_tests/helpers/users { User, disk_with_sample, today }
 
 with Fs, Disk, FileInfo, FileControl = disk_with_sample()
-
-type User { app: App, session: ui.Session }
-
-fn User.new(size: (Int, Int) = (80, 24)) -> User {
-  User { app: App.load("plants.json"), session: ui.Session.new(size) }
-}
-
-fn User.frame(edit self) -> tui.Frame {
-  @session.render((edit provider) => with ui.View = edit provider { show(edit @app, today) })
-}
-
-// Types the keys, and returns the text on the screen.
-fn User.press(edit self, keys: Str) -> ignorable Text {
-  @session.send_keys(keys)
-  @frame().text()
-}
-
-fn User.selection(edit self) -> Text { ui.highlighted_text(@frame()) }
-
-// Returns all the text on the screen that has such a style.
-fn User.text_where(edit self, is_wanted: fn(tui.Style) -> Bool) -> Text {
-  runs = @frame().runs().join([])
-  runs.filter(run => is_wanted(run.style)).map(run => run.text).join("")
-}
 
 test "part of a name finds it, whatever its case and accents" {
   var user = User.new()
@@ -85,12 +58,6 @@ test "a synonym is listed with the end of its chain, or its loop" {
   expect screen.contains(
     "Chamerion angustifolium  = LOOP: Chamaenerion angustifolium → Epilobium angustifolium → Cham"
   )
-}
-
-// Returns the barcodes in the list of specimens.
-fn listed(screen: Str) -> Text {
-  rows = screen.lines().filter(line => line.starts_with("│H0"))
-  rows.map(line => line.trim_prefix("│")[..5]).join(" ")
 }
 
 test "a name's specimens include those of its synonyms, and those since redetermined" {
@@ -175,22 +142,6 @@ test "the history shows a specimen's notes apart, with the last one made first" 
   ]
 }
 
-// Returns the lines of text between the open dialog's borders. A line of the screen may begin with
-// the border of a panel that's behind it.
-fn dialog_lines(screen: Str) -> List<Text> {
-  screen.lines()
-    .filter_map(line => line.split_text("│").get(if line.starts_with("│") { 2 } else { 1 }))
-    .map(line => labels.tidy(line))
-    .filter(line => line != "")
-}
-
-// Returns the lines under the history's heading "Corrections".
-fn corrections_in(screen: Str) -> List<Text> {
-  lines = dialog_lines(screen)
-  heading = lines.find("Corrections") else return []
-  copy lines[heading + 1..]
-}
-
 test "the chain lists each link from a name, and the names that are sunk into it" {
   var user = User.new()
   screen = user.press("virgulus\rc")
@@ -238,49 +189,6 @@ test "a file that has been moved since it was opened isn't started afresh" {
   expect not Fs.files.has("plants.json")
 }
 
-// Each kind of change. From the sample's first screen, the `opening` goes to a page where it works,
-// or types a new name. The `keys` get it ready, and the `last_key` saves it.
-table Edit      | opening: Str  | keys: Str             | last_key: Str | success: Str {
-  add_name      | "Carex nigra" | ""                    | add_as_new    | "Added the name."
-  delete_name   | "poa anua\r"  | "x"                   | "y"           | "Deleted Poa anua."
-  sink          | "poa anua\r"  | "spoa annua"          | "\r"          | "is now a synonym"
-  reinstate     | "virgulus\r"  | "u"                   | "y"           | "is accepted again."
-  add_specimen  | list_all      | "nH0007\r\r"          | "\r"          | "Added H0007"
-  add_duplicate | list_all      | "aNY\r"               | "\r"          | "Added the duplicate."
-  determine     | "isoetes\r"   | "dpoa annua\rA. Ng\r" | "\r"          | "Added the determination."
-  correct       | list_all      | "e\rX\r\rA. Ng\r"     | "\r"          | "Corrected the entry."
-  withdraw      | list_all      | "ejwA. Ng\r"          | "\r"          | "Withdrew the entry."
-}
-
-fn Edit.all_but_last_key(self) -> Text { "{@opening}{@keys}" }
-fn Edit.all_keys(self) -> Text { "{@opening}{@keys}{@last_key}" }
-
-// What can be tried on whichever page is open: each edit, and what takes two saves or none. It may
-// be refused there, or need a specimen that isn't there.
-type Errand =
-  | attempt(Edit)
-  | add_and_determine
-  | determine_as_new
-  | repeat_sheet
-  | find_sheet
-  | find_no_sheet
-
-fn every_errand() -> List<Errand> {
-  Edit.all.map(made => Errand.attempt(made))
-    + [:add_and_determine, :determine_as_new, :repeat_sheet, :find_sheet, :find_no_sheet]
-}
-
-fn Errand.keys(self) -> Text {
-  match self {
-    :attempt(made) => "{made.keys}{made.last_key}"
-    :add_and_determine => "{Errand.attempt(:add_specimen).keys()}A. Ng\r\r"
-    :determine_as_new => "dAa nova{add_as_new}\rA. Ng\r\r"
-    :repeat_sheet => "aK\rK000101\r"
-    :find_sheet => "{find}H0004\r"
-    :find_no_sheet => "{find}H9\r"
-  }
-}
-
 test "a save that fails after the file was replaced says that it may have worked" {
   var user = User.new()
   user.press("{list_all}aNY\r")
@@ -305,17 +213,6 @@ test "whichever call to the disk fails, what the screen says about the save is t
 
   // A save makes fewer calls than this, so each of them gets its turn to fail.
   if calls_that_work == 40 { expect screen.contains(attempt.success) }
-}
-
-type Mishap = removed | emptied | cut_short | forbidden
-
-fn Mishap.happen(self) {
-  match self {
-    :removed => _ = Fs.files.swap_remove("plants.json")
-    :emptied => Fs.write_file("plants.json", "")
-    :cut_short => Fs.write_file("plants.json", sample[..sample.size / 2])
-    :forbidden => Fs.denied.push("plants.json")
-  }
 }
 
 test "while the file can't be read, no change is made and no record leaves the screen" {
@@ -496,15 +393,6 @@ fn Decision.keys(self) -> Text {
     :unsink => "uy"
     :delete => "xy"
   }
-}
-
-// Gives each name's link, as "accepted" or the name that it's sunk into.
-fn links_in(records: Collection) -> Map<Text, Text> {
-  names = records.taxonomy
-  Map.of(names.alphabetical(), name => {
-    link = names.sunk_into(name).map(target => names.spelling(target)) else "accepted"
-    (copy names.spelling(name), copy link)
-  })
 }
 
 test "nobody undoes a decision about a name that they weren't shown" (
@@ -930,17 +818,6 @@ test "part of a barcode or a blank finds nothing, and the field stays open" {
   expect listed(user.press(escape)) == "H0001 H0002 H0003" and user.selection().contains("H0002")
 }
 
-// Returns what a dialog lists, starting from the selected line.
-fn User.choices(edit self) -> List<Text> {
-  var found = List<Text>()
-  while @selection() != found.last() {
-    found.push(@selection())
-    @press("j")
-  }
-
-  found.map(line => labels.tidy(line))
-}
-
 test "if several specimens have a barcode, ours is offered first" {
   var user = User.new()
   user.press("{list_all}aNY\rH0002\r{find}H0002\r")
@@ -998,25 +875,6 @@ test "Ctrl-B is in the help, and in a dialog's field it still moves the cursor" 
   expect user.press("aY{find}N\r\r").contains("Duplicates    K (K000101), NY, NY ")
   user.press("/{find}H004{find}0\r")
   expect user.selection().contains("H0004")
-}
-
-// Fills in "Corrected by", leaves the reason blank, and saves.
-const sign = "{clear_field}A. Ng\r\r"
-
-fn saved_dossier(barcode: Str) -> entries.Dossier {
-  records = storage.load("plants.json").current
-  records.dossier(records.look_up_specimen(barcode))
-}
-
-fn saved_entries(barcode: Str) -> List<Text> {
-  saved_dossier(barcode).entries.map(entry => entry.label())
-}
-
-// Returns the dates of the determinations in the history that's on the screen.
-fn history_dates(screen: Str) -> List<Text> {
-  lines = dialog_lines(screen)
-  determinations = lines[..lines.find("Corrections") else lines.size]
-  determinations.filter(line => line[0].is_digit()).map(line => copy line.cut(' ').0)
 }
 
 test "a specimen's entries are listed, and each form starts from the present values" {
@@ -1516,12 +1374,6 @@ test "an empty collection says how to begin" {
   var user = User.new()
   expect user.press("").contains("To add one, type it in full and press Ctrl-N.")
 }
-
-// A name may wrap at a space or after a hyphen.
-fn unwrapped(text: Str) -> Text { text.replace(" ", "").replace("\n", "") }
-
-// Returns all the text in the open dialog, with no spaces or line breaks.
-fn User.dialog_text(edit self) -> Text { unwrapped(dialog_lines(@frame().text()).join("")) }
 
 // Each list of names, by the keys that open it with nothing typed.
 table NameList | keys: Str {
