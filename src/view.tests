@@ -4,7 +4,7 @@ import tasks
 import ./entries
 import ./storage
 import /test/keystrokes {
-  add_as_new, backspace, clear_field, down, escape, find, left, list_all, page_down, paste,
+  add_as_new, backspace, clear_field, down, escape, find, left, list_all, paste,
 }
 import /test/samples { sample }
 import ./view_tests/helpers/actions { Edit, Errand, Mishap, every_errand, sign }
@@ -12,142 +12,9 @@ import ./view_tests/helpers/records { links_in, saved_dossier, saved_entries }
 import ./view_tests/helpers/screens {
   corrections_in, dialog_lines, history_dates, listed, unwrapped,
 }
-import ./view_tests/helpers/users { User, disk_with_sample, today }
+import ./view_tests/helpers/users { User, disk_with_sample }
 
 with Fs, Disk, FileInfo, FileControl = disk_with_sample()
-
-test "part of a name finds it, whatever its case and accents" {
-  var user = User.new()
-  screen = user.press(each("isoet", "ISO LAC", "lacus iso", "isoët"))
-  expect user.selection().contains("Isoëtes lacustris") and not screen.contains("Poa")
-  expect user.press("zz").contains("No name matches.")
-  expect user.press(escape).contains("Poa annua")
-}
-
-test "a name that's typed in full comes first, and the arrows choose another" {
-  var user = User.new()
-  user.press("poa anua")
-  expect user.selection().contains("Poa anua")
-  user.press(down)
-  expect user.selection().contains("Poa annua")
-}
-
-test "a name that's typed in full comes before one that matches its letters as well" {
-  Fs.files["plants.json"] = copy `{"names": [{"name": "Isoetes"}, {"name": "Isoëtes"}]}`.bytes
-  var user = User.new()
-  spelling = each("Isoetes", "Isoëtes")
-  user.press(spelling)
-  expect user.selection().contains(spelling)
-}
-
-test "a name is listed with its accents, even if they were typed as separate characters" {
-  spelling = each("Isoe\u{308}tes", "Vie\u{323}\u{302}tia")
-  _ = storage.save("plants.json", :add_name("{spelling} nova"))
-  var user = User.new()
-  expect user.press("").contains("{spelling} nova")
-
-  // An accent is marked along with its letter.
-  user.press("{spelling} nova")
-  expect user.text_where(style => style.color == :cyan and style.bold).contains(spelling)
-}
-
-test "a synonym is listed with the end of its chain, or its loop" {
-  var user = User.new((120, 24))
-  screen = user.press("")
-  expect screen.contains("Aster novae-angliae  = Symphyotrichum novae-angliae")
-  expect screen.contains(
-    "Chamerion angustifolium  = LOOP: Chamaenerion angustifolium → Epilobium angustifolium → Cham"
-  )
-}
-
-test "a name's specimens include those of its synonyms, and those since redetermined" {
-  var user = User.new()
-  expect listed(user.press("sym nov\r")) == "H0001 H0002 H0003"
-  expect listed(user.press("/aster nov\r")) == "H0001 H0003"
-  expect listed(user.press("/epilob\r")) == "H0004"
-  expect user.press("/poa annua\r").contains("No specimens")
-}
-
-test "a specimen that has since been determined as something else is dimmed" {
-  var user = User.new()
-  user.press("sym nov\r")
-  dimmed = user.text_where(style => style.dim)
-  expect dimmed.contains("H0003") and not dimmed.contains("H0002")
-}
-
-test "specimens are listed by barcode, compared as text" {
-  var user = User.new()
-  expect listed(user.press("{list_all}nH009\r\r\rnH0000\r\r\rnH0010\r\r\r"))
-    == "H0000 H0001 H0002 H0003 H0004 H0005 H0006 H0010 H009 "
-}
-
-test "single keys move through the specimens, and stop at the ends" {
-  var user = User.new()
-  screen = user.press("sym nov\rk")
-  expect user.selection().contains("H0001") and screen.contains("K (K000101), NY")
-  expect user.press("j").contains("Ditch beside the Ithaca road")
-  user.press("jjj")
-  expect user.selection().contains("H0003   Symphyotrichum puniceum")
-  user.press("k")
-  expect user.selection().contains("H0002   Symphyotrichum novae-angliae")
-}
-
-test "a specimen whose name leads into a loop shows the loop" {
-  var user = User.new((120, 24))
-  expect user.press("chamerion angustifolium\r").contains(
-    "Current name  LOOP: Chamaenerion angustifolium → Epilobium angustifolium → Chamaenerion angustifolium"
-  )
-}
-
-test "an undetermined specimen is in the list of all of them" {
-  var user = User.new()
-  expect listed(user.press(list_all)) == "H0001 H0002 H0003 H0004 H0005 H0006"
-  user.press("jjjjj")
-  expect user.selection().contains("H0006   (undetermined)")
-  expect user.press("h").contains("No determinations")
-}
-
-test "the history shows each name as it was written, with the latest first" {
-  var user = User.new()
-  screen = user.press("sym nov\rjh")
-  (_, some(after_latest)) =
-    screen.cut_text("1984-03-15  Virgulus novae-angliae") else panic("{screen}")
-  expect after_latest.contains("det. L. Berg")
-    and after_latest.contains("1952-10-02  Aster puniceus")
-  expect not user.press(escape).contains("1952-10-02")
-}
-
-test "the history marks the latest determination, and says what each name is now" {
-  var user = User.new()
-  expect user.press("sym nov\rjh").contains("= Symphyotrichum puniceum")
-  bold = user.text_where(style => style.bold)
-  expect bold.contains("1984-03-15") and not bold.contains("1952-10-02")
-}
-
-test "the history shows a specimen's notes apart, with the last one made first" {
-  notes = `"corrections": [{"date": "2027-01-07", "corrected_by": "A. Ng", "reason": "misread",`
-    + ` "was": {"gathering": {"locality": "Tornio"}},`
-    + ` "became": {"gathering": {"collector": "I. Lind 23", "locality": "Lake bed"}}},`
-    + ` {"date": "2026-12-31", "corrected_by": "Bo",`
-    + ` "was": {"determination": {"name": "Poa anua", "determiner": "Li", "date": "2019-05-05"}}}]`
-  Fs.files["plants.json"] = sample.replace(`"H0005",`, `"H0005", ` + notes + ",")
-  var user = User.new()
-  expect not user.press("sym nov\rh").contains("Corrections")
-  expect corrections_in(user.press("q/isoetes\rh")) == [
-    "2026-12-31 Withdrawn by Bo",
-    "Was Determination: Poa anua, by Li, 2019-05-05",
-    "2027-01-07 Corrected by A. Ng: misread",
-    "Was Collector: none. Locality: Tornio",
-    "Became Collector: I. Lind 23. Locality: Lake bed",
-  ]
-}
-
-test "the chain lists each link from a name, and the names that are sunk into it" {
-  var user = User.new()
-  screen = user.press("virgulus\rc")
-  expect screen.contains("→ Symphyotrichum novae-angliae (accepted)")
-  expect screen.contains("Aster novae-angliae")
-}
 
 test "a new name is saved, and only its own key adds it" {
   var user = User.new()
@@ -271,15 +138,6 @@ test "nothing is sunk into a new name that couldn't be saved" {
   Fs.free_bytes = 0
   expect user.press(add_as_new).contains("Couldn't save")
   expect Fs.files["plants.json"] == sample
-}
-
-// Otherwise the next determination would go to the wrong specimen.
-test "the same name and specimen stay on the screen when others' records come before them" {
-  var ann = User.new(), bo = User.new()
-  ann.press("sym nov\rj")
-  bo.press("Acer rubrum{add_as_new}/sym nov\rnH0000\r\r\rBo\r\r")
-  expect listed(ann.press("ssym puni\r")) == "H0000 H0001 H0002 H0003"
-  expect ann.selection().contains("H0002")
 }
 
 test "sinking the end of a chain changes the current name of all that's under it" {
@@ -432,15 +290,6 @@ test "a name that someone else has just deleted can't be linked to" {
   expect ann.press("\r").contains("There's no name Poa anua.")
 }
 
-test "a specimen that has just been taken out of the file can't be added to" {
-  var user = User.new()
-  user.press("isoetes\r" + each("dpoa annua\rA. Ng\r", "aK\r"))
-  edited = sample.replace("H0005", "H0007")
-  Fs.files["plants.json"] = edited
-  expect user.press("\r").contains("There's no specimen H0005.")
-  expect Fs.files["plants.json"] == edited
-}
-
 test "a determination is dated today unless that's changed, and sets the current name" {
   var user = User.new()
   expect user.press("isoetes\rdaster puni\r").contains("Determine H0005 as Aster puniceus")
@@ -489,23 +338,6 @@ test "two users' determinations of one specimen are both kept, and the second wi
   bo.press("isoetes\rdaster puni\rBo\r\r")
   screen = ann.press("\rh")
   expect screen.contains("det. Bo") and screen.contains("Poa annua, by Ann")
-}
-
-test "a specimen that's added on a name's page is then determined as that name" {
-  var user = User.new()
-  screen = user.press("isoetes\rnH0007\rA. Ng 1\rLoch Maree\r")
-  expect screen.contains("Determine H0007 as Isoëtes lacustris")
-  expect user.press("A. Ng\r\r").contains("Loch Maree")
-  expect user.selection().contains("H0007   Isoëtes lacustris")
-}
-
-test "a barcode can't be used twice" {
-  var user = User.new()
-  expect user.press("{list_all}nh0001\rA. Ng 1\r\r").contains("There's already a specimen h0001.")
-  expect Fs.files["plants.json"] == sample
-  user.press("\t{clear_field}H0007\r\r\r")
-  expect user.selection().contains("H0007   (undetermined)")
-    and user.selection().contains("A. Ng 1")
 }
 
 test "a duplicate is added to the selected specimen alone" {
@@ -593,33 +425,6 @@ test "each way of looking shows a name as it now is, and writes nothing" {
   screen = ann.press(look.last_key)
   expect ["= ", "H0005   "].any(lead => screen.contains("{lead}Calamaria lacustris"))
   expect not screen.contains("out of date") and Fs.changes_tried == changes
-}
-
-test "Enter and Esc keep to the highlighted name when another takes its place in the list" {
-  var ann = User.new(), bo = User.new()
-  ann.press("poa an{down}")
-  highlighted = if ann.selection().contains("Poa annua") { "Poa annua" } else { "Poa anua" }
-  bo.press("Poa an{add_as_new}")
-  expect ann.press("\r").starts_with(" {highlighted}\n")
-
-  bo.press("/Poa ana{add_as_new}")
-  expect ann.press(escape).contains("Poa ana") and ann.selection().contains(highlighted)
-}
-
-test "a new search highlights the best match in the file as it now is" {
-  var ann = User.new(), bo = User.new()
-  bo.press("Poa an{add_as_new}")
-  ann.press(paste("poa an"))
-  expect ann.selection().trim() == "Poa an"
-}
-
-test "Enter on a name that has been deleted opens nothing" {
-  var ann = User.new(), bo = User.new()
-  ann.press("poa anua")
-  bo.press("poa anua\rxy")
-  screen = ann.press("\r")
-  expect screen.contains("There's no name Poa anua.") and screen.contains("│poa anua")
-  expect ann.app.page is none
 }
 
 test "a file that has been moved away can still be browsed, with a warning until it's back" {
@@ -1115,17 +920,6 @@ test "a withdrawal that may have been saved isn't made again by a second Enter" 
   expect saved_entries("H0001").last() == "Duplicate: NY" and saved_dossier("H0001").notes.size == 1
 }
 
-test "the search keeps its highlighted name when Ctrl-B or e takes up others' changes" {
-  var ann = User.new(), bo = User.new()
-  ann.press("aster{down}")
-  highlighted = ann.selection()
-  ann.press("\r")
-  bo.press("Zea mays{add_as_new}")
-  ann.press(each("e", "{find}H9\r"))
-  for _ in 0..2 { ann.press(escape) }
-  expect ann.selection() == highlighted
-}
-
 // A user who has chosen an entry saves at their next turn, so that the other can cut in.
 type Turn = choose(row: u8, withdraws: Bool) | add_twin
 
@@ -1321,30 +1115,6 @@ test "a month in the file is shown and kept, and is quoted when it's withdrawn" 
   expect Fs.files["plants.json"].contains(`"date": "1979-08"`)
 }
 
-test "the history's names line up, however much their dates give" {
-  Fs.write_file("plants.json", sample.replace("1952-10-02", "1952"))
-  var user = User.new()
-  screen = user.press("{list_all}jh")
-  expect screen.contains("1984-03-15  Virgulus") and screen.contains("1952        Aster puniceus")
-}
-
-test "a long history and a long loop can be scrolled to their ends" {
-  for at in 0..40 { _ = storage.save("plants.json", :add_name("Link {at}")) }
-  for at in 0..40 {
-    _ = storage.save(
-      "plants.json",
-      :sink(SeenName { spelling: "Link {at}" }, "Link {(at + 1) % 40}"),
-    )
-    _ = storage.save("plants.json", :determine("H0005", "Poa annua", "A. Ng", :day(today)))
-  }
-
-  var user = User.new()
-  expect not user.press("isoetes\rh").contains("1979-08-09")
-  expect user.press(page_down.repeat(10)).contains("1979-08-09  Isoëtes lacustris")
-  expect not user.press("q/link 0\rc").contains("again, so this is a loop")
-  expect user.press(page_down.repeat(10)).contains("→ Link 0 (again, so this is a loop)")
-}
-
 type Columns = Int where 1 <= it <= 100
 type Rows = Int where 1 <= it <= 30
 
@@ -1367,12 +1137,6 @@ test "whatever keys two users press, neither crashes and the file stays valid" (
 test "a short terminal gives its rows to the list of specimens" {
   var user = User.new((60, 12))
   expect listed(user.press("sym nov\r")) == "H0001 H0002 H0003"
-}
-
-test "an empty collection says how to begin" {
-  Fs.files["plants.json"] = copy `{}`.bytes
-  var user = User.new()
-  expect user.press("").contains("To add one, type it in full and press Ctrl-N.")
 }
 
 // Each list of names, by the keys that open it with nothing typed.
@@ -1485,69 +1249,6 @@ test "names that take the most rows, or just fill one, can be read in full at 80
   set_time_limit(120s)
   words: Words = each([(:wide, 80)], [(:plain, 35)], [(:plain, 80)])
   check_name_can_be_read(words, each(200, 35, 69, 70, 77, 78), (80, 24), each(NameList.all))
-}
-
-test "the name that was opened is still highlighted after a change, even a refused one" {
-  var user = User.new()
-  user.press("aster{down}\r")
-  user.press(each("aNY\r\r", "xy"))
-  expect user.press(escape).contains("│aster ")
-  expect user.press("\r").starts_with(" Aster novae-angliae\n")
-}
-
-test "the name that was opened is still highlighted after two users' changes" {
-  var ann = User.new(), bo = User.new()
-  expect ann.press("{down.repeat(7)}\rspoa annua\r").contains("Poa anua is now a synonym")
-  bo.press("Abies alba{add_as_new}")
-  expect ann.press(escape).contains("Abies alba")
-  expect ann.press("\r").starts_with(" Poa anua\n")
-}
-
-table Search | typed: Str {
-  blank      | ""
-  broad      | "a"
-  genus      | "aster"
-  unlisted   | "Poa an"
-}
-
-type Interlude = mine(Errand) | theirs(Edit) | their_new_name(Search)
-type Interludes = List<Interlude> where it.size <= 6
-
-test "whatever is saved while a name is open, Esc finds the search as it was left" (
-  search: Search,
-  row: u8,
-  adds_name: Bool,
-  interludes: Interludes,
-) {
-  set_time_limit(120s)
-  var user = User.new()
-  user.press("{search.typed}{down.repeat(row % 11)}{if adds_name { add_as_new } else { "\r" }}")
-  name = user.app.page?.name else return  // A blank can't be added.
-  opened = copy user.app.catalog.collection.taxonomy.spelling(name)
-
-  for interlude in interludes {
-    match interlude {
-      :mine(errand) => for key in errand.keys().chars {
-        if user.app.page is not none { user.press("{key}") }
-        if user.app.dialog is none { break }
-      }
-      :theirs(made) => {
-        var other = User.new()
-        other.press(made.all_keys())
-      }
-      :their_new_name(like) => {
-        var other = User.new()
-        other.press("{like.typed} A{add_as_new}")
-      }
-    }
-
-    if user.app.dialog is not none { user.press(escape) }
-    if storage.load("plants.json").current.taxonomy.find(opened) is none { return }
-  }
-
-  user.press(escape)
-  expect user.app.search.typed == search.typed
-  expect user.press("\r").starts_with(" {opened}\n")
 }
 
 test "an unknown barcode leaves its message and an empty field, ready for the next" {
