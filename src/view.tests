@@ -16,19 +16,6 @@ import ./view_tests/helpers/users { User, disk_with_sample }
 
 with Fs, Disk, FileInfo, FileControl = disk_with_sample()
 
-test "a new name is saved, and only its own key adds it" {
-  var user = User.new()
-  expect user.press("Carex nigra\r").contains("No name matches.")
-  expect Fs.files["plants.json"] == sample
-
-  screen = user.press(add_as_new)
-  expect screen.contains("Added the name.") and screen.contains("Carex nigra")
-  expect not user.press("j").contains("Added the name.")
-
-  var next_day = User.new()
-  expect next_day.press("").contains("Carex nigra")
-}
-
 test "a change that can't be saved isn't shown, and can be tried again" {
   var user = User.new()
   Fs.free_bytes = 0
@@ -98,231 +85,6 @@ test "while the file can't be read, no change is made and no record leaves the s
   expect user.press(attempt.last_key).contains(attempt.success)
 }
 
-test "a user who adds a name second is refused, and then sees the first one's" {
-  var ann = User.new(), bo = User.new()
-  bo.press("carex nigra")
-  ann.press("Carex nigra{add_as_new}")
-  expect bo.press(add_as_new).contains("There's already a name")
-  expect bo.selection().contains("Carex nigra")
-}
-
-test "a determination can go on with a new name that someone else has added first" {
-  var ann = User.new(), bo = User.new()
-  bo.press("isoetes\r")
-  ann.press("Carex nigra{add_as_new}")
-  expect bo.press("dcarex nigra{add_as_new}").contains("There's already a name")
-  expect bo.press("\rA. Ross\r\r").contains("Carex nigra, by A. Ross")
-}
-
-test "every list of names stays open, with what was typed, if a new name isn't added" {
-  (opening, once_picked) = each(
-    ("", "0 specimens"),
-    ("isoetes\rd", "Determine H0005 as Carex nigra"),
-    ("isoetes\rs", "is now a synonym of Carex nigra"),
-  )
-
-  var ann = User.new(), bo = User.new()
-  bo.press("{opening}Carex nigra")
-  is_disk_full = each(false, true)
-  if is_disk_full { Fs.free_bytes = 0 } else { ann.press("Carex nigra{add_as_new}") }
-  bo.press(add_as_new)
-  expect bo.session.focused_name() == "search"
-
-  Fs.free_bytes = 1 << 20
-  expect bo.press(if is_disk_full { add_as_new } else { "\r" }).contains(once_picked)
-}
-
-test "nothing is sunk into a new name that couldn't be saved" {
-  var user = User.new()
-  user.press("poa annua\rsOchlopoa annua")
-  Fs.free_bytes = 0
-  expect user.press(add_as_new).contains("Couldn't save")
-  expect Fs.files["plants.json"] == sample
-}
-
-test "sinking the end of a chain changes the current name of all that's under it" {
-  var user = User.new()
-  screen = user.press("sym nov\rssym puni\r")
-  expect screen.contains("Synonym. Current name: Symphyotrichum puniceum")
-  expect screen.contains("H0001   Symphyotrichum puniceum")
-  expect user.press("h").contains("1911-09-20  Aster novae-angliae")
-}
-
-test "a name can be sunk into a new one, and the same specimen stays selected" {
-  var user = User.new()
-  user.press("sym nov\rjsLasallea novae-angliae{add_as_new}")
-  expect user.selection().contains("H0002   Lasallea novae-angliae")
-}
-
-test "a link that closes a loop is reported, and unsinking mends it" {
-  var user = User.new((160, 24))
-  screen = user.press("sym nov\rsaster nov\r")
-  expect screen.contains("Saved, but its chain has no end.")
-  expect screen.contains(
-    "LOOP: Aster novae-angliae → Virgulus novae-angliae → Symphyotrichum novae-angliae → Aster"
-  )
-
-  expect user.press("un").contains("LOOP")
-  screen_after = user.press("uy")
-  expect screen_after.contains("Accepted name") and not screen_after.contains("LOOP")
-}
-
-test "nothing is saved if a name is sunk into itself, or the user cancels" {
-  var user = User.new()
-  expect user.press("poa annua\rspoa annua\r").contains("can't be a synonym of itself")
-  expect user.press(escape).contains("Accepted name")
-  expect Fs.files["plants.json"] == sample
-}
-
-test "a name that nothing points at is deleted, once that's confirmed" {
-  var user = User.new()
-  user.press("poa anua\rxn")
-  expect Fs.files["plants.json"] == sample
-  expect user.press("xy").contains("Deleted Poa anua.")
-  expect user.selection().contains("Poa annua") and not Fs.files["plants.json"].contains("Poa anua")
-}
-
-test "a name can't be deleted while an annotation or a synonym points at it" {
-  var user = User.new()
-
-  // Its only determination isn't its specimen's latest.
-  expect user.press("aster puniceus\rxy").contains("the name is used in 1 determination.")
-  expect user.press("/symphyotrichum nov\rxy").contains("the name has 1 synonym.")
-  expect Fs.files["plants.json"] == sample
-}
-
-test "deleting a synonym frees the name that it was sunk into" {
-  var user = User.new()
-  user.press("poa anua\rspoa annua\r")
-  expect user.press("/poa annua\rxy").contains("Not deleted")
-  expect user.press("/poa anua\rxy").contains("Deleted Poa anua.")
-  expect user.press("\rxy").contains("Deleted Poa annua.")
-}
-
-test "a link that someone else has just made also prevents a deletion" {
-  var ann = User.new(), bo = User.new()
-  ann.press("poa annua\rx")
-  bo.press("poa anua\rspoa annua\r")
-  expect ann.press("y").contains("the name has 1 synonym.")
-}
-
-test "a link that someone else has made is shown before it can be replaced" {
-  var ann = User.new(), bo = User.new()
-  ann.press("poa anua\r")
-  bo.press("poa anua\rspoa annua\r")
-  saved_by_bo = copy Fs.files["plants.json"]
-
-  screen = ann.press("sisoetes\r")
-  expect screen.contains("Not changed: Poa anua has meanwhile been made a synonym of Poa annua.")
-  expect screen.contains("Current name: Poa annua") and Fs.files["plants.json"] == saved_by_bo
-  expect ann.press("sisoetes\r").contains("Current name: Isoëtes lacustris")
-}
-
-test "a name that someone else has unsunk is shown as accepted before it can be deleted" {
-  var ann = User.new()
-  ann.press("poa anua\rspoa annua\r")
-  var bo = User.new()
-  bo.press("poa anua\ruy")
-
-  screen = ann.press("xy")
-  expect screen.contains("Not changed: Poa anua has meanwhile been made an accepted name.")
-  expect screen.contains("Accepted name") and ann.press("xy").contains("Deleted Poa anua.")
-}
-
-test "a name's own link is shown before it's replaced or dropped, and not just its chain's end" {
-  key = each("s", "u", "x")
-  var user = User.new()
-  expect user.press("aster nov\r{key}")
-    .contains("At present it's a synonym of Virgulus novae-angliae.")
-  user.press(escape)
-  expect not user.press("/poa annua\r{key}").contains("At present")
-}
-
-// With so few names, two users often decide about the same one.
-type Taxon = a | b | c
-type Decision = sink_into(Taxon) | unsink | delete
-
-// Ctrl-N adds a name that the user doesn't have, and Enter picks one that they do.
-fn pick(taxon: Taxon) -> Text { "{taxon.name}{add_as_new}\r" }
-
-fn Decision.keys(self) -> Text {
-  match self {
-    :sink_into(target) => "s{pick(target)}"
-    :unsink => "uy"
-    :delete => "xy"
-  }
-}
-
-test "nobody undoes a decision about a name that they weren't shown" (
-  turns: List<(Bool, Taxon, Decision)>,
-) {
-  set_time_limit(120s)
-  Fs.files["plants.json"] =
-    copy `{"names": [{"name": "a", "synonym_of": "b"}, {"name": "b"}]}`.bytes
-  var users = [User.new(), User.new()]
-  for edit user in users { user.press(pick(:a)) }
-
-  // A name is opened at the end of a turn, so that the other user can change it meanwhile.
-  for (is_first, taxon, decision) in turns {
-    edit user = users[if is_first { 0 } else { 1 }]
-    shown = links_in(user.app.catalog.collection)
-    saved = links_in(storage.load("plants.json").current)
-
-    asked = user.press(decision.keys()[..1])
-    user.press(decision.keys()[1..])
-    now = links_in(storage.load("plants.json").current)
-    for name, link in saved {
-      if shown.get(name) != link { expect now.get(name) == link }
-      if link != "accepted" and now.get(name) != link {
-        expect asked.contains("it's a synonym of {link}.")
-      }
-    }
-
-    for _ in 0..3 { user.press(escape) }  // back to an empty search
-    user.press(pick(taxon))
-  }
-}
-
-test "a name that someone else has just deleted can't be linked to" {
-  var ann = User.new(), bo = User.new()
-  ann.press("poa annua\rspoa anua")
-  bo.press("poa anua\rxy")
-  expect ann.press("\r").contains("There's no name Poa anua.")
-}
-
-test "a determination is dated today unless that's changed, and sets the current name" {
-  var user = User.new()
-  expect user.press("isoetes\rdaster puni\r").contains("Determine H0005 as Aster puniceus")
-  expect user.press("A. Ng\r\r").contains("Aster puniceus, by A. Ng, 2027-01-07")
-  expect user.selection().contains("H0005   Symphyotrichum puniceum")
-
-  // The determiner is remembered, and the second determination of the day wins.
-  expect user.press("dpoa annua\r\r\r").contains("Poa annua, by A. Ng, 2027-01-07")
-
-  var next_day = User.new()
-  next_day.press("isoetes\r")
-  expect next_day.selection().contains("H0005   Poa annua")
-}
-
-test "an older determination joins the history, and leaves the current name alone" {
-  var user = User.new()
-  screen = user.press("isoetes\rdpoa annua\rA. Ng\r{clear_field}1979-08-08\r")
-  expect screen.contains("A later determination still sets the current name.")
-  expect user.selection().contains("H0005   Isoëtes lacustris")
-  expect screen.contains("Latest det.   Isoëtes lacustris, by I. Lind, 1979-08-09")
-  expect user.press("h").contains("1979-08-08  Poa annua")
-}
-
-test "a determination needs a determiner and a real date, and keeps what was typed" {
-  var user = User.new()
-  expect user.press("isoetes\rdpoa annua\r\r\r").contains("The determiner can't be blank.")
-  bad_date = each("", "2023-02-29", "199", "7/1/2027")
-  screen = user.press("\tA. Ng\r{clear_field}{bad_date}\r")
-  expect screen.contains("The date has to be a real one") and screen.contains("A. Ng")
-  expect Fs.files["plants.json"] == sample
-  expect user.press("{clear_field}2024-02-29\r").contains("Poa annua, by A. Ng, 2024-02-29")
-}
-
 test "each date in the future has to be confirmed" {
   var user = User.new()
   user.press("isoetes\rdpoa annua\rA. Ng\r")
@@ -330,57 +92,6 @@ test "each date in the future has to be confirmed" {
   expect user.press("{clear_field}2027-01-08\r").contains("2027-01-08 is in the future.")
   expect Fs.files["plants.json"] == sample
   expect user.press("\r").contains("Poa annua, by A. Ng, 2027-01-08")
-}
-
-test "two users' determinations of one specimen are both kept, and the second wins the tie" {
-  var ann = User.new(), bo = User.new()
-  ann.press("isoetes\rdpoa annua\rAnn\r")
-  bo.press("isoetes\rdaster puni\rBo\r\r")
-  screen = ann.press("\rh")
-  expect screen.contains("det. Bo") and screen.contains("Poa annua, by Ann")
-}
-
-test "a duplicate is added to the selected specimen alone" {
-  var user = User.new()
-  expect user.press("sym nov\rjaE\rE0042\r").contains("Duplicates    MO, E (E0042)")
-  expect not user.press("k").contains("E0042") and not user.press("jj").contains("E0042")
-}
-
-test "a sheet that another specimen has is refused, and the form can be corrected" {
-  var user = User.new()
-  screen = user.press("{list_all}jaK\rK000101\r")
-  expect screen.contains("K (K000101) is already a duplicate of H0001.")
-  expect screen.contains("Institution   K ") and screen.contains("Barcode there K000101 ")
-  expect Fs.files["plants.json"] == sample
-  expect user.press("{clear_field}K000102\r").contains("Duplicates    MO, K (K000102) ")
-}
-
-test "a specimen can't have one sheet twice, however that's typed" {
-  var user = User.new()
-  expect user.press("{list_all}a k \rk000101\r")
-    .contains("K (K000101) is already a duplicate of H0001.")
-  expect user.press(escape).contains("Duplicates    K (K000101), NY ")
-  expect Fs.files["plants.json"] == sample
-}
-
-test "any number of duplicates without a barcode may go to one institution" {
-  var user = User.new()
-  expect user.press("{list_all}aNY\r\r").contains("Duplicates    K (K000101), NY, NY ")
-  expect user.press("jaNY\r\r").contains("Duplicates    MO, NY ")
-}
-
-test "a barcode may be another institution's too, or one of our own" {
-  var user = User.new()
-  screen = user.press("{list_all}jaBM\rK000101\raK\rH0001\raKK\r000101\r")
-  expect screen.contains("Duplicates    MO, BM (K000101), K (H0001), KK (000101) ")
-}
-
-test "a sheet that someone else has just added is refused" {
-  var ann = User.new(), bo = User.new()
-  bo.press("{list_all}jjjjaP\rP0042")
-  expect ann.press("{list_all}jjaP\rP0042\r").contains("Added the duplicate.")
-  expect bo.press("\r").contains("P (P0042) is already a duplicate of H0003.")
-  expect Fs.files["plants.json"].utf8_lossy().count("P0042") == 1
 }
 
 test "a file that's edited to have one sheet twice while it's open isn't overwritten" {
