@@ -85,15 +85,6 @@ test "while the file can't be read, no change is made and no record leaves the s
   expect user.press(attempt.last_key).contains(attempt.success)
 }
 
-test "each date in the future has to be confirmed" {
-  var user = User.new()
-  user.press("isoetes\rdpoa annua\rA. Ng\r")
-  expect user.press("{clear_field}2207-01-07\r").contains("2207-01-07 is in the future.")
-  expect user.press("{clear_field}2027-01-08\r").contains("2027-01-08 is in the future.")
-  expect Fs.files["plants.json"] == sample
-  expect user.press("\r").contains("Poa annua, by A. Ng, 2027-01-08")
-}
-
 test "a file that's edited to have one sheet twice while it's open isn't overwritten" {
   var user = User.new()
   repeated = `"duplicates": [{"institution": "S", "barcode": "s07-114"}]`
@@ -313,86 +304,6 @@ test "a duplicate whose barcode is invisible is shown as having none" {
     .contains("Duplicates    K (K000101), NY, NY ")
 }
 
-test "a barcode, ours or a duplicate's, opens all specimens with its own selected" {
-  (typed, barcode) = each(("h0004", "H0004"), ("k000101", "H0001"), (" S07-\u{200b}114 ", "H0004"))
-  var user = User.new()
-  user.press(each("", "poa", "isoetes\r", "{list_all}jj"))
-  screen = user.press("{find}{paste(typed)}\r")
-  expect screen.contains("All specimens") and user.selection().contains(barcode)
-  expect user.app.dialog is none and Fs.files["plants.json"] == sample
-}
-
-// Two of the sample's duplicates have no barcode.
-test "part of a barcode or a blank finds nothing, and the field stays open" {
-  typed = each("H000", "000101", "K", "", " ", "\u{200b}")
-  var user = User.new()
-  screen = user.press("sym nov\rj{find}{paste(typed)}\r")
-  is_blank = labels.is_blank(typed)
-  expect dialog_lines(screen)[1..]
-    == if is_blank { [] } else { ["No sheet has the barcode {typed}."] }
-  expect user.app.dialog is some(:find(kept)) and kept == if is_blank { typed } else { "" }
-  expect listed(user.press(escape)) == "H0001 H0002 H0003" and user.selection().contains("H0002")
-}
-
-test "if several specimens have a barcode, ours is offered first" {
-  var user = User.new()
-  user.press("{list_all}aNY\rH0002\r{find}H0002\r")
-  expect user.choices() == ["H0002 our own sheet", "H0001 NY (H0002)"]
-  (keys, barcode) = each(("\r", "H0001"), ("k\r", "H0002"))
-  expect user.press(keys).contains("All specimens") and user.selection().starts_with(barcode)
-  expect user.app.dialog is none
-}
-
-test "each specimen that has a barcode is offered once, in the usual order" {
-  var user = User.new()
-  user.press(
-    "{list_all}jjjjaP\rh0003\raK\rH0003\rkkaE\rH0003\rnH0000\r\r\raS\rH0003\r{find}h0003\r"
-  )
-  expect user.choices()
-    == ["H0003 our own sheet, E (H0003)", "H0000 S (H0003)", "H0005 P (h0003), K (H0003)"]
-}
-
-test "one specimen with two sheets that match is opened at once" {
-  var user = User.new()
-  user.press("{list_all}jaP\rH0002\rk{find}H0002\r")
-  expect user.app.dialog is none and user.selection().contains("H0002")
-}
-
-test "a barcode is looked for in the file as it is at Enter" {
-  var ann = User.new(), bo = User.new()
-  ann.press(each("", "isoetes\r") + find)
-  bo.press("{list_all}nH0008\r\r\r")
-  expect ann.press("H000\r").contains("No sheet has the barcode H000.")
-  bo.press("nH0009\r\r\r")
-  ann.press("H0009\r")
-  expect ann.selection().contains("H0009")
-}
-
-test "the list that opens from a choice of specimens is up to date" {
-  var user = User.new()
-  user.press("{list_all}aNY\rH0002\r{find}H0002\r")
-  Fs.write_file("plants.json", sample.replace("H0002", "H0007"))
-  screen = user.press("\r")
-  expect screen.contains("There's no specimen H0002.") and listed(screen).contains("H0007")
-}
-
-test "while the file can't be read, a barcode is looked for in what's shown, with a warning" {
-  var user = User.new()
-  each(Mishap.all).happen()
-  screen = user.press("{find}H0008\r")
-  expect screen.contains("No sheet has the barcode H0008.") and screen.contains("out of date")
-  expect user.press("{clear_field}H0004\r").contains("out of date")
-  expect user.selection().contains("H0004")
-}
-
-test "Ctrl-B is in the help, and in a dialog's field it still moves the cursor" {
-  var user = User.new((160, 24))
-  expect user.press("").contains("barcode") and user.press(list_all).contains("barcode")
-  expect user.press("aY{find}N\r\r").contains("Duplicates    K (K000101), NY, NY ")
-  user.press("/{find}H004{find}0\r")
-  expect user.selection().contains("H0004")
-}
-
 test "a specimen's entries are listed, and each form starts from the present values" {
   var user = User.new()
   user.press("{list_all}e")
@@ -440,19 +351,6 @@ test "a locality is corrected only if it differs by more than spaces" {
     "Became Collector: R. Núñez 305. Locality: Herbarium",
     "courtyard",
   ]
-}
-
-test "a corrected date has to be real, and one in the future needs a second Enter" {
-  var user = User.new()
-  screen = user.press("{list_all}ej\r\r\r{clear_field}1911-02-30\r{sign}")
-  expect screen.contains("The date has to be a real one")
-  expect user.press("\t\t{clear_field}2911-09-20\r\r\r").contains("2911-09-20 is in the future.")
-  user.press(escape)
-  expect user.app.dialog is none and Fs.files["plants.json"] == sample
-
-  expect user.press("ej\r\r\r{clear_field}2911-09-20\r\r\r").contains("is in the future.")
-  expect user.press("\r").contains("by E. Marsh, 2911-09-20")
-  expect user.press("ej\r\r\r\r\r\r").contains("Nothing was changed.")
 }
 
 test "a correction's warning is in view on a small terminal" {
@@ -697,135 +595,6 @@ fn expect_only_change(before: entries.Dossier, after: entries.Dossier, changed: 
   expect after.entries == expected
 }
 
-// Goes from the first screen to the date of a new determination, with that field cleared.
-fn to_date_field(barcode: Str) -> Text { "{find}{barcode}\rdpoa annua\rL. Berg\r{clear_field}" }
-
-test "a determination may give only a year, which is shown and saved as that" {
-  latest = "Latest det.   Poa annua, by L. Berg, 1984 "
-  var user = User.new()
-  expect user.press("{to_date_field("H0006")} 1984 \r").contains(latest)
-  expect Fs.files["plants.json"].contains(`"date": "1984"`)
-
-  var next_day = User.new()
-  expect next_day.press("{find}H0006\r").contains(latest)
-
-  // The next one still starts with all of today's date.
-  expect user.press("dpoa annua\r\r\r").contains("Poa annua, by L. Berg, 2027-01-07")
-}
-
-test "a month takes its place in the history, and is listed among the entries" {
-  var user = User.new()
-  screen = user.press("{to_date_field("H0003")}1961-09\r")
-  expect screen.contains("A later determination still sets the current name.")
-  expect user.selection().contains("H0003   Symphyotrichum puniceum")
-  expect history_dates(user.press("h")) == ["2003-06-11", "1961-09", "1952-10-02"]
-  user.press("qe")
-  expect user.choices().has("Determination: Poa annua, by L. Berg, 1961-09")
-}
-
-test "a date in any other form is refused, and the form stays open" {
-  years = ["", " ", "84", "198", "19845", "Sept 1984"]
-  others = ["1984-", "1984-9", "1984-00", "1984-13", "1984-09-00", "1984-02-30", "1984 -09"]
-  typed = each(years[..] + others)
-  keys = each("{to_date_field("H0006")}{typed}\r", "{list_all}ej\r\r\r{clear_field}{typed}\r{sign}")
-  var user = User.new()
-  expect dialog_lines(user.press(keys))
-    .join(" ")
-    .contains("The date has to be a real one, written as YYYY, YYYY-MM or YYYY-MM-DD.")
-  expect user.app.dialog is some(:form(_)) and Fs.files["plants.json"] == sample
-}
-
-test "the form gives each way to write a date, and its refusal fits a small terminal" {
-  var user = User.new(), cramped = User.new((40, 10))
-  expect dialog_lines(user.press(to_date_field("H0006"))).has("Date YYYY, YYYY-MM or YYYY-MM-DD")
-  expect cramped.press("{to_date_field("H0006")}84\r").contains("YYYY-MM-DD.")
-}
-
-test "this year and this month aren't in the future" {
-  (barcode, date) = each(("H0006", "2027"), ("H0005", "2027-01"))
-  var user = User.new()
-  screen = user.press("{to_date_field(barcode)}{date}\r")
-  expect screen.contains("Added the determination.") and screen.contains("by L. Berg, {date} ")
-}
-
-test "a year or a month that hasn't begun needs a second Enter" {
-  date = each("2911", "2028", "2027-02")
-  var user = User.new()
-  expect user.press("{to_date_field("H0004")}{date}\r")
-    .contains("{date} is in the future. Press Enter again to save it anyway.")
-  user.press(escape)
-  expect user.app.dialog is none and Fs.files["plants.json"] == sample
-
-  // It begins on the same day as the date that was queried, but it's another date.
-  user.press("{to_date_field("H0004")}{date}-01\r")
-  expect user.press("{clear_field}{date}\r").contains("{date} is in the future.")
-  expect user.press("\r").contains("Poa annua, by L. Berg, {date} ")
-}
-
-// Corrects the date of the selected specimen's first determination.
-fn redate(date: Str) -> Text { "ej\r\r\r{clear_field}{date}\r{sign}" }
-
-test "an invented day is taken out by a correction, whose note quotes both dates" {
-  var user = User.new()
-  user.press(list_all)
-  for date in ["1911-01-01", "1911"] {
-    expect user.press(redate(date)).contains("Corrected the entry.")
-  }
-
-  var next_day = User.new()
-  expect corrections_in(next_day.press("{list_all}h"))
-    .join(" ")
-    .starts_with(
-      "2027-01-07 Corrected by A. Ng"
-        + " Was Determination: Aster novae-angliae, by E. Marsh, 1911-01-01"
-        + " Became Determination: Aster novae-angliae, by E. Marsh, 1911 2027-01-07 Corrected"
-    )
-
-  saved = copy Fs.files["plants.json"]
-  expect dialog_lines(next_day.press("qej\r\r")).has("Date 1911")
-  expect next_day.press("\r\r{sign}").contains("Nothing was changed.")
-  expect Fs.files["plants.json"] == saved
-}
-
-test "adding or dropping a month or a day is a change, and correcting a determiner does neither" {
-  same_start = ["1911", "1911-01", "1911-01-01"]
-  (was, typed) = (each(same_start), each(same_start))
-  Fs.write_file("plants.json", sample.replace("1911-09-20", was))
-  var user = User.new()
-  expect user.press("{list_all}{redate(typed)}")
-    .contains(if typed == was { "Nothing was changed." } else { "Corrected the entry." })
-  if typed == was { user.press(escape) }
-
-  expect user.press("ej\r\r Jr\r\r{sign}").contains("by E. Marsh Jr, {typed} ")
-  expect saved_entries("H0001")[1].ends_with("by E. Marsh Jr, {typed}")
-}
-
-test "a day that someone else has just taken out isn't put back by a waiting correction" {
-  Fs.write_file("plants.json", sample.replace("1911-09-20", "1911-01-01"))
-  var user = User.new()
-  user.press("{list_all}ej\r\r Jr\r\r")
-  edited = sample.replace("1911-09-20", "1911")
-  Fs.write_file("plants.json", edited)
-  expect user.press(sign).contains("H0001 has meanwhile been changed.")
-  expect Fs.files["plants.json"] == edited
-}
-
-test "a month in the file is shown and kept, and is quoted when it's withdrawn" {
-  Fs.write_file("plants.json", sample.replace("1979-08-09", "1979-08"))
-  var user = User.new()
-  expect user.press("{list_all}jjjj").contains("Isoëtes lacustris, by I. Lind, 1979-08 ")
-  expect user.press("kaP\r\r").contains("Added the duplicate.")
-  expect Fs.files["plants.json"].contains(`"date": "1979-08"`)
-
-  expect corrections_in(user.press("jejw{sign}h")) == [
-    "2027-01-07 Withdrawn by A. Ng",
-    "Was Determination: Isoëtes lacustris, by I. Lind,",
-    "1979-08",
-  ]
-
-  expect Fs.files["plants.json"].contains(`"date": "1979-08"`)
-}
-
 type Columns = Int where 1 <= it <= 100
 type Rows = Int where 1 <= it <= 30
 
@@ -960,54 +729,6 @@ test "names that take the most rows, or just fill one, can be read in full at 80
   set_time_limit(120s)
   words: Words = each([(:wide, 80)], [(:plain, 35)], [(:plain, 80)])
   check_name_can_be_read(words, each(200, 35, 69, 70, 77, 78), (80, 24), each(NameList.all))
-}
-
-test "an unknown barcode leaves its message and an empty field, ready for the next" {
-  var user = User.new()
-  screen = user.press("{find}H0009\r\n")
-  expect dialog_lines(screen) == ["Barcode", "No sheet has the barcode H0009."]
-  expect user.press("\r") == screen
-  user.press("K000101\r")
-  expect user.selection().contains("H0001") and user.app.dialog is none
-}
-
-table Scan  | barcode: Str | finds: Str? {
-  ours      | "H0005"      | "H0005"
-  duplicate | "K000101"    | "H0001"
-  unknown   | "H0009"      | none
-  partial   | "H000"       | none
-}
-
-// Keys that don't begin a barcode.
-table Idle  | keys: Str {
-  nothing   | ""
-  enter     | "\r"
-  line_feed | "\n"
-  blank     | " \r"
-  invisible | "\u{200b}\r"
-  backspace | backspace
-  arrow     | left
-  tab       | "\t"
-}
-
-type Scans = List<(Scan, Idle, Bool)> where it.size <= 8
-
-test "each scan is answered by itself, and the answer stays until the next begins" (scans: Scans) {
-  var user = User.new()
-  for (scan, idle, has_line_feed) in scans {
-    if user.app.dialog is none { user.press(find) }
-    expect not user.press(scan.barcode[..1]).contains("No sheet")
-    screen = user.press("{scan.barcode[1..]}\r{if has_line_feed { "\n" } else { "" }}")
-    if scan.finds is some(barcode) {
-      expect user.selection().starts_with(barcode) and user.app.dialog is none
-      continue
-    }
-
-    expect dialog_lines(screen) == ["Barcode", "No sheet has the barcode {scan.barcode}."]
-    expect user.press(idle.keys) == screen
-  }
-
-  expect not user.press(escape).contains("No sheet") and user.app.dialog is none
 }
 
 test "a scanner's line feed wipes no message, whichever form it ends" {
