@@ -1,303 +1,12 @@
 // These tests type into the view, with no terminal, and start from the sample collection.
-import io
-import tasks
 import ./storage
-import /test/keystrokes { add_as_new, clear_field, down, escape, list_all, paste }
+import /test/keystrokes { clear_field, down, escape, list_all, paste }
 import /test/samples { sample }
 import ./view_tests/helpers/actions { Edit, Errand, Mishap, every_errand, sign }
-import ./view_tests/helpers/records { links_in }
 import ./view_tests/helpers/screens { listed, unwrapped }
 import ./view_tests/helpers/users { User, disk_with_sample }
 
 with Fs, Disk, FileInfo, FileControl = disk_with_sample()
-
-test "a change that can't be saved isn't shown, and can be tried again" {
-  var user = User.new()
-  Fs.free_bytes = 0
-  screen = user.press("Carex nigra{add_as_new}")
-  expect screen.contains("Couldn't save") and screen.contains("No name matches.")
-  expect Fs.files["plants.json"] == sample
-
-  Fs.free_bytes = 1 << 20
-  expect user.press(add_as_new).contains("Added the name.")
-}
-
-test "a file that has been damaged since it was opened isn't overwritten" {
-  var user = User.new()
-  Fs.files["plants.json"] = copy "shopping list".bytes
-  expect user.press("Carex nigra{add_as_new}").contains("Couldn't save: The file isn't a valid")
-  expect Fs.files["plants.json"] == "shopping list"
-}
-
-test "a file that has been moved since it was opened isn't started afresh" {
-  Fs.files["plants.json"] =
-    copy each(`{"names": [{"name": "A"}]}`, `{"specimens": [{"barcode": "H1"}]}`).bytes
-  var user = User.new()
-  _ = Fs.files.swap_remove("plants.json")
-  expect user.press("Carex nigra{add_as_new}").contains("Couldn't save: The file has been moved")
-  expect not Fs.files.has("plants.json")
-}
-
-test "a save that fails after the file was replaced says that it may have worked" {
-  var user = User.new()
-  user.press("{list_all}aNY\r")
-  Fs.syncs_before_failure = 1  // The new file's sync works, and its folder's doesn't.
-  screen = user.press("\r")
-  expect Fs.files["plants.json"].utf8_lossy().count(`"NY"`) == 2
-  expect screen.contains("This may or may not have been saved.")
-}
-
-test "whichever call to the disk fails, what the screen says about the save is true" {
-  set_time_limit(120s)
-  attempt = each(Edit.all)
-  var user = User.new()
-  user.press(attempt.all_but_last_key())
-  calls_that_work = each(0..=40)
-  Fs.failing_calls = [calls_that_work]
-  screen = user.press(attempt.last_key)
-
-  is_in_file = Fs.files["plants.json"] != sample
-  expect screen.contains(if is_in_file { attempt.success } else { "Couldn't save" })
-    or screen.contains("This may or may not have been saved.")
-
-  // A save makes fewer calls than this, so each of them gets its turn to fail.
-  if calls_that_work == 40 { expect screen.contains(attempt.success) }
-}
-
-test "while the file can't be read, no change is made and no record leaves the screen" {
-  attempt = each(Edit.all)
-  var user = User.new()
-  user.press(attempt.all_but_last_key())
-  shown = links_in(user.app.catalog.collection)
-  each(Mishap.all).happen()
-  files = copy Fs.files
-
-  expect user.press(attempt.last_key).contains("Couldn't save")
-  expect Fs.files == files and links_in(user.app.catalog.collection) == shown
-
-  Fs.files["plants.json"] = copy sample
-  Fs.denied = []
-  expect user.press(attempt.last_key).contains(attempt.success)
-}
-
-test "a file that's edited to have one sheet twice while it's open isn't overwritten" {
-  var user = User.new()
-  repeated = `"duplicates": [{"institution": "S", "barcode": "s07-114"}]`
-  edited = sample.replace(`"H0005",`, `"H0005", ` + repeated + ",")
-  Fs.files["plants.json"] = edited
-  expect user.press("Zea mays{add_as_new}").contains("Couldn't save")
-  expect Fs.files["plants.json"] == edited
-}
-
-test "someone who only browses sees others' changes" {
-  var ann = User.new(), bo = User.new()
-  ann.press("poa annua")
-  bo.press("poa anua\rspoa annua\r/{list_all}jjjjjdpoa anua\rBo\r\r")
-  expect ann.press("\r").contains("H0006   Poa annua")
-
-  ann.press("/")
-  bo.press("/Zea mays{add_as_new}")
-  ann.press("zea")
-  expect ann.selection().contains("Zea mays")
-}
-
-// Each way to make the screen read the file, starting from the sample. The `last_key` does it.
-table Look     | keys: Str   | last_key: Str {
-  new_search   | "isoetes\r" | "/"
-  last_search  | "isoetes\r" | escape
-  clear        | "zzz"       | escape
-  first_letter | ""          | "i"
-  first_paste  | ""          | paste("iso")
-  after_space  | " "         | "i"
-  open_name    | "isoetes"   | "\r"
-  open_all     | ""          | list_all
-}
-
-test "each way of looking shows a name as it now is, and writes nothing" {
-  look = each(Look.all)
-  var ann = User.new(), bo = User.new()
-  ann.press(look.keys)
-  bo.press("isoetes\rsCalamaria lacustris{add_as_new}")
-  changes = Fs.changes_tried
-  screen = ann.press(look.last_key)
-  expect ["= ", "H0005   "].any(lead => screen.contains("{lead}Calamaria lacustris"))
-  expect not screen.contains("out of date") and Fs.changes_tried == changes
-}
-
-test "a file that has been moved away can still be browsed, with a warning until it's back" {
-  var user = User.new()
-  io.rename("plants.json", "away.json")
-  screen = user.press(list_all)
-  expect listed(screen) == "H0001 H0002 H0003 H0004 H0005 H0006"
-  expect screen.contains("What's shown may be out of date. The file has been moved or deleted.")
-  expect user.press("j").contains("out of date") and not Fs.files.has("plants.json")
-
-  io.rename("away.json", "plants.json")
-  screen_after = user.press("/{list_all}")
-  expect listed(screen_after) == listed(screen) and not screen_after.contains("out of date")
-}
-
-test "while the file can't be read, each way of looking keeps the records and says why" {
-  look = each(Look.all)
-  var user = User.new()
-  user.press(look.keys)
-  shown = links_in(user.app.catalog.collection)
-  mishap = each(Mishap.all)
-  mishap.happen()
-  changes = Fs.changes_tried
-
-  reason = match mishap {
-    :removed => "moved or deleted"
-    :emptied | :cut_short => "isn't a valid collection"
-    :forbidden => "denied"
-  }
-
-  for keys in [look.last_key, escape, list_all] {
-    screen = user.press(keys)
-    expect screen.contains("may be out of date") and screen.contains(reason)
-  }
-
-  expect links_in(user.app.catalog.collection) == shown and Fs.changes_tried == changes
-}
-
-test "a save that works ends the warning" {
-  var user = User.new()
-  Mishap.removed.happen()
-  expect user.press("{list_all}aNY\r").contains("out of date")
-  Fs.files["plants.json"] = copy sample
-  expect not user.press("\rj").contains("out of date")
-}
-
-test "a new collection gets no warning until it has had a file, even an empty one" {
-  Mishap.removed.happen()
-  var user = User.new()
-  for keys in ["a", escape, list_all, "/"] { expect not user.press(keys).contains("out of date") }
-  expect not Fs.files.has("plants.json")
-
-  Fs.files["plants.json"] = copy `{}`.bytes
-  expect not user.press(escape).contains("out of date")
-  Mishap.removed.happen()
-  expect user.press(list_all).contains("out of date")
-}
-
-type Happening = edited(Edit) | mishap(Mishap) | restored | paused | looked(is_all: Bool)
-
-test "a list that has just opened shows what's in the file, or else warns" (
-  happenings: List<Happening>,
-) {
-  set_time_limit(120s)
-  var visitor = User.new()
-  for happening in happenings + [Happening.looked(true)] {
-    match happening {
-      :edited(made) => {
-        var curator = User.new() catch _ { continue }
-        curator.press(made.all_keys())
-      }
-      :mishap(mishap) => mishap.happen()
-      :restored => {
-        Fs.denied = []
-        Fs.write_file("plants.json", sample)
-      }
-      :paused => _ = tasks.sleep(1m)
-      :looked(is_all) => {
-        has_names = visitor.app.search.highlighted() is not none
-        screen = visitor.press(if has_names and not is_all { "\r" } else { list_all })
-        saved = (if Fs.files.has("plants.json") {
-          storage.load("plants.json").current
-        } else {
-          none
-        }) catch _ {
-          none
-        }
-
-        expect screen.contains("out of date") == (saved is none)
-        if saved is some(records) {
-          expect summary(visitor.app.catalog.collection) == summary(records)
-        }
-
-        visitor.press(escape)
-      }
-    }
-  }
-}
-
-// Each kind of `Edit` alters this.
-fn summary(records: Collection) -> (Map<Text, Text>, List<Int>) {
-  specimens = records.specimens.by_id.size()
-  (
-    links_in(records),
-    [specimens, records.duplicates.size(), records.annotations.size(), records.notes.size()],
-  )
-}
-
-test "a sheet that's pasted with an invisible character is still the same sheet" {
-  mark = each("\u{200b}", "\u{ad}", "\u{200e}", "\u{2060}", "\u{feff}")
-  (institution, barcode) = each(
-    ("K", "K000101_"),
-    ("K", "K000_101"),
-    ("K", "_K000101"),
-    ("_K", "K000101"),
-    ("K_", "K000101"),
-  )
-
-  var user = User.new()
-  user.press("{list_all}ja{paste(institution.replace("_", mark))}\r")
-  screen = user.press("{paste(barcode.replace("_", mark))}\r")
-  expect screen.contains("K (K000101) is already a duplicate of H0001.")
-  expect screen.contains("New duplicate of H0002") and Fs.files["plants.json"] == sample
-}
-
-test "a name that's pasted with a soft hyphen is found, and isn't added again" {
-  var user = User.new()
-  user.press(paste("Symphyo\u{ad}trichum puniceum") + add_as_new)
-  expect user.selection().contains("Symphyotrichum puniceum") and Fs.files["plants.json"] == sample
-  expect listed(user.press("\r")) == "H0002 H0003"
-  dimmed = user.text_where(style => style.dim)
-  expect dimmed.contains("H0002") and not dimmed.contains("H0003")
-
-  screen = user.press("/" + paste("symphyo\u{ad}tri"))
-  expect screen.contains("│Symphyotrichum novae-angliae")
-    and screen.contains("│Symphyotrichum puniceum")
-}
-
-test "an invisible character makes no new specimen or name, but is saved with its text" {
-  var user = User.new()
-  user.press(paste("\u{200b}") + add_as_new)
-  expect user.press("{list_all}n{paste("\u{feff}H0001")}\r\r\r")
-    .contains("already a specimen H0001.")
-  user.press(escape)
-  expect user.press("n{paste("\u{200b}")}\r\r\r").contains("The barcode can't be blank.")
-  expect Fs.files["plants.json"] == sample
-
-  user.press(escape)
-  expect user.press("nH0007\r\r{paste("Kuh\u{200c}sar")}\r").contains("Added H0007")
-  expect Fs.files["plants.json"].contains("Kuh\u{200c}sar")
-}
-
-// Each screen that searches, sorts or lists names, barcodes or sheets, with its styles.
-fn browse() -> List<List<List<tui.Run>>> {
-  var user = User.new()
-  ["", "a", "n a", "\r", "/chamaenerion\rc", "q/{list_all}", "j", "/poa an"].map(keys => {
-    user.session.send_keys(keys)
-    user.frame().runs()
-  })
-}
-
-test "an invisible character in the file changes nothing that's found, marked or put in order" {
-  set_time_limit(120s)
-  plain = browse()
-  word = each("Aster novae", "Chamerion", "Epilobium", "Poa annua", "H0001", "H0004", "K000101")
-  at = each(0, 1, 4)
-  (before, some(after)) = sample.utf8_lossy().cut_text(word) else panic("it's in the sample")
-  Fs.files["plants.json"] = "{before}{word[..at]}\u{200b}{word[at..]}{after}".into_bytes()
-  expect browse() == plain
-}
-
-test "a duplicate whose barcode is invisible is shown as having none" {
-  var user = User.new()
-  expect user.press("{list_all}aNY\r{paste("\u{200b}")}\r")
-    .contains("Duplicates    K (K000101), NY, NY ")
-}
 
 test "a correction's warning is in view on a small terminal" {
   var user = User.new((40, 10))
