@@ -5,8 +5,8 @@ import server/scenarios {
   start_command, wait, write_file,
 }
 import /test/keystrokes {
-  add_as_new, allow_saves, alt, clear_field, down, escape, find, home, interrupt, list_all, paste,
-  quit, suspend,
+  add_as_new, allow_saves, alt, backspace, clear_field, down, escape, find, home, interrupt,
+  list_all, paste, quit, suspend,
 }
 import /test/samples { links_in_sample, sample }
 
@@ -35,12 +35,17 @@ fn start_on_terminal() -> HostProcess {
   herbarium
 }
 
-// Presses each key by itself, as a person does.
-fn type_by_hand(herbarium: HostProcess, keys: Str) {
-  for key in keys.chars {
-    herbarium.type_text("{key}")
+// Sends each run of keys by itself, with a pause after it.
+fn send_apart(herbarium: HostProcess, runs: [Text]) {
+  for keys in runs {
+    herbarium.type_text(keys)
     wait(100ms)
   }
+}
+
+// Presses each key by itself, as a person does.
+fn type_by_hand(herbarium: HostProcess, keys: Str) {
+  send_apart(herbarium, keys.char_list().map(key => "{key}"))
 }
 
 // Starts the program on a file that it has to refuse and leave alone. Returns what it printed.
@@ -68,6 +73,19 @@ test "Ctrl-C isn't a success, and browsing creates no file" {
     herbarium = start_on_terminal()
     herbarium.type_text(interrupt)
     expect herbarium.wait_for_exit(1s) == 130 and read_file("plants.json") is none
+  })
+}
+
+test "SIGTERM puts the terminal back and ends the program, without saving an open form" {
+  scenarios.run(main, autostart: false, () => {
+    write_file("plants.json", sample)
+    herbarium = start_on_terminal()
+    press(herbarium, "isoetes\raNY", "Institution   NY")
+    expect not herbarium.terminal_output().contains(leave_full_screen)
+    herbarium.signal(:term)
+    expect herbarium.wait_for_exit(1s) == 128 + 15  // as a shell reports signal 15
+    expect herbarium.terminal_output().contains(leave_full_screen)
+    expect read_file("plants.json") == sample.utf8_lossy()
   })
 }
 
@@ -328,7 +346,7 @@ type Busy = idle | saving | waiting_to_save | reading
 // Starts the program on a new copy of the sample, in which another user adds a name. This user adds
 // a duplicate and opens the list again, and then presses the keys. If `busy` names one of those
 // steps, it lasts until the last key. Returns the screen and the file.
-fn outcome(keys: [Str], busy: Busy) -> (Text, Text?) {
+fn outcome(keys: [Text], busy: Busy) -> (Text, Text?) {
   file = "{busy.name}.json"
   write_file(file, sample)
   other = start_command(file, has_terminal: true)
@@ -345,10 +363,7 @@ fn outcome(keys: [Str], busy: Busy) -> (Text, Text?) {
   type_by_hand(herbarium, "\r")
   if busy is :reading { set_disk_fault(:stalled(file)) }
   type_by_hand(herbarium, "{escape}\r")
-  for key in keys {
-    herbarium.type_text(key)
-    wait(100ms)
-  }
+  send_apart(herbarium, keys)
 
   set_disk_fault(:ok)
   wait(25s)
@@ -356,7 +371,7 @@ fn outcome(keys: [Str], busy: Busy) -> (Text, Text?) {
 }
 
 // Most of these can be part of a longer key's bytes, or have several bytes themselves.
-table Stroke   | keys: List<Str> {
+table Stroke   | keys: List<Text> {
   escape       | [escape]
   enter        | ["\r"]
   clear        | [clear_field]
@@ -416,12 +431,34 @@ test "Alt-B still goes back a word in a field, and Home to its start" {
   scenarios.run(main, autostart: false, () => {
     write_file("plants.json", sample)
     herbarium = start_on_terminal()
-    for keys in ["isoetes\raBotanic Garden", alt("b"), "old ", home] {
-      herbarium.type_text(keys)
-      wait(100ms)
-    }
-
+    send_apart(herbarium, ["isoetes\raBotanic Garden", alt("b"), "old ", home])
     press(herbarium, "The \r\r", "Duplicates    The Botanic old Garden")
+  })
+}
+
+test "Alt keys that edit by words are taken at face value if each arrives alone" {
+  scenarios.run(main, autostart: false, () => {
+    write_file("plants.json", sample)
+    herbarium = start_on_terminal()
+    press(herbarium, "isoetes\rdpoa annua\r", "Determine H0005 as Poa annua")
+    send_apart(herbarium, ["A. Ng", alt("b"), alt("d"), "Ross", alt(backspace), "Bo"])
+    press(herbarium, "\r\r", "Poa annua, by A. Bo, ")
+    expect read_file("plants.json")?.contains(`"determiner": "A. Bo"`) == true
+  })
+}
+
+test "an Alt key with no use counts as Esc and that key, and holds up saves until Ctrl-G" {
+  question = "Delete the name Poa anua?"
+  scenarios.run(main, autostart: false, () => {
+    write_file("plants.json", sample)
+    herbarium = start_on_terminal()
+    press(herbarium, "poa anua\rc", "Synonym chain")
+    press(herbarium, alt("x"), question)
+    expect not screen(herbarium).contains("Synonym chain")
+
+    press(herbarium, "y", "Not saved: some keys ran together.")
+    expect screen(herbarium).contains(question) and read_file("plants.json") == sample.utf8_lossy()
+    press(herbarium, "{allow_saves}y", "Deleted Poa anua.")
   })
 }
 
@@ -440,11 +477,7 @@ test "after keys that could be others, nothing is saved until Ctrl-G" {
     write_file("plants.json", sample)
     herbarium = start_on_terminal()
     press(herbarium, "isoetes\r", "1 specimen")
-    for keys in arrivals {
-      herbarium.type_text(keys)
-      wait(100ms)
-    }
-
+    send_apart(herbarium, arrivals)
     expect screen(herbarium).contains("Not saved: some keys ran together.")
     type_by_hand(herbarium, "\r\r\r")
     expect read_file("plants.json") == sample.utf8_lossy()

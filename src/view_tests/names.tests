@@ -2,7 +2,8 @@
 import /src/storage
 import /test/keystrokes { add_as_new, escape }
 import /test/samples { sample }
-import ./helpers/records { links_in }
+import ./helpers/records { links_in, saved_dossier }
+import ./helpers/screens { dialog_lines }
 import ./helpers/users { User, disk_with_sample }
 
 with Fs, Disk, FileInfo, FileControl = disk_with_sample()
@@ -34,6 +35,18 @@ test "a new name is saved, and only its own key adds it" {
 
   var next_day = User.new()
   expect next_day.press("").contains("Carex nigra")
+}
+
+test "a new name stays if the determination that it was added for is canceled" {
+  var user = User.new()
+  before = saved_dossier("H0005")
+  user.press("isoetes\rdCarex nigra{add_as_new}")
+  user.press(escape)
+  expect saved_dossier("H0005") == before and Fs.files["plants.json"].contains("Carex nigra")
+
+  expect user.press("/carex nigra\r").contains("No specimens.")
+  chain = dialog_lines(user.press("c"))
+  expect chain.first() == "Carex nigra (accepted)" and chain.last() == "Its synonyms none"
 }
 
 test "a user who adds a name second is refused, and then sees the first one's" {
@@ -135,6 +148,15 @@ test "deleting a synonym frees the name that it was sunk into" {
   expect user.press("/poa annua\rxy").contains("Not deleted")
   expect user.press("/poa anua\rxy").contains("Deleted Poa anua.")
   expect user.press("\rxy").contains("Deleted Poa annua.")
+}
+
+test "a name that the file sinks into itself is a loop, and has to be unsunk before it's deleted" {
+  own_synonym = `{"name": "Poa anua", "synonym_of": "Poa anua"}`
+  Fs.write_file("plants.json", sample.replace(`{"name": "Poa anua"}`, own_synonym))
+  var user = User.new()
+  expect user.press("poa anua\r").contains("Synonym. Current name: LOOP: Poa anua → Poa anua")
+  expect user.press("xy").contains("Not deleted: the name has 1 synonym.")
+  expect user.press("uyxy").contains("Deleted Poa anua.")
 }
 
 test "a link that someone else has just made also prevents a deletion" {

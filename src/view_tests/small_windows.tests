@@ -1,7 +1,7 @@
 // What a small terminal shows, and what gives way first.
 import /test/keystrokes { clear_field, escape, list_all }
 import ./helpers/actions { Edit, Errand, Mishap, every_errand, sign }
-import ./helpers/screens { listed, unwrapped }
+import ./helpers/screens { dialog_lines, listed, unwrapped }
 import ./helpers/users { User, disk_with_sample }
 
 with Fs, Disk, FileInfo, FileControl = disk_with_sample()
@@ -87,6 +87,23 @@ test "the reminder of the keys gives way before the heading or the first specime
   screen = user.press("sym nov\r")
   expect screen.starts_with(" Symphyotrichum novae-angliae\n Accepted name\n")
   expect listed(screen) == "H0001 H0002 H0003"
+}
+
+test "a specimen's summary is left out of a window with fewer than 20 rows" {
+  rows = each(19, 20)
+  var user = User.new((80, rows))
+  screen = user.press("symphyotrichum novae-angliae\r")
+  expect listed(screen) == "H0001 H0002 H0003"
+  expect screen.contains("Wet meadow near Concord") == (rows == 20)
+}
+
+test "below 13 rows, a form keeps its fields and its message, and leaves out its instructions" {
+  rows = each(12, 13)
+  var user = User.new((80, rows))
+  screen = user.press("isoetes\raS\rS07-114\r")
+  expect dialog_lines(screen)[..3]
+    == ["Institution S", "Barcode there S07-114", "S (S07-114) is already a duplicate of H0004."]
+  expect screen.contains("Enter goes to the next field") == (rows == 13)
 }
 
 test "a correction's warning is in view on a small terminal" {
