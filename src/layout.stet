@@ -4,6 +4,9 @@ import extra/tui { Run }
 
 pub data Room { columns: Size, rows: Size }
 
+// The rows or the columns that a panel's or a dialog's border takes, one at each side.
+pub const border = 2
+
 // Returns how many columns or rows are left, which is none if there weren't enough.
 pub fn left_over(total: Size, taken: Int) -> Size { max(total - taken, 0) }
 

@@ -55,11 +55,11 @@ fn whole_screen(edit app: App, today: Date, screen: Room) {
   least_rows = if app.page is none { least_search_rows } else { least_list_rows }
   spare_rows = layout.left_over(screen.rows, least_rows)
   notice_rows = min(
-    notices.rows_for(notice, screen.columns),
+    notices.rows_needed(notice, screen.columns),
     layout.left_over(spare_rows, if warning is none { 0 } else { 1 }),
   )
 
-  warning_rows = min(notices.rows_for(warning, screen.columns), spare_rows - notice_rows)
+  warning_rows = min(notices.rows_needed(warning, screen.columns), spare_rows - notice_rows)
   rows_left = layout.left_over(screen.rows, notice_rows + warning_rows + wanted_rows(app, screen))
 
   // A row is kept for a message, so that the list seldom moves.
