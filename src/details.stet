@@ -1,6 +1,7 @@
 // Draws records. Nothing here handles a key or changes the state.
 import extra/term_ui as ui
 import extra/tui { Style }
+import ./change { SeenName }
 import ./collection { AnnotationId, Collection, SpecimenId }
 import ./entries { Note }
 import ./labels
@@ -46,13 +47,19 @@ pub fn name_heading(names: Taxonomy, name: NameId) {
 }
 
 pub fn heading_rows(names: Taxonomy, name: NameId, columns: Size) -> Size {
-  1 + min(layout.rows_for(status(names, name).0, columns), most_status_rows)
+  1 + min(layout.paragraph_rows(status(names, name).0, columns), most_status_rows)
 }
 
 fn status(names: Taxonomy, name: NameId) -> (Text, Style) {
   current = names.resolve(name)
   if current == :accepted(name) { return ("Accepted name", styles.muted) }
   ("Synonym. Current name: {names.describe(current)}", style_of(current))
+}
+
+// The link that a change would replace or drop. A page's heading gives only the end of the chain,
+// which can stay the same when someone else changes the link.
+pub fn link_line(name: SeenName) -> Text {
+  name.synonym_of.map(target => "At present it's a synonym of {target}.") else ""
 }
 
 pub fn specimen_summary(records: Collection, id: SpecimenId) {

@@ -1,9 +1,8 @@
 // The dialogs that open over the search or a list of specimens, and their keys.
 import time { Date }
 import extra/term_ui as ui
-import extra/tui
-import ./app { App, Purpose }
-import ./change { Change, SeenEntry, SeenName }
+import ./app { App }
+import ./change { Change, SeenEntry }
 import ./details
 import ./dialog_box { DialogBox }
 import ./entries { Dossier }
@@ -11,7 +10,7 @@ import ./finder { Match }
 import ./forms { Form }
 import ./labels
 import ./layout { Room }
-import ./picker { Choice, Picker }
+import ./name_chooser
 
 // On a shorter screen, the instructions would crowd out a form's fields.
 const least_screen_rows_for_instructions = 13
@@ -33,7 +32,7 @@ pub fn show(edit app: App, today: Date, screen: Room) {
         app.dialog = none
       }
     }
-    :choose_name(purpose, picker) => name_chooser(edit app, box, purpose, picker, today)
+    :choose_name(purpose, picker) => name_chooser.show(edit app, box, purpose, picker, today)
     :find(_) => barcode_prompt(edit app, box)
     :choose_match(matches, selected) => match_chooser(edit app, box, matches, selected)
     :entries(dossier, selected) => entry_chooser(edit app, box, dossier, selected)
@@ -46,18 +45,14 @@ fn confirmation(edit app: App, box: DialogBox, question: Str, wanted: Change, su
   box.show("confirm", "Confirm", blank_row: :kept_if_roomy, () => {
     box.scroll(() => {
       ui.text(question)
-      if wanted is :reinstate(name) | :delete_name(name) { layout.paragraph(link_line(name)) }
+      if wanted is :reinstate(name) | :delete_name(name) {
+        layout.paragraph(details.link_line(name))
+      }
     })
 
     if ui.is_pressed(:char('y'), help: "yes") { app.save(wanted, success) }
     if ui.is_pressed(:char('n'), help: "no") or ui.is_pressed(:escape) { app.dialog = none }
   })
-}
-
-// The link that a change would replace or drop. A page's heading gives only the end of the chain,
-// which can stay the same when someone else changes the link.
-fn link_line(name: SeenName) -> Text {
-  name.synonym_of.map(target => "At present it's a synonym of {target}.") else ""
 }
 
 // A dialog that's only read. Returns true when the user closes it.
@@ -69,39 +64,6 @@ fn reader(box: DialogBox, title: Str, content: fn()) -> Bool {
   })
 
   is_closed
-}
-
-fn name_chooser(edit app: App, box: DialogBox, purpose: Purpose, picker: Picker, today: Date) {
-  title = match purpose {
-    :to_sink(synonym) => "Make {synonym.spelling} a synonym of"
-    :to_determine(barcode) => "Determine {barcode} as"
-    :to_correct(seen, _) => "Keep or correct the name, for {seen.dossier.barcode}"
-  }
-
-  room = box.content_room()
-  link = if purpose is :to_sink(synonym) { link_line(synonym) } else { "" }
-  rows_needed = picker.rows_needed(app.catalog, room.columns) + layout.rows_for(link, room.columns)
-
-  // The border may cut the name that's being sunk, so that's repeated inside, as far as there's
-  // room.
-  is_cut = purpose is :to_sink(_) and tui.display_width(title) > room.columns
-  title_rows = min(
-    if is_cut { layout.rows_for(title, room.columns) } else { 0 },
-    layout.left_over(room.rows, rows_needed),
-  )
-
-  height = box.list_height(rows_needed + title_rows)
-  box.show("choose", title, height: height, () => {
-    var choice: Choice? = none
-    ui.column(height: :fill, () => {
-      ui.column(height: :at_most(title_rows), () => ui.text(title))
-      layout.paragraph(link)
-      if edit app.dialog is some(:choose_name(_, search)) { choice = search.show(app.catalog) }
-    })
-
-    if choice is some(made) { app.finish_choosing(purpose, made, today) }
-    if ui.is_pressed(:escape, help: "cancel") { app.dialog = none }
-  })
 }
 
 fn barcode_prompt(edit app: App, box: DialogBox) {

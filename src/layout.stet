@@ -16,6 +16,6 @@ pub fn paragraph(text: Str) {
 }
 
 // Returns how many rows `paragraph` takes.
-pub fn rows_for(text: Str, columns: Size) -> Size {
+pub fn paragraph_rows(text: Str, columns: Size) -> Size {
   if text.is_empty() { 0 } else { tui.wrap([Run { text }], columns).size }
 }

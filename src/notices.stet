@@ -7,7 +7,7 @@ import ./styles
 // A message may list a whole loop, so it's cut at 3 rows of 80, or as many cells in a narrow
 // window.
 pub fn rows_needed(notice: Notice?, columns: Size) -> Size {
-  min(layout.rows_for(notice?.message() else "", columns), max(3, 3 * 80 / max(columns, 1)))
+  min(layout.paragraph_rows(notice?.message() else "", columns), max(3, 3 * 80 / max(columns, 1)))
 }
 
 pub fn show(notice: Notice?, rows: Size) {

@@ -10,6 +10,13 @@ import ./taxonomy { NameId }
 
 const no_match = "No name matches. To add one, type it in full and press Ctrl-N."
 
+const field_and_separator_rows = 2
+
+// With fewer rows than this, not even the start of the highlighted name is shown.
+pub const least_rows = field_and_separator_rows + 1
+
+const scrollbar_and_ellipsis_columns = 2
+
 // The whole state is copied for each key, so a list that may be long is shared.
 pub type Picker { pub readonly typed: Text, matches: Frozen<List<NameId>>, selected: Size }
 
@@ -50,20 +57,6 @@ fn Picker.overflow(self, names: Catalog, columns: Size) -> Text {
   if tui.display_width(@typed) >= columns and @can_add(names) { labels.tidy(@typed) } else { "" }
 }
 
-// Returns how many rows the highlighted name takes, or the advice that's given if there's none.
-fn Picker.highlight_rows(self, names: Catalog, columns: Size) -> Size {
-  name = @highlighted() else return layout.rows_for(no_match, columns)
-  layout.rows_for(names.collection.taxonomy.spelling(name), name_columns(columns))
-}
-
-// Returns the height at which nothing that could be picked is cut.
-pub fn Picker.rows_needed(self, names: Catalog, columns: Size) -> Int {
-  field_and_separator = 2
-  field_and_separator
-    + layout.rows_for(@overflow(names, columns), columns)
-    + @highlight_rows(names, columns)
-}
-
 // Draws the picker, and returns a choice at the key that makes one.
 pub fn Picker.show(edit self, names: Catalog) -> Choice? {
   var typed = copy @typed
@@ -77,6 +70,13 @@ pub fn Picker.show(edit self, names: Catalog) -> Choice? {
   }
 
   if is_entered { :listed(try @highlighted()) } else { none }
+}
+
+// Returns the height at which `show` cuts nothing that could be picked.
+pub fn Picker.rows_needed(self, names: Catalog, columns: Size) -> Int {
+  field_and_separator_rows
+    + layout.paragraph_rows(@overflow(names, columns), columns)
+    + @highlight_rows(names, columns)
 }
 
 fn Picker.show_matches(edit self, names: Catalog, room: Room) {
@@ -100,8 +100,14 @@ fn Picker.show_matches(edit self, names: Catalog, room: Room) {
   })
 }
 
+// Returns how many rows `show_matches` gives the highlighted name, or its advice if there's none.
+fn Picker.highlight_rows(self, names: Catalog, columns: Size) -> Size {
+  name = @highlighted() else return layout.paragraph_rows(no_match, columns)
+  layout.paragraph_rows(names.collection.taxonomy.spelling(name), name_columns(columns))
+}
+
 // The highlighted name wraps short of the scrollbar, and of the ellipsis that may follow it.
-fn name_columns(columns: Size) -> Size { layout.left_over(columns, 2) }
+fn name_columns(columns: Size) -> Size { layout.left_over(columns, scrollbar_and_ellipsis_columns) }
 
 // The name with its matching letters marked.
 fn marked_spelling(names: Catalog, name: NameId, typed: Str) -> List<Run> {

@@ -13,6 +13,7 @@ import ./labels
 import ./layout { Room }
 import ./notices
 import ./page { Page }
+import ./picker
 import ./styles
 
 // With fewer rows than this, a specimen's summary would crowd out the list.
@@ -20,7 +21,7 @@ const rows_for_summary = 17
 
 // Each has a border and the selected row, below the columns' titles or a field and a separator.
 const least_list_rows = 4
-const least_search_rows = 5
+const least_search_rows = layout.border + picker.least_rows
 
 // So many more rows of a list are worth more than the reminder of the keys.
 const more_list_rows = 2
