@@ -5,7 +5,6 @@ import ./change { SeenName }
 import ./collection { AnnotationId, Collection, SpecimenId }
 import ./entries { Note }
 import ./labels
-import ./layout
 import ./page { Row }
 import ./styles
 import ./taxonomy { NameId, Resolution, Taxonomy }
@@ -34,26 +33,8 @@ fn current_name(records: Collection, specimen: SpecimenId) -> (Text, Style) {
   (records.taxonomy.describe(current), style_of(current))
 }
 
-fn style_of(current: Resolution) -> Style {
+pub fn style_of(current: Resolution) -> Style {
   if current is :looped(_) { styles.problem } else { Style {} }
-}
-
-const most_status_rows = 2
-
-pub fn name_heading(names: Taxonomy, name: NameId) {
-  ui.label(names.spelling(name), style: styles.heading)
-  (text, style) = status(names, name)
-  ui.column(height: :at_most(most_status_rows), () => ui.text(text, style: style))
-}
-
-pub fn heading_rows(names: Taxonomy, name: NameId, columns: Size) -> Size {
-  1 + min(layout.paragraph_rows(status(names, name).0, columns), most_status_rows)
-}
-
-fn status(names: Taxonomy, name: NameId) -> (Text, Style) {
-  current = names.resolve(name)
-  if current == :accepted(name) { return ("Accepted name", styles.muted) }
-  ("Synonym. Current name: {names.describe(current)}", style_of(current))
 }
 
 // The link that a change would replace or drop. A page's heading gives only the end of the chain,

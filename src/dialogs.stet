@@ -66,6 +66,11 @@ fn reader(box: DialogBox, title: Str, content: fn()) -> Bool {
   is_closed
 }
 
+// The key that opens the barcode prompt, from the search or from a page.
+pub fn find_key(edit app: App) {
+  if ui.is_pressed(:char('b'), mods: :ctrl, help: "barcode") { app.dialog = :find("") }
+}
+
 fn barcode_prompt(edit app: App, box: DialogBox) {
   box.show("find", "Find a sheet", blank_row: :always_kept, () => {
     var entered: Text? = none

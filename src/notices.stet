@@ -4,10 +4,14 @@ import ./app { Notice }
 import ./layout
 import ./styles
 
-// A message may list a whole loop, so it's cut at 3 rows of 80, or as many cells in a narrow
-// window.
+// A message may list a whole loop, so it's cut at this many rows, or at as many cells as they'd
+// have on a screen of 80 columns, if that's more.
+const most_rows = 3
+const most_cells = most_rows * 80
+
 pub fn rows_needed(notice: Notice?, columns: Size) -> Size {
-  min(layout.paragraph_rows(notice?.message() else "", columns), max(3, 3 * 80 / max(columns, 1)))
+  whole = layout.paragraph_rows(notice?.message() else "", columns)
+  min(whole, max(most_rows, most_cells / max(columns, 1)))
 }
 
 pub fn show(notice: Notice?, rows: Size) {

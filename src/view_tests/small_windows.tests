@@ -82,7 +82,7 @@ test "a small window shows the selected specimen's row under the warning" {
   expect listed(screen).contains("H0001") and screen.contains("What's shown may be out of date.")
 }
 
-test "the reminder of the keys gives way before the heading or the first specimens do" {
+test "the key help gives way before the heading or the first specimens do" {
   var user = User.new((each(40, 80), each(8..=14)))
   screen = user.press("sym nov\r")
   expect screen.starts_with(" Symphyotrichum novae-angliae\n Accepted name\n")
