@@ -1,6 +1,7 @@
 // The state of the interface, and what the user can do to it.
 import io
 import time { Date }
+import ./barcode_prompt { BarcodePrompt }
 import ./catalog { Catalog }
 import ./change { Change, SeenEntry, SeenName }
 import ./collection { Collection, Specimen, SpecimenId }
@@ -9,6 +10,7 @@ import ./entries { Determination, Dossier, Entry, Signature }
 import ./finder { Match }
 import ./forms { Correction, Draft, Form, Slip }
 import ./labels
+import ./notices { Notice }
 import ./page { Page }
 import ./picker { Choice, Picker }
 import ./refusal { Refusal }
@@ -19,7 +21,7 @@ pub type Dialog =
   | history(SpecimenId)
   | chain(NameId)
   | choose_name(Purpose, Picker)
-  | find(typed: Text)
+  | find(BarcodePrompt)
   | choose_match(Frozen<List<Match>>, selected: Size)
   | entries(Dossier, selected: Size)
   | form(Form)
@@ -30,15 +32,6 @@ pub type Purpose =
   | to_sink(synonym: SeenName)
   | to_determine(barcode: Text)
   | to_correct(SeenEntry, Determination)
-
-// What came of the last key.
-pub type Notice = done(Text) | problem(Text)
-
-pub fn Notice.message(self) -> Str {
-  match self {
-    :done(message) | :problem(message) => message
-  }
-}
 
 pub data App {
   file: Path,
@@ -123,8 +116,7 @@ pub fn App.open_all(edit self) {
   @page = Page.new(@catalog.collection, none)
 }
 
-// Looks for a barcode in the file as it now is. If nothing matches, the field stays open, and is
-// emptied for the next scan.
+// Looks for a barcode in the file as it now is. If nothing matches, the prompt stays open.
 pub fn App.find_sheet(edit self, typed: Str) {
   claim App.refresh called
 
@@ -132,10 +124,7 @@ pub fn App.find_sheet(edit self, typed: Str) {
   records = @catalog.collection
   matches = finder.find(records, typed).map(specimen => Match.new(records, specimen, typed))
   match matches {
-    [] => {
-      @dialog = :find("")
-      @notice = :problem("No sheet has the barcode {labels.tidy(typed)}.")
-    }
+    [] => @dialog = :find(BarcodePrompt.after_no_match(typed))
     [only] => @open_all_at(only.barcode)
     else => @dialog = :choose_match(Frozen.of(matches), 0)
   }

@@ -1,8 +1,7 @@
 // The box around every dialog: how large it is, and how its contents share it with a notice.
 import extra/term_ui as ui
-import ./app { Notice }
 import ./layout { Room }
-import ./notices
+import ./notices { Notice }
 import ./styles
 
 // Shares of the screen.

@@ -2,13 +2,13 @@
 import time { Date }
 import extra/term_ui as ui
 import ./app { App }
+import ./barcode_prompt { BarcodePrompt }
 import ./change { Change, SeenEntry }
 import ./details
 import ./dialog_box { DialogBox }
 import ./entries { Dossier }
 import ./finder { Match }
 import ./forms { Form }
-import ./labels
 import ./layout { Room }
 import ./name_chooser
 
@@ -33,7 +33,7 @@ pub fn show(edit app: App, today: Date, screen: Room) {
       }
     }
     :choose_name(purpose, picker) => name_chooser.show(edit app, box, purpose, picker, today)
-    :find(_) => barcode_prompt(edit app, box)
+    :find(prompt) => find_dialog(edit app, DialogBox { screen, notice: prompt.notice })
     :choose_match(matches, selected) => match_chooser(edit app, box, matches, selected)
     :entries(dossier, selected) => entry_chooser(edit app, box, dossier, selected)
     :form(form) => form_dialog(edit app, box, form.title(), today)
@@ -68,22 +68,17 @@ fn reader(box: DialogBox, title: Str, content: fn()) -> Bool {
 
 // The key that opens the barcode prompt, from the search or from a page.
 pub fn find_key(edit app: App) {
-  if ui.is_pressed(:char('b'), mods: :ctrl, help: "barcode") { app.dialog = :find("") }
+  if ui.is_pressed(:char('b'), mods: :ctrl, help: "barcode") {
+    app.dialog = :find(BarcodePrompt.new())
+  }
 }
 
-fn barcode_prompt(edit app: App, box: DialogBox) {
+fn find_dialog(edit app: App, box: DialogBox) {
   box.show("find", "Find a sheet", blank_row: :always_kept, () => {
     var entered: Text? = none
-    if edit app.dialog is some(:find(typed)) {
-      is_entered = forms.field("Barcode", edit typed)
-      if not labels.is_blank(typed) {
-        app.notice = none
-        if is_entered { entered = typed }
-      }
-    }
-
+    if edit app.dialog is some(:find(prompt)) { entered = prompt.show() }
     if entered is some(barcode) { app.find_sheet(barcode) }
-    if ui.is_pressed(:escape, help: "cancel") { (app.dialog, app.notice) = (none, none) }
+    if ui.is_pressed(:escape, help: "cancel") { app.dialog = none }
   })
 }
 

@@ -1,8 +1,16 @@
-// Draws the messages that say what came of a key, and says how much room they need.
+// The messages that say what came of a key: how they're drawn, and how much room they need.
 import extra/term_ui as ui
-import ./app { Notice }
 import ./layout
 import ./styles
+
+// What came of the last key.
+pub type Notice = done(Text) | problem(Text)
+
+pub fn Notice.message(self) -> Str {
+  match self {
+    :done(message) | :problem(message) => message
+  }
+}
 
 // A message may list a whole loop, so it's cut at this many rows, or at as many cells as they'd
 // have on a screen of 80 columns, if that's more.

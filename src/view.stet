@@ -2,18 +2,18 @@
 import time { Date }
 import extra/term_ui as ui
 import extra/tui
-import ./app { App, Notice }
+import ./app { App }
 import ./dialogs
 import ./keyboard
 import ./layout { Needs, Room }
-import ./notices
+import ./notices { Notice }
 import ./page_screen
 import ./search_screen
 
 // This runs again after every key, so it changes the state only inside a handler.
 pub fn show(edit app: App, today: Date) {
   ui.intercept_keys(event => {
-    if ends_notice(app, event) { app.notice = none }
+    if ends_notice(event) { app.notice = none }
     if event == keyboard.doubt { app.is_in_doubt = true }
     if event is :key(:char('g'), :ctrl) { app.is_in_doubt = false }
     false
@@ -23,11 +23,8 @@ pub fn show(edit app: App, today: Date) {
 }
 
 // A notice lasts until the next key, which then does what it usually does. But a line feed is just
-// the end of a scanner's Enter, and the barcode field keeps its notice until the next scan.
-fn ends_notice(app: App, event: tui.Event) -> Bool {
-  is_line_feed = event is :key(:char('j'), :ctrl)
-  not is_line_feed and app.dialog is not some(:find(_))
-}
+// the end of a scanner's Enter.
+fn ends_notice(event: tui.Event) -> Bool { event is not :key(:char('j'), :ctrl) }
 
 fn whole_screen(edit app: App, today: Date, screen: Room) {
   // An open dialog shows the notice itself, since it could cover these lines.

@@ -46,7 +46,8 @@ test "part of a barcode or a blank finds nothing, and the field stays open" {
   is_blank = labels.is_blank(typed)
   expect dialog_lines(screen)[1..]
     == if is_blank { [] } else { ["No sheet has the barcode {typed}."] }
-  expect user.app.dialog is some(:find(kept)) and kept == if is_blank { typed } else { "" }
+  expect user.app.dialog is some(:find(prompt))
+    and prompt.typed == if is_blank { typed } else { "" }
   expect listed(user.press(escape)) == "H0001 H0002 H0003" and user.selection().contains("H0002")
 }
 

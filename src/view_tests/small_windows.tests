@@ -17,8 +17,9 @@ fn User.expect_nothing_hidden(edit self) {
   screen = @frame().text()
   in_dialog = @app.dialog is not none
   shown = if in_dialog { @dialog_text() } else { unwrapped(screen) }
-  if @app.notice is some(notice) {
-    expect shown.contains(unwrapped(notice.message().first_bytes(60)))
+  prompt_notice = if @app.dialog is some(:find(prompt)) { copy prompt.notice } else { none }
+  for notice in [copy @app.notice, prompt_notice] {
+    expect shown.contains(unwrapped(notice?.message().first_bytes(60) else ""))
   }
 
   if in_dialog {
