@@ -5,10 +5,10 @@ import ./barcode_prompt { BarcodePrompt }
 import ./catalog { Catalog }
 import ./change { Change, SeenEntry, SeenName }
 import ./collection { Collection, Specimen, SpecimenId }
-import ./dates { SlipDate }
+import ./drafts { Correction, DeterminationDraft, EntryDraft }
 import ./entries { Determination, Dossier, Entry, Signature }
 import ./finder { Match }
-import ./forms { Correction, Draft, Form, Slip }
+import ./forms { Form }
 import ./labels
 import ./notices { Notice }
 import ./page { Page }
@@ -164,9 +164,8 @@ pub fn App.finish_choosing(edit self, purpose: Purpose, choice: Choice, today: D
   chosen = copy @catalog.collection.taxonomy.spelling(name)
   match purpose {
     :to_sink(synonym) => @sink(synonym, chosen)
-    :to_determine(barcode) => @start_slip(barcode, chosen, today)
-    :to_correct(seen, was) => @start_correction(seen, :determination(Slip {
-      barcode: seen.dossier.barcode,
+    :to_determine(barcode) => @start_determination(barcode, chosen, today)
+    :to_correct(seen, was) => @start_correction(seen, :determination(DeterminationDraft {
       name: chosen,
       determiner: was.determiner,
       date: "{was.date}",
@@ -174,9 +173,9 @@ pub fn App.finish_choosing(edit self, purpose: Purpose, choice: Choice, today: D
   }
 }
 
-fn App.start_slip(edit self, barcode: Str, name: Str, today: Date) {
-  slip = Slip { barcode, name, determiner: @last_determiner, date: "{today}" }
-  @dialog = :form(:determination(slip))
+fn App.start_determination(edit self, barcode: Str, name: Str, today: Date) {
+  draft = DeterminationDraft { name, determiner: @last_determiner, date: "{today}" }
+  @dialog = :form(:determination(barcode, draft))
 }
 
 fn App.sink(edit self, seen: SeenName, target: Str) {
@@ -196,11 +195,21 @@ fn App.sink(edit self, seen: SeenName, target: Str) {
 
 // A form that isn't saved stays open, with what was typed.
 pub fn App.submit(edit self, take form: Form, today: Date) {
+  if form is :correction(correction) and not labels.is_blank(correction.corrected_by) {
+    @last_corrector = correction.corrected_by
+  }
+
   is_done = match edit form {
-    :determination(slip) => @determine(edit slip, today)
+    :determination(barcode, draft) => @determine(barcode, draft.check(today))
     :specimen(specimen) => @add_specimen(specimen, today)
     :duplicate(barcode, sheet) => @save(:add_duplicate(barcode, sheet), "Added the duplicate.")
-    :correction(correction) => @correct(edit correction, today)
+    :correction(correction) => {
+      typed = correction.check(today)
+      @correct(correction.seen, typed, correction.signature(today))
+    }
+  } catch objection {
+    @notice = :problem("{objection}")
+    false
   }
 
   if not is_done { @dialog = :form(form) }
@@ -215,7 +224,7 @@ fn App.add_specimen(edit self, specimen: Specimen, today: Date) -> Bool {
 
   @select(barcode)
   if @page?.name is some(name) {
-    @start_slip(barcode, copy @catalog.collection.taxonomy.spelling(name), today)
+    @start_determination(barcode, copy @catalog.collection.taxonomy.spelling(name), today)
   }
 
   true
@@ -225,34 +234,14 @@ fn App.select(edit self, barcode: Str) {
   if edit @page is some(shown) { shown.select(@catalog.collection, barcode) }
 }
 
-fn App.read_date(edit self, slip: Slip) -> SlipDate? {
-  date = SlipDate.parse(labels.tidy(slip.date))
-  if date is none {
-    @notice = :problem("The date has to be a real one, written as {dates.formats}.")
-  }
-
-  date
-}
-
-// Returns true if it has to warn first. A mistyped year would outrank every later determination.
-fn App.query_date(edit self, edit slip: Slip, date: SlipDate, today: Date) -> Bool {
-  if date.first_day() <= today or slip.queried_date == date { return false }
-  slip.queried_date = date
-  @notice = :problem("{date} is in the future. Press Enter again to save it anyway.")
-  true
-}
-
-fn App.determine(edit self, edit slip: Slip, today: Date) -> Bool {
-  date = @read_date(slip) else return false
-  if @query_date(edit slip, date, today) { return false }
-
-  wanted = Change.determine(slip.barcode, slip.name, slip.determiner, date)
+fn App.determine(edit self, barcode: Str, typed: Determination) -> Bool {
+  wanted = Change.determine(barcode, typed.name, typed.determiner, typed.date)
   if not @save(wanted, "Added the determination.") { return false }
-  @last_determiner = slip.determiner
-  @select(slip.barcode)
+  @last_determiner = typed.determiner
+  @select(barcode)
 
   records = @catalog.collection
-  specimen = records.find_specimen(slip.barcode) else panic("it has just been determined")
+  specimen = records.find_specimen(barcode) else panic("it has just been determined")
   if records.latest(specimen) != records.annotations_of(specimen).last() {
     @notice = :done("Added to the history. A later determination still sets the current name.")
   }
@@ -282,29 +271,13 @@ pub fn App.choose_entry(edit self, seen: SeenEntry) {
   }
 }
 
-pub fn App.start_correction(edit self, seen: SeenEntry, take draft: Draft) {
+pub fn App.start_correction(edit self, seen: SeenEntry, take draft: EntryDraft) {
   @dialog = :form(:correction(Correction { seen, draft, corrected_by: @last_corrector }))
 }
 
 // Returns true if the form is finished with. That includes one whose specimen has changed, since it
 // could never be saved, and `save` has listed the new entries in its place.
-fn App.correct(edit self, edit form: Correction, today: Date) -> Bool {
-  if not labels.is_blank(form.corrected_by) { @last_corrector = form.corrected_by }
-  seen = copy form.seen
-  typed: Entry? = match edit form.draft {
-    :gathering(gathering) => :gathering(gathering)
-    :determination(slip) => {
-      date = @read_date(slip) else return false
-      entry =
-        Entry.determination(Determination { name: slip.name, determiner: slip.determiner, date })
-      if entry.tidied() != seen.entry() and @query_date(edit slip, date, today) { return false }
-      entry
-    }
-    :duplicate(sheet) => :duplicate(sheet)
-    :withdrawn => none
-  }
-
-  signature = Signature { date: today, corrected_by: form.corrected_by, reason: form.reason }
+fn App.correct(edit self, seen: SeenEntry, typed: Entry?, signature: Signature) -> Bool {
   success = if typed is none { "Withdrew the entry." } else { "Corrected the entry." }
   if not @save(:correct(seen, typed, signature), success) { return @dialog is some(:entries(_, _)) }
 

@@ -1,32 +1,16 @@
-// The forms that add or correct records: what's typed into each, and how it's drawn.
+// The forms that add or correct records, and how each is drawn.
 import extra/term_ui as ui
-import ./change { SeenEntry }
 import ./collection { Duplicate, Specimen }
-import ./dates { SlipDate }
+import ./dates
 import ./details
-import ./entries { Gathering }
+import ./drafts { Correction, DeterminationDraft }
 import ./styles
 
 pub type Form =
-  | determination(Slip)
+  | determination(of_barcode: Text, DeterminationDraft)
   | specimen(Specimen)
   | duplicate(of_barcode: Text, Duplicate)
   | correction(Correction)
-
-// A determination as it's being typed.
-pub data Slip {
-  barcode: Text,
-  name: Text,
-  determiner: Text,
-  date: Text,
-  // The future date that the user has been warned about, and may now go ahead with.
-  queried_date: SlipDate? = none,
-}
-
-pub data Correction { seen: SeenEntry, draft: Draft, corrected_by: Text, reason: Text = "" }
-
-// What an entry is to become.
-pub type Draft = gathering(Gathering) | determination(Slip) | duplicate(Duplicate) | withdrawn
 
 pub fn Form.new_specimen() -> Form {
   :specimen(Specimen { barcode: "", collector: "", locality: "" })
@@ -38,7 +22,7 @@ pub fn Form.new_duplicate(barcode: Str) -> Form {
 
 pub fn Form.title(self) -> Text {
   match self {
-    :determination(slip) => "Determine {slip.barcode} as {slip.name}"
+    :determination(barcode, draft) => "Determine {barcode} as {draft.name}"
     :specimen(_) => "New specimen"
     :duplicate(barcode, _) => "New duplicate of {barcode}"
     :correction(correction) => {
@@ -51,36 +35,36 @@ pub fn Form.title(self) -> Text {
 // Draws the fields, and returns true when Enter is pressed in the last one.
 pub fn Form.show(edit self) -> Bool {
   match edit self {
-    :determination(slip) => slip_fields(edit slip)
+    :determination(_, draft) => determination_fields(edit draft)
     :specimen(specimen) => {
       if field("Barcode", edit specimen.barcode) { ui.focus("Collector") }
       gathering_fields(edit specimen.collector, edit specimen.locality)
     }
     :duplicate(_, sheet) => duplicate_fields(edit sheet)
-    :correction(correction) => correction.show()
+    :correction(correction) => correction_fields(edit correction)
   }
 }
 
-fn Correction.show(edit self) -> Bool {
-  is_entered = match edit @draft {
+fn correction_fields(edit correction: Correction) -> Bool {
+  is_entered = match edit correction.draft {
     :gathering(gathering) => gathering_fields(edit gathering.collector, edit gathering.locality)
-    :determination(slip) => slip_fields(edit slip)
+    :determination(draft) => determination_fields(edit draft)
     :duplicate(sheet) => duplicate_fields(edit sheet)
     :withdrawn => {
-      ui.text(@seen.entry().label())
+      ui.text(correction.seen.entry().label())
       false
     }
   }
 
   if is_entered { ui.focus("Corrected by") }
-  if field("Corrected by", edit @corrected_by) { ui.focus("Reason") }
-  field("Reason", edit @reason, hint: "optional")
+  if field("Corrected by", edit correction.corrected_by) { ui.focus("Reason") }
+  field("Reason", edit correction.reason, hint: "optional")
 }
 
-fn slip_fields(edit slip: Slip) -> Bool {
-  details.field("Name", slip.name)
-  if field("Determiner", edit slip.determiner) { ui.focus("Date") }
-  field("Date", edit slip.date, hint: dates.formats)
+fn determination_fields(edit draft: DeterminationDraft) -> Bool {
+  details.field("Name", draft.name)
+  if field("Determiner", edit draft.determiner) { ui.focus("Date") }
+  field("Date", edit draft.date, hint: dates.formats)
 }
 
 fn gathering_fields(edit collector: Text, edit locality: Text) -> Bool {
