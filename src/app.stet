@@ -4,7 +4,7 @@ import time { Date }
 import ./barcode_prompt { BarcodePrompt }
 import ./catalog { Catalog }
 import ./change { Change, SeenEntry, SeenName }
-import ./collection { Collection, Specimen, SpecimenId }
+import ./collection { Collection, Duplicate, Specimen, SpecimenId }
 import ./drafts { Correction, DeterminationDraft, EntryDraft }
 import ./entries { Determination, Dossier, Entry, Signature }
 import ./finder { Match }
@@ -26,6 +26,19 @@ pub type Dialog =
   | entries(Dossier, selected: Size)
   | form(Form)
   | confirm(question: Text, wanted: Change, success: Text)
+
+// Returns the same dialog in a later reading of the collection, or none if what it shows has gone.
+fn Dialog.carried_over(take self, before: Catalog, now: Catalog) -> Dialog? {
+  (was, records) = (before.collection, now.collection)
+  match self {
+    :history(specimen) => :history(try records.find_specimen(was.specimens.at(specimen).barcode))
+    :chain(name) => :chain(try records.taxonomy.find(was.taxonomy.spelling(name)))
+    :choose_name(purpose, picker) => :choose_name(purpose, picker.carried_over(before, now))
+
+    // These hold no ids.
+    :find(_) | :choose_match(_, _) | :entries(_, _) | :form(_) | :confirm(_, _, _) => self
+  }
+}
 
 // What a name is being chosen for.
 pub type Purpose =
@@ -144,7 +157,7 @@ fn App.settle(edit self, choice: Choice) -> NameId? {
   match choice {
     :listed(name) => name
     :new(spelling) => {
-      if not @save(:add_name(spelling), "Added the name.") { return none }
+      if @save(:add_name(spelling), "Added the name.") is not :saved { return none }
       @catalog.collection.taxonomy.find(spelling)
     }
   }
@@ -154,12 +167,16 @@ pub fn App.choose_name(edit self, take purpose: Purpose, typed: Str = "") {
   @dialog = :choose_name(purpose, Picker.new(@catalog, typed))
 }
 
-// If a new name isn't added, the list stays open, as a form does.
+// If a new name isn't added, the list stays open at its best match. That's the name itself, if
+// someone else has added it first.
 pub fn App.finish_choosing(edit self, purpose: Purpose, choice: Choice, today: Date) {
   name = @settle(choice) else {
-    if choice is :new(typed) { @choose_name(purpose, typed) }
+    if edit @dialog is some(:choose_name(_, picker)) { picker.highlight_best() }
     return
   }
+
+  // Adding the name has finished with the list, whatever comes of the rest.
+  if choice is :new(_) { @dialog = none }
 
   chosen = copy @catalog.collection.taxonomy.spelling(name)
   match purpose {
@@ -185,7 +202,10 @@ fn App.sink(edit self, seen: SeenName, target: Str) {
     return
   }
 
-  if not @save(:sink(seen, target), "{synonym} is now a synonym of {target}.") { return }
+  outcome = @save(:sink(seen, target), "{synonym} is now a synonym of {target}.")
+  if outcome.is_final() { @dialog = none }
+  if outcome is not :saved { return }
+
   names = @catalog.collection.taxonomy
   current = names.resolve(names.find(synonym) else panic("it has just been sunk"))
   if current is :looped(_) {
@@ -193,50 +213,53 @@ fn App.sink(edit self, seen: SeenName, target: Str) {
   }
 }
 
-// A form that isn't saved stays open, with what was typed.
-pub fn App.submit(edit self, take form: Form, today: Date) {
+// Checks the open form, and saves it. A form that isn't saved stays open, with what was typed.
+pub fn App.submit_form(edit self, today: Date) {
+  edit open = @dialog else panic("only an open form is submitted")
+  :form(form) = edit open else panic("only an open form is submitted")
   if form is :correction(correction) and not labels.is_blank(correction.corrected_by) {
     @last_corrector = correction.corrected_by
   }
 
-  is_done = match edit form {
-    :determination(barcode, draft) => @determine(barcode, draft.check(today))
-    :specimen(specimen) => @add_specimen(specimen, today)
-    :duplicate(barcode, sheet) => @save(:add_duplicate(barcode, sheet), "Added the duplicate.")
-    :correction(correction) => {
-      typed = correction.check(today)
-      @correct(correction.seen, typed, correction.signature(today))
-    }
-  } catch objection {
+  submission = form.check(today) catch objection {
     @notice = :problem("{objection}")
-    false
+    return
   }
 
-  if not is_done { @dialog = :form(form) }
+  match submission {
+    :determination(barcode, typed) => @determine(barcode, typed)
+    :specimen(specimen) => @add_specimen(specimen, today)
+    :duplicate(barcode, sheet) => @add_duplicate(barcode, sheet)
+    :correction(seen, typed, signature) => @correct(seen, typed, signature)
+  }
 }
 
 // A new specimen has no name yet, so on a name's page this goes on to determine it as that name.
-fn App.add_specimen(edit self, specimen: Specimen, today: Date) -> Bool {
+fn App.add_specimen(edit self, specimen: Specimen, today: Date) {
   barcode = labels.tidy(specimen.barcode)
-  if not @save(:add_specimen(specimen), "Added {barcode} to the list of all specimens.") {
-    return false
-  }
+  success = "Added {barcode} to the list of all specimens."
+  if @save(:add_specimen(specimen), success) is not :saved { return }
 
+  @dialog = none
   @select(barcode)
   if @page?.name is some(name) {
     @start_determination(barcode, copy @catalog.collection.taxonomy.spelling(name), today)
   }
+}
 
-  true
+fn App.add_duplicate(edit self, barcode: Str, sheet: Duplicate) {
+  if @save(:add_duplicate(barcode, sheet), "Added the duplicate.") is :saved { @dialog = none }
 }
 
 fn App.select(edit self, barcode: Str) {
   if edit @page is some(shown) { shown.select(@catalog.collection, barcode) }
 }
 
-fn App.determine(edit self, barcode: Str, typed: Determination) -> Bool {
+fn App.determine(edit self, barcode: Str, typed: Determination) {
   wanted = Change.determine(barcode, typed.name, typed.determiner, typed.date)
-  if not @save(wanted, "Added the determination.") { return false }
+  if @save(wanted, "Added the determination.") is not :saved { return }
+
+  @dialog = none
   @last_determiner = typed.determiner
   @select(barcode)
 
@@ -245,8 +268,6 @@ fn App.determine(edit self, barcode: Str, typed: Determination) -> Bool {
   if records.latest(specimen) != records.annotations_of(specimen).last() {
     @notice = :done("Added to the history. A later determination still sets the current name.")
   }
-
-  true
 }
 
 // Lists a specimen's entries as the file now has them.
@@ -275,19 +296,20 @@ pub fn App.start_correction(edit self, seen: SeenEntry, take draft: EntryDraft) 
   @dialog = :form(:correction(Correction { seen, draft, corrected_by: @last_corrector }))
 }
 
-// Returns true if the form is finished with. That includes one whose specimen has changed, since it
-// could never be saved, and `save` has listed the new entries in its place.
-fn App.correct(edit self, seen: SeenEntry, typed: Entry?, signature: Signature) -> Bool {
+fn App.correct(edit self, seen: SeenEntry, typed: Entry?, signature: Signature) {
   success = if typed is none { "Withdrew the entry." } else { "Corrected the entry." }
-  if not @save(:correct(seen, typed, signature), success) { return @dialog is some(:entries(_, _)) }
+  outcome = @save(:correct(seen, typed, signature), success)
 
+  // This form could never be saved, so it gives way to the entries as they now are.
+  if outcome is :refused(:specimen_changed(changed)) { @list_entries(changed) }
+  if outcome is not :saved { return }
+
+  @dialog = none
   barcode = seen.dossier.barcode
   @select(barcode)
   if @page?.specimen() != @catalog.collection.find_specimen(barcode) {
     @notice = :done("{success} {barcode} has left the list.")
   }
-
-  true
 }
 
 pub fn App.ask_to_reinstate(edit self, name: SeenName) {
@@ -303,19 +325,33 @@ pub fn App.ask_to_delete(edit self, name: SeenName) {
     :confirm("Delete the name {name.spelling}?", :delete_name(name), "Deleted {name.spelling}.")
 }
 
-// Returns true if the change is known to be on the disk. Until it is, the screen doesn't show it.
-pub fn App.save(edit self, wanted: Change, success: Str) -> ignorable Bool {
+pub fn App.confirm(edit self, wanted: Change, success: Str) {
+  if @save(wanted, success).is_final() { @dialog = none }
+}
+
+type SaveOutcome =
+  | saved             // The change is known to be on the disk.
+  | refused(Refusal)  // The collection, as the file now has it, can't take the change.
+  | held_up           // Some keys are in doubt, so nothing was tried.
+  | failed            // The file couldn't be read or written.
+
+// Whether the collection has given its answer, so that asking again in the same way is no use.
+fn SaveOutcome.is_final(self) -> Bool { self is :saved | :refused(_) }
+
+// Tries a change, and leaves a notice of what came of it. The screen doesn't show the change until
+// it's saved. Any dialog stays open, and it's up to the caller to close it.
+fn App.save(edit self, wanted: Change, success: Str) -> SaveOutcome {
   claim storage.save.calls.size == if old @is_in_doubt { 0 } else { 1 }
-  claim result == any storage.save(path, saved, _) returned outcome {
+  claim (result is :saved) == any storage.save(path, saved, _) returned outcome {
     path == old @file and saved == wanted and outcome.refusal is none
   }
 
-  claim result == (@notice is some(:done(_)))
+  claim (result is :saved) == (@notice is some(:done(_)))
 
   if @is_in_doubt {
     @notice =
       :problem("Not saved: some keys ran together. If this is right, press Ctrl-G and try again.")
-    return false
+    return :held_up
   }
 
   // Starting a new file would drop any records that are on the screen.
@@ -327,15 +363,19 @@ pub fn App.save(edit self, wanted: Change, success: Str) -> ignorable Bool {
       else => "Couldn't save: {e}"
     })
 
-    return false
+    return :failed
   }
 
   @adopt(outcome.current)
   @version = outcome.version
   @warning = none
-  if outcome.refusal is some(:specimen_changed(barcode)) { @list_entries(barcode) }
-  @notice = if outcome.refusal is some(reason) { :problem("{reason}") } else { :done(success) }
-  outcome.refusal is none
+  if outcome.refusal is some(reason) {
+    @notice = :problem("{reason}")
+    return :refused(reason)
+  }
+
+  @notice = :done(success)
+  :saved
 }
 
 // Switches to a newly read collection. Ids don't carry over from one reading to the next, so this
@@ -344,6 +384,6 @@ fn App.adopt(edit self, take current: Collection) {
   if @page is some(shown) { @page = shown.carried_over(@catalog.collection, current) }
   catalog = Frozen.of(Catalog.new(current))
   @search = @search.carried_over(@catalog, catalog)
+  if @dialog.take() is some(open) { @dialog = open.carried_over(@catalog, catalog) }
   @catalog = catalog
-  @dialog = none
 }

@@ -8,7 +8,6 @@ import ./details
 import ./dialog_box { DialogBox }
 import ./entries { Dossier }
 import ./finder { Match }
-import ./forms { Form }
 import ./layout { Room }
 import ./name_chooser
 
@@ -50,7 +49,7 @@ fn confirmation(edit app: App, box: DialogBox, question: Str, wanted: Change, su
       }
     })
 
-    if ui.is_pressed(:char('y'), help: "yes") { app.save(wanted, success) }
+    if ui.is_pressed(:char('y'), help: "yes") { app.confirm(wanted, success) }
     if ui.is_pressed(:char('n'), help: "no") or ui.is_pressed(:escape) { app.dialog = none }
   })
 }
@@ -121,12 +120,12 @@ fn form_dialog(edit app: App, box: DialogBox, title: Str, today: Date) {
   has_room = box.screen.rows >= least_screen_rows_for_instructions
   instructions: Str? = if has_room { form_instructions } else { none }
   box.show("form", title, blank_row: :kept_if_roomy, instructions: instructions, () => {
-    var submitted: Form? = none
+    var is_submitted = false
     box.scroll(() => {
-      if edit app.dialog is some(:form(form)) and form.show() { submitted = form }
+      if edit app.dialog is some(:form(form)) { is_submitted = form.show() }
     })
 
-    if submitted is some(form) { app.submit(form, today) }
+    if is_submitted { app.submit_form(today) }
     if ui.is_pressed(:escape, help: "cancel") { app.dialog = none }
   })
 }

@@ -1,9 +1,12 @@
 // The forms that add or correct records, and how each is drawn.
+import time { Date }
 import extra/term_ui as ui
+import ./change { SeenEntry }
 import ./collection { Duplicate, Specimen }
 import ./dates
 import ./details
 import ./drafts { Correction, DeterminationDraft }
+import ./entries { Determination, Entry, Signature }
 import ./styles
 
 pub type Form =
@@ -11,6 +14,13 @@ pub type Form =
   | specimen(Specimen)
   | duplicate(of_barcode: Text, Duplicate)
   | correction(Correction)
+
+// What a form asks for, once it has passed its own checks. A withdrawal has no new entry.
+pub type Submission =
+  | determination(of_barcode: Text, Determination)
+  | specimen(Specimen)
+  | duplicate(of_barcode: Text, Duplicate)
+  | correction(SeenEntry, Entry?, Signature)
 
 pub fn Form.new_specimen() -> Form {
   :specimen(Specimen { barcode: "", collector: "", locality: "" })
@@ -28,6 +38,19 @@ pub fn Form.title(self) -> Text {
     :correction(correction) => {
       action = if correction.draft is :withdrawn { "Withdraw" } else { "Correct" }
       "{action} this entry of {correction.seen.dossier.barcode}"
+    }
+  }
+}
+
+// Fails with a drafts.Objection. The form remembers a date that it has queried.
+pub fn Form.check(edit self, today: Date) -> Submission {
+  match edit self {
+    :determination(barcode, draft) => :determination(barcode, draft.check(today))
+    :specimen(specimen) => :specimen(specimen)
+    :duplicate(barcode, sheet) => :duplicate(barcode, sheet)
+    :correction(correction) => {
+      typed = correction.check(today)
+      :correction(correction.seen, typed, correction.signature(today))
     }
   }
 }

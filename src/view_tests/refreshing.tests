@@ -58,6 +58,19 @@ test "each way of looking shows a name as it now is, and writes nothing" {
   expect not screen.contains("out of date") and Fs.changes_tried == changes
 }
 
+// No key reads the file under these two dialogs, but the ids that they hold would be stale if one
+// did.
+test "an open history or chain keeps to its record in a later reading of the file" {
+  var user = User.new()
+  shown = user.press("isoetes\r{each("h", "c")}")
+  earlier_records = sample
+    .replace(`"names": [`, `"names": [{"name": "Abies alba"},`)
+    .replace(`"specimens": [`, `"specimens": [{"barcode": "H0000"},`)
+  Fs.write_file("plants.json", earlier_records)
+  user.app.refresh()
+  expect user.press("") == shown
+}
+
 test "a file that has been moved away can still be browsed, with a warning until it's back" {
   var user = User.new()
   io.rename("plants.json", "away.json")

@@ -1,5 +1,5 @@
 // What the screen says, and what the file holds, when a save goes wrong.
-import /test/keystrokes { add_as_new, list_all }
+import /test/keystrokes { add_as_new, down, list_all }
 import /test/samples { sample }
 import ./helpers/actions { Edit, Mishap }
 import ./helpers/records { links_in }
@@ -16,6 +16,16 @@ test "a change that can't be saved isn't shown, and can be tried again" {
 
   Fs.free_bytes = 1 << 20
   expect user.press(add_as_new).contains("Added the name.")
+}
+
+test "a link that can't be saved leaves its list open, with the same name highlighted" {
+  var user = User.new()
+  user.press("isoetes\rspoa anua{down}")
+  Fs.free_bytes = 0
+  expect user.press("\r").contains("Couldn't save")
+
+  Fs.free_bytes = 1 << 20
+  expect user.press("\r").contains("is now a synonym of Poa annua.") and user.app.dialog is none
 }
 
 test "a file that has been damaged since it was opened isn't overwritten" {
