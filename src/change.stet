@@ -1,7 +1,7 @@
 // What a user can do to the collection. A change is applied to the file as it is at that moment,
 // which someone else may have changed, so it names records by spelling or barcode and not by id.
 import ./collection {
-  AnnotationId, Collection, Duplicate, DuplicateId, EntryId, Specimen, SpecimenId,
+  DeterminationId, Collection, Duplicate, DuplicateId, EntryId, Specimen, SpecimenId,
 }
 import ./dates { SlipDate }
 import ./entries { Dossier, Signature }
@@ -64,7 +64,7 @@ pub fn apply(edit records: Collection, change: Change) {
   spec is_other = change is not :correct(_, _, _)
   claim if succeeds and is_other { specimens_are_right(old records, records, change) }
   claim if succeeds and is_other { duplicates_are_right(old records, records, change) }
-  claim if succeeds and is_other { annotations_are_right(old records, records, change) }
+  claim if succeeds and is_other { determinations_are_right(old records, records, change) }
   claim if succeeds and is_other {
     identical(records.notes, (old records).notes)
       and identical(records.specimen_notes, (old records).specimen_notes)
@@ -82,7 +82,7 @@ pub fn apply(edit records: Collection, change: Change) {
     :determine(barcode, name, determiner, date) => {
       specimen = records.look_up_specimen(barcode)
       _ = records.determine(specimen, records.taxonomy.look_up(name), determiner, date)
-      prove annotations_are_right(old records, records, change)
+      prove determinations_are_right(old records, records, change)
     }
     :correct(seen, typed, signature) =>
       records.correct(look_up_entry(records, seen), typed, signature)
@@ -219,23 +219,23 @@ spec fn duplicates_are_right(was: Collection, now: Collection, change: Change) -
   }
 }
 
-spec fn annotations_are_right(was: Collection, now: Collection, change: Change) -> Bool {
+spec fn determinations_are_right(was: Collection, now: Collection, change: Change) -> Bool {
   :determine(barcode, name, determiner, date) = change
-    else return identical(now.annotations, was.annotations)
-      and identical(now.specimen_annotations, was.specimen_annotations)
-      and identical(now.name_annotations, was.name_annotations)
+    else return identical(now.determinations, was.determinations)
+      and identical(now.specimen_determinations, was.specimen_determinations)
+      and identical(now.name_determinations, was.name_determinations)
 
-  any added: AnnotationId {
-    not was.annotations.has(added)
-      and now.annotations.get(added) is some(slip)
-      and slip.determiner == labels.tidy(determiner)
-      and slip.date == date
-      and now.specimen_annotations.owner_of(added) == was.find_specimen(barcode)
-      and now.name_annotations.owner_of(added) == was.taxonomy.find(name)
-      and (every id: AnnotationId { id == added or now.has_same_annotation(was, id) })
+  any added: DeterminationId {
+    not was.determinations.has(added)
+      and now.determinations.get(added) is some(record)
+      and record.determiner == labels.tidy(determiner)
+      and record.date == date
+      and now.specimen_determinations.owner_of(added) == was.find_specimen(barcode)
+      and now.name_determinations.owner_of(added) == was.taxonomy.find(name)
+      and (every id: DeterminationId { id == added or now.has_same_determination(was, id) })
       // It counts as entered last.
-      and every id: AnnotationId {
-        if was.annotations.get(id) is some(earlier) { earlier.entry < slip.entry }
+      and every id: DeterminationId {
+        if was.determinations.get(id) is some(earlier) { earlier.serial < record.serial }
       }
   }
 }

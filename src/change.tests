@@ -255,7 +255,8 @@ fn Model.as_change(self, step: Step, position: Int, shown: Collection) -> Change
 fn quoted(entry: entries.Entry?) -> Text {
   match entry {
     some(:gathering(gathering)) => "{gathering.collector}/{gathering.locality}"
-    some(:determination(slip)) => "{slip.name} {slip.date} {slip.determiner}"
+    some(:determination(determination)) =>
+      "{determination.name} {determination.date} {determination.determiner}"
     some(:duplicate(sheet)) => "{sheet.institution}/{sheet.barcode}"
     none => "withdrawn"
   }
@@ -290,8 +291,8 @@ fn expect_same_specimens(records: Collection, model: Model) {
       })
 
     history = records.history(specimen).map(id => {
-      slip = records.annotations.at(id)
-      "{records.taxonomy.spelling(records.name_on(id))} {slip.date} {slip.determiner}"
+      record = records.determinations.at(id)
+      "{records.taxonomy.spelling(records.name_on(id))} {record.date} {record.determiner}"
     })
 
     expected = model.history(sheet)

@@ -32,31 +32,32 @@ fn Duplicate.key(self) -> SheetKey {
   SheetKey { institution: labels.key(@institution), barcode: labels.key(@barcode) }
 }
 
-// A determination. Of two annotations, the one that was entered later has the higher `entry`.
-pub data Annotation { determiner: Text, date: SlipDate, entry: Size }
+// A determination as the collection keeps it, with links to its specimen and its name. Of two, the
+// one that was entered later has the higher `serial`. An entries.Determination is what one says.
+pub data DeterminationRecord { determiner: Text, date: SlipDate, serial: Size }
 
 pub type SpecimenId = Id<Specimen>
 pub type DuplicateId = Id<Duplicate>
-pub type AnnotationId = Id<Annotation>
+pub type DeterminationId = Id<DeterminationRecord>
 pub type NoteId = Id<Note>
 
 pub type Collection {
   pub readonly taxonomy: Taxonomy = Taxonomy.new(),
   pub readonly specimens: NamedIdMap<Text, Specimen> = NamedIdMap.new(),
   pub readonly duplicates: IdMap<Duplicate> = IdMap.new(),
-  pub readonly annotations: IdMap<Annotation> = IdMap.new(),
+  pub readonly determinations: IdMap<DeterminationRecord> = IdMap.new(),
   pub readonly notes: IdMap<Note> = IdMap.new(),
   pub readonly specimen_duplicates: Groups<Specimen, Duplicate> = Groups.new(),
-  pub readonly specimen_annotations: Groups<Specimen, Annotation> = Groups.new(),
+  pub readonly specimen_determinations: Groups<Specimen, DeterminationRecord> = Groups.new(),
   pub readonly specimen_notes: Groups<Specimen, Note> = Groups.new(),
-  pub readonly name_annotations: Groups<Name, Annotation> = Groups.new(),
+  pub readonly name_determinations: Groups<Name, DeterminationRecord> = Groups.new(),
   duplicates_by_key: Map<SheetKey, DuplicateId> = Map(),
 }
   // Every link finds the records at both of its ends.
   claim @specimen_duplicates.joins(@specimens.by_id, @duplicates)
-  claim @specimen_annotations.joins(@specimens.by_id, @annotations)
+  claim @specimen_determinations.joins(@specimens.by_id, @determinations)
   claim @specimen_notes.joins(@specimens.by_id, @notes)
-  claim @name_annotations.joins(@taxonomy.names.by_id, @annotations)
+  claim @name_determinations.joins(@taxonomy.names.by_id, @determinations)
 
   // Each specimen is filed under its own barcode and no other, so no two have the same one.
   claim every key: Text, id: SpecimenId {
@@ -68,9 +69,10 @@ pub type Collection {
   claim every id: DuplicateId {
     if @duplicates.has(id) { @specimen_duplicates.owner_of(id) is not none }
   }
-  claim every id: AnnotationId {
-    if @annotations.has(id) {
-      @specimen_annotations.owner_of(id) is not none and @name_annotations.owner_of(id) is not none
+  claim every id: DeterminationId {
+    if @determinations.has(id) {
+      @specimen_determinations.owner_of(id) is not none
+        and @name_determinations.owner_of(id) is not none
     }
   }
   claim every id: NoteId {
@@ -97,44 +99,44 @@ pub type Collection {
       and labels.key(sheet.barcode) == key.barcode
   }
 
-  // The next entry number is higher than any that's in use.
-  claim every id: AnnotationId {
-    if @annotations.get(id) is some(annotation) {
-      annotation.entry < @annotations.size() + @notes.size()
+  // The next serial number is higher than any that's in use.
+  claim every id: DeterminationId {
+    if @determinations.get(id) is some(determination) {
+      determination.serial < @determinations.size() + @notes.size()
     }
   }
 
-  // No two annotations have the same entry number, so every tie of dates is settled.
-  claim every a: AnnotationId, b: AnnotationId {
-    if @annotations.has(a) and @annotations.has(b) and a != b {
-      @annotations.at(a).entry != @annotations.at(b).entry
+  // No two determinations have the same serial number, so every tie of dates is settled.
+  claim every a: DeterminationId, b: DeterminationId {
+    if @determinations.has(a) and @determinations.has(b) and a != b {
+      @determinations.at(a).serial != @determinations.at(b).serial
     }
   }
 
-  // The file has no entry numbers. It lists a specimen's annotations in this order instead.
+  // The file has no serial numbers. It lists a specimen's determinations in this order instead.
   claim every specimen: SpecimenId {
-    listed = @specimen_annotations.members_of(specimen)
+    listed = @specimen_determinations.members_of(specimen)
     every j in 0..listed.size {
       every i in 0..j {
-        @annotations.at(listed[i]).entry < @annotations.at(listed[j]).entry
+        @determinations.at(listed[i]).serial < @determinations.at(listed[j]).serial
       }
     }
   }
 
-  // History is never rewritten without a trace: an annotation keeps its contents and its name,
+  // History is never rewritten without a trace: a determination keeps its contents and its name,
   // unless a new note quotes it. Even then, it keeps its specimen and its place in the order.
   claim every method {
-    every id: AnnotationId {
-      if (old self).annotations.has(id) {
-        @has_same_annotation(old self, id) or @has_note_since(old self, :annotation(id))
+    every id: DeterminationId {
+      if (old self).determinations.has(id) {
+        @has_same_determination(old self, id) or @has_note_since(old self, :determination(id))
       }
     }
   }
   claim every method {
-    every id: AnnotationId {
-      if (old self).annotations.has(id) and @annotations.has(id) {
-        @specimen_annotations.owner_of(id) == (old self).specimen_annotations.owner_of(id)
-          and @annotations.at(id).entry == (old self).annotations.at(id).entry
+    every id: DeterminationId {
+      if (old self).determinations.has(id) and @determinations.has(id) {
+        @specimen_determinations.owner_of(id) == (old self).specimen_determinations.owner_of(id)
+          and @determinations.at(id).serial == (old self).determinations.at(id).serial
       }
     }
   }
@@ -188,10 +190,14 @@ pub type Collection {
     }
   }
 
-pub spec fn Collection.has_same_annotation(self, other: Collection, id: AnnotationId) -> Bool {
-  @annotations.get(id) == other.annotations.get(id)
-    and @specimen_annotations.owner_of(id) == other.specimen_annotations.owner_of(id)
-    and @name_annotations.owner_of(id) == other.name_annotations.owner_of(id)
+pub spec fn Collection.has_same_determination(
+  self,
+  other: Collection,
+  id: DeterminationId,
+) -> Bool {
+  @determinations.get(id) == other.determinations.get(id)
+    and @specimen_determinations.owner_of(id) == other.specimen_determinations.owner_of(id)
+    and @name_determinations.owner_of(id) == other.name_determinations.owner_of(id)
 }
 
 pub spec fn Collection.has_same_duplicate(self, other: Collection, id: DuplicateId) -> Bool {
@@ -275,15 +281,15 @@ pub spec fn Collection.has_duplicate_with_barcode(
   }
 }
 
-// Returns a specimen's annotations in the order that they were entered.
-pub fn Collection.annotations_of(self, specimen: SpecimenId) -> [AnnotationId] {
-  claim every id: AnnotationId {
-    result.has(id) == (@specimen_annotations.owner_of(id) == specimen)
+// Returns a specimen's determinations in the order that they were entered.
+pub fn Collection.determinations_of(self, specimen: SpecimenId) -> [DeterminationId] {
+  claim every id: DeterminationId {
+    result.has(id) == (@specimen_determinations.owner_of(id) == specimen)
   }
 
-  claim every id in result { @annotations.has(id) }
+  claim every id in result { @determinations.has(id) }
 
-  @specimen_annotations.members_of(specimen)
+  @specimen_determinations.members_of(specimen)
 }
 
 // Returns a specimen's notes in the order that they were made.
@@ -292,8 +298,8 @@ pub fn Collection.notes_on(self, specimen: SpecimenId) -> List<Note> {
 }
 
 // Returns the name that the determiner wrote, which may since have been sunk.
-pub fn Collection.name_on(self, annotation: AnnotationId) -> NameId {
-  @name_annotations.owner_of(annotation) else panic("every annotation has a name")
+pub fn Collection.name_on(self, determination: DeterminationId) -> NameId {
+  @name_determinations.owner_of(determination) else panic("every determination has a name")
 }
 
 // Returns the specimens that have ever been determined as one of these names.
@@ -309,16 +315,18 @@ pub fn Collection.determined_as(self, names: [NameId]) -> List<SpecimenId> {
       found.has(specimen) == @was_determined_as(specimen, names[..names_done])
     }
 
-    annotations = @name_annotations.members_of(name)
-    for done, annotation in annotations {
+    determinations = @name_determinations.members_of(name)
+    for done, determination in determinations {
       invariant every specimen: SpecimenId {
         found.has(specimen)
           == (@was_determined_as(specimen, names[..names_done])
-            or annotations[..done].any(each => @specimen_annotations.owner_of(each) == specimen))
+            or determinations[..done].any(
+              each => @specimen_determinations.owner_of(each) == specimen
+            ))
       }
 
-      owner = @specimen_annotations.owner_of(annotation)
-      found.add(owner else panic("every annotation has a specimen"))
+      owner = @specimen_determinations.owner_of(determination)
+      found.add(owner else panic("every determination has a specimen"))
     }
   }
 
@@ -326,91 +334,92 @@ pub fn Collection.determined_as(self, names: [NameId]) -> List<SpecimenId> {
 }
 
 spec fn Collection.was_determined_as(self, specimen: SpecimenId, names: [NameId]) -> Bool {
-  any annotation: AnnotationId {
-    @specimen_annotations.owner_of(annotation) == specimen
-      and @name_annotations.owner_of(annotation) is some(name)
+  any determination: DeterminationId {
+    @specimen_determinations.owner_of(determination) == specimen
+      and @name_determinations.owner_of(determination) is some(name)
       and names.has(name)
   }
 }
 
 // A year or a month is put in order by when it begins.
-spec fn is_no_later(a: Annotation, b: Annotation) -> Bool {
+spec fn is_no_later(a: DeterminationRecord, b: DeterminationRecord) -> Bool {
   (a_begins, b_begins) = (a.date.first_day(), b.date.first_day())
-  a_begins < b_begins or (a_begins == b_begins and a.entry <= b.entry)
+  a_begins < b_begins or (a_begins == b_begins and a.serial <= b.serial)
 }
 
-spec fn is_surely_older(a: Annotation, b: Annotation) -> Bool {
+spec fn is_surely_older(a: DeterminationRecord, b: DeterminationRecord) -> Bool {
   every a_day: Date, b_day: Date {
     if a.date.includes(a_day) and b.date.includes(b_day) { a_day < b_day }
   }
 }
 
-spec fn Collection.is_latest(self, specimen: SpecimenId, latest: AnnotationId) -> Bool {
-  @specimen_annotations.owner_of(latest) == specimen and every other: AnnotationId {
-    if @specimen_annotations.owner_of(other) == specimen {
-      is_no_later(@annotations.at(other), @annotations.at(latest))
+spec fn Collection.is_latest(self, specimen: SpecimenId, latest: DeterminationId) -> Bool {
+  @specimen_determinations.owner_of(latest) == specimen and every other: DeterminationId {
+    if @specimen_determinations.owner_of(other) == specimen {
+      is_no_later(@determinations.at(other), @determinations.at(latest))
     }
   }
 }
 
-fn Collection.recency(self, id: AnnotationId) -> (Date, Size) {
-  require @annotations.has(id)
+fn Collection.recency(self, id: DeterminationId) -> (Date, Size) {
+  require @determinations.has(id)
 
-  annotation = @annotations.at(id)
-  (annotation.date.first_day(), annotation.entry)
+  determination = @determinations.at(id)
+  (determination.date.first_day(), determination.serial)
 }
 
-// Returns a specimen's annotations, with the latest first.
-pub fn Collection.history(self, specimen: SpecimenId) -> List<AnnotationId> {
+// Returns a specimen's determinations, with the latest first.
+pub fn Collection.history(self, specimen: SpecimenId) -> List<DeterminationId> {
   claim terminates
   claim never panics
 
-  // It has each of the specimen's annotations, and no others.
-  claim every id: AnnotationId {
-    result.has(id) == (@specimen_annotations.owner_of(id) == specimen)
+  // It has each of the specimen's determinations, and no others.
+  claim every id: DeterminationId {
+    result.has(id) == (@specimen_determinations.owner_of(id) == specimen)
   }
 
   // Each is later than all that follow it, so none is listed twice.
   claim every j in 0..result.size {
     every i in 0..j {
-      not is_no_later(@annotations.at(result[i]), @annotations.at(result[j]))
+      not is_no_later(@determinations.at(result[i]), @determinations.at(result[j]))
     }
   }
 
   // The one at the top is the one that sets the current name.
   claim result.first() == @latest(specimen)
 
-  entered = @annotations_of(specimen)
-  prove every i in 0..entered.size { @annotations.has(entered[i]) }
+  entered = @determinations_of(specimen)
+  prove every i in 0..entered.size { @determinations.has(entered[i]) }
   oldest_first = entered.sorted_by(id => @recency(id))
   prove is_permutation(oldest_first, entered)
-  prove every id: AnnotationId { oldest_first.has(id) == entered.has(id) }
-  prove every id in oldest_first { @annotations.has(id) }
+  prove every id: DeterminationId { oldest_first.has(id) == entered.has(id) }
+  prove every id in oldest_first { @determinations.has(id) }
   oldest_first.reversed()
 }
 
-pub fn Collection.latest(self, specimen: SpecimenId) -> AnnotationId? {
-  claim (result is none) == @annotations_of(specimen).is_empty()
+pub fn Collection.latest(self, specimen: SpecimenId) -> DeterminationId? {
+  claim (result is none) == @determinations_of(specimen).is_empty()
   claim if result is some(latest) { @is_latest(specimen, latest) }
 
-  // However little its date says, a slip that's surely older than another never sets the name.
+  // However little its date says, a determination that's surely older than another never sets the
+  // name.
   claim if result is some(latest) {
-    every other in @annotations_of(specimen) {
-      not is_surely_older(@annotations.at(latest), @annotations.at(other))
+    every other in @determinations_of(specimen) {
+      not is_surely_older(@determinations.at(latest), @determinations.at(other))
     }
   }
 
-  @annotations_of(specimen).max_by(id => @recency(id))
+  @determinations_of(specimen).max_by(id => @recency(id))
 }
 
 // Returns where the latest determination's name leads, or none if the specimen is undetermined.
 pub fn Collection.current_name(self, specimen: SpecimenId) -> Resolution? {
   claim terminates
   claim never panics
-  claim (result is none) == @annotations_of(specimen).is_empty()
+  claim (result is none) == @determinations_of(specimen).is_empty()
   claim if result is some(current) {
     @latest(specimen) is some(latest)
-      and @name_annotations.owner_of(latest) is some(written)
+      and @name_determinations.owner_of(latest) is some(written)
       and @taxonomy.resolves_to(written, current)
   }
 
@@ -430,13 +439,13 @@ pub fn Collection.delete_name(edit self, name: NameId) {
   claim fails == (old self).is_pointed_at(name)
   claim if fails { identical(self, old self) } else { not @taxonomy.has(name) }
 
-  count = @name_annotations.members_of(name).size
-  if count > 0 { fail Refusal.name_has_annotations(count) }
+  count = @name_determinations.members_of(name).size
+  if count > 0 { fail Refusal.name_has_determinations(count) }
   @taxonomy.delete(name)
 }
 
 pub spec fn Collection.is_pointed_at(self, name: NameId) -> Bool {
-  (any annotation: AnnotationId { @name_annotations.owner_of(annotation) == name })
+  (any determination: DeterminationId { @name_determinations.owner_of(determination) == name })
     or any synonym: NameId { @taxonomy.synonyms.owner_of(synonym) == name }
 }
 
@@ -518,40 +527,40 @@ pub fn Collection.determine(
   name: NameId,
   determiner: Str,
   date: SlipDate,
-) -> AnnotationId {
+) -> DeterminationId {
   require @specimens.has(specimen) and @taxonomy.has(name)
   claim fails == labels.is_blank(determiner)
   claim if succeeds {
-    not (old self).annotations.has(result)
-      and @specimen_annotations.owner_of(result) == specimen
-      and @name_annotations.owner_of(result) == name
-      and @annotations.at(result).determiner == labels.tidy(determiner)
-      and @annotations.at(result).date == date
-      and every id: AnnotationId { id == result or @has_same_annotation(old self, id) }
+    not (old self).determinations.has(result)
+      and @specimen_determinations.owner_of(result) == specimen
+      and @name_determinations.owner_of(result) == name
+      and @determinations.at(result).determiner == labels.tidy(determiner)
+      and @determinations.at(result).date == date
+      and every id: DeterminationId { id == result or @has_same_determination(old self, id) }
   }
 
-  // It counts as entered after every other annotation.
+  // It counts as entered after every other determination.
   claim if succeeds {
-    every other: AnnotationId {
-      if other != result and @annotations.get(other) is some(earlier) {
-        earlier.entry < @annotations.at(result).entry
+    every other: DeterminationId {
+      if other != result and @determinations.get(other) is some(earlier) {
+        earlier.serial < @determinations.at(result).serial
       }
     }
   }
 
   if labels.is_blank(determiner) { fail Refusal.blank("determiner") }
 
-  // This sum never goes down, since an annotation that's withdrawn leaves a note.
-  entry = @annotations.size() + @notes.size()
-  annotation = Annotation { determiner: labels.tidy(determiner), date, entry }
-  id = @annotations.add(annotation)
-  @specimen_annotations.put(specimen, id)
-  @name_annotations.put(name, id)
+  // This sum never goes down, since a determination that's withdrawn leaves a note.
+  serial = @determinations.size() + @notes.size()
+  determination = DeterminationRecord { determiner: labels.tidy(determiner), date, serial }
+  id = @determinations.add(determination)
+  @specimen_determinations.put(specimen, id)
+  @name_determinations.put(name, id)
 
   // It goes at the end of its specimen's list, and the other lists stay as they were.
   prove every each: SpecimenId {
-    earlier = (old self).specimen_annotations.members_of(each)
-    @specimen_annotations.members_of(each)
+    earlier = (old self).specimen_determinations.members_of(each)
+    @specimen_determinations.members_of(each)
       == if each == specimen { earlier + [id] } else { earlier }
   }
 

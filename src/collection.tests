@@ -48,16 +48,16 @@ test "dates that begin on the same day tie, and the one entered last wins" {
   expect history_after("A:{each(same_start)} B:{each(same_start)} C:{each(same_start)}") == "C B A"
 }
 
-test "duplicates and annotations stay with their own specimen" {
+test "duplicates and determinations stay with their own specimen" {
   var collection = with_names()
   first = collection.add_specimen(sheet("H1"))
   second = collection.add_specimen(sheet("H2"))
   duplicate = collection.add_duplicate(first, Duplicate { institution: "K", barcode: "" })
   name = collection.taxonomy.look_up("A")
-  annotation = collection.determine(second, name, "Ng", date("2001-01-01"))
+  determination = collection.determine(second, name, "Ng", date("2001-01-01"))
 
   expect collection.duplicates_of(first) == [duplicate] and collection.duplicates_of(second) == []
-  expect collection.history(first) == [] and collection.history(second) == [annotation]
+  expect collection.history(first) == [] and collection.history(second) == [determination]
   expect collection.current_name(first) is none
   expect collection.current_name(second) == :accepted(name)
 }
@@ -89,10 +89,10 @@ test "a determination that's added after some are withdrawn still wins a tie" {
     reason: "",
   }
 
-  for id in ids[..2] { collection.correct(:annotation(id), none, signature) }
+  for id in ids[..2] { collection.correct(:determination(id), none, signature) }
 
   added = collection.determine(specimen, name, "Sen", date("2001-01-01"))
   expect collection.history(specimen) == [added, ids[3], ids[2]]
-  expect collection.annotations_of(specimen) == [ids[2], ids[3], added]
+  expect collection.determinations_of(specimen) == [ids[2], ids[3], added]
   expect collection.correct(:gathering(specimen), none, signature) fails Refusal.not_correctable
 }

@@ -2,22 +2,22 @@
 // step that can be refused.
 part of collection
 
-pub type EntryId = gathering(SpecimenId) | annotation(AnnotationId) | duplicate(DuplicateId)
+pub type EntryId = gathering(SpecimenId) | determination(DeterminationId) | duplicate(DuplicateId)
 
-// Lists a specimen's gathering, its annotations in the order of entry, and its duplicates.
+// Lists a specimen's gathering, its determinations in the order of entry, and its duplicates.
 pub fn Collection.entries_of(self, specimen: SpecimenId) -> List<EntryId> {
   require @specimens.has(specimen)
   claim every entry: EntryId { result.has(entry) == (@specimen_of(entry) == specimen) }
 
   [EntryId.gathering(specimen)]
-    + @annotations_of(specimen).map(id => EntryId.annotation(id))
+    + @determinations_of(specimen).map(id => EntryId.determination(id))
     + @duplicates_of(specimen).map(id => EntryId.duplicate(id))
 }
 
 pub fn Collection.specimen_of(self, entry: EntryId) -> SpecimenId? {
   match entry {
     :gathering(id) => if @specimens.has(id) { id } else { none }
-    :annotation(id) => @specimen_annotations.owner_of(id)
+    :determination(id) => @specimen_determinations.owner_of(id)
     :duplicate(id) => @specimen_duplicates.owner_of(id)
   }
 }
@@ -29,10 +29,10 @@ pub fn Collection.quote(self, entry: EntryId) -> Entry? {
       specimen = try @specimens.get(id)
       :gathering(Gathering { collector: specimen.collector, locality: specimen.locality })
     }
-    :annotation(id) => {
-      slip = try @annotations.get(id)
+    :determination(id) => {
+      record = try @determinations.get(id)
       name = @taxonomy.spelling(@name_on(id))
-      :determination(Determination { name, determiner: slip.determiner, date: slip.date })
+      :determination(Determination { name, determiner: record.determiner, date: record.date })
     }
     :duplicate(id) => :duplicate(try @duplicates.get(id))
   }
@@ -71,8 +71,9 @@ pub fn Collection.correct(edit self, entry: EntryId, typed: Entry?, signature: S
 
   match (entry, typed) {
     (:gathering(id), some(:gathering(gathering))) => @correct_gathering(id, gathering, signature)
-    (:annotation(id), some(:determination(slip))) => @correct_annotation(id, slip, signature)
-    (:annotation(id), none) => @withdraw_annotation(id, signature)
+    (:determination(id), some(:determination(determination))) =>
+      @correct_determination(id, determination, signature)
+    (:determination(id), none) => @withdraw_determination(id, signature)
     (:duplicate(id), some(:duplicate(sheet))) => @correct_duplicate(id, sheet, signature)
     (:duplicate(id), none) => @withdraw_duplicate(id, signature)
     else => fail Refusal.not_correctable
@@ -93,9 +94,10 @@ pub spec fn Collection.allows_correction(
 
 spec fn Collection.is_valid_for(self, entry: EntryId, typed: Entry?) -> Bool {
   match (entry, typed) {
-    (:gathering(_), some(:gathering(_))) | (:annotation(_) | :duplicate(_), none) => true
-    (:annotation(_), some(:determination(slip))) =>
-      @taxonomy.find(slip.name) is not none and not labels.is_blank(slip.determiner)
+    (:gathering(_), some(:gathering(_))) | (:determination(_) | :duplicate(_), none) => true
+    (:determination(_), some(:determination(determination))) => @taxonomy.find(determination.name)
+        is not none
+      and not labels.is_blank(determination.determiner)
     (:duplicate(id), some(:duplicate(sheet))) =>
       not labels.is_blank(sheet.institution) and not @has_sheet(sheet.tidied(), besides: id)
     else => false
@@ -105,11 +107,11 @@ spec fn Collection.is_valid_for(self, entry: EntryId, typed: Entry?) -> Bool {
 // What was typed, with its spaces tidied and its name spelled as the list of names has it.
 spec fn Collection.as_recorded(self, typed: Entry?) -> Entry? {
   entry = try typed
-  :determination(slip) = entry else return entry.tidied()
+  :determination(determination) = entry else return entry.tidied()
   :determination(Determination {
-    name: @taxonomy.spelling(try @taxonomy.find(slip.name)),
-    determiner: labels.tidy(slip.determiner),
-    date: slip.date,
+    name: @taxonomy.spelling(try @taxonomy.find(determination.name)),
+    determiner: labels.tidy(determination.determiner),
+    date: determination.date,
   })
 }
 
@@ -131,7 +133,9 @@ spec fn Collection.has_same_entries(self, was: Collection, besides: EntryId) -> 
   (every id: SpecimenId {
     besides == :gathering(id) or @specimens.get(id) == was.specimens.get(id)
   })
-    and (every id: AnnotationId { besides == :annotation(id) or @has_same_annotation(was, id) })
+    and (every id: DeterminationId {
+      besides == :determination(id) or @has_same_determination(was, id)
+    })
     and every id: DuplicateId { besides == :duplicate(id) or @has_same_duplicate(was, id) }
 }
 
@@ -180,30 +184,30 @@ fn Collection.correct_gathering(edit self, id: SpecimenId, typed: Gathering, sig
   specimen.locality = gathering.locality
 }
 
-fn Collection.correct_annotation(
+fn Collection.correct_determination(
   edit self,
-  id: AnnotationId,
+  id: DeterminationId,
   typed: Determination,
   signature: Signature,
 ) {
-  require @annotations.has(id)
+  require @determinations.has(id)
   claim succeeds
-    == (old self).allows_correction(:annotation(id), Entry.determination(typed), signature)
+    == (old self).allows_correction(:determination(id), Entry.determination(typed), signature)
   claim if fails { identical(self, old self) }
   claim if succeeds {
-    @is_corrected_from(old self, :annotation(id), Entry.determination(typed), signature)
+    @is_corrected_from(old self, :determination(id), Entry.determination(typed), signature)
   }
 
   name = @taxonomy.look_up(typed.name)
   if labels.is_blank(typed.determiner) { fail Refusal.blank("determiner") }
   determiner = labels.tidy(typed.determiner)
   became = Determination { name: @taxonomy.spelling(name), determiner, date: typed.date }
-  @note_change(:annotation(id), :determination(became), signature)
+  @note_change(:determination(id), :determination(became), signature)
 
-  edit slip = @annotations.at(id)
-  slip.determiner = determiner
-  slip.date = typed.date
-  @name_annotations.put(name, id)
+  edit record = @determinations.at(id)
+  record.determiner = determiner
+  record.date = typed.date
+  @name_determinations.put(name, id)
 }
 
 fn Collection.correct_duplicate(
@@ -229,18 +233,18 @@ fn Collection.correct_duplicate(
   if sheet_key is some(key) { @duplicates_by_key[key] = id }
 }
 
-fn Collection.withdraw_annotation(edit self, id: AnnotationId, signature: Signature) {
-  require @annotations.has(id)
-  claim succeeds == (old self).allows_correction(:annotation(id), none, signature)
+fn Collection.withdraw_determination(edit self, id: DeterminationId, signature: Signature) {
+  require @determinations.has(id)
+  claim succeeds == (old self).allows_correction(:determination(id), none, signature)
   claim if fails { identical(self, old self) }
   claim if succeeds {
-    @is_corrected_from(old self, :annotation(id), none, signature)
+    @is_corrected_from(old self, :determination(id), none, signature)
   }
 
-  @note_change(:annotation(id), none, signature)
-  remove_in_order(edit @specimen_annotations, id)
-  _ = @name_annotations.remove_member(id)
-  _ = @annotations.remove(id)
+  @note_change(:determination(id), none, signature)
+  remove_in_order(edit @specimen_determinations, id)
+  _ = @name_determinations.remove_member(id)
+  _ = @determinations.remove(id)
 }
 
 fn Collection.withdraw_duplicate(edit self, id: DuplicateId, signature: Signature) {

@@ -1,4 +1,4 @@
-// A determination's date, which says just as much as its slip does.
+// A determination's date, which says just as much as the paper slip on the sheet does.
 import time { Date, Year, YearMonth }
 
 pub type SlipDate = year(Year) | month(YearMonth) | day(Date)

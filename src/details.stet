@@ -2,7 +2,7 @@
 import extra/term_ui as ui
 import extra/tui { Style }
 import ./change { SeenName }
-import ./collection { AnnotationId, Collection, SpecimenId }
+import ./collection { DeterminationId, Collection, SpecimenId }
 import ./entries { Note }
 import ./labels
 import ./page { Row }
@@ -48,9 +48,9 @@ pub fn specimen_summary(records: Collection, id: SpecimenId) {
   (current, style) = current_name(records, id)
   field("Current name", current, style: Style { ..style, bold: true })
   if records.latest(id) is some(latest) {
-    slip = records.annotations.at(latest)
+    record = records.determinations.at(latest)
     written = records.taxonomy.spelling(records.name_on(latest))
-    field("Latest det.", "{written}, by {slip.determiner}, {slip.date}")
+    field("Latest det.", "{written}, by {record.determiner}, {record.date}")
   }
 
   field("Collector", specimen.collector)
@@ -71,9 +71,9 @@ fn duplicate_list(records: Collection, specimen: SpecimenId) -> Text {
 
 // Everything about a specimen, including what didn't fit in the panel below the list.
 pub fn history(records: Collection, specimen: SpecimenId) {
-  annotations = records.history(specimen)
-  if annotations.is_empty() { ui.label("No determinations yet.", style: styles.muted) }
-  for at, id in annotations { annotation(records, id, is_latest: at == 0) }
+  determinations = records.history(specimen)
+  if determinations.is_empty() { ui.label("No determinations yet.", style: styles.muted) }
+  for at, id in determinations { determination(records, id, is_latest: at == 0) }
   ui.separator()
   specimen_summary(records, specimen)
 
@@ -98,15 +98,15 @@ fn correction(note: Note) {
   })
 }
 
-fn annotation(records: Collection, id: AnnotationId, is_latest: Bool) {
-  slip = records.annotations.at(id)
+fn determination(records: Collection, id: DeterminationId, is_latest: Bool) {
+  record = records.determinations.at(id)
   written = records.name_on(id)
   ui.row(gap: 2, () => {
     // A year or a month takes a whole date's width, so that the names line up.
-    ui.label("{slip.date}", style: Style { bold: is_latest }, width: :fixed(10))
+    ui.label("{record.date}", style: Style { bold: is_latest }, width: :fixed(10))
     ui.column(width: :fill, () => {
       ui.text(records.taxonomy.spelling(written), style: Style { bold: is_latest })
-      ui.text("det. {slip.determiner}", style: styles.muted)
+      ui.text("det. {record.determiner}", style: styles.muted)
       current = records.taxonomy.resolve(written)
       if current != :accepted(written) {
         ui.text("= {records.taxonomy.describe(current)}", style: style_of(current))

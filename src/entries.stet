@@ -43,7 +43,8 @@ pub fn Entry.label(self) -> Text {
   match self {
     :gathering(gathering) =>
       "Collector: {or_none(gathering.collector)}. Locality: {or_none(gathering.locality)}"
-    :determination(slip) => "Determination: {slip.name}, by {slip.determiner}, {slip.date}"
+    :determination(determination) =>
+      "Determination: {determination.name}, by {determination.determiner}, {determination.date}"
     :duplicate(sheet) => "Duplicate: {sheet.label()}"
   }
 }

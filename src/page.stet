@@ -1,5 +1,5 @@
 // The list of specimens that the user is moving through.
-import ./collection { AnnotationId, Collection, SpecimenId }
+import ./collection { DeterminationId, Collection, SpecimenId }
 import ./taxonomy { NameId }
 
 // `is_former` means that the specimen's latest determination is no longer under the page's name.
@@ -31,17 +31,17 @@ pub fn Page.new(records: Collection, name: NameId?) -> Page {
   Page { name, rows: Frozen.of(rows) }
 }
 
-// Whether the annotation's name is this one, or a synonym whose chain passes through it.
-spec fn is_under(records: Collection, annotation: AnnotationId, name: NameId) -> Bool {
-  records.name_annotations.owner_of(annotation) is some(written)
+// Whether the determination's name is this one, or a synonym whose chain passes through it.
+spec fn is_under(records: Collection, determination: DeterminationId, name: NameId) -> Bool {
+  records.name_determinations.owner_of(determination) is some(written)
     and records.taxonomy.leads_to(written, name)
 }
 
 spec fn belongs_on_page(records: Collection, specimen: SpecimenId, name: NameId?) -> Bool {
   chosen = name else return records.specimens.has(specimen)
-  any annotation: AnnotationId {
-    records.specimen_annotations.owner_of(annotation) == specimen
-      and is_under(records, annotation, chosen)
+  any determination: DeterminationId {
+    records.specimen_determinations.owner_of(determination) == specimen
+      and is_under(records, determination, chosen)
   }
 }
 

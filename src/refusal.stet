@@ -8,7 +8,7 @@ pub type Refusal =
   | specimen_exists(barcode: Text, twin: Text)
   | no_such_specimen(Text)
   | duplicate_exists(sheet: Text, of_barcode: Text, twin: Text)
-  | name_has_annotations(count: Size)
+  | name_has_determinations(count: Size)
   | name_has_synonyms(count: Size)
   | specimen_changed(barcode: Text)
   | not_correctable
@@ -35,7 +35,7 @@ pub Refusal is Shown {
       :specimen_exists(barcode, _) => "There's already a specimen {barcode}."
       :no_such_specimen(barcode) => "There's no specimen {barcode}."
       :duplicate_exists(sheet, barcode, _) => "{sheet} is already a duplicate of {barcode}."
-      :name_has_annotations(count) =>
+      :name_has_determinations(count) =>
         "Not deleted: the name is used in {count.with_noun("determination", "determinations")}."
       :name_has_synonyms(count) =>
         "Not deleted: the name has {count.with_noun("synonym", "synonyms")}."

@@ -210,10 +210,10 @@ fn record_damage(place: Str, refusal: Refusal) -> Damaged {
 
 fn restore_names(saved: [SavedName]) -> Taxonomy {
   var restored = Taxonomy.new()
-  for entry in saved { _ = restored.add(entry.name) }
-  for entry in saved {
-    target = entry.synonym_of else continue
-    restored.sink(restored.look_up(entry.name), restored.look_up(target))
+  for listed in saved { _ = restored.add(listed.name) }
+  for listed in saved {
+    target = listed.synonym_of else continue
+    restored.sink(restored.look_up(listed.name), restored.look_up(target))
   }
 
   restored
@@ -231,9 +231,9 @@ fn restore_specimen(edit restored: Collection, saved: SavedSpecimen) {
     _ = restored.add_duplicate(specimen, duplicate)
   }
 
-  for slip in saved.determinations {
-    name = restored.taxonomy.look_up(slip.name)
-    _ = restored.determine(specimen, name, slip.determiner, slip.date)
+  for listed in saved.determinations {
+    name = restored.taxonomy.look_up(listed.name)
+    _ = restored.determine(specimen, name, listed.determiner, listed.date)
   }
 
   if saved.corrections is some(notes) {
@@ -287,10 +287,10 @@ fn saved_specimen(current: Collection, id: SpecimenId) -> SavedSpecimen {
     SavedDuplicate { institution: sent.institution, barcode: sent.barcode }
   })
 
-  determinations = current.annotations_of(id).map(annotation => {
-    slip = current.annotations.at(annotation)
-    name = current.taxonomy.spelling(current.name_on(annotation))
-    SavedDetermination { name, determiner: slip.determiner, date: slip.date }
+  determinations = current.determinations_of(id).map(determination => {
+    record = current.determinations.at(determination)
+    name = current.taxonomy.spelling(current.name_on(determination))
+    SavedDetermination { name, determiner: record.determiner, date: record.date }
   })
 
   notes = current.notes_on(id)

@@ -54,7 +54,7 @@ test "a note with a field that's written twice is refused" {
 }
 
 // Each date that's a determination's, and where it is in `corrected`.
-const slip_dates = [
+const determination_dates = [
   (`"Ode","date":"2001-01-01"`, "specimens[0].determinations[1].date"),
   (`"Pim","date":"2019-05-05"`, "specimens[0].corrections[0].was.determination.date"),
   (`"Pym","date":"1990-01-01"}}`, "specimens[0].corrections[0].became.determination.date"),
@@ -66,19 +66,20 @@ fn with_date(known: Str, value: Str) -> Text {
 }
 
 test "a year or a month is written back as it was, in a determination or a note's quotation" {
-  edited = with_date(each(slip_dates).0, each(`"1984"`, `"0984"`, `"1984-01"`, `"1911-09"`))
+  edited =
+    with_date(each(determination_dates).0, each(`"1984"`, `"0984"`, `"1984-01"`, `"1911-09"`))
   expect edited != corrected and encode(decode(edited)) == json.pretty(edited) + "\n"
 }
 
 test "a date in any other form is refused, with its place" {
-  (known, place) = each(slip_dates)
+  (known, place) = each(determination_dates)
   text = each("", "84", "19845", " 1984", "1984-", "1979-8", "1979-13", "1984-09-00", "Sept 1984")
   expect complaint(with_date(known, "\"{text}\""))
     == "\"{place}\": must be a real date, written as YYYY, YYYY-MM or YYYY-MM-DD"
 }
 
 test "a date that isn't text is refused, with its place" {
-  (known, place) = each(slip_dates)
+  (known, place) = each(determination_dates)
   expect complaint(with_date(known, each("1984", "null", `{"year":1984}`))).contains(place)
 }
 
@@ -185,8 +186,8 @@ fn contents_of(records: Collection) -> Contents {
     found.duplicates[barcode] =
       records.specimen_duplicates.members_of(specimen).map(id => copy records.duplicates.at(id))
     found.histories[barcode] = records.history(specimen).map(id => {
-      slip = records.annotations.at(id)
-      (copy names.spelling(records.name_on(id)), copy slip.determiner, slip.date)
+      record = records.determinations.at(id)
+      (copy names.spelling(records.name_on(id)), copy record.determiner, record.date)
     })
 
     found.notes[barcode] =

@@ -62,7 +62,7 @@ fn App.determine(edit self, barcode: Str, typed: Determination) {
 
   records = @catalog.collection
   specimen = records.find_specimen(barcode) else panic("it has just been determined")
-  if records.latest(specimen) != records.annotations_of(specimen).last() {
+  if records.latest(specimen) != records.determinations_of(specimen).last() {
     @notice = :done("Added to the history. A later determination still sets the current name.")
   }
 }

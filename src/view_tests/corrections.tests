@@ -25,8 +25,8 @@ fn check_turns(turns: [(Bool, Turn)]) {
     edit user = users[who]
     before = saved_dossier("H0001")
     if chosen[who].take() is some((shown, at, withdraws)) {
-      is_slip = shown.entries[at] is :determination(_)
-      user.press(if withdraws { sign } else if is_slip { "\rX\r\r{sign}" } else { "X\rX\r{sign}" })
+      edits = if shown.entries[at] is :determination(_) { "\rX\r\r" } else { "X\rX\r" }
+      user.press(if withdraws { sign } else { "{edits}{sign}" })
       clashes = not withdraws
         and shown.entries[at] is :duplicate(sheet)
         and before.entries.any(entry => {

@@ -133,7 +133,7 @@ test "a name that nothing points at is deleted, once that's confirmed" {
   expect user.selection().contains("Poa annua") and not Fs.files["plants.json"].contains("Poa anua")
 }
 
-test "a name can't be deleted while an annotation or a synonym points at it" {
+test "a name can't be deleted while a determination or a synonym points at it" {
   var user = User.new()
 
   // Its only determination isn't its specimen's latest.

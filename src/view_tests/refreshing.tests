@@ -31,7 +31,7 @@ fn summary(records: Collection) -> (Map<Text, Text>, List<Int>) {
   specimens = records.specimens.by_id.size()
   (
     links_in(records),
-    [specimens, records.duplicates.size(), records.annotations.size(), records.notes.size()],
+    [specimens, records.duplicates.size(), records.determinations.size(), records.notes.size()],
   )
 }
 
