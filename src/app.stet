@@ -6,9 +6,9 @@ import time { Date }
 import ./barcode_prompt { BarcodePrompt }
 import ./catalog { Catalog }
 import ./change { Change, SeenEntry, SeenName }
-import ./collection { Collection, Duplicate, Specimen, SpecimenId }
+import ./collection { Collection, Specimen, SpecimenId }
 import ./drafts { Correction, DeterminationDraft, EntryDraft }
-import ./entries { Determination, Dossier, Entry, Signature }
+import ./entries { Determination, Dossier, Duplicate, Entry, Signature }
 import ./finder { Match }
 import ./forms { Form }
 import ./labels

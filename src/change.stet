@@ -1,10 +1,8 @@
 // What a user can do to the collection. A change is applied to the file as it is at that moment,
 // which someone else may have changed, so it names records by spelling or barcode and not by id.
-import ./collection {
-  DeterminationId, Collection, Duplicate, DuplicateId, EntryId, Specimen, SpecimenId,
-}
+import ./collection { DeterminationId, Collection, DuplicateId, EntryId, Specimen, SpecimenId }
 import ./dates { SlipDate }
-import ./entries { Dossier, Signature }
+import ./entries { Dossier, Duplicate, Signature }
 import ./labels
 import ./refusal { Refusal }
 import ./taxonomy { NameId, Taxonomy }

@@ -4,32 +4,18 @@ part corrections
 import idmap { Groups, Id, IdMap, NamedIdMap }
 import time { Date }
 import ./dates { SlipDate }
-import ./entries { Determination, Dossier, Entry, Gathering, Note, Signature }
+import ./entries { Determination, Dossier, Duplicate, Entry, Gathering, Note, Signature }
 import ./labels
 import ./refusal { Refusal }
 import ./taxonomy { Name, NameId, Resolution, Taxonomy }
 
 pub data Specimen { barcode: Text, collector: Text, locality: Text }
 
-// A sheet that was sent to another institution, and the barcode that it has there, if that's known.
-pub data Duplicate { institution: Text, barcode: Text }
-
-// Returns "K (K000101)", or just the institution if there's no barcode.
-pub fn Duplicate.label(self) -> Text {
-  if @has_barcode() { "{@institution} ({@barcode})" } else { @institution }
-}
-
-fn Duplicate.has_barcode(self) -> Bool { not labels.is_blank(@barcode) }
-
-pub fn Duplicate.tidied(self) -> Duplicate {
-  Duplicate { institution: labels.tidy(@institution), barcode: labels.tidy(@barcode) }
-}
-
 // What identifies a sheet, however it was typed.
 data SheetKey { institution: Text, barcode: Text }
 
-fn Duplicate.key(self) -> SheetKey {
-  SheetKey { institution: labels.key(@institution), barcode: labels.key(@barcode) }
+fn key_of(sheet: Duplicate) -> SheetKey {
+  SheetKey { institution: labels.key(sheet.institution), barcode: labels.key(sheet.barcode) }
 }
 
 // A determination as the collection keeps it, with links to its specimen and its name. Of two, the
@@ -89,7 +75,7 @@ pub type Collection {
   // The index has each duplicate that has a barcode, and nothing else.
   claim every id: DuplicateId {
     if @duplicates.has(id) and @duplicates.at(id).has_barcode() {
-      @duplicates_by_key.get(@duplicates.at(id).key()) == id
+      @duplicates_by_key.get(key_of(@duplicates.at(id))) == id
     }
   }
   claim every key, id in @duplicates_by_key {
@@ -505,7 +491,7 @@ fn Collection.checked_duplicate(
   sheet = typed.tidied()
   if not sheet.has_barcode() { return (sheet, none) }
 
-  key = sheet.key()
+  key = key_of(sheet)
   if @duplicates_by_key.get(key) is some(recorded) and recorded != replacing {
     owner = @specimen_duplicates.owner_of(recorded) else panic("every duplicate has a specimen")
     barcode = @specimens.at(owner).barcode

@@ -227,7 +227,7 @@ fn Collection.correct_duplicate(
   @note_change(:duplicate(id), :duplicate(sheet), signature)
 
   replaced = @duplicates.at(id)
-  if replaced.has_barcode() { _ = @duplicates_by_key.swap_remove(replaced.key()) }
+  if replaced.has_barcode() { _ = @duplicates_by_key.swap_remove(key_of(replaced)) }
   prove every _, other in @duplicates_by_key { other != id }
   @duplicates.at(id) = sheet
   if sheet_key is some(key) { @duplicates_by_key[key] = id }
@@ -258,7 +258,7 @@ fn Collection.withdraw_duplicate(edit self, id: DuplicateId, signature: Signatur
   @note_change(:duplicate(id), none, signature)
   remove_in_order(edit @specimen_duplicates, id)
   withdrawn = @duplicates.remove(id) else panic("it's there")
-  if withdrawn.has_barcode() { _ = @duplicates_by_key.swap_remove(withdrawn.key()) }
+  if withdrawn.has_barcode() { _ = @duplicates_by_key.swap_remove(key_of(withdrawn)) }
 }
 
 // `remove_member` alone would move the last member into the gap, and the file keeps this order.

@@ -2,9 +2,8 @@
 // The collection makes all other checks, as it takes the change.
 import time { Date }
 import ./change { SeenEntry }
-import ./collection { Duplicate }
 import ./dates { SlipDate }
-import ./entries { Determination, Entry, Gathering, Signature }
+import ./entries { Determination, Duplicate, Entry, Gathering, Signature }
 import ./labels
 
 pub data DeterminationDraft {

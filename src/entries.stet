@@ -1,11 +1,13 @@
 // What a specimen's record says, as plain values that link to nothing, and the notes that quote it.
 import time { Date }
-import ./collection { Duplicate }
 import ./dates { SlipDate }
 import ./labels
 
 pub data Gathering { collector: Text, locality: Text }
 pub data Determination { name: Text, determiner: Text, date: SlipDate }
+
+// A sheet that was sent to another institution, and the barcode that it has there, if that's known.
+pub data Duplicate { institution: Text, barcode: Text }
 
 // A part of a specimen's record that can be corrected.
 pub type Entry = gathering(Gathering) | determination(Determination) | duplicate(Duplicate)
@@ -17,6 +19,17 @@ pub data Note { signature: Signature, was: Entry, became: Entry? }
 
 // Everything that's recorded for one specimen.
 pub data Dossier { barcode: Text, entries: List<Entry>, notes: List<Note> }
+
+// Returns "K (K000101)", or just the institution if there's no barcode.
+pub fn Duplicate.label(self) -> Text {
+  if @has_barcode() { "{@institution} ({@barcode})" } else { @institution }
+}
+
+pub fn Duplicate.has_barcode(self) -> Bool { not labels.is_blank(@barcode) }
+
+pub fn Duplicate.tidied(self) -> Duplicate {
+  Duplicate { institution: labels.tidy(@institution), barcode: labels.tidy(@barcode) }
+}
 
 pub fn Gathering.tidied(self) -> Gathering {
   Gathering { collector: labels.tidy(@collector), locality: labels.tidy(@locality) }

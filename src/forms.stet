@@ -2,11 +2,11 @@
 import time { Date }
 import extra/term_ui as ui
 import ./change { SeenEntry }
-import ./collection { Duplicate, Specimen }
+import ./collection { Specimen }
 import ./dates
 import ./details
 import ./drafts { Correction, DeterminationDraft }
-import ./entries { Determination, Entry, Signature }
+import ./entries { Determination, Duplicate, Entry, Signature }
 import ./styles
 
 pub type Form =

@@ -7,9 +7,9 @@ import system { FileTime }
 import time { Date }
 import xxh
 import ./change { Change }
-import ./collection { Collection, Duplicate, Specimen, SpecimenId }
+import ./collection { Collection, Specimen, SpecimenId }
 import ./dates { SlipDate }
-import ./entries { Determination, Gathering, Note, Signature }
+import ./entries { Determination, Duplicate, Gathering, Note, Signature }
 import ./labels
 import ./refusal { Refusal }
 import ./taxonomy { NameId, Taxonomy }
