@@ -2,7 +2,7 @@
 // which someone else may have changed, so it names records by spelling or barcode and not by id.
 import ./collection { DeterminationId, Collection, DuplicateId, EntryId, Specimen, SpecimenId }
 import ./dates { SlipDate }
-import ./entries { Dossier, Duplicate, Signature }
+import ./entries { Dossier, Duplicate, Entry, Signature }
 import ./labels
 import ./refusal { Refusal }
 import ./taxonomy { NameId, Taxonomy }
@@ -16,13 +16,13 @@ pub type Change =
   | add_duplicate(of_barcode: Text, Duplicate)
   | determine(barcode: Text, name: Text, determiner: Text, date: SlipDate)
   // With no new entry, this withdraws the chosen one.
-  | correct(SeenEntry, entries.Entry?, Signature)
+  | correct(SeenEntry, Entry?, Signature)
 
 // The entry that the user chose, by its position in the specimen's record as they saw that. Two
 // entries may say the same, so a change to one is refused unless the whole record is as it was.
 pub data SeenEntry { dossier: Dossier, at: Size } where at < dossier.entries.size
 
-pub fn SeenEntry.entry(self) -> entries.Entry { @dossier.entries[@at] }
+pub fn SeenEntry.entry(self) -> Entry { @dossier.entries[@at] }
 
 // A name and its link, as the user saw them. Links have no history, so a change that replaces or
 // drops one is refused if that's no longer the one in the file.

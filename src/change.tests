@@ -2,6 +2,7 @@
 import json
 import system { FakeDisk }
 import time { Date }
+import ./entries { Determination, Gathering }
 import ./finder
 import ./page { Page }
 import ./storage
@@ -25,23 +26,23 @@ table Dated   | written: Str | rank: Int {
 
 fn Dated.parsed(self) -> SlipDate { SlipDate.parse(@written) else panic("it's a date") }
 
-// What may be typed for a duplicate's institution or barcode, and how it's then recorded. Entries
+// What may be typed for a duplicate's institution or barcode, and how it's then recorded. Those
 // with the same `meaning` differ only in case, spacing or invisible characters, and 0 is blank.
-table Entry | typed: Str  | recorded: Str | meaning: Int {
-  empty     | ""          | ""            | 0
-  spaces    | " \u{a0}"   | ""            | 0
-  plain     | "K 1"       | "K 1"         | 1
-  untidy    | " k \t 1 "  | "k 1"         | 1
-  unseen    | " \u{200b}" | "\u{200b}"    | 0
-  pasted    | "K\u{ad} 1" | "K\u{ad} 1"   | 1
-  run_on    | "K1"        | "K1"          | 2
-  letter    | "K"         | "K"           | 3
-  doubled   | "KK"        | "KK"          | 4
-  digit     | "1"         | "1"           | 5
-  ours      | "h1"        | "h1"          | 6
+table Wording | typed: Str  | recorded: Str | meaning: Int {
+  empty       | ""          | ""            | 0
+  spaces      | " \u{a0}"   | ""            | 0
+  plain       | "K 1"       | "K 1"         | 1
+  untidy      | " k \t 1 "  | "k 1"         | 1
+  unseen      | " \u{200b}" | "\u{200b}"    | 0
+  pasted      | "K\u{ad} 1" | "K\u{ad} 1"   | 1
+  run_on      | "K1"        | "K1"          | 2
+  letter      | "K"         | "K"           | 3
+  doubled     | "KK"        | "KK"          | 4
+  digit       | "1"         | "1"           | 5
+  ours        | "h1"        | "h1"          | 6
 }
 
-data Sent { sheet: Sheet, institution: Entry, barcode: Entry }
+data Sent { sheet: Sheet, institution: Wording, barcode: Wording }
 
 type Step =
   | add_name(Taxon)
@@ -51,17 +52,17 @@ type Step =
   | add_specimen(Sheet)
   | add_duplicate(Sent)
   | determine(Sheet, Taxon, Dated)
-  | correct_gathering(Sheet, collector: Entry, locality: Entry)
+  | correct_gathering(Sheet, collector: Wording, locality: Wording)
   // Each number picks one of the records that there are so far, whichever specimen has it.
   | correct_determination(u8, Taxon, Dated, keeps_determiner: Bool)
-  | correct_duplicate(u8, institution: Entry, barcode: Entry)
+  | correct_duplicate(u8, institution: Wording, barcode: Wording)
   | withdraw_determination(u8)
   | withdraw_duplicate(u8)
 
 // A step's position in the series serves as its determiner, or as who corrected an entry.
-data Determination { sheet: Sheet, taxon: Taxon, date: Dated, step: Int, determiner: Int }
+data ModelDetermination { sheet: Sheet, taxon: Taxon, date: Dated, step: Int, determiner: Int }
 
-fn Determination.text(self) -> Text { "{@taxon.name} {@date.written} {@determiner}" }
+fn ModelDetermination.text(self) -> Text { "{@taxon.name} {@date.written} {@determiner}" }
 fn Sent.text(self) -> Text { "{@institution.recorded}/{@barcode.recorded}" }
 
 type Model {
@@ -69,7 +70,7 @@ type Model {
   links: Map<Taxon, Taxon> = Map(),
   sheets: List<Sheet> = [],
   duplicates: List<Sent> = [],
-  determinations: List<Determination> = [],
+  determinations: List<ModelDetermination> = [],
   gatherings: Map<Sheet, Text> = Map(),
   notes: List<(Sheet, Text)> = [],
 }
@@ -143,7 +144,7 @@ fn Model.perform(edit self, step: Step, position: Int) {
     :reinstate(taxon) => _ = @links.swap_remove(taxon)
     :add_specimen(sheet) => @sheets.push(sheet)
     :add_duplicate(sent) => @duplicates.push(sent)
-    :determine(sheet, taxon, date) => @determinations.push(Determination {
+    :determine(sheet, taxon, date) => @determinations.push(ModelDetermination {
       sheet,
       taxon,
       date,
@@ -159,7 +160,7 @@ fn Model.perform(edit self, step: Step, position: Int) {
       at = pick % @determinations.size
       was = @determinations[at]
       determiner = if keeps_determiner { was.determiner } else { position }
-      @determinations[at] = Determination { ..was, taxon, date, determiner }
+      @determinations[at] = ModelDetermination { ..was, taxon, date, determiner }
       @notes.push((was.sheet, "{position}: {was.text()} > {@determinations[at].text()}"))
     }
     :correct_duplicate(pick, institution, barcode) => {
@@ -197,7 +198,7 @@ fn Model.current_name(self, start: Taxon) -> Text {
   "LOOP: {in_loop.join(" → ")} → {in_loop[0]}"
 }
 
-fn Model.history(self, sheet: Sheet) -> List<Determination> {
+fn Model.history(self, sheet: Sheet) -> List<ModelDetermination> {
   @determinations
     .filter(each => each.sheet == sheet)
     .sorted_by(each => (-each.date.rank, -each.step))
@@ -233,7 +234,7 @@ fn Model.as_change(self, step: Step, position: Int, shown: Collection) -> Change
     :determine(sheet, taxon, date) =>
       :determine(sheet.name, taxon.name, "{position}", date.parsed())
     :correct_gathering(_, collector, locality) => {
-      typed = entries.Gathering { collector: collector.typed, locality: locality.typed }
+      typed = Gathering { collector: collector.typed, locality: locality.typed }
       :correct(try seen, :gathering(typed), signature)
     }
     :correct_determination(pick, taxon, date, keeps_determiner) => {
@@ -241,7 +242,7 @@ fn Model.as_change(self, step: Step, position: Int, shown: Collection) -> Change
       was = @determinations[pick % @determinations.size]
       determiner = "{if keeps_determiner { was.determiner } else { position }} "
       name = taxon.name.upper_ascii()
-      typed = entries.Determination { name, determiner, date: date.parsed() }
+      typed = Determination { name, determiner, date: date.parsed() }
       :correct(chosen, :determination(typed), signature)
     }
     :correct_duplicate(_, institution, barcode) => {
@@ -252,7 +253,7 @@ fn Model.as_change(self, step: Step, position: Int, shown: Collection) -> Change
   }
 }
 
-fn quoted(entry: entries.Entry?) -> Text {
+fn quoted(entry: Entry?) -> Text {
   match entry {
     some(:gathering(gathering)) => "{gathering.collector}/{gathering.locality}"
     some(:determination(determination)) =>
@@ -310,7 +311,7 @@ fn expect_same_specimens(records: Collection, model: Model) {
 }
 
 fn expect_same_finds(records: Collection, model: Model) {
-  for wanted in Entry.all {
+  for wanted in Wording.all {
     own = model.sheets.filter(sheet => sheet.name == wanted.recorded)
     others = Sheet.all.filter(sheet => {
       wanted.meaning != 0
@@ -338,7 +339,7 @@ test "they also agree when there are ties and duplicates to correct" (steps: Lis
     full.push(:determine(:h2, taxon, date))
   }
 
-  for barcode in [Entry.plain, :empty, :ours, :digit] {
+  for barcode in [Wording.plain, :empty, :ours, :digit] {
     full.push(:add_duplicate(Sent { sheet: :h2, institution: :letter, barcode }))
   }
 
@@ -379,11 +380,11 @@ fn file_with(duplicates: [Sent]) -> Text {
 
 // Random steps seldom name one sheet twice, so this tries every pair.
 test "a second duplicate, typed or in the file, is refused just when it's the same sheet" {
-  named = Entry.all.filter(entry => entry.meaning != 0)
-  first = Sent { sheet: :h1, institution: each(named), barcode: each(Entry.all) }
+  named = Wording.all.filter(wording => wording.meaning != 0)
+  first = Sent { sheet: :h1, institution: each(named), barcode: each(Wording.all) }
   for sheet in Sheet.all {
     for institution in named {
-      for barcode in Entry.all { check_pair(first, Sent { sheet, institution, barcode }) }
+      for barcode in Wording.all { check_pair(first, Sent { sheet, institution, barcode }) }
     }
   }
 }

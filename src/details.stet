@@ -9,6 +9,13 @@ import ./page { Row }
 import ./styles
 import ./taxonomy { NameId, Resolution, Taxonomy }
 
+// Values line up after their titles, here and in the forms.
+pub const title_columns = 14
+const note_title_columns = 7
+
+// A year or a month takes a whole date's width, so that the names after it line up.
+const date_columns = 10
+
 pub const specimen_columns = [
   ui.TableColumn { title: "Barcode", width: :at_most(20) },
   ui.TableColumn { title: "Current name", width: :weighted(2) },
@@ -46,19 +53,19 @@ pub fn link_line(name: SeenName) -> Text {
 pub fn specimen_summary(records: Collection, id: SpecimenId) {
   specimen = records.specimens.at(id)
   (current, style) = current_name(records, id)
-  field("Current name", current, style: Style { ..style, bold: true })
+  titled_value("Current name", current, style: Style { ..style, bold: true })
   if records.latest(id) is some(latest) {
     record = records.determinations.at(latest)
     written = records.taxonomy.spelling(records.name_on(latest))
-    field("Latest det.", "{written}, by {record.determiner}, {record.date}")
+    titled_value("Latest det.", "{written}, by {record.determiner}, {record.date}")
   }
 
-  field("Collector", specimen.collector)
-  field("Locality", specimen.locality)
-  field("Duplicates", duplicate_list(records, id))
+  titled_value("Collector", specimen.collector)
+  titled_value("Locality", specimen.locality)
+  titled_value("Duplicates", duplicate_list(records, id))
 }
 
-pub fn field(title: Str, value: Str, style: Style = Style {}, width: u8 = 14) {
+pub fn titled_value(title: Str, value: Str, style: Style = Style {}, width: u8 = title_columns) {
   ui.row(() => {
     ui.label(title, style: styles.muted, width: :fixed(width))
     ui.text(entries.or_none(value), style: style, width: :fill)
@@ -73,7 +80,7 @@ fn duplicate_list(records: Collection, specimen: SpecimenId) -> Text {
 pub fn history(records: Collection, specimen: SpecimenId) {
   determinations = records.history(specimen)
   if determinations.is_empty() { ui.label("No determinations yet.", style: styles.muted) }
-  for at, id in determinations { determination(records, id, is_latest: at == 0) }
+  for at, id in determinations { determination_lines(records, id, is_latest: at == 0) }
   ui.separator()
   specimen_summary(records, specimen)
 
@@ -81,10 +88,10 @@ pub fn history(records: Collection, specimen: SpecimenId) {
   if notes.is_empty() { return }
   ui.separator()
   ui.label("Corrections", style: styles.heading)
-  for _, note in reverse notes { correction(note) }
+  for _, note in reverse notes { note_lines(note) }
 }
 
-fn correction(note: Note) {
+fn note_lines(note: Note) {
   signature = note.signature
   action = if note.became is none { "Withdrawn" } else { "Corrected" }
   reason = if labels.is_blank(signature.reason) { "" } else { ": {signature.reason}" }
@@ -92,18 +99,19 @@ fn correction(note: Note) {
     ui.label("{signature.date}")
     ui.column(width: :fill, () => {
       ui.text("{action} by {signature.corrected_by}{reason}")
-      field("Was", note.was.label(), width: 7)
-      if note.became is some(entry) { field("Became", entry.label(), width: 7) }
+      titled_value("Was", note.was.label(), width: note_title_columns)
+      if note.became is some(entry) {
+        titled_value("Became", entry.label(), width: note_title_columns)
+      }
     })
   })
 }
 
-fn determination(records: Collection, id: DeterminationId, is_latest: Bool) {
+fn determination_lines(records: Collection, id: DeterminationId, is_latest: Bool) {
   record = records.determinations.at(id)
   written = records.name_on(id)
   ui.row(gap: 2, () => {
-    // A year or a month takes a whole date's width, so that the names line up.
-    ui.label("{record.date}", style: Style { bold: is_latest }, width: :fixed(10))
+    ui.label("{record.date}", style: Style { bold: is_latest }, width: :fixed(date_columns))
     ui.column(width: :fill, () => {
       ui.text(records.taxonomy.spelling(written), style: Style { bold: is_latest })
       ui.text("det. {record.determiner}", style: styles.muted)
@@ -130,5 +138,5 @@ pub fn chain(names: Taxonomy, name: NameId) {
     .map(synonym => names.spelling(synonym))
     .sorted_by(spelling => labels.visible(spelling))
   ui.separator()
-  field("Its synonyms", synonyms.join("\n"))
+  titled_value("Its synonyms", synonyms.join("\n"))
 }

@@ -85,7 +85,7 @@ fn correction_fields(edit correction: Correction) -> Bool {
 }
 
 fn determination_fields(edit draft: DeterminationDraft) -> Bool {
-  details.field("Name", draft.name)
+  details.titled_value("Name", draft.name)
   if field("Determiner", edit draft.determiner) { ui.focus("Date") }
   field("Date", edit draft.date, hint: dates.formats)
 }
@@ -100,10 +100,11 @@ fn duplicate_fields(edit sheet: Duplicate) -> Bool {
   field("Barcode there", edit sheet.barcode, hint: "optional")
 }
 
+// Draws a value that can be edited, after its title. Returns true at Enter.
 pub fn field(title: Str, edit value: Text, hint: Str = "") -> Bool {
   var is_entered = false
   ui.row(() => {
-    ui.label(title, style: styles.muted, width: :fixed(14))
+    ui.label(title, style: styles.muted, width: :fixed(details.title_columns))
     is_entered = ui.text_input(title, edit value, placeholder: hint)
   })
 

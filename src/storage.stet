@@ -9,7 +9,7 @@ import xxh
 import ./change { Change }
 import ./collection { Collection, Specimen, SpecimenId }
 import ./dates { SlipDate }
-import ./entries { Determination, Duplicate, Gathering, Note, Signature }
+import ./entries { Determination, Duplicate, Entry, Gathering, Note, Signature }
 import ./labels
 import ./refusal { Refusal }
 import ./taxonomy { NameId, Taxonomy }
@@ -253,7 +253,7 @@ fn restore_note(saved: SavedNote) -> Note {
   }
 }
 
-fn restore_entry(saved: SavedEntry) -> entries.Entry {
+fn restore_entry(saved: SavedEntry) -> Entry {
   match saved {
     :gathering(SavedGathering { collector, locality }) =>
       :gathering(Gathering { collector, locality })
@@ -314,7 +314,7 @@ fn saved_note(note: Note) -> SavedNote {
   }
 }
 
-fn saved_entry(entry: entries.Entry) -> SavedEntry {
+fn saved_entry(entry: Entry) -> SavedEntry {
   match entry {
     :gathering(Gathering { collector, locality }) =>
       :gathering(SavedGathering { collector, locality })

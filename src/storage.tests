@@ -202,7 +202,7 @@ fn expect_read_back(records: Collection) {
 }
 
 // Each number picks one of the records that there are so far.
-type Entry =
+type Addition =
   | name(Text)
   | link(u8, u8)
   | specimen(Specimen)
@@ -210,10 +210,10 @@ type Entry =
   | determination(u8, u8, Text, SlipDate)
   | note(u8, Note)
 
-fn enter(edit records: Collection, entry: Entry) {
+fn add(edit records: Collection, addition: Addition) {
   names = records.taxonomy.names.by_id.ids()
   specimens = records.specimens.by_id.ids()
-  match entry {
+  match addition {
     :name(spelling) => _ = records.add_name(spelling)
     :link(synonym, target) => records.sink(names[synonym % names.size], names[target % names.size])
     :specimen(typed) => _ = records.add_specimen(typed)
@@ -234,10 +234,10 @@ fn enter(edit records: Collection, entry: Entry) {
 }
 
 // Each save rewrites every record, so one that didn't read back would be lost or lock everyone out.
-test "any text and any date are read back as they were saved" (entries: List<Entry>) {
+test "any text and any date are read back as they were saved" (additions: List<Addition>) {
   var records = decode(compact)
-  for entry in entries {
-    enter(edit records, entry) catch Refusal(_) {}
+  for addition in additions {
+    add(edit records, addition) catch Refusal(_) {}
   }
 
   expect_read_back(records)
@@ -246,12 +246,12 @@ test "any text and any date are read back as they were saved" (entries: List<Ent
 test "long text, many duplicates and a long history of ties are read back whole" {
   var records = decode(compact)
   long = `"Loch" \ Núñez 草 `.repeat(500)
-  enter(edit records, :name(long))
-  enter(edit records, :specimen(Specimen { barcode: long, collector: long, locality: long }))
+  add(edit records, :name(long))
+  add(edit records, :specimen(Specimen { barcode: long, collector: long, locality: long }))
   for at in 0..300 {
     date = SlipDate.day(Date { year: 2000 + at % 3, month: 12, day: 31 })
-    enter(edit records, :duplicate(0, Duplicate { institution: "K", barcode: "X{at}" }))
-    enter(edit records, :determination(0, u8(at % 4), "Ng {at}", date))
+    add(edit records, :duplicate(0, Duplicate { institution: "K", barcode: "X{at}" }))
+    add(edit records, :determination(0, u8(at % 4), "Ng {at}", date))
   }
 
   expect_read_back(records)
