@@ -11,6 +11,7 @@ import ./drafts { Correction, DeterminationDraft, EntryDraft }
 import ./entries { Determination, Dossier, Duplicate, Entry, Signature }
 import ./finder { Match }
 import ./forms { Form }
+import ./keyboard
 import ./labels
 import ./notices { Notice }
 import ./page { Page }
@@ -47,7 +48,7 @@ pub data App {
   notice: Notice? = none,
   // Says why the records may be out of date. Unlike a notice, it lasts until they no longer are.
   warning: Text? = none,
-  // Some keys may have been misread, so the user may not be where they think they are.
+  // Some keys may have been misread, so saves are held up. keyboard.stet says when and why.
   is_in_doubt: Bool = false,
   // One person usually determines many sheets in a row.
   last_determiner: Text = "",

@@ -3,17 +3,42 @@
 // A terminal sends Alt-B as Esc and b, and Home as Esc, O and H. Only the pause after an Esc shows
 // that it was a key of its own, and keys that are left waiting lose their pauses. So a thread that
 // has nothing else to do reads them, and passes them on in a form that needs no pause.
+//
+// A slow connection can take out pauses too, and then this has to guess. If the guess is in doubt,
+// the user may not be where they think they are, so nothing is saved until they press Ctrl-G. The
+// listener sends `doubt` ahead of such keys, `view.show` keeps track with `is_in_doubt_after`, and
+// `App.save` does nothing meanwhile but show `held_up_message`.
 import cores
 import screen_io { ScreenIo }
 import tasks
 import extra/tui
 
+const escape = "\x1b"
+const paste_start = "\x1b[200~"
+const paste_end = "\x1b[201~"
+
 // Esc as kitty's keyboard protocol writes it, which can't be the start of another key.
 const whole_escape = "\x1b[27u"
 
-// Comes ahead of keys that may have been misread. No keyboard has such a key.
-pub const doubt = tui.Event.key(:char('?'), :super_ctrl_alt_shift)
+// Comes ahead of keys that may have been misread. It's Super-Ctrl-Alt-Shift-? in kitty's protocol,
+// which no keyboard has as a key.
 const doubt_bytes = "\x1b[63;16u"
+const doubt = event_from(doubt_bytes)
+
+const allow_saves = tui.Event.key(:char('g'), :ctrl)
+
+pub const held_up_message =
+  "Not saved: some keys ran together. If this is right, press Ctrl-G and try again."
+
+pub fn is_in_doubt_after(event: tui.Event, was_in_doubt: Bool) -> Bool {
+  event == doubt or (was_in_doubt and event != allow_saves)
+}
+
+fn event_from(sent: Str) -> tui.Event {
+  var parser = tui.InputParser.new(sent.size)
+  parser.push(sent)
+  parser.next() else panic("these bytes are a whole key")
+}
 
 // As in term_ui, a longer paste arrives as several.
 const max_paste_bytes = 16 << 20
@@ -64,27 +89,58 @@ fn listen() {
   }
 }
 
-// Returns bytes that mean this event, whatever comes straight after them.
-//
-// A slow connection can take out pauses too. Bytes that could be one key or several are judged by
-// whether they arrived alone, as one key does, and by whether that one key would have any use.
-// Where the two disagree, there's doubt.
-fn restate(event: tui.Event, sent: [u8], is_alone: Bool) -> List<u8> {
-  doubt_if_one_key = if is_alone { "" } else { doubt_bytes }
-  doubt_if_several = if is_alone { doubt_bytes } else { "" }
-  match (event, sent) {
-    (:key(:escape, :plain), _) => copy whole_escape.bytes
-    (:paste(text), _) => concat(["\x1b[200~", text, "\x1b[201~"])
-    (:unknown(_), ['\x1b', ..]) => copy doubt_if_one_key.bytes
-    (:unknown(_), _) => []
+// What an event is taken for. The last three are guesses, since an Esc and the keys that were typed
+// after it could have the same bytes.
+type Reading =
+  | escape
+  | paste(Text)
+  | certain_key       // a letter, say, or an arrow
+  | noise             // bytes that mean nothing
+  | useful_key        // one key, such as Alt-B or Home
+  | unknown_sequence  // one key that means nothing here, or a terminal's reply
+  | escape_then_key   // two keys, since the Alt key with these bytes would have no use
 
-    // Arrows and the mouse often come in a rush, and nobody types their bytes.
-    (_, ['\x1b', '[', _, ..]) => copy sent
-    (:key(:char('b' | 'd' | 'f') | :backspace, :alt), _) | (_, ['\x1b', 'O', _, ..]) =>
-      concat([doubt_if_one_key, sent])
-    (_, ['\x1b', ..]) => concat([doubt_if_several, whole_escape, sent[1..]])
-    else => copy sent
+// Returns bytes that mean this event, whatever comes straight after them. `is_alone` says that
+// nothing else arrived at the same instant.
+fn restate(event: tui.Event, sent: [u8], is_alone: Bool) -> List<u8> {
+  reading = Reading.new(event, sent)
+  keys: List<u8> = match reading {
+    :escape => copy whole_escape.bytes
+    :paste(text) => concat([paste_start, text, paste_end])
+    :certain_key | :useful_key => copy sent
+    :noise | :unknown_sequence => []
+    :escape_then_key => concat([whole_escape, sent[escape.size..]])
   }
+
+  if is_doubtful(reading, is_alone) { concat([doubt_bytes, keys]) } else { keys }
+}
+
+// One key arrives alone, so a guess is in doubt if the way that its bytes arrived says otherwise.
+table is_doubtful(reading: Reading, is_alone: Bool) -> Bool {
+  :useful_key or :unknown_sequence | false => true
+  :escape_then_key                 | true  => true
+  _                                | _     => false
+}
+
+fn Reading.new(event: tui.Event, sent: [u8]) -> Reading {
+  match event {
+    :key(:escape, :plain) => :escape
+    :paste(text) => :paste(text)
+    :unknown(_) => if sent.starts_with(escape) { :unknown_sequence } else { :noise }
+    _ if not sent.starts_with(escape) or is_like_an_arrow(sent) => :certain_key
+    _ if edits_by_words(event) or is_like_home(sent) => :useful_key
+    else => :escape_then_key
+  }
+}
+
+// Arrows and the mouse often come in a rush, and nobody types their bytes.
+fn is_like_an_arrow(sent: [u8]) -> Bool { sent is ['\x1b', '[', _, ..] }
+
+// Home, End and F1 to F4 may be sent as Esc, O and a letter, which could also begin a name.
+fn is_like_home(sent: [u8]) -> Bool { sent is ['\x1b', 'O', _, ..] }
+
+fn edits_by_words(event: tui.Event) -> Bool {
+  event is :key(:char('b' | 'd' | 'f') | :backspace, :alt)
 }
 
 // The keys that have been heard, and that the screen hasn't yet asked for.

@@ -14,8 +14,7 @@ import ./search_screen
 pub fn show(edit app: App, today: Date) {
   ui.intercept_keys(event => {
     if ends_notice(event) { app.notice = none }
-    if event == keyboard.doubt { app.is_in_doubt = true }
-    if event is :key(:char('g'), :ctrl) { app.is_in_doubt = false }
+    app.is_in_doubt = keyboard.is_in_doubt_after(event, app.is_in_doubt)
     false
   })
 

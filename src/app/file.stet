@@ -41,8 +41,7 @@ fn App.save(edit self, wanted: Change, success: Str) -> SaveOutcome {
   claim (result is :saved) == (@notice is some(:done(_)))
 
   if @is_in_doubt {
-    @notice =
-      :problem("Not saved: some keys ran together. If this is right, press Ctrl-G and try again.")
+    @notice = :problem(keyboard.held_up_message)
     return :held_up
   }
 
