@@ -68,6 +68,22 @@ test "it lists the file's names until the user quits" {
   })
 }
 
+test "the example in README.md runs as shown" {
+  scenarios.run(main, autostart: false, () => {
+    write_file("plants.json", sample)
+    herbarium = start_on_terminal()
+    press(herbarium, "aster nov\r", "2 specimens")
+    press(herbarium, "dsym nov\r", "Determine H0001 as Symphyotrichum novae-angliae")
+    press(herbarium, "A. Ng\r\r", "Added the determination.")
+    expect read_file("plants.json")?.contains(`"determiner": "A. Ng"`) == true
+
+    press(herbarium, "h", "History of H0001")
+    expect screen(herbarium).cut_text("det. A. Ng").1?.contains("1911-09-20") == true
+    type_by_hand(herbarium, "{escape}q")
+    expect herbarium.wait_for_exit(1s) == 0
+  })
+}
+
 test "Ctrl-C isn't a success, and browsing creates no file" {
   scenarios.run(main, autostart: false, () => {
     herbarium = start_on_terminal()
