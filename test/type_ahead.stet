@@ -1,6 +1,5 @@
 // Types into the built program without waiting for it, while it starts, saves and reads a large
 // collection.
-import exec
 import io
 import net
 import tasks
